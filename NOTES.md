@@ -1,0 +1,19 @@
+# Notes
+
+## Open questions about the spec
+- **Is an undirected path the same solution as its reverse?** SPEC.md says so only of loops. Here it
+  is, since otherwise no undirected path with free ends could ever be unique.
+- **Which rules does a partial path keep?** SPEC.md doesn't say. Here it keeps all that it can keep
+  while unfinished, as the last rule below lists them.
+- **What do endpoints mean for a loop?** Here `start` only says where the loop is written from, and
+  `end` is refused.
+
+## Rules that must always hold
+1. Every solution visits each node exactly once, along the graph's edges, between my endpoints.
+2. Every solution uses all my required edges and none of my banned ones.
+3. I never get a solution twice, whether from another starting point or reversed in an undirected
+   graph.
+4. No solution is missed: "impossible", "no more" and "unique" are true when I'm told them.
+5. Running out of budget is never reported as impossibility, and pausing changes no solution.
+6. A partial path is one that I could really walk: it repeats no node, uses no banned edge, begins at
+   my start, doesn't go on past my end, and passes through no node without taking its required edges.
