@@ -1,0 +1,35 @@
+fn line() -> Problem { Problem { node_count: 3, edges: [(0, 1), (1, 2)] } }
+
+test "a node outside the graph is refused wherever it's named" {
+  node = each(-1, 3, Int.min_value(), Int.max_value())
+  problem = each(
+    Problem { ..line(), edges: [(0, node)] },
+    Problem { ..line(), required: [(node, 0)] },
+    Problem { ..line(), banned: [(0, node)] },
+    Problem { ..line(), start: node },
+    Problem { ..line(), end: node },
+  )
+
+  expect problem.validate() fails ProblemError.unknown_node(node)
+}
+
+test "a required edge has to be in the graph, and a banned one needn't" {
+  expect Problem { ..line(), required: [(1, 0)], banned: [(0, 2)] }.validate() succeeds
+  expect Problem { ..line(), required: [(2, 0)] }.validate() fails :required_edge_missing(2, 0)
+
+  directed = Problem { ..line(), is_directed: true, required: [(1, 0)] }
+  expect directed.validate() fails :required_edge_missing(1, 0)
+}
+
+test "a loop may have a start, but not an end" {
+  expect Problem { ..line(), is_loop: true, start: 1 }.validate() succeeds
+  expect Problem { ..line(), is_loop: true, end: 1 }.validate() fails :loop_has_end
+}
+
+test "repeats count once, and a ban covers both directions only in an undirected graph" {
+  problem = Problem { ..line(), edges: [(1, 0), (0, 1), (1, 0), (1, 2)], banned: [(2, 1)] }
+  expect problem.allowed_edges() == [(0, 1)]
+  expect Problem { ..problem, is_directed: true }.allowed_edges() == [(1, 0), (0, 1), (1, 2)]
+}
+
+expect "{ProblemError.unknown_node(7)}" == "the graph has no node 7"
