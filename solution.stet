@@ -1,0 +1,117 @@
+// What it means to solve a problem, and a linear-time check of it that shares nothing with the
+// search.
+
+import ./problem { Edge, Problem }
+
+pub spec fn is_solution(problem: Problem, order: [Int]) -> Bool {
+  visits_each_once(problem.node_count, order)
+    and (every at in 0..move_count(problem, order) {
+      any edge in problem.edges { is_move(problem, order, at, edge) }
+    })
+    and (every edge in problem.required { is_used(problem, order, edge) })
+    and (every edge in problem.banned { not is_used(problem, order, edge) })
+    and (problem.start is none or order.first() == problem.start)
+    and (problem.end is none or order.last() == problem.end)
+}
+
+pub spec fn visits_each_once(node_count: Int, order: [Int]) -> Bool {
+  order.size == node_count
+    and (every node in order { 0 <= node < node_count })
+    and (every node in 0..node_count { order.has(node) })
+    and every i in 0..order.size {
+      every j in 0..i { order[i] != order[j] }
+    }
+}
+
+// A loop has one more move than a path, which leads back to its first node.
+spec fn move_count(problem: Problem, order: [Int]) -> Int {
+  if problem.is_loop { order.size } else { order.size - 1 }
+}
+
+// Whether the move that leaves order[at] goes along this edge.
+spec fn is_move(problem: Problem, order: [Int], at: Int, edge: Edge) -> Bool {
+  if not 0 <= at < move_count(problem, order) { return false }
+  from = order[at]
+  to = if at + 1 < order.size { order[at + 1] } else { order[0] }
+  edge == (from, to) or (not problem.is_directed and edge == (to, from))
+}
+
+spec fn is_used(problem: Problem, order: [Int], edge: Edge) -> Bool {
+  any at in 0..move_count(problem, order) { is_move(problem, order, at, edge) }
+}
+
+pub fn solves(problem: Problem, order: [Int]) -> Bool {
+  claim result == is_solution(problem, order)
+
+  places = places_in(problem.node_count, order) else return false
+  follows_edges(problem, order, places)
+    and problem.required.all(edge => uses(problem, order, places, edge))
+    and problem.banned.all(edge => not uses(problem, order, places, edge))
+    and (problem.start is none or order.first() == problem.start)
+    and (problem.end is none or order.last() == problem.end)
+}
+
+// Whether places has the position in order of each node.
+spec fn is_inverse(order: [Int], places: [Int]) -> Bool {
+  places.size == order.size
+    and (every at, node in order { 0 <= node < places.size and places[node] == at })
+    and every node, at in places { 0 <= at < order.size and order[at] == node }
+}
+
+// Returns each node's position, or none unless every node comes exactly once.
+fn places_in(node_count: Size, order: [Int]) -> List<Int>? {
+  claim (result is not none) == visits_each_once(node_count, order)
+  claim if result is some(places) { is_inverse(order, places) }
+
+  if order.size != node_count { return none }
+  var places = List.filled(node_count, -1)
+  for at, node in order {
+    invariant places.size == node_count
+    invariant every i in 0..at { 0 <= order[i] < node_count and places[order[i]] == i }
+    invariant every n, place in places { place == -1 or (0 <= place < at and order[place] == n) }
+
+    if not 0 <= node < node_count or places[node] != -1 { return none }
+    places[node] = at
+  }
+
+  proof pigeonhole_in_range(order, node => node, 0, node_count)
+  places
+}
+
+// Returns the position of the move that goes from one node straight to the other, if there is one.
+fn find_move(problem: Problem, order: [Int], places: [Int], from: Int, to: Int) -> Int? {
+  at = try places.get(from)
+  following = if at + 1 < order.size { at + 1 } else if problem.is_loop { 0 } else { return none }
+  if order[following] == to { at } else { none }
+}
+
+fn uses(problem: Problem, order: [Int], places: [Int], edge: Edge) -> Bool {
+  proved require is_inverse(order, places)
+  claim result == is_used(problem, order, edge)
+
+  (from, to) = edge
+  find_move(problem, order, places, from, to) is not none
+    or (not problem.is_directed and find_move(problem, order, places, to, from) is not none)
+}
+
+fn follows_edges(problem: Problem, order: [Int], places: [Int]) -> Bool {
+  proved require is_inverse(order, places)
+  claim result == every at in 0..move_count(problem, order) {
+    any edge in problem.edges { is_move(problem, order, at, edge) }
+  }
+
+  var has_edge = List.filled(order.size, false)
+  for done, (from, to) in problem.edges {
+    invariant has_edge.size == order.size
+    invariant every at in 0..order.size {
+      has_edge[at] == any edge in problem.edges[..done] { is_move(problem, order, at, edge) }
+    }
+
+    if find_move(problem, order, places, from, to) is some(at) { has_edge[at] = true }
+    if problem.is_directed { continue }
+    if find_move(problem, order, places, to, from) is some(at) { has_edge[at] = true }
+  }
+
+  moves = if problem.is_loop { order.size } else { order.size - 1 }
+  every at in 0..moves { has_edge[at] }
+}
