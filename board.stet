@@ -17,7 +17,7 @@ pub type Vertex {
   pub readonly need: Int = 2,
   // The vertices that kept links lead to. The first 2 - need of them are meaningful.
   partners: [Int; 2] = [0, 0],
-  // The other end of the chain, if this vertex is at one end.
+  // The other end of the chain. Inside a chain, it's left as it was when this was last an end.
   pub readonly far_end: Int,
 }
 
@@ -77,6 +77,16 @@ pub fn Board.is_open(self, side: Side) -> Bool {
 // Returns the vertices that kept links join this one to.
 pub fn Board.partners(self, vertex: Int) -> [Int] {
   @vertices[vertex].partners[..2 - @vertices[vertex].need]
+}
+
+// Returns an end of the chain that a vertex is in.
+pub fn Board.chain_end(self, vertex: Int) -> Int {
+  require not @is_complete()
+
+  // Each stale far_end stayed an end for longer than the vertex that names it.
+  var end = vertex
+  while @vertices[end].need == 0 { end = @vertices[end].far_end }
+  end
 }
 
 // Rules a link out of the loop.

@@ -1,0 +1,87 @@
+// A slow solver that's written from SPEC.md alone, and random problems to try it on.
+
+import hamilton { Edge, Problem }
+import random
+
+pub fn lists(problem: Problem, edges: [Edge], from: Int, to: Int) -> Bool {
+  edges.has((from, to)) or (not problem.is_directed and edges.has((to, from)))
+}
+
+pub fn can_move(problem: Problem, from: Int, to: Int) -> Bool {
+  lists(problem, problem.edges, from, to) and not lists(problem, problem.banned, from, to)
+}
+
+// Returns one value for all the ways of writing a solution.
+pub fn normalized(problem: Problem, order: [Int]) -> List<Int> {
+  var forms: List<List<Int>> = [order.list()]
+  if problem.is_loop {
+    for at in 1..order.size { forms.push(order[at..] + order[..at]) }
+  }
+
+  if not problem.is_directed { forms.append(forms.map(form => form.reversed())) }
+  forms.sorted()[0]
+}
+
+// Returns every solution, normalized and sorted.
+pub fn all_solutions(problem: Problem) -> List<List<Int>> {
+  var found = Set<List<Int>>(), order = List<Int>()
+  extend(problem, edit order, edit found)
+  found.keys().sorted()
+}
+
+fn extend(problem: Problem, edit order: List<Int>, edit found: Set<List<Int>>) {
+  if order.size == problem.node_count and keeps_rules(problem, order) {
+    found.add(normalized(problem, order))
+  }
+
+  for node in 0..problem.node_count {
+    if order.has(node) { continue }
+    if order.last() is some(last) and not can_move(problem, last, node) { continue }
+    order.push(node)
+    extend(problem, edit order, edit found)
+    order.pop()
+  }
+}
+
+fn keeps_rules(problem: Problem, order: [Int]) -> Bool {
+  var moves = List<Edge>()
+  for at in 1..order.size { moves.push((order[at - 1], order[at])) }
+  if problem.is_loop {
+    // A loop has at least one edge, and doesn't come back along the edge that it left by.
+    if order.is_empty() or (order.size == 2 and not problem.is_directed) { return false }
+    if not can_move(problem, order[order.size - 1], order[0]) { return false }
+    moves.push((order[order.size - 1], order[0]))
+  }
+
+  problem.required.all(((from, to)) => lists(problem, moves, from, to))
+    and (problem.start is none or order.first() == problem.start)
+    and (problem.end is none or order.last() == problem.end)
+}
+
+// Returns a valid problem of any kind, which may have repeated edges and edges from a node to
+// itself. Half of the graphs are built around a tour, so that many have solutions.
+pub fn random_problem(edit rng: random.Rng, max_nodes: Int) -> Problem {
+  size = 1 + rng.below(max_nodes)
+  var problem = Problem {
+    node_count: size,
+    edges: List.filled_by(rng.below(3 * size), _ => (rng.below(size), rng.below(size))),
+    is_directed: rng.chance(0.5),
+    is_loop: rng.chance(0.5),
+  }
+
+  if rng.chance(0.5) {
+    var tour = List.filled_by(size, node => node)
+    rng.shuffle(edit tour)
+    for at in 0..size { problem.edges.push((tour[at], tour[(at + 1) % size])) }
+    rng.shuffle(edit problem.edges)
+  }
+
+  if rng.chance(0.4) { problem.start = rng.below(size) }
+  if not problem.is_loop and rng.chance(0.4) { problem.end = rng.below(size) }
+  if rng.chance(0.4) {
+    problem.required = rng.sample(problem.edges, 1 + rng.below(3))
+  }
+
+  if rng.chance(0.4) { problem.banned = rng.sample(problem.edges, 1 + rng.below(3)) }
+  problem
+}

@@ -1,0 +1,77 @@
+import hamilton { Edge, Outcome, Problem, Search }
+import random
+import ./model { all_solutions, normalized, random_problem }
+
+// Runs a search to its end, `budget` steps at a time, and checks the way that it ends.
+fn drain(problem: Problem, budget: Size = 1_000_000) -> List<List<Int>> {
+  var search = Search(problem), found = List<List<Int>>()
+  loop {
+    match search.next(budget) {
+      :found(order) => found.push(order)
+      :paused => {}
+      :no_more | :impossible => break
+    }
+  }
+
+  expect search.next(0) == if found.is_empty() { Outcome.impossible } else { :no_more }
+  expect search.found_count == found.size
+  found
+}
+
+fn expect_model_agrees(problem: Problem) {
+  found = drain(problem).map(order => normalized(problem, order)).sorted()
+  expect (problem, found) == (problem, all_solutions(problem))
+}
+
+test "random problems have exactly the model's solutions, each once" (seed: u32) {
+  var rng = random.new(seed)
+  for _ in 0..10 { expect_model_agrees(random_problem(edit rng, 9)) }
+}
+
+test "so does every graph of up to five nodes, or four if it's directed" {
+  set_time_limit(120s)
+  (is_directed, max_nodes) = each((false, 5), (true, 4))
+  size = each(0..=max_nodes)
+  var pairs = List<Edge>()
+  for a in 0..size {
+    for b in 0..size {
+      if a < b or (a > b and is_directed) { pairs.push((a, b)) }
+    }
+  }
+
+  for subset in 0..1 << pairs.size {
+    var problem = Problem { node_count: size, edges: [], is_directed }
+    for at, pair in pairs {
+      if (subset >> at) % 2 == 1 { problem.edges.push(pair) }
+    }
+
+    expect_model_agrees(problem)
+    expect_model_agrees(Problem { ..problem, is_loop: true })
+    if size < 2 { continue }
+    expect_model_agrees(Problem { ..problem, start: 1 })
+    expect_model_agrees(Problem { ..problem, end: 0 })
+    expect_model_agrees(Problem { ..problem, start: 1, end: 0 })
+  }
+}
+
+test "pausing changes neither the solutions nor their order" (seed: u32) {
+  var rng = random.new(seed)
+  problem = random_problem(edit rng, 10)
+  expect drain(problem, 1 + rng.below(3)) == drain(problem)
+}
+
+test "every budget that's too small gives a pause" (seed: u32) {
+  var rng = random.new(seed)
+  fresh = Search(random_problem(edit rng, 12))
+  var whole = copy fresh
+  outcome = whole.next(1_000_000)
+  for budget in 0..whole.steps_taken {
+    var search = copy fresh
+    expect search.next(budget) == :paused and search.steps_taken == budget
+    expect search.next(whole.steps_taken - budget) == outcome
+  }
+}
+
+test "a malformed problem is refused" {
+  expect Search(Problem { node_count: 2, edges: [(0, 2)] }) fails :unknown_node(2)
+}
