@@ -4,21 +4,27 @@
 // in common and leave none out, so every loop comes up exactly once.
 
 import ./board { Board, Side }
+import ./cuts { Cuts }
+import ./layout { Layout }
 
 type Guess { side: Side, mark: Size, tip: Int }
 
 // What a step found. After :complete, the board shows the loop until the next step.
-pub type Event = guessed | dead_end | complete
+pub type Event = promising | dead_end | complete
 
 pub type Engine {
   pub readonly board: Board,
   // A vertex of the chain that the guesses extend.
   tip: Int,
+  cuts: Cuts,
   guesses: List<Guess> = [],
   must_backtrack: Bool = false,
 }
 
-pub fn Engine.new(take board: Board, anchor: Int) -> Engine { Engine { board, tip: anchor } }
+pub fn Engine.new(take board: Board, layout: Layout) -> Engine {
+  cuts = Cuts(board.vertices.size, layout.is_split)
+  Engine { board, tip: layout.anchor(), cuts }
+}
 
 // Whether every branch has been followed to its end.
 pub fn Engine.is_exhausted(self) -> Bool { @must_backtrack and @guesses.is_empty() }
@@ -27,17 +33,17 @@ pub fn Engine.step(edit self) -> Event {
   require not @is_exhausted()
 
   if @must_backtrack { @backtrack() }
-  event: Event = if not @board.deduce() {
-    :dead_end
-  } else if @board.is_complete() {
-    :complete
-  } else {
-    :guessed
-  }
-
-  @must_backtrack = event is not :guessed
-  if event is :guessed { @guess() }
+  event = @examine()
+  @must_backtrack = event is not :promising
+  if event is :promising { @guess() }
   event
+}
+
+fn Engine.examine(edit self) -> Event {
+  if not @board.deduce() { return :dead_end }
+  if @board.is_complete() { return :complete }
+  @tip = @board.chain_end(@tip)
+  if @cuts.allow(@board, @tip) { :promising } else { :dead_end }
 }
 
 fn Engine.backtrack(edit self) {
@@ -49,7 +55,6 @@ fn Engine.backtrack(edit self) {
 
 // Extends the chain to the neighbor that has the fewest other ways in, as Warnsdorff's rule does.
 fn Engine.guess(edit self) {
-  @tip = @board.chain_end(@tip)
   side = @board.open_sides(@tip).min_by(side => @board.vertices[@board.target(side)].open_count)
     else panic("after deduction, each end of a chain has open links")
   @guesses.push(Guess { side, mark: @board.mark(), tip: @tip })

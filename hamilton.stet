@@ -36,7 +36,7 @@ pub type Search {
 pub fn Search.new(take problem: Problem) -> Search fails ProblemError {
   problem.validate()
   layout = Layout(problem)
-  engine = layout.draw(problem).map(board => Engine(board, layout.anchor()))
+  engine = layout.draw(problem).map(board => Engine(board, layout))
   Search { problem, layout, engine }
 }
 

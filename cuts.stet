@@ -1,0 +1,162 @@
+// Recognizes boards that have been cut apart, so that no loop can be finished on them.
+//
+// Take out one chain, and treat each of the others as a single point. The rest of the loop has to
+// be a path through all of those points. So they have to be connected, and their blocks (the parts
+// that no one point's removal splits) have to lie in a row, which the chain's two ends reach from
+// opposite sides.
+
+import ./board { Board }
+
+// A chain is known by the lower of its two ends.
+type Point {
+  // Its position in the depth-first order, and the lowest position that its subtree is linked to.
+  rank: Int? = none,
+  low: Int = 0,
+  parent: Int = 0,
+  // The first block that it's in, and how many it's in. A point in several is a bottleneck.
+  block: Int = 0,
+  block_count: Int = 0,
+}
+
+type Block { bottlenecks: Int = 0, meets_tip: Bool = false, meets_tail: Bool = false }
+
+// A point whose links are being followed, and how many of them have been.
+type Frame { point: Int, followed: Int = 0 }
+
+// Holds scratch space, so that a check costs only as much as the part of the board that's open.
+pub type Cuts { points: List<Point>, seen: List<Int> = [], is_split: Bool }
+
+pub fn Cuts.new(vertex_count: Size, is_split: Bool) -> Cuts {
+  Cuts { points: List.filled(vertex_count, Point {}), is_split }
+}
+
+// Returns false only if no loop can be finished. `tip` is an end of the chain to take out.
+pub fn Cuts.allow(edit self, board: Board, tip: Int) -> Bool {
+  if board.chain_count <= 2 { return true }
+
+  tail = board.vertices[tip].far_end
+  if @is_split and not (@reaches_all(board, tip) and @reaches_all(board, tail)) { return false }
+  @explore(board, tip)
+  @seen.size == board.chain_count - 1 and lie_in_a_row(@blocks(board, tip, tail))
+}
+
+fn point_of(board: Board, end: Int) -> Int { min(end, board.vertices[end].far_end) }
+
+fn Cuts.forget(edit self) {
+  for point in @seen { @points[point].rank = none }
+  @seen.clear()
+}
+
+fn Cuts.see(edit self, point: Int, parent: Int) {
+  @points[point] = Point { rank: @seen.size, low: @seen.size, parent }
+  @seen.push(point)
+}
+
+// In a directed graph, a chain is entered at one end and left at the other. So this follows edges
+// forward if `from` is an exit, and backward if it's an entrance.
+fn Cuts.reaches_all(edit self, board: Board, from: Int) -> Bool {
+  @forget()
+  @see(point_of(board, from), from)
+  var pending: List<Int> = [from]
+  while pending.pop() is some(end) {
+    for side in board.open_sides(end) {
+      entered = board.target(side)
+      point = point_of(board, entered)
+      if @points[point].rank is not none { continue }
+      @see(point, end)
+      pending.push(board.vertices[entered].far_end)
+    }
+  }
+
+  @seen.size == board.chain_count
+}
+
+// Tarjan's depth-first search, of the points that one of the tip's neighbors is connected to.
+fn Cuts.explore(edit self, board: Board, tip: Int) {
+  removed = point_of(board, tip)
+  root = point_of(board, board.target(board.open_sides(tip)[0]))
+  @forget()
+  @see(root, root)
+
+  var stack: List<Frame> = [Frame { point: root }]
+  while edit stack.last() is some(frame) {
+    point = frame.point
+    neighbor = nth_neighbor(board, point, frame.followed) else {
+      stack.pop()
+      @lower(@points[point].parent, @points[point].low)
+      continue
+    }
+
+    frame.followed += 1
+    if neighbor == removed { continue }
+    if @points[neighbor].rank is some(rank) {
+      @lower(point, rank)
+    } else {
+      @see(neighbor, point)
+      stack.push(Frame { point: neighbor })
+    }
+  }
+}
+
+fn Cuts.lower(edit self, point: Int, rank: Int) {
+  @points[point].low = min(@points[point].low, rank)
+}
+
+// Counts through the open links at both ends of a chain.
+fn nth_neighbor(board: Board, point: Int, n: Int) -> Int? {
+  near = board.open_sides(point)
+  if n < near.size { return point_of(board, board.target(near[n])) }
+  far_end = board.vertices[point].far_end
+  if far_end == point { return none }
+  point_of(board, board.target(try board.open_sides(far_end).get(n - near.size)))
+}
+
+// Groups the explored points into blocks. An end of the chain only meets a block at a point that
+// isn't a bottleneck, since a path that began at a bottleneck would strand one side of it.
+fn Cuts.blocks(edit self, board: Board, tip: Int, tail: Int) -> List<Block> {
+  var blocks = List<Block>(), tops = List<Int>()
+  for point in @seen[1..] {
+    parent = @points[point].parent
+    @points[point].block_count = 1
+    if @points[point].low == @points[parent].rank {
+      @points[point].block = blocks.size
+      @points[parent].block_count += 1
+      blocks.push(Block {})
+      tops.push(parent)
+    } else {
+      @points[point].block = @points[parent].block
+    }
+  }
+
+  if blocks.size == 1 { return blocks }
+  for block, top in tops {
+    blocks[block].bottlenecks += Int(@points[top].block_count > 1)
+  }
+
+  for point in @seen[1..] {
+    blocks[@points[point].block].bottlenecks += Int(@points[point].block_count > 1)
+  }
+
+  for side in board.open_sides(tip) {
+    if @only_block(board, side) is some(block) { blocks[block].meets_tip = true }
+  }
+
+  for side in board.open_sides(tail) {
+    if @only_block(board, side) is some(block) { blocks[block].meets_tail = true }
+  }
+
+  blocks
+}
+
+// Returns the block that a link leads into, or none if it leads to a bottleneck.
+fn Cuts.only_block(self, board: Board, side: Int) -> Int? {
+  point = @points[point_of(board, board.target(side))]
+  if point.block_count == 1 { point.block } else { none }
+}
+
+// The blocks and bottlenecks form a tree, which is a row if it has just two leaves.
+fn lie_in_a_row(blocks: [Block]) -> Bool {
+  if blocks.size == 1 { return true }
+  [a, b] = blocks.filter(block => block.bottlenecks == 1) else return false
+  (a.meets_tip and b.meets_tail) or (a.meets_tail and b.meets_tip)
+}
