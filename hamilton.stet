@@ -24,16 +24,34 @@ pub type Outcome =
   // There is no solution.
   | impossible
 
+pub type Uniqueness =
+  | unique(List<Int>)
+  // Two solutions, whose difference shows where a puzzle needs another clue.
+  | several(List<Int>, List<Int>)
+  // The budget ran out. This holds the one solution found so far, if any. Call again to go on.
+  | undecided(List<Int>?)
+  | impossible
+
 pub type Search {
   pub readonly problem: Problem,
   pub readonly steps_taken: Int = 0,
-  pub readonly found_count: Int = 0,
+  pub readonly found_count: Size = 0,
+  // `uniqueness` can find solutions before `next` is asked for them, but never more than two.
+  first_two: List<List<Int>> = [],
+  returned_count: Size = 0,
   layout: Layout,
   // This is none if the problem's own rules contradict each other.
   engine: Engine?,
 }
+  claim every order in @first_two { is_solution(@problem, order) }
+  claim @first_two.size == min(@found_count, 2)
+  claim every method { identical(@problem, old @problem) }
 
 pub fn Search.new(take problem: Problem) -> Search fails ProblemError {
+  claim if succeeds {
+    identical(result.problem, old problem) and result.found_count == 0
+  }
+
   problem.validate()
   layout = Layout(problem)
   engine = layout.draw(problem).map(board => Engine(board, layout))
@@ -45,7 +63,6 @@ pub fn Search.is_exhausted(self) -> Bool { @engine?.is_exhausted() else true }
 
 // Looks for the next solution, taking at most `budget` steps.
 pub fn Search.next(edit self, budget: Size) -> Outcome {
-  claim identical(@problem, old @problem)
   claim if result is :found(order) { is_solution(@problem, order) }
   claim @steps_taken <= old @steps_taken + budget
   claim if result is :paused {
@@ -53,29 +70,66 @@ pub fn Search.next(edit self, budget: Size) -> Outcome {
   }
 
   claim if result is :impossible { @is_exhausted() and @found_count == 0 }
-  claim if result is :no_more { @is_exhausted() and @found_count != 0 }
+  claim if result is :no_more { @is_exhausted() and @found_count > 0 }
 
-  for spent in 0..budget {
-    invariant @steps_taken == old @steps_taken + spent
+  solution = if @returned_count < @first_two.size {
+    some(copy @first_two[@returned_count])
+  } else {
+    @find(budget)
+  }
 
-    if @is_exhausted() { break }
-    if @step() is some(order) { return :found(order) }
+  if solution is some(order) {
+    @returned_count += 1
+    return :found(order)
   }
 
   if not @is_exhausted() { :paused } else if @found_count == 0 { :impossible } else { :no_more }
 }
 
-// Takes one step, and returns the solution that it reached, if any.
-fn Search.step(edit self) -> List<Int>? {
-  claim identical(@problem, old @problem) and @steps_taken == old @steps_taken + 1
+// Says whether the problem has exactly one solution, taking at most `budget` steps. It counts the
+// solutions that `next` has returned, and `next` will still return those that it finds.
+pub fn Search.uniqueness(edit self, budget: Size) -> Uniqueness {
+  claim @steps_taken <= old @steps_taken + budget
+  claim match result {
+    :unique(order) => is_solution(@problem, order) and @is_exhausted() and @found_count == 1
+    :several(a, b) => is_solution(@problem, a) and is_solution(@problem, b)
+    :undecided(first) => @steps_taken == old @steps_taken + budget
+      and not @is_exhausted()
+      and if first is some(order) { is_solution(@problem, order) } else { @found_count == 0 }
+    :impossible => @is_exhausted() and @found_count == 0
+  }
+
+  steps_before = @steps_taken
+  if @found_count == 0 { _ = @find(budget) }
+  if @found_count == 1 { _ = @find(budget - (@steps_taken - steps_before)) }
+  match @first_two {
+    [a, b] => :several(a, b)
+    [only] => if @is_exhausted() { :unique(only) } else { :undecided(only) }
+    else => if @is_exhausted() { :impossible } else { :undecided(none) }
+  }
+}
+
+// Returns a new solution, or none if the budget or the search runs out first.
+fn Search.find(edit self, budget: Size) -> List<Int>? {
   claim if result is some(order) { is_solution(@problem, order) }
+  claim @found_count == old @found_count + Int(result is not none)
+  claim old @steps_taken <= @steps_taken <= old @steps_taken + budget
+  claim if result is none { @is_exhausted() or @steps_taken == old @steps_taken + budget }
 
-  edit engine = @engine else panic("a search without an engine is exhausted")
-  @steps_taken += 1
-  if engine.step() is not :complete { return none }
+  edit engine = @engine else return none
+  for spent in 0..budget {
+    invariant @steps_taken == old @steps_taken + spent
 
-  order = @layout.read(@problem, engine.board)
-  if not solves(@problem, order) { panic("the search reached an order that isn't a solution") }
-  @found_count += 1
-  order
+    if engine.is_exhausted() { break }
+    @steps_taken += 1
+    if engine.step() is not :complete { continue }
+
+    order = @layout.read(@problem, engine.board)
+    if not solves(@problem, order) { panic("the search reached an order that isn't a solution") }
+    @found_count += 1
+    if @first_two.size < 2 { @first_two.push(order) }
+    return order
+  }
+
+  none
 }

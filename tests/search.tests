@@ -72,6 +72,45 @@ test "every budget that's too small gives a pause" (seed: u32) {
   }
 }
 
+test "uniqueness agrees with the model, whenever it's asked, and costs next no solution" (
+  seed: u32,
+) {
+  var rng = random.new(seed)
+  for _ in 0..10 {
+    problem = random_problem(edit rng, 7)
+    expected = drain(problem)
+    var search = Search(problem), found = List<List<Int>>()
+    loop {
+      budget = rng.below(3)
+      if rng.chance(0.5) {
+        match search.next(budget) {
+          :found(order) => found.push(order)
+          :paused => {}
+          :no_more | :impossible => break
+        }
+      } else {
+        match search.uniqueness(budget) {
+          :unique(order) => expect expected == [order]
+          :several(a, b) => expect expected.starts_with([a, b]) and a != b
+          :undecided(first) => expect first is none or first == expected.first()
+          :impossible => expect expected.is_empty()
+        }
+      }
+    }
+
+    expect found == expected and found.size == all_solutions(problem).size
+    expect search.uniqueness(0) is not :undecided(_)
+  }
+}
+
+test "a square is one loop, but four paths" {
+  square = Problem { node_count: 4, edges: [(0, 1), (1, 2), (2, 3), (3, 0)] }
+  var loops = Search(Problem { ..square, is_loop: true }), paths = Search(square)
+  expect loops.uniqueness(0) == :undecided(none)
+  expect loops.uniqueness(100) == :unique([0, 1, 2, 3])
+  expect paths.uniqueness(100) is :several(_, _) and drain(square).size == 4
+}
+
 test "a malformed problem is refused" {
   expect Search(Problem { node_count: 2, edges: [(0, 2)] }) fails :unknown_node(2)
 }
