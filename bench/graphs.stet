@@ -1,0 +1,99 @@
+// Families of problems, for the benchmark and the tests. A board's squares are numbered row by row.
+
+import hamilton { Edge, Problem }
+import random
+
+fn board(width: Int, height: Int, moves: [(Int, Int)]) -> Problem {
+  var edges = List<Edge>()
+  for y in 0..height {
+    for x in 0..width {
+      for (dx, dy) in moves {
+        if 0 <= x + dx < width and y + dy < height {
+          edges.push((y * width + x, (y + dy) * width + x + dx))
+        }
+      }
+    }
+  }
+
+  Problem { node_count: width * height, edges }
+}
+
+pub fn grid(width: Int, height: Int) -> Problem { board(width, height, [(1, 0), (0, 1)]) }
+
+pub fn knight(width: Int, height: Int) -> Problem {
+  board(width, height, [(1, 2), (-1, 2), (2, 1), (-2, 1)])
+}
+
+pub fn as_loop(problem: Problem) -> Problem { Problem { ..problem, is_loop: true } }
+
+// The numbers 1 to size, with an edge wherever two add up to a square.
+pub fn square_sums(size: Int) -> Problem {
+  var edges = List<Edge>()
+  for a in 1..=size {
+    for root in 2..=(2 * size).isqrt() {
+      if a < root * root - a <= size { edges.push((a - 1, root * root - a - 1)) }
+    }
+  }
+
+  Problem { node_count: size, edges }
+}
+
+// The generalized Petersen graph G(size, 2), which has a loop unless size % 6 == 5.
+pub fn petersen(size: Int) -> Problem {
+  var edges = List<Edge>()
+  for i in 0..size {
+    edges.extend([(i, (i + 1) % size), (i, size + i), (size + i, size + (i + 2) % size)])
+  }
+
+  Problem { node_count: 2 * size, edges, is_loop: true }
+}
+
+// A random loop, hidden among `extra` random edges.
+pub fn hidden_loop(size: Int, extra: Int, is_directed: Bool, seed: Int) -> Problem {
+  var rng = random.new(seed), tour = List.filled_by(size, node => node)
+  rng.shuffle(edit tour)
+  var edges = List.filled_by(size, at => (tour[at], tour[(at + 1) % size]))
+  for _ in 0..extra { edges.push((rng.below(size), rng.below(size))) }
+  rng.shuffle(edit edges)
+  Problem { node_count: size, edges, is_directed, is_loop: true }
+}
+
+// A random loop and a random pairing, which give each node at most three edges.
+pub fn cubic(size: Int, seed: Int) -> Problem {
+  var problem = hidden_loop(size, 0, false, seed)
+  var rng = random.stream(seed, 1), nodes = List.filled_by(size, node => node)
+  rng.shuffle(edit nodes)
+  for at in 0..size / 2 { problem.edges.push((nodes[2 * at], nodes[2 * at + 1])) }
+  rng.shuffle(edit problem.edges)
+  problem
+}
+
+// A square grid with the ends of a random path, and walls on a share of the edges off that path.
+pub fn maze(width: Int, wall_share: F64, seed: Int) -> Problem {
+  var rng = random.new(seed)
+  path = random_grid_path(width, edit rng)
+  used = Set.of(List.filled_by(path.size - 1, at => {
+    (min(path[at], path[at + 1]), max(path[at], path[at + 1]))
+  }))
+
+  open = grid(width, width)
+  banned = open.edges.filter(edge => not used.has(edge) and rng.chance(wall_share))
+  Problem { ..open, banned, start: path.first(), end: path.last() }
+}
+
+// Scrambles a zigzag, by joining an end to one of its neighbors and reversing what lay between.
+fn random_grid_path(width: Int, edit rng: random.Rng) -> List<Int> {
+  var path = List.filled_by(width * width, at => {
+    (x, y) = (at % width, at / width)
+    y * width + if y % 2 == 0 { x } else { width - 1 - x }
+  })
+
+  for _ in 0..20 * path.size {
+    if rng.chance(0.1) { path.reverse() }
+    (dx, dy) = [(1, 0), (-1, 0), (0, 1), (0, -1)][rng.below(4)]
+    (x, y) = (path[0] % width + dx, path[0] / width + dy)
+    if 0 <= x < width and path.find(y * width + x) is some(at) { path[..at].reverse() }
+  }
+
+  path
+}

@@ -1,0 +1,53 @@
+// Times the search on several families of problems. An argument picks those whose name contains it.
+
+import hamilton { Problem, Search }
+import ./graphs { as_loop, cubic, grid, hidden_loop, knight, maze, petersen, square_sums }
+
+const patience = 2s
+
+// Looks for `wanted` solutions to each of `count` problems, and prints how many were settled in
+// time.
+fn time(name: Str, count: Int, wanted: Int, make: fn(Int) -> Problem) {
+  if not Env.args().all(word => name.contains(word)) { return }
+
+  var settled = 0, steps = 0, total = 0s
+  for number in 0..count {
+    problem = make(number)
+    began = Clock.monotonic()
+    var search = Search(problem)
+    while search.found_count < wanted and not search.is_exhausted() {
+      if Clock.monotonic() - began > patience { break }
+      _ = search.next(100)
+    }
+
+    if search.found_count == wanted or search.is_exhausted() { settled += 1 }
+    steps += search.steps_taken
+    total += Clock.monotonic() - began
+  }
+
+  Console.print(
+    "{name.pad_end(40)} {settled}/{count} settled, each {steps / count} steps, {(total / count).ms()} ms"
+  )
+}
+
+fn main() {
+  time("grid loop, 100 by 100", 1, 1, _ => as_loop(grid(100, 100)))
+  time("grid loop, 300 by 300", 1, 1, _ => as_loop(grid(300, 300)))
+  time("grid path, 31 by 31", 5, 1, n => Problem { ..grid(31, 31), start: 94 * n })
+  time("knight loop, 8 to 80 wide", 10, 1, n => as_loop(knight(8 + 8 * n, 8 + 8 * n)))
+  time("knight path, 31 by 31", 5, 1, n => Problem { ..knight(31, 31), start: 94 * n })
+  time("square sums, 100 to 1,000", 10, 1, n => square_sums(100 + 100 * n))
+  time("cubic, 1,000", 10, 1, seed => cubic(1_000, seed))
+  time("cubic, 10,000", 5, 1, seed => cubic(10_000, seed))
+  time("hidden loop, 1,000", 10, 1, seed => hidden_loop(1_000, 1_000, false, seed))
+  time("hidden directed loop, 1,000", 10, 1, seed => hidden_loop(1_000, 2_000, true, seed))
+  time("maze uniqueness, 12 by 12", 10, 2, seed => maze(12, 0.1, seed))
+  time("maze uniqueness, 20 by 20", 10, 2, seed => maze(20, 0.2, seed))
+  time("maze uniqueness, 40 by 40", 10, 2, seed => maze(40, 0.3, seed))
+  time("open maze, 30 by 30", 10, 1, seed => maze(30, 0.0, seed))
+  time("all 9,862 knight loops, 6 by 6", 1, 10_000, _ => as_loop(knight(6, 6)))
+  time("all 301,384 grid loops, 9 by 6", 1, 400_000, _ => as_loop(grid(9, 6)))
+  time("no grid loop, 11 by 11", 1, 1, _ => as_loop(grid(11, 11)))
+  time("no knight loop, 4 by 10", 1, 1, _ => as_loop(knight(4, 10)))
+  time("no Petersen loop, 70", 1, 1, _ => petersen(35))
+}
