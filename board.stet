@@ -22,7 +22,7 @@ pub type Vertex {
 }
 
 // A kept link records the ends of the chain that it made, each beside the vertex that it replaced.
-type Change = dropped(Side) | kept(Side, Int, Int)
+pub type Change = dropped(Side) | kept(Side, Int, Int)
 
 pub type Board {
   pub readonly vertices: List<Vertex>,
@@ -33,7 +33,7 @@ pub type Board {
   slot_of: List<Int>,
   // How many links are still to be kept, which is also the number of chains.
   pub readonly chain_count: Int,
-  history: List<Change> = [],
+  pub readonly history: List<Change> = [],
   // The vertices that have lost a link since `deduce` last looked at them.
   suspects: List<Int>,
 }

@@ -3,19 +3,22 @@
 // Each guess keeps a link, and taking the guess back drops that link. The two branches have no loop
 // in common and leave none out, so every loop comes up exactly once.
 
+import ./balance { Balance }
 import ./board { Board, Side }
 import ./cuts { Cuts }
 import ./layout { Layout }
 
 type Guess { side: Side, mark: Size, tip: Int }
 
-// What a step found. After :complete, the board shows the loop until the next step.
-pub type Event = promising | dead_end | complete
+// What a step found. After :complete, the board shows the loop until the next step. After
+// :unfinished, the next step goes on examining the same board.
+pub type Event = unfinished | promising | dead_end | complete
 
 pub type Engine {
   pub readonly board: Board,
   // A vertex of the chain that the guesses extend.
   tip: Int,
+  balance: Balance,
   cuts: Cuts,
   guesses: List<Guess> = [],
   must_backtrack: Bool = false,
@@ -23,7 +26,8 @@ pub type Engine {
 
 pub fn Engine.new(take board: Board, layout: Layout) -> Engine {
   cuts = Cuts(board.vertices.size, layout.is_split)
-  Engine { board, tip: layout.anchor(), cuts }
+  balance = Balance(board.vertices.size)
+  Engine { board, tip: layout.anchor(), balance, cuts }
 }
 
 // Whether every branch has been followed to its end.
@@ -34,7 +38,7 @@ pub fn Engine.step(edit self) -> Event {
 
   if @must_backtrack { @backtrack() }
   event = @examine()
-  @must_backtrack = event is not :promising
+  @must_backtrack = event is :dead_end | :complete
   if event is :promising { @guess() }
   event
 }
@@ -42,6 +46,12 @@ pub fn Engine.step(edit self) -> Event {
 fn Engine.examine(edit self) -> Event {
   if not @board.deduce() { return :dead_end }
   if @board.is_complete() { return :complete }
+  match @balance.mend(@board) {
+    :unbalanced => return :dead_end
+    :unfinished => return :unfinished
+    :balanced => {}
+  }
+
   @tip = @board.chain_end(@tip)
   if @cuts.allow(@board, @tip) { :promising } else { :dead_end }
 }
@@ -49,6 +59,7 @@ fn Engine.examine(edit self) -> Event {
 fn Engine.backtrack(edit self) {
   guess = @guesses.pop() else panic("an engine that isn't exhausted has a guess to take back")
   @board.undo_to(guess.mark)
+  @balance.undo_to(guess.mark)
   @board.drop(guess.side)
   @tip = guess.tip
 }

@@ -1,0 +1,166 @@
+// Recognizes boards on which the vertices can't all get two links, even from separate loops. One
+// example is a checkerboard with more black squares than white, or just a corner of one.
+//
+// A loop would let each vertex send a token along both of its links, and so receive two. This looks
+// for any way to send tokens like that, as a bipartite matching, and mends it as the board changes.
+// Undoing a change only allows more ways, so nothing here needs undoing.
+
+import ./board { Board, Side, opposite }
+
+// The sides that a vertex sends tokens from, or that it receives them from.
+type Pair { sides: [Side; 2] = [0, 0], size: Int = 0 }
+
+fn Pair.items(self) -> [Side] { @sides[..@size] }
+
+fn Pair.add(edit self, side: Side) {
+  @sides[@size] = side
+  @size += 1
+}
+
+fn Pair.remove(edit self, side: Side) {
+  if @sides[0] == side { @sides[0] = @sides[1] }
+  @size -= 1
+}
+
+// A vertex that could give up the token on `given_up`, to make room for the one that an earlier
+// sender would put on `offered`.
+type Sender { vertex: Int, earlier: Int = 0, offered: Side = 0, given_up: Side = 0 }
+
+pub type Verdict = balanced | unfinished | unbalanced
+
+pub type Balance {
+  sent: List<Pair>,
+  received: List<Pair>,
+  // Each vertex that has a token yet to send, and perhaps some that no longer do.
+  unsent: List<Int>,
+  // How much of the board's history the tokens reflect.
+  synced: Size = 0,
+  // Scratch space for `send_from`.
+  senders: List<Sender> = [],
+  is_sender: List<Bool>,
+}
+
+pub fn Balance.new(vertex_count: Size) -> Balance {
+  Balance {
+    sent: List.filled(vertex_count, Pair {}),
+    received: List.filled(vertex_count, Pair {}),
+    unsent: List.filled_by(vertex_count, vertex => vertex).reversed(),
+    is_sender: List.filled(vertex_count, false),
+  }
+}
+
+fn Balance.carries(self, board: Board, side: Side) -> Bool {
+  @sent[board.source(side)].items().has(side)
+}
+
+// Call this whenever the board is undone.
+pub fn Balance.undo_to(edit self, mark: Size) { @synced = min(@synced, mark) }
+
+// Stops short after a few passes over the board, so that no step takes long. Call it again to go
+// on.
+pub fn Balance.mend(edit self, board: Board) -> Verdict {
+  @sync(board)
+  var work = 0
+  while @unsent.last() is some(vertex) {
+    if @sent[vertex].size == 2 {
+      @unsent.pop()
+      continue
+    }
+
+    if work > 4 * @sent.size { return :unfinished }
+    if not @send_from(board, vertex) { return :unbalanced }
+    work += @senders.size
+  }
+
+  :balanced
+}
+
+// Takes tokens off dropped links, and then puts them on kept ones, from where they never move.
+fn Balance.sync(edit self, board: Board) {
+  changes = board.history[@synced..]
+  for change in changes {
+    :dropped(side) = change else continue
+    for each_side in [side, opposite(side)] {
+      if @carries(board, each_side) { @recall(board, each_side) }
+    }
+  }
+
+  for change in changes {
+    :kept(side, _, _) = change else continue
+    @force(board, side)
+    @force(board, opposite(side))
+  }
+
+  @synced = board.mark()
+}
+
+fn Balance.force(edit self, board: Board, side: Side) {
+  if @carries(board, side) { return }
+  @make_room(board, @sent[board.source(side)])
+  @make_room(board, @received[board.target(side)])
+  @send(board, side)
+}
+
+fn Balance.make_room(edit self, board: Board, pair: Pair) {
+  if pair.size < 2 { return }
+  @recall(board, if board.is_open(pair.sides[0]) { pair.sides[0] } else { pair.sides[1] })
+}
+
+fn Balance.send(edit self, board: Board, side: Side) {
+  @sent[board.source(side)].add(side)
+  @received[board.target(side)].add(side)
+}
+
+fn Balance.unsend(edit self, board: Board, side: Side) {
+  @sent[board.source(side)].remove(side)
+  @received[board.target(side)].remove(side)
+}
+
+fn Balance.recall(edit self, board: Board, side: Side) {
+  @unsend(board, side)
+  @unsent.push(board.source(side))
+}
+
+// Searches breadth first for a series of trades that lets a vertex send one more token.
+fn Balance.send_from(edit self, board: Board, vertex: Int) -> Bool {
+  for sender in @senders { @is_sender[sender.vertex] = false }
+  @senders.clear()
+  @senders.push(Sender { vertex })
+  @is_sender[vertex] = true
+
+  var at = 0
+  while at < @senders.size {
+    for offered in board.open_sides(@senders[at].vertex) {
+      if @carries(board, offered) { continue }
+      rivals = @received[board.target(offered)]
+      if rivals.size < 2 {
+        @shift(board, at, offered)
+        return true
+      }
+
+      for given_up in rivals.items() {
+        rival = board.source(given_up)
+        if @is_sender[rival] or not board.is_open(given_up) { continue }
+        @is_sender[rival] = true
+        @senders.push(Sender { vertex: rival, earlier: at, offered, given_up })
+      }
+    }
+
+    at += 1
+  }
+
+  false
+}
+
+// Makes the trades that lead to senders[last], which can send on a side that nobody has to give up.
+fn Balance.shift(edit self, board: Board, last: Int, free: Side) {
+  var at = last, side = free
+  while at > 0 {
+    sender = @senders[at]
+    @unsend(board, sender.given_up)
+    @send(board, side)
+    (at, side) = (sender.earlier, sender.offered)
+  }
+
+  @send(board, side)
+}
