@@ -49,7 +49,7 @@ pub fn Balance.new(vertex_count: Size) -> Balance {
   }
 }
 
-fn Balance.carries(self, board: Board, side: Side) -> Bool {
+pub fn Balance.carries(self, board: Board, side: Side) -> Bool {
   @sent[board.source(side)].items().has(side)
 }
 

@@ -1,18 +1,24 @@
 // A depth-first search over a board, which runs one step at a time.
 //
-// Each guess keeps a link, and taking the guess back drops that link. The two branches have no loop
-// in common and leave none out, so every loop comes up exactly once.
+// Each guess keeps a link, and refuting the guess drops that link. The two branches have no loop in
+// common and leave none out, so every loop comes up exactly once.
+//
+// The checks for balance and cuts can read the whole board, so making them after every guess would
+// take quadratic time. While they keep passing, the search takes longer strides between them. When
+// a stride meets a dead end, it's walked again in shorter ones, to find the guess that's at fault.
 
 import ./balance { Balance }
-import ./board { Board, Side }
+import ./board { Board, Side, opposite }
 import ./cuts { Cuts }
 import ./layout { Layout }
 
 type Guess { side: Side, mark: Size, tip: Int }
 
-// What a step found. After :complete, the board shows the loop until the next step. After
-// :unfinished, the next step goes on examining the same board.
-pub type Event = unfinished | promising | dead_end | complete
+// What a step found. After :dead_end or :complete, the board shows it until the next step.
+pub type Event = ongoing | dead_end | complete
+
+// What the next step begins by doing.
+type Plan = examine | guess | retrace | refute
 
 pub type Engine {
   pub readonly board: Board,
@@ -21,7 +27,19 @@ pub type Engine {
   balance: Balance,
   cuts: Cuts,
   guesses: List<Guess> = [],
-  must_backtrack: Bool = false,
+  plan: Plan = :examine,
+  pace: Pace = Pace {},
+}
+
+// `unchecked` counts the guesses since the last check or refutation, which have led to no solution.
+type Pace { stride: Int = 1, unchecked: Int = 0, passes: Int = 0 }
+
+fn Pace.is_check_due(self) -> Bool { @stride == 1 or @unchecked >= @stride }
+
+fn Pace.pass(edit self) {
+  @unchecked = 0
+  @passes += 1
+  if @passes % 2 == 0 { @stride *= 2 }
 }
 
 pub fn Engine.new(take board: Board, layout: Layout) -> Engine {
@@ -31,43 +49,80 @@ pub fn Engine.new(take board: Board, layout: Layout) -> Engine {
 }
 
 // Whether every branch has been followed to its end.
-pub fn Engine.is_exhausted(self) -> Bool { @must_backtrack and @guesses.is_empty() }
+pub fn Engine.is_exhausted(self) -> Bool { @plan is :refute and @guesses.is_empty() }
 
 pub fn Engine.step(edit self) -> Event {
   require not @is_exhausted()
 
-  if @must_backtrack { @backtrack() }
-  event = @examine()
-  @must_backtrack = event is :dead_end | :complete
-  if event is :promising { @guess() }
-  event
+  match @plan {
+    :examine => {}
+    :guess => @guess()
+    :retrace => @retrace()
+    :refute => @refute()
+  }
+
+  @examine()
 }
 
+// Deduces what it can from the board, and plans the next step.
 fn Engine.examine(edit self) -> Event {
-  if not @board.deduce() { return :dead_end }
-  if @board.is_complete() { return :complete }
-  match @balance.mend(@board) {
-    :unbalanced => return :dead_end
-    :unfinished => return :unfinished
-    :balanced => {}
+  if not @board.deduce() { return @meet_dead_end() }
+  if @board.is_complete() {
+    @plan = :refute
+    return :complete
   }
 
   @tip = @board.chain_end(@tip)
-  if @cuts.allow(@board, @tip) { :promising } else { :dead_end }
+  @plan = :guess
+  if not @pace.is_check_due() { return :ongoing }
+
+  match @balance.mend(@board) {
+    :unfinished => @plan = :examine
+    :balanced if @cuts.allow(@board, @tip) => @pace.pass()
+    :balanced | :unbalanced => return @meet_dead_end()
+  }
+
+  :ongoing
 }
 
-fn Engine.backtrack(edit self) {
-  guess = @guesses.pop() else panic("an engine that isn't exhausted has a guess to take back")
-  @board.undo_to(guess.mark)
-  @balance.undo_to(guess.mark)
-  @board.drop(guess.side)
-  @tip = guess.tip
+fn Engine.meet_dead_end(edit self) -> Event {
+  @plan = if @pace.unchecked > 1 { :retrace } else { :refute }
+  :dead_end
 }
 
 // Extends the chain to the neighbor that has the fewest other ways in, as Warnsdorff's rule does.
+// A tie goes to the link that the balance already counts on.
 fn Engine.guess(edit self) {
-  side = @board.open_sides(@tip).min_by(side => @board.vertices[@board.target(side)].open_count)
-    else panic("after deduction, each end of a chain has open links")
+  best = @board.open_sides(@tip).min_by(side => {
+    tokens = Int(@balance.carries(@board, side)) + Int(@balance.carries(@board, opposite(side)))
+    (@board.vertices[@board.target(side)].open_count, -tokens)
+  })
+
+  side = best else panic("after deduction, each end of a chain has open links")
   @guesses.push(Guess { side, mark: @board.mark(), tip: @tip })
+  @pace.unchecked += 1
   @board.keep(side)
+}
+
+// Withdraws the unchecked guesses without ruling anything out, and sets off again at half the
+// stride.
+fn Engine.retrace(edit self) {
+  _ = @withdraw(@pace.unchecked)
+  @pace = Pace { stride: @pace.unchecked / 2 }
+  @guess()
+}
+
+fn Engine.refute(edit self) {
+  @board.drop(@withdraw(1))
+  @pace = Pace {}
+}
+
+// Undoes the latest guesses, and returns the link that the earliest of them had kept.
+fn Engine.withdraw(edit self, count: Int) -> Side {
+  earliest = @guesses[@guesses.size - count]
+  @guesses.truncate(@guesses.size - count)
+  @board.undo_to(earliest.mark)
+  @balance.undo_to(earliest.mark)
+  @tip = earliest.tip
+  earliest.side
 }
