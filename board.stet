@@ -158,11 +158,17 @@ pub fn Board.deduce(edit self) -> Bool {
       @keep(@open_sides(vertex)[0])
     }
 
-    if @vertices[vertex].open_count < @vertices[vertex].need { return false }
+    if @vertices[vertex].open_count < @vertices[vertex].need {
+      @suspects.push(vertex)
+      return false
+    }
   }
 
   true
 }
+
+// Right after `deduce`, returns the vertex that it found to have too few links, if any.
+pub fn Board.starved_vertex(self) -> Int? { try @suspects.last() }
 
 // Returns a point to undo to. Take it only once `deduce` has returned true.
 pub fn Board.mark(self) -> Size { @history.size }

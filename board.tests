@@ -23,7 +23,7 @@ test "a vertex with two links forces both, which can settle the whole loop" {
 
 test "a vertex with one link is a dead end" {
   var board = Board(4, [(0, 1), (1, 2), (2, 0), (2, 3)])
-  expect not board.deduce()
+  expect not board.deduce() and board.starved_vertex() == 3
 }
 
 test "two separate triangles aren't taken for a loop" {

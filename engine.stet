@@ -10,6 +10,7 @@
 import ./balance { Balance }
 import ./board { Board, Side, opposite }
 import ./cuts { Cuts }
+import ./hot_spots { HotSpots }
 import ./layout { Layout }
 
 type Guess { side: Side, mark: Size, tip: Int }
@@ -22,10 +23,11 @@ type Plan = examine | guess | retrace | refute
 
 pub type Engine {
   pub readonly board: Board,
-  // A vertex of the chain that the guesses extend.
+  // A vertex of the chain that the guesses extend, when no hot spot is open.
   tip: Int,
   balance: Balance,
   cuts: Cuts,
+  hot_spots: HotSpots = HotSpots(),
   guesses: List<Guess> = [],
   plan: Plan = :examine,
   pace: Pace = Pace {},
@@ -87,13 +89,24 @@ fn Engine.examine(edit self) -> Event {
 
 fn Engine.meet_dead_end(edit self) -> Event {
   @plan = if @pace.unchecked > 1 { :retrace } else { :refute }
+  if @plan is :refute { @lay_blame() }
   :dead_end
 }
 
-// Extends the chain to the neighbor that has the fewest other ways in, as Warnsdorff's rule does.
-// A tie goes to the link that the balance already counts on.
+fn Engine.lay_blame(edit self) {
+  @hot_spots.cool()
+  if @board.starved_vertex() is some(vertex) { @hot_spots.blame(vertex) }
+  if @guesses.last() is some(latest) {
+    @hot_spots.blame(@board.source(latest.side))
+    @hot_spots.blame(@board.target(latest.side))
+  }
+}
+
+// Links a vertex to the neighbor that has the fewest other ways in, as Warnsdorff's rule does. A
+// tie goes to the link that the balance already counts on.
 fn Engine.guess(edit self) {
-  best = @board.open_sides(@tip).min_by(side => {
+  vertex = @hot_spots.hottest(spot => @board.vertices[spot].need > 0) else @tip
+  best = @board.open_sides(vertex).min_by(side => {
     tokens = Int(@balance.carries(@board, side)) + Int(@balance.carries(@board, opposite(side)))
     (@board.vertices[@board.target(side)].open_count, -tokens)
   })

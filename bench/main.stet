@@ -3,7 +3,7 @@
 import hamilton { Problem, Search }
 import ./graphs { as_loop, cubic, grid, hidden_loop, knight, maze, petersen, square_sums }
 
-const patience = 2s
+const patience = 30s
 
 // Looks for `wanted` solutions to each of `count` problems, and prints how many were settled in
 // time.
@@ -33,6 +33,8 @@ fn time(name: Str, count: Int, wanted: Int, make: fn(Int) -> Problem) {
 fn main() {
   time("grid loop, 100 by 100", 1, 1, _ => as_loop(grid(100, 100)))
   time("grid loop, 300 by 300", 1, 1, _ => as_loop(grid(300, 300)))
+  time("grid loop, 1,000 by 1,000", 1, 1, _ => as_loop(grid(1_000, 1_000)))
+  time("grid path, 1,000 by 1,000", 1, 1, _ => grid(1_000, 1_000))
   time("grid path, 31 by 31", 5, 1, n => Problem { ..grid(31, 31), start: 94 * n })
   time("knight loop, 8 to 80 wide", 10, 1, n => as_loop(knight(8 + 8 * n, 8 + 8 * n)))
   time("knight path, 31 by 31", 5, 1, n => Problem { ..knight(31, 31), start: 94 * n })
@@ -44,6 +46,7 @@ fn main() {
   time("maze uniqueness, 12 by 12", 10, 2, seed => maze(12, 0.1, seed))
   time("maze uniqueness, 20 by 20", 10, 2, seed => maze(20, 0.2, seed))
   time("maze uniqueness, 40 by 40", 10, 2, seed => maze(40, 0.3, seed))
+  time("maze uniqueness, 60 by 60", 10, 2, seed => maze(60, 0.3, seed))
   time("open maze, 30 by 30", 10, 1, seed => maze(30, 0.0, seed))
   time("all 9,862 knight loops, 6 by 6", 1, 10_000, _ => as_loop(knight(6, 6)))
   time("all 301,384 grid loops, 9 by 6", 1, 400_000, _ => as_loop(grid(9, 6)))

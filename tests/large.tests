@@ -18,6 +18,11 @@ test "large problems are solved in a few steps for each node" {
   expect search.next(3 * problem.node_count) is :found(_)
 }
 
+test "a maze's uniqueness is settled without retrying the same corner" {
+  var search = Search(maze(20, 0.2, each(0..10)))
+  expect search.uniqueness(10_000) is :unique(_) | :several(_, _)
+}
+
 test "a long chain needs no deep recursion" {
   var search = Search(as_loop(grid(2, 50_000)))
   expect search.uniqueness(10) is :unique(_)
