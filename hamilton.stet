@@ -7,6 +7,7 @@ pub module
 
 import ./engine { Engine }
 import ./layout { Layout }
+import ./partial { Progress }
 import ./problem as problems
 import ./solution { is_solution, solves }
 
@@ -39,6 +40,7 @@ pub type Search {
   // `uniqueness` can find solutions before `next` is asked for them, but never more than two.
   first_two: List<List<Int>> = [],
   returned_count: Size = 0,
+  progress: Progress = Progress(),
   layout: Layout,
   // This is none if the problem's own rules contradict each other.
   engine: Engine?,
@@ -109,6 +111,18 @@ pub fn Search.uniqueness(edit self, budget: Size) -> Uniqueness {
   }
 }
 
+// Returns a solution if one has been found, and otherwise the longest partial path found so far,
+// which needn't be the longest that exists. It's never shorter than the last call's.
+//
+// The path repeats no node, uses no banned edge, begins at `start`, doesn't go on past `end`, and
+// passes through no node without taking that node's required edges.
+pub fn Search.longest_partial(edit self) -> List<Int> {
+  if @first_two.first() is some(order) { return order }
+
+  if @engine is some(engine) { @progress.observe(@problem, @layout, engine.board) }
+  @progress.longest_path(@problem)
+}
+
 // Returns a new solution, or none if the budget or the search runs out first.
 fn Search.find(edit self, budget: Size) -> List<Int>? {
   claim if result is some(order) { is_solution(@problem, order) }
@@ -122,7 +136,12 @@ fn Search.find(edit self, budget: Size) -> List<Int>? {
 
     if engine.is_exhausted() { break }
     @steps_taken += 1
-    if engine.step() is not :complete { continue }
+    event = engine.step()
+    if event is :dead_end and @found_count == 0 and @progress.is_deepest(engine.board) {
+      @progress.observe(@problem, @layout, engine.board)
+    }
+
+    if event is not :complete { continue }
 
     order = @layout.read(@problem, engine.board)
     if not solves(@problem, order) { panic("the search reached an order that isn't a solution") }

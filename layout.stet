@@ -98,6 +98,25 @@ pub fn Layout.read(self, problem: Problem, board: Board) -> List<Int> {
   others
 }
 
+// Returns the longest stretch of an unfinished board that's a partial path.
+pub fn Layout.longest_stretch(self, problem: Problem, board: Board) -> List<Int> {
+  var longest = List<Int>()
+  for end in 0..board.vertices.size {
+    [partner] = board.partners(end) else continue
+    if @is_split and end % 2 == 1 { continue }
+
+    nodes = @nodes_among([end] + board.walk(end, partner))
+    for piece in nodes.split_where(node => @has_hub and node == @origin) {
+      first = if problem.start is some(start) { piece.find(start) else continue } else { 0 }
+      if piece.size - first > longest.size and piece.first() != problem.end {
+        longest = piece[first..].list()
+      }
+    }
+  }
+
+  longest
+}
+
 fn Layout.nodes_among(self, take vertices: List<Int>) -> List<Int> {
   if not @is_split { return vertices }
   vertices.filter_map(vertex => if vertex % 2 == 0 { vertex / 2 } else { none })

@@ -1,0 +1,92 @@
+import hamilton { Edge, Problem, Search }
+import random
+import /bench/graphs { as_loop, grid, knight, maze }
+import ./model { can_move, lists, random_problem }
+
+fn expect_walkable(problem: Problem, path: [Int]) {
+  expect not path.is_empty() and Set.of(path).size == path.size
+  expect path.all(node => 0 <= node < problem.node_count)
+  expect problem.start is none or path.first() == problem.start
+  expect path[..path.size - 1].all(node => problem.end != node)
+
+  moves = List.filled_by(path.size - 1, at => (path[at], path[at + 1]))
+  expect moves.all(((from, to)) => can_move(problem, from, to))
+  if moves.is_empty() { return }
+
+  // A required edge that wasn't taken has to be one that could still be added at an open end.
+  for (from, to) in problem.required {
+    if lists(problem, moves, from, to) { continue }
+    open_head: Int? = if problem.is_loop or problem.start is none { path.first() } else { none }
+    open_tail: Int? = if path.last() != problem.end { path.last() } else { none }
+    expect not path.has(from)
+      or open_tail == from
+      or (not problem.is_directed and open_head == from)
+    expect not path.has(to) or open_head == to or (not problem.is_directed and open_tail == to)
+  }
+}
+
+test "at every pause, the partial path keeps the rules and is no shorter than before" (seed: u32) {
+  var rng = random.new(seed)
+  for _ in 0..20 {
+    problem = random_problem(edit rng, 16)
+    var search = Search(problem), size = 0, is_over = false
+    loop {
+      path = search.longest_partial()
+      expect_walkable(problem, path)
+      expect path.size >= size
+      size = path.size
+      if is_over { break }
+      is_over = search.next(1) is not :paused
+    }
+
+    if search.found_count > 0 { expect size == problem.node_count }
+  }
+}
+
+fn partial_of_impossible(problem: Problem) -> List<Int> {
+  var search = Search(problem)
+  expect search.next(10_000) == :impossible
+  path = search.longest_partial()
+  expect_walkable(problem, path)
+  path
+}
+
+test "a problem that's ruled out at once still gets a long path" {
+  expect partial_of_impossible(as_loop(grid(9, 9))).size == 81
+  expect partial_of_impossible(as_loop(knight(5, 5))).size == 25
+  expect partial_of_impossible(Problem { ..grid(9, 9), start: 1 }).size >= 75
+}
+
+test "the path is in the larger part of a graph that's in pieces, and passes by a spur" {
+  edges: List<Edge> = [(0, 1), (2, 3), (3, 4), (4, 5), (5, 6), (6, 7), (4, 8)]
+  expect partial_of_impossible(Problem { node_count: 10, edges }).sorted() == [2, 3, 4, 5, 6, 7]
+}
+
+test "the path takes a required edge even where that cuts it short" {
+  edges: List<Edge> = [(0, 1), (1, 2), (2, 3), (3, 4), (1, 5)]
+  problem = Problem { node_count: 6, edges, start: 0, is_directed: each(false, true) }
+  expect partial_of_impossible(problem) == [0, 1, 2, 3, 4]
+  expect partial_of_impossible(Problem { ..problem, required: [(1, 5)] }) == [0, 1, 5]
+  expect partial_of_impossible(Problem { ..problem, end: 3 }) == [0, 1, 2, 3]
+}
+
+test "searching further finds a longer path than the one on offer at first" {
+  problem = maze(40, 0.3, 1)
+  var fresh = Search(problem), search = Search(problem)
+  expect search.next(300) == :paused
+  path = search.longest_partial()
+  expect_walkable(problem, path)
+  expect path.size > fresh.longest_partial().size
+}
+
+test "a node with a great many required edges doesn't take quadratic time" {
+  inward = List.filled_by(50_000, at => (at + 1, 0))
+  edges = inward + inward.map(((from, to)) => (to, from))
+  var search = Search(Problem { node_count: 50_001, edges, is_directed: true, required: inward })
+  expect search.next(0) == :impossible and search.longest_partial().size <= 2
+}
+
+test "a graph without nodes has an empty partial path" {
+  var search = Search(Problem { node_count: 0, edges: [], is_loop: each(false, true) })
+  expect search.longest_partial().is_empty()
+}
