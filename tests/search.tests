@@ -1,5 +1,6 @@
 import hamilton { Edge, Outcome, Problem, Search }
 import random
+import /bench/graphs { hidden_loop, maze }
 import ./model { all_solutions, normalized, random_problem }
 
 // Runs a search to its end, `budget` steps at a time, and checks the way that it ends.
@@ -52,6 +53,28 @@ test "so does every graph of up to five nodes, or four if it's directed" {
     expect_model_agrees(Problem { ..problem, end: 0 })
     expect_model_agrees(Problem { ..problem, start: 1, end: 0 })
   }
+}
+
+test "so do larger sparse problems, where the search takes strides and retraces them" (seed: u32) {
+  set_time_limit(120s)
+  var rng = random.new(seed)
+  var problem = hidden_loop(12 + rng.below(7), 8 + rng.below(8), rng.chance(0.5), seed)
+  problem.is_loop = rng.chance(0.5)
+  if rng.chance(0.5) { problem.start = rng.below(problem.node_count) }
+  if not problem.is_loop and rng.chance(0.5) { problem.end = rng.below(problem.node_count) }
+  expect_model_agrees(problem)
+}
+
+test "requiring an edge and banning it share a maze's solutions between them" (seed: u32) {
+  set_time_limit(120s)
+  var rng = random.new(seed)
+  problem = maze(8, 0.3, seed)
+  edge = problem.edges[rng.below(problem.edges.size)]
+  using = drain(Problem { ..problem, required: [edge] })
+  avoiding = drain(Problem { ..problem, banned: problem.banned + [edge] })
+  all = drain(problem)
+  expect not all.is_empty() and Set.of(all).size == all.size
+  expect (using + avoiding).sorted() == all.sorted()
 }
 
 test "pausing changes neither the solutions nor their order" (seed: u32) {
