@@ -101,9 +101,9 @@ fn Balance.force(edit self, board: Board, side: Side) {
   @send(board, side)
 }
 
+// Either token may go. If the vertex had another kept link, its open ones would have been dropped.
 fn Balance.make_room(edit self, board: Board, pair: Pair) {
-  if pair.size < 2 { return }
-  @recall(board, if board.is_open(pair.sides[0]) { pair.sides[0] } else { pair.sides[1] })
+  if pair.size == 2 { @recall(board, pair.sides[0]) }
 }
 
 fn Balance.send(edit self, board: Board, side: Side) {
