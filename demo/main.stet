@@ -1,6 +1,6 @@
 // Makes a puzzle with exactly one solution, and then shows how far one gets in a hopeless one.
 
-import hamilton { Edge, Problem, Search }
+import hamilton { Edge, Problem, Search, Uniqueness }
 
 const width = 5
 
@@ -15,15 +15,19 @@ fn board() -> Problem {
   Problem { node_count: width * width, edges }
 }
 
+fn decide(puzzle: Problem) -> Uniqueness {
+  var search = Search(puzzle)
+  loop {
+    // A real program could show its progress between these calls, or give up.
+    verdict = search.uniqueness(1_000)
+    if verdict is not :undecided(_) { return verdict }
+  }
+}
+
 // Puts up walls until the puzzle has only one solution, and returns that.
 fn make_unique(edit puzzle: Problem) -> List<Int>? {
   loop {
-    var search = Search(puzzle)
-
-    // A real program could show its progress between these calls, or give up.
-    var verdict = search.uniqueness(1_000)
-    while verdict is :undecided(_) { verdict = search.uniqueness(1_000) }
-
+    verdict = decide(puzzle)
     if verdict is :unique(path) { return path }
     :several(first, second) = verdict else return none
     wall = moves(first).first_where(move => not has_edge(moves(second), move))
