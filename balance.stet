@@ -67,9 +67,8 @@ pub fn Balance.mend(edit self, board: Board) -> Verdict {
       continue
     }
 
-    if work > 4 * @sent.size { return :unfinished }
-    if not @send_from(board, vertex) { return :unbalanced }
-    work += @senders.size
+    if work > 4 * board.side_count() { return :unfinished }
+    if not @send_from(board, vertex, edit work) { return :unbalanced }
   }
 
   :balanced
@@ -121,8 +120,9 @@ fn Balance.recall(edit self, board: Board, side: Side) {
   @unsent.push(board.source(side))
 }
 
-// Searches breadth first for a series of trades that lets a vertex send one more token.
-fn Balance.send_from(edit self, board: Board, vertex: Int) -> Bool {
+// Searches breadth first for a series of trades that lets a vertex send one more token. It adds
+// the number of sides that it looks at to `work`.
+fn Balance.send_from(edit self, board: Board, vertex: Int, edit work: Int) -> Bool {
   for sender in @senders { @is_sender[sender.vertex] = false }
   @senders.clear()
   @senders.push(Sender { vertex })
@@ -131,6 +131,7 @@ fn Balance.send_from(edit self, board: Board, vertex: Int) -> Bool {
   var at = 0
   while at < @senders.size {
     for offered in board.open_sides(@senders[at].vertex) {
+      work += 1
       if @carries(board, offered) { continue }
       rivals = @received[board.target(offered)]
       if rivals.size < 2 {

@@ -60,6 +60,8 @@ pub fn Board.new(vertex_count: Size, links: [(Int, Int)]) -> Board {
 
 pub fn Board.is_complete(self) -> Bool { @chain_count == 0 }
 
+pub fn Board.side_count(self) -> Size { @owners.size }
+
 pub fn Board.source(self, side: Side) -> Int { @owners[side] }
 
 pub fn Board.target(self, side: Side) -> Int { @owners[opposite(side)] }
