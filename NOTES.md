@@ -17,3 +17,17 @@
 5. Running out of budget is never reported as impossibility, and pausing changes no solution.
 6. A partial path is one that I could really walk: it repeats no node, uses no banned edge, begins at
    my start, doesn't go on past my end, and passes through no node without taking its required edges.
+
+## Other rules that a user would notice
+- Rules that contradict each other make a problem impossible, and aren't an error. Examples are an
+  edge that's both required and banned, and a path of several nodes whose start is its end.
+- Banning an edge that isn't in the graph does nothing, and an edge that's listed twice counts once.
+- An edge from a node to itself is only ever used by the loop of a one-node graph, which needs it.
+- Two nodes have a loop only in a directed graph, with an edge each way.
+- A graph with no nodes has one path, which is empty, and no loop.
+- A loop is written from `start`, or else from node 0, and doesn't repeat that node at its end. An
+  undirected one sets off toward the lower of that node's two neighbors on it.
+- An undirected path with neither endpoint given is written from its lower end.
+- The same problem always gives its solutions in the same order, whatever the budgets.
+- A partial path never gets shorter from one call to the next. It needn't reach `end`, and if no
+  move from `start` keeps the rules, it's just that node.

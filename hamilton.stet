@@ -1,7 +1,8 @@
 // Searches a sparse graph for a path or a loop that visits every node exactly once.
 //
-// A search runs for a budget of steps, and can be resumed with another. A step is one guess or one
-// retraction, with all that can be deduced from it.
+// A search runs for a budget of steps, and can be resumed with another. A step makes or takes back
+// a guess, and deduces what follows, in time that's at worst about proportional to the graph's
+// size.
 
 pub module
 
@@ -12,6 +13,8 @@ import ./problem as problems
 import ./solution { is_solution, solves }
 
 pub type Edge = problems.Edge
+
+// A graph whose nodes are the numbers in 0..node_count, and the rules that a solution has to keep.
 pub type Problem = problems.Problem
 pub type ProblemError = problems.ProblemError
 
@@ -36,6 +39,7 @@ pub type Uniqueness =
 pub type Search {
   pub readonly problem: Problem,
   pub readonly steps_taken: Int = 0,
+  // This includes solutions that `uniqueness` has found and `next` hasn't yet returned.
   pub readonly found_count: Size = 0,
   // `uniqueness` can find solutions before `next` is asked for them, but never more than two.
   first_two: List<List<Int>> = [],
