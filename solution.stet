@@ -66,10 +66,6 @@ fn places_in(node_count: Size, order: [Int]) -> List<Int>? {
   if order.size != node_count { return none }
   var places = List.filled(node_count, -1)
   for at, node in order {
-    invariant places.size == node_count
-    invariant every i in 0..at { 0 <= order[i] < node_count and places[order[i]] == i }
-    invariant every n, place in places { place == -1 or (0 <= place < at and order[place] == n) }
-
     if not 0 <= node < node_count or places[node] != -1 { return none }
     places[node] = at
   }
@@ -102,7 +98,6 @@ fn follows_edges(problem: Problem, order: [Int], places: [Int]) -> Bool {
 
   var has_edge = List.filled(order.size, false)
   for done, (from, to) in problem.edges {
-    invariant has_edge.size == order.size
     invariant every at in 0..order.size {
       has_edge[at] == any edge in problem.edges[..done] { is_move(problem, order, at, edge) }
     }
