@@ -4,14 +4,35 @@
 import ./problem { Edge, Problem }
 
 pub spec fn is_solution(problem: Problem, order: [Int]) -> Bool {
+  is_route(problem, order) and is_standard(problem, order)
+}
+
+// Whether an order keeps all of the problem's rules, however it's rotated or reversed.
+pub spec fn is_route(problem: Problem, order: [Int]) -> Bool {
+  opaque
+
   visits_each_once(problem.node_count, order)
+    // A loop has a move, and doesn't come back along the edge that it left by.
+    and (not problem.is_loop or (order.size > 0 and (order.size != 2 or problem.is_directed)))
     and (every at in 0..move_count(problem, order) {
       any edge in problem.edges { is_move(problem, order, at, edge) }
     })
     and (every edge in problem.required { is_used(problem, order, edge) })
     and (every edge in problem.banned { not is_used(problem, order, edge) })
-    and (problem.start is none or order.first() == problem.start)
-    and (problem.end is none or order.last() == problem.end)
+    and (problem.is_loop or problem.start is none or order.first() == problem.start)
+    and (problem.is_loop or problem.end is none or order.last() == problem.end)
+}
+
+// Whether a route is written in the one way that NOTES.md allows.
+pub spec fn is_standard(problem: Problem, order: [Int]) -> Bool {
+  if order.size == 0 { return true }
+  last = order[order.size - 1]
+  if problem.is_loop {
+    order[0] == (problem.start else 0)
+      and (problem.is_directed or order.size < 3 or order[1] < last)
+  } else {
+    problem.is_directed or problem.start is not none or problem.end is not none or order[0] <= last
+  }
 }
 
 pub spec fn visits_each_once(node_count: Int, order: [Int]) -> Bool {
@@ -24,19 +45,19 @@ pub spec fn visits_each_once(node_count: Int, order: [Int]) -> Bool {
 }
 
 // A loop has one more move than a path, which leads back to its first node.
-spec fn move_count(problem: Problem, order: [Int]) -> Int {
+pub spec fn move_count(problem: Problem, order: [Int]) -> Int {
   if problem.is_loop { order.size } else { order.size - 1 }
 }
 
 // Whether the move that leaves order[at] goes along this edge.
-spec fn is_move(problem: Problem, order: [Int], at: Int, edge: Edge) -> Bool {
+pub spec fn is_move(problem: Problem, order: [Int], at: Int, edge: Edge) -> Bool {
   if not 0 <= at < move_count(problem, order) { return false }
   from = order[at]
   to = if at + 1 < order.size { order[at + 1] } else { order[0] }
   edge == (from, to) or (not problem.is_directed and edge == (to, from))
 }
 
-spec fn is_used(problem: Problem, order: [Int], edge: Edge) -> Bool {
+pub spec fn is_used(problem: Problem, order: [Int], edge: Edge) -> Bool {
   any at in 0..move_count(problem, order) { is_move(problem, order, at, edge) }
 }
 
@@ -44,11 +65,28 @@ pub fn solves(problem: Problem, order: [Int]) -> Bool {
   claim result == is_solution(problem, order)
 
   places = places_in(problem.node_count, order) else return false
+  if problem.is_loop and (order.is_empty() or (order.size == 2 and not problem.is_directed)) {
+    return false
+  }
+
   follows_edges(problem, order, places)
     and problem.required.all(edge => uses(problem, order, places, edge))
     and problem.banned.all(edge => not uses(problem, order, places, edge))
-    and (problem.start is none or order.first() == problem.start)
-    and (problem.end is none or order.last() == problem.end)
+    and has_right_ends(problem, order)
+}
+
+fn has_right_ends(problem: Problem, order: [Int]) -> Bool {
+  (first, last) = (order.first(), order.last())
+  if problem.is_loop {
+    return first == (problem.start else 0)
+      and (problem.is_directed or order.size < 3 or order[1] < order[order.size - 1])
+  }
+
+  if problem.start is none and problem.end is none {
+    return problem.is_directed or order.is_empty() or order[0] <= order[order.size - 1]
+  }
+
+  (problem.start is none or first == problem.start) and (problem.end is none or last == problem.end)
 }
 
 // Whether places has the position in order of each node.
