@@ -49,11 +49,15 @@ pub type Search {
   // This is none if the problem's own rules contradict each other.
   engine: Engine?,
 }
+  claim @problem.is_well_formed()
   claim every order in @first_two { is_solution(@problem, order) }
   claim @first_two.size == min(@found_count, 2)
   claim every method { identical(@problem, old @problem) }
 
 pub fn Search.new(take problem: Problem) -> Search fails ProblemError {
+  // It accepts every well-formed problem, and refuses any other with a mistake that's really there.
+  claim succeeds == (old problem).is_well_formed()
+  claim if fails error { (old problem).has_mistake(error) }
   claim if succeeds {
     identical(result.problem, old problem) and result.found_count == 0
   }

@@ -32,7 +32,46 @@ ProblemError is Shown {
   }
 }
 
+pub spec fn Problem.is_well_formed(self) -> Bool {
+  @has_nodes(@edges)
+    and @has_nodes(@required)
+    and @has_nodes(@banned)
+    and (if @start is some(node) { @has_node(node) })
+    and (if @end is some(node) { @has_node(node) })
+    and not (@is_loop and @end is not none)
+    and every edge in @required { @lists(@edges, edge) }
+}
+
+// Whether the problem really has the mistake that an error reports.
+pub spec fn Problem.has_mistake(self, error: ProblemError) -> Bool {
+  match error {
+    :unknown_node(node) => @mentions(node) and not @has_node(node)
+    :required_edge_missing(from, to) => @required.has((from, to)) and not @lists(@edges, (from, to))
+    :loop_has_end => @is_loop and @end is not none
+  }
+}
+
+pub spec fn Problem.has_node(self, node: Int) -> Bool { 0 <= node < @node_count }
+
+pub spec fn Problem.has_nodes(self, edges: [Edge]) -> Bool {
+  every edge in edges { @has_node(edge.0) and @has_node(edge.1) }
+}
+
+spec fn Problem.mentions(self, node: Int) -> Bool {
+  @start == node
+    or @end == node
+    or any edge in @edges + @required + @banned { edge.0 == node or edge.1 == node }
+}
+
+// Whether a list has an edge, either way round if the graph is undirected.
+pub spec fn Problem.lists(self, edges: [Edge], edge: Edge) -> Bool {
+  edges.has(edge) or (not @is_directed and edges.has((edge.1, edge.0)))
+}
+
 pub fn Problem.validate(self) fails ProblemError {
+  claim succeeds == @is_well_formed()
+  claim if fails error { @has_mistake(error) }
+
   for (from, to) in @edges + @required + @banned {
     @validate_node(from)
     @validate_node(to)
@@ -44,7 +83,14 @@ pub fn Problem.validate(self) fails ProblemError {
 
   // The caller may have meant to add such an edge, so "impossible" could mislead them.
   var missing = @keys(@required)
-  for edge in @edges { _ = missing.swap_remove(@key(edge)) }
+  for done, edge in @edges {
+    invariant every wanted in @required {
+      missing.has(@key(wanted)) == not @lists(@edges[..done], wanted)
+    }
+
+    _ = missing.swap_remove(@key(edge))
+  }
+
   if @required.first_where(edge => missing.has(@key(edge))) is some((from, to)) {
     fail :required_edge_missing(from, to)
   }
@@ -60,7 +106,11 @@ pub fn Problem.key(self, edge: Edge) -> Edge {
   if @is_directed or from <= to { edge } else { (to, from) }
 }
 
-pub fn Problem.keys(self, edges: [Edge]) -> Set<Edge> { Set.of(edges.map(edge => @key(edge))) }
+pub fn Problem.keys(self, edges: [Edge]) -> Set<Edge> {
+  claim every key: Edge { result.has(key) == (key == @key(key) and @lists(edges, key)) }
+
+  Set.of(edges.map(edge => @key(edge)))
+}
 
 // Returns the key of each edge that isn't banned, once.
 pub fn Problem.allowed_edges(self) -> List<Edge> { @keys(@edges).difference(@keys(@banned)).keys() }

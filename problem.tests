@@ -33,3 +33,5 @@ test "repeats count once, and a ban covers both directions only in an undirected
 }
 
 expect "{ProblemError.unknown_node(7)}" == "the graph has no node 7"
+expect "{ProblemError.required_edge_missing(1, 2)}" == "the required edge (1, 2) isn't in the graph"
+expect "{ProblemError.loop_has_end}" == "a loop can't have an end node"
