@@ -11,6 +11,7 @@ import ./layout { Layout }
 import ./partial { Progress }
 import ./problem as problems
 import ./solution { is_solution, solves }
+import ./spelling { has_one_spelling, is_copy }
 
 pub type Edge = problems.Edge
 
@@ -41,17 +42,22 @@ pub type Search {
   pub readonly steps_taken: Int = 0,
   // This includes solutions that `uniqueness` has found and `next` hasn't yet returned.
   pub readonly found_count: Size = 0,
-  // `uniqueness` can find solutions before `next` is asked for them, but never more than two.
+  // Every solution found so far, and those that `next` has returned.
+  pub readonly found: ProofOnly<List<List<Int>>> = proof_only([]),
+  pub readonly returned: ProofOnly<List<List<Int>>> = proof_only([]),
+  // `uniqueness` can find solutions before `next` is asked for them.
+  waiting: List<List<Int>> = [],
   first_two: List<List<Int>> = [],
-  returned_count: Size = 0,
   progress: Progress = Progress(),
   layout: Layout,
   // This is none if the problem's own rules contradict each other.
   engine: Engine?,
 }
   claim @problem.is_well_formed()
-  claim every order in @first_two { is_solution(@problem, order) }
-  claim @first_two.size == min(@found_count, 2)
+  claim every order in @found { is_solution(@problem, order) }
+  claim @found == @returned + @waiting and @found.size == @found_count
+  claim @first_two == @found[..min(@found_count, 2)]
+  claim @first_two.size < 2 or @first_two[0] != @first_two[1]
   claim every method { identical(@problem, old @problem) }
 
 pub fn Search.new(take problem: Problem) -> Search fails ProblemError {
@@ -59,7 +65,9 @@ pub fn Search.new(take problem: Problem) -> Search fails ProblemError {
   claim succeeds == (old problem).is_well_formed()
   claim if fails error { (old problem).has_mistake(error) }
   claim if succeeds {
-    identical(result.problem, old problem) and result.found_count == 0
+    identical(result.problem, old problem)
+      and result.found_count == 0
+      and result.returned.is_empty()
   }
 
   problem.validate()
@@ -80,16 +88,13 @@ pub fn Search.next(edit self, budget: Size) -> Outcome {
   }
 
   claim if result is :impossible { @is_exhausted() and @found_count == 0 }
-  claim if result is :no_more { @is_exhausted() and @found_count > 0 }
+  claim if result is :no_more { @is_exhausted() and @found_count > 0 and @returned == @found }
+  claim @returned == if result is :found(order) { old @returned + [order] } else { old @returned }
 
-  solution = if @returned_count < @first_two.size {
-    some(copy @first_two[@returned_count])
-  } else {
-    @find(budget)
-  }
-
-  if solution is some(order) {
-    @returned_count += 1
+  if @waiting.is_empty() { @find(budget) }
+  if not @waiting.is_empty() {
+    order = @waiting.remove(0)
+    @returned = proof_only(@returned + [order])
     return :found(order)
   }
 
@@ -100,9 +105,11 @@ pub fn Search.next(edit self, budget: Size) -> Outcome {
 // solutions that `next` has returned, and `next` will still return those that it finds.
 pub fn Search.uniqueness(edit self, budget: Size) -> Uniqueness {
   claim @steps_taken <= old @steps_taken + budget
+  claim @returned == old @returned
   claim match result {
     :unique(order) => is_solution(@problem, order) and @is_exhausted() and @found_count == 1
-    :several(a, b) => is_solution(@problem, a) and is_solution(@problem, b)
+    :several(a, b) =>
+      is_solution(@problem, a) and is_solution(@problem, b) and not is_copy(@problem, a, b)
     :undecided(first) => @steps_taken == old @steps_taken + budget
       and not @is_exhausted()
       and if first is some(order) { is_solution(@problem, order) } else { @found_count == 0 }
@@ -110,10 +117,13 @@ pub fn Search.uniqueness(edit self, budget: Size) -> Uniqueness {
   }
 
   steps_before = @steps_taken
-  if @found_count == 0 { _ = @find(budget) }
-  if @found_count == 1 { _ = @find(budget - (@steps_taken - steps_before)) }
+  if @found_count == 0 { @find(budget) }
+  if @found_count == 1 { @find(budget - (@steps_taken - steps_before)) }
   match @first_two {
-    [a, b] => :several(a, b)
+    [a, b] => {
+      proof if is_copy(@problem, a, b) { has_one_spelling(@problem, a, b) }
+      :several(a, b)
+    }
     [only] => if @is_exhausted() { :unique(only) } else { :undecided(only) }
     else => if @is_exhausted() { :impossible } else { :undecided(none) }
   }
@@ -131,14 +141,15 @@ pub fn Search.longest_partial(edit self) -> List<Int> {
   @progress.longest_path(@problem)
 }
 
-// Returns a new solution, or none if the budget or the search runs out first.
-fn Search.find(edit self, budget: Size) -> List<Int>? {
-  claim if result is some(order) { is_solution(@problem, order) }
-  claim @found_count == old @found_count + Int(result is not none)
+// Adds a new solution to those that are waiting, unless the budget or the search runs out first.
+fn Search.find(edit self, budget: Size) {
+  claim @returned == old @returned and 0 <= @found_count - old @found_count <= 1
   claim old @steps_taken <= @steps_taken <= old @steps_taken + budget
-  claim if result is none { @is_exhausted() or @steps_taken == old @steps_taken + budget }
+  claim if @found_count == old @found_count {
+    @is_exhausted() or @steps_taken == old @steps_taken + budget
+  }
 
-  edit engine = @engine else return none
+  edit engine = @engine else return
   for spent in 0..budget {
     invariant @steps_taken == old @steps_taken + spent
 
@@ -153,10 +164,11 @@ fn Search.find(edit self, budget: Size) -> List<Int>? {
 
     order = @layout.read(@problem, engine.board)
     if not solves(@problem, order) { panic("the search reached an order that isn't a solution") }
+    if @first_two is [first] and first == order { panic("the search reached a solution twice") }
     @found_count += 1
+    @found = proof_only(@found + [order])
     if @first_two.size < 2 { @first_two.push(order) }
-    return order
+    @waiting.push(order)
+    return
   }
-
-  none
 }
