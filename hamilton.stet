@@ -9,6 +9,7 @@ pub module
 import ./engine { Engine }
 import ./layout { Layout }
 import ./partial { Progress }
+import ./partial_path { is_partial_path, is_walkable, solution_is_partial_path }
 import ./problem as problems
 import ./solution { is_solution, solves }
 import ./spelling { has_one_spelling, is_copy }
@@ -58,7 +59,10 @@ pub type Search {
   claim @found == @returned + @waiting and @found.size == @found_count
   claim @first_two == @found[..min(@found_count, 2)]
   claim @first_two.size < 2 or @first_two[0] != @first_two[1]
+  claim @progress.longest.size <= @problem.node_count
   claim every method { identical(@problem, old @problem) }
+  // A partial path never gets shorter.
+  claim every method { @offered_size() >= (old self).offered_size() }
 
 pub fn Search.new(take problem: Problem) -> Search fails ProblemError {
   // It accepts every well-formed problem, and refuses any other with a mistake that's really there.
@@ -135,10 +139,25 @@ pub fn Search.uniqueness(edit self, budget: Size) -> Uniqueness {
 // The path repeats no node, uses no banned edge, begins at `start`, doesn't go on past `end`, and
 // passes through no node without taking that node's required edges.
 pub fn Search.longest_partial(edit self) -> List<Int> {
-  if @first_two.first() is some(order) { return order }
+  claim is_partial_path(@problem, result) and result.size == @offered_size()
+  claim if @found_count > 0 { is_solution(@problem, result) }
+  claim @found == old @found and @returned == old @returned and @steps_taken == old @steps_taken
+
+  if @first_two.first() is some(order) {
+    proof solution_is_partial_path(@problem, order)
+    return order
+  }
 
   if @engine is some(engine) { @progress.observe(@problem, @layout, engine.board) }
-  @progress.longest_path(@problem)
+  path = @progress.longest_path(@problem)
+  if not is_walkable(@problem, path) { panic("the search grew a path that breaks a rule") }
+  proof pigeonhole_in_range(path, node => node, 0, @problem.node_count)
+  path
+}
+
+// The size of the last partial path, or of a solution once there is one.
+pub spec fn Search.offered_size(self) -> Int {
+  if @found_count > 0 { @problem.node_count } else { @progress.longest.size }
 }
 
 // Adds a new solution to those that are waiting, unless the budget or the search runs out first.

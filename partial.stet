@@ -8,7 +8,7 @@ import ./board { Board }
 import ./layout { Layout }
 import ./problem { Edge, Problem }
 
-pub type Progress { fewest_chains: Int?, stretch: List<Int>, longest: List<Int> }
+pub type Progress { fewest_chains: Int?, stretch: List<Int>, pub readonly longest: List<Int> }
 
 pub fn Progress.new() -> Progress { Progress { fewest_chains: none, stretch: [], longest: [] } }
 
@@ -25,6 +25,8 @@ pub fn Progress.observe(edit self, problem: Problem, layout: Layout, board: Boar
 }
 
 pub fn Progress.longest_path(edit self, problem: Problem) -> List<Int> {
+  claim result == @longest and @longest.size >= old @longest.size
+
   // A longer stretch can grow into a shorter path, so the best is kept.
   path = grow(problem, @stretch)
   if path.size > @longest.size { @longest = path }

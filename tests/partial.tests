@@ -90,3 +90,31 @@ test "a graph without nodes has an empty partial path" {
   var search = Search(Problem { node_count: 0, edges: [], is_loop: each(false, true) })
   expect search.longest_partial().is_empty()
 }
+
+// Random problems seldom have this many rules, and a path that broke one would make the call panic.
+test "the path keeps the rules in every graph of three nodes, with up to two required edges" {
+  set_time_limit(120s)
+  (is_directed, is_loop) = (each(false, true), each(false, true))
+  pairs = List.filled_by(9, at => (at / 3, at % 3))
+  ends: List<Int?> = [none, 0, 1]
+  for subset in 0..64 {
+    var edges: List<Edge> = [(0, 0), (1, 1), (2, 2)]
+    for at, pair in pairs.filter(((a, b)) => a != b) {
+      if (subset >> at) % 2 == 1 { edges.push(pair) }
+    }
+
+    for at, first in edges {
+      for second in edges[at..] {
+        for choice in 0..if is_loop { 3 } else { 9 } {
+          (start, end) = (ends[choice % 3], ends[choice / 3])
+          required: List<Edge> = [first, second]
+          problem = Problem { node_count: 3, edges, is_directed, is_loop, start, end, required }
+          var search = Search(problem)
+          expect_walkable(problem, search.longest_partial())
+          _ = search.next(100)
+          expect_walkable(problem, search.longest_partial())
+        }
+      }
+    }
+  }
+}

@@ -1,0 +1,96 @@
+// What it means to be a partial path, and a linear-time check of it.
+
+import ./problem { Edge, Problem }
+import ./solution { is_move, is_route, is_solution, is_used, visits_each_once }
+
+pub spec fn is_partial_path(problem: Problem, path: [Int]) -> Bool {
+  if path.size == 0 { return problem.node_count == 0 }
+
+  (every node in path { problem.has_node(node) })
+    and path.all_distinct(node => node)
+    and (every at in 1..path.size { can_move(problem, (path[at - 1], path[at])) })
+    and (problem.start is none or problem.start == path[0])
+    and (every at in 0..path.size - 1 { problem.end != path[at] })
+    and every edge in problem.required {
+      if passes_through(path, edge.0) or passes_through(path, edge.1) { takes(problem, path, edge) }
+    }
+}
+
+spec fn can_move(problem: Problem, move: Edge) -> Bool {
+  problem.lists(problem.edges, move) and not problem.lists(problem.banned, move)
+}
+
+spec fn passes_through(path: [Int], node: Int) -> Bool {
+  any at in 1..path.size - 1 { path[at] == node }
+}
+
+spec fn takes(problem: Problem, path: [Int], edge: Edge) -> Bool {
+  any at in 1..path.size {
+    edge == (path[at - 1], path[at])
+      or (not problem.is_directed and edge == (path[at], path[at - 1]))
+  }
+}
+
+pub proof fn solution_is_partial_path(problem: Problem, order: [Int]) {
+  require problem.is_well_formed(), is_solution(problem, order)
+  claim is_partial_path(problem, order) and order.size == problem.node_count
+
+  unfold is_route(problem, order)
+  prove every at in 1..order.size { can_move(problem, (order[at - 1], order[at])) } by {
+    prove any edge in problem.edges { is_move(problem, order, at - 1, edge) }
+    prove every edge in problem.banned { not is_move(problem, order, at - 1, edge) }
+  }
+}
+
+pub fn is_walkable(problem: Problem, path: [Int]) -> Bool {
+  claim result == is_partial_path(problem, path)
+
+  if path.is_empty() { return problem.node_count == 0 }
+  places = places_in(problem, path) else return false
+  (edges, banned) = (problem.keys(problem.edges), problem.keys(problem.banned))
+  for at in 1..path.size {
+    move = problem.key((path[at - 1], path[at]))
+    if not edges.has(move) or banned.has(move) or problem.end == path[at - 1] { return false }
+  }
+
+  (problem.start is none or problem.start == path[0])
+    and problem.required.all(edge => honors(problem, path, places, edge))
+}
+
+// Whether places has the position of each node on the path, and no others.
+spec fn locates(path: [Int], places: Map<Int, Size>) -> Bool {
+  (every at, node in path { places.get(node) == at })
+    and every node, at in places { at < path.size and path[at] == node }
+}
+
+// Returns none if the path leaves the graph or repeats a node.
+fn places_in(problem: Problem, path: [Int]) -> Map<Int, Size>? {
+  claim (result is not none)
+    == (path.all_distinct(node => node) and every node in path { problem.has_node(node) })
+  claim if result is some(places) { locates(path, places) }
+
+  var places = Map<Int, Size>()
+  for at, node in path {
+    invariant locates(path[..at], places)
+
+    if not 0 <= node < problem.node_count or places.has(node) { return none }
+    places[node] = at
+  }
+
+  places
+}
+
+fn honors(problem: Problem, path: [Int], places: Map<Int, Size>, edge: Edge) -> Bool {
+  proved require locates(path, places)
+  claim result
+    == if passes_through(path, edge.0) or passes_through(path, edge.1) {
+      takes(problem, path, edge)
+    }
+
+  (from, to) = (places.get(edge.0), places.get(edge.1))
+  if not is_inside(path, from) and not is_inside(path, to) { return true }
+  (some(a), some(b)) = (from, to) else return false
+  b == a + 1 or (not problem.is_directed and a == b + 1)
+}
+
+fn is_inside(path: [Int], place: Size?) -> Bool { place is some(at) and 0 < at < path.size - 1 }

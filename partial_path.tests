@@ -1,0 +1,24 @@
+// A square with one diagonal.
+fn square() -> Problem {
+  Problem { node_count: 4, edges: [(0, 1), (1, 2), (2, 3), (3, 0), (0, 2)] }
+}
+
+test "a partial path has a node, repeats none, and has an edge for every move" {
+  expect is_walkable(square(), [3]) and is_walkable(square(), [1, 0, 2])
+  expect not is_walkable(square(), []) and not is_walkable(square(), [4])
+  expect not is_walkable(square(), [0, 1, 2, 0]) and not is_walkable(square(), [1, 3])
+  expect not is_walkable(Problem { ..square(), is_directed: true }, [1, 0])
+  expect not is_walkable(Problem { ..square(), banned: [(0, 1)] }, [1, 0])
+}
+
+test "it begins at the start, and may stop short of the end but not go past it" {
+  problem = Problem { ..square(), start: 0, end: 2 }
+  expect is_walkable(problem, [0, 1]) and is_walkable(problem, [0, 1, 2])
+  expect not is_walkable(problem, [1, 2]) and not is_walkable(problem, [0, 2, 3])
+}
+
+test "it may stop at a required edge, but not pass it by" {
+  problem = Problem { ..square(), required: [(2, 0)] }
+  expect is_walkable(problem, [0, 1, 2]) and is_walkable(problem, [1, 0, 2, 3])
+  expect not is_walkable(problem, [1, 2, 3]) and not is_walkable(problem, [3, 0, 1, 2])
+}
