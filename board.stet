@@ -4,10 +4,21 @@
 // a chain by itself. Keeping a link at once drops those that it rules out, so any link that's still
 // open can be kept.
 
+part proofs/board
+
+import ./sketch {
+  Sketch, Wiring, blank, change_has_effect, end_of, flipped, is_legal, legal_is_sound,
+  one_more_change, side_of, sketch_of, sound_at, sound_link,
+}
+
 // Link number n has two sides, 2n and 2n + 1, one at each of its vertices.
 pub type Side = Int
 
-pub fn opposite(side: Side) -> Side { side ^ 1 }
+pub fn opposite(side: Side) -> Side {
+  claim result == flipped(side)
+
+  side ^ 1
+}
 
 pub type Vertex {
   // Where this vertex's sides begin in Board.slots. The open ones come first.
@@ -37,23 +48,85 @@ pub type Board {
   // The vertices that have lost a link since `deduce` last looked at them.
   suspects: List<Int>,
 }
+  // A board shows just what its history leads to, so a change that was undone leaves no trace.
+  claim is_legal(@wiring(), @history) and @sketch().is_sound() and @sketch().has_sizes()
+  claim shows(@sketch(), @vertices, @slots, @slot_of) and @chain_count == @sketch().chain_count
+  claim every vertex in @suspects { 0 <= vertex < @vertices.size }
+  claim every method { @wiring() == (old self).wiring() }
+
+pub spec fn Board.wiring(self) -> Wiring {
+  Wiring { vertex_count: @vertices.size, owners: @owners }
+}
+
+pub spec fn Board.sketch(self) -> Sketch { sketch_of(@wiring(), @history) }
+
+// Whether no link is open at a vertex that has both of its own, so that any open link can be kept.
+pub spec fn is_tidy(sketch: Sketch) -> Bool {
+  every vertex in 0..sketch.wiring.vertex_count {
+    sketch.need(vertex) > 0 or sketch.open_count(vertex) == 0
+  }
+}
 
 // Two vertices may have several links between them, but a vertex can't be linked to itself.
 pub fn Board.new(vertex_count: Size, links: [(Int, Int)]) -> Board {
-  require links.all(((a, b)) => a != b)
+  require links.all(((a, b)) => a != b and 0 <= a < vertex_count and 0 <= b < vertex_count)
+  claim result.wiring().vertex_count == vertex_count and result.wiring().has_links(links)
+  claim result.history.is_empty() and is_tidy(result.sketch())
 
   var vertices = List.filled_by(vertex_count, vertex => Vertex { far_end: vertex })
   var owners = List<Int>()
-  for (a, b) in links { owners.extend([a, b]) }
-  for owner in owners { vertices[owner].open_count += 1 }
+  for done, (a, b) in links {
+    invariant owners.size == 2 * done
+    invariant every side, owner in owners { owner == end_of(links, side) }
+
+    owners.extend([a, b])
+  }
 
   var slots = List.filled_by(owners.size, side => side), slot_of = List.filled(owners.size, 0)
   slots.sort_by_int(side => owners[side])
-  for slot, side in reverse slots {
-    slot_of[side] = slot
-    vertices[owners[side]].first_slot = slot
+  spec wiring = Wiring { vertex_count, owners }
+  prove wiring.is_valid() by { unfold wiring.is_valid() }
+  prove slots.all_distinct(side => side) and every side in slots { 0 <= side < owners.size }
+  prove every j in 0..slots.size {
+    every i in 0..j { owners[slots[i]] <= owners[slots[j]] }
   }
 
+  for slot, side in reverse slots {
+    invariant vertices.size == vertex_count and slot_of.size == slots.size
+    invariant every at in slot..slots.size { slot_of[slots[at]] == at }
+    invariant every vertex, state in vertices {
+      state.need == 2
+        and state.far_end == vertex
+        and 0 <= state.first_slot
+        and 0 <= state.open_count
+        and state.first_slot + state.open_count <= slots.size
+        and (state.open_count == 0 or state.first_slot >= slot)
+    }
+
+    invariant every vertex, state in vertices {
+      every at in slot..slots.size {
+        (owners[slots[at]] == vertex)
+          == (state.first_slot <= at < state.first_slot + state.open_count)
+      }
+    }
+
+    invariant every vertex, state in vertices {
+      state.open_count == slots[slot..].count(other => wiring.source(other) == vertex)
+    }
+
+    prove if vertices[owners[side]].open_count > 0 {
+      owners[slots[vertices[owners[side]].first_slot]] == owners[side]
+        and owners[slots[slot + 1]] == owners[side]
+        and vertices[owners[side]].first_slot == slot + 1
+    }
+
+    slot_of[side] = slot
+    edit vertex = vertices[owners[side]]
+    vertex.first_slot = slot
+    vertex.open_count += 1
+  }
+
+  proof starts_blank(wiring, vertices, slots, slot_of)
   suspects = List.filled_by(vertex_count, vertex => vertex)
   Board { vertices, owners, slots, slot_of, chain_count: vertex_count, suspects }
 }
@@ -67,11 +140,17 @@ pub fn Board.source(self, side: Side) -> Int { @owners[side] }
 pub fn Board.target(self, side: Side) -> Int { @owners[opposite(side)] }
 
 pub fn Board.open_sides(self, vertex: Int) -> [Side] {
+  claim @sketch().lists_open_sides(vertex, result)
+
+  proof open_slots(self, vertex)
   first = @vertices[vertex].first_slot
   @slots[first..first + @vertices[vertex].open_count]
 }
 
 pub fn Board.is_open(self, side: Side) -> Bool {
+  claim result == @sketch().is_open(side) and @wiring().has_side(side)
+
+  proof if @wiring().has_side(side) { shown_side(self, side) }
   vertex = @vertices[@source(side)]
   @slot_of[side] < vertex.first_slot + vertex.open_count
 }
@@ -93,70 +172,137 @@ pub fn Board.chain_end(self, vertex: Int) -> Int {
 
 // Rules a link out of the loop.
 pub fn Board.drop(edit self, side: Side) {
-  require @is_open(side)
+  require 0 <= side < @side_count(), @is_open(side)
+  claim @history == old @history + [Change.dropped(side)]
+  claim (old self).sketch().leads_to(@sketch(), :dropped(side))
 
-  @close_link(side)
-  @history.push(:dropped(side))
+  proof shown_side(self, side)
+  @apply(:dropped(side))
   @suspects.push(@source(side))
   @suspects.push(@target(side))
 }
 
 // Makes a link part of the loop.
 pub fn Board.keep(edit self, side: Side) {
-  require @is_open(side)
+  require 0 <= side < @side_count(), @is_open(side)
+  proved require is_tidy(@sketch())
+  claim is_tidy(@sketch()) and (old @history).is_prefix_of(@history)
+  claim @history.size > old @history.size
+    and @history[old @history.size] is :kept(kept, _, _)
+    and kept == side
 
   (a, b) = (@source(side), @target(side))
   (far_a, far_b) = (@vertices[a].far_end, @vertices[b].far_end)
-  @close_link(side)
-  @history.push(:kept(side, far_a, far_b))
-  @vertices[far_a].far_end = far_b
-  @vertices[far_b].far_end = far_a
-  @chain_count -= 1
-  @attach(a, b)
-  @attach(b, a)
+  proof {
+    shown_side(self, side)
+    shown_vertex(self, a)
+    shown_vertex(self, b)
+  }
+
+  @apply(:kept(side, far_a, far_b))
+  @drop_spares(a)
+  @drop_spares(b)
 
   // Closing this chain now would make a loop that leaves the other chains out.
   if @chain_count > 1 { @drop_between(far_a, far_b) }
 }
 
-fn Board.attach(edit self, vertex: Int, partner: Int) {
-  edit state = @vertices[vertex]
-  state.partners[2 - state.need] = partner
-  state.need -= 1
-  if state.need > 0 { return }
-  while @open_sides(vertex).last() is some(side) { @drop(side) }
+// Drops the links that are still open at a vertex, if it has both of its own.
+fn Board.drop_spares(edit self, vertex: Int) {
+  proved require @wiring().has_vertex(vertex)
+  claim @has_only_dropped(old self)
+  claim @sketch().need(vertex) > 0 or @sketch().open_count(vertex) == 0
+
+  proof shown_vertex(self, vertex)
+  if @vertices[vertex].need > 0 { return }
+  while @open_sides(vertex).last() is some(side) {
+    invariant @has_only_dropped(old self)
+    decreases @sketch().open_count(vertex)
+
+    @drop(side)
+  }
 }
 
 fn Board.drop_between(edit self, a: Int, b: Int) {
+  proved require @wiring().has_vertex(a) and @wiring().has_vertex(b)
+  claim @has_only_dropped(old self)
+
   (near, far) = if @vertices[a].open_count <= @vertices[b].open_count { (a, b) } else { (b, a) }
 
   // Going backward, a drop only moves sides that have already been looked at.
+  proof shown_vertex(self, near)
   for at in reverse 0..@vertices[near].open_count {
+    invariant @has_only_dropped(old self) and at <= @sketch().open_count(near)
+
     side = @open_sides(near)[at]
     if @target(side) == far { @drop(side) }
   }
 }
 
-fn Board.close_link(edit self, side: Side) {
-  @close_side(side)
-  @close_side(opposite(side))
+// Makes one change, and none of those that follow from it.
+fn Board.apply(edit self, change: Change) {
+  proved require @sketch().admits(change)
+  claim @history == old @history + [change] and @suspects == old @suspects
+  claim (old self).sketch().leads_to(@sketch(), change)
+
+  side = change.side()
+  spec before = @sketch()
+  proof {
+    can_apply(self, change)
+    sound_link(before, side)
+    unfold shows(before, @vertices, @slots, @slot_of)
+  }
+
+  (a, b) = (@source(side), @target(side))
+  close_side(edit @vertices[a], edit @slots, edit @slot_of, side)
+  close_side(edit @vertices[b], edit @slots, edit @slot_of, opposite(side))
+  if change is :kept(_, far_a, far_b) {
+    @vertices[far_a].far_end = far_b
+    @vertices[far_b].far_end = far_a
+    @vertices[a].attach(b)
+    @vertices[b].attach(a)
+    @chain_count -= 1
+  }
+
+  @history.push(change)
+  prove shows(before.after(change), @vertices, @slots, @slot_of) by {
+    unfold shows(before.after(change), @vertices, @slots, @slot_of)
+  }
+}
+
+fn Change.side(self) -> Side {
+  match self {
+    :dropped(side) | :kept(side, _, _) => side
+  }
+}
+
+fn Vertex.attach(edit self, partner: Int) {
+  @partners[2 - @need] = partner
+  @need -= 1
 }
 
 // Moves a side just past its vertex's open ones, where undoing only has to count it again.
-fn Board.close_side(edit self, side: Side) {
-  edit vertex = @vertices[@owners[side]]
+fn close_side(edit vertex: Vertex, edit slots: [Side], edit slot_of: [Int], side: Side) {
   vertex.open_count -= 1
-  (slot, last) = (@slot_of[side], vertex.first_slot + vertex.open_count)
-  @slots.swap(slot, last)
-  @slot_of[@slots[slot]] = slot
-  @slot_of[side] = last
+  (slot, last) = (slot_of[side], vertex.first_slot + vertex.open_count)
+  slots.swap(slot, last)
+  slot_of[slots[slot]] = slot
+  slot_of[side] = last
 }
 
 // Keeps every link that a vertex can't do without. Returns false if a vertex has too few left, and
 // then the board has to be undone before it's used again.
 pub fn Board.deduce(edit self) -> Bool {
+  proved require is_tidy(@sketch())
+  claim is_tidy(@sketch()) and (old @history).is_prefix_of(@history)
+
   while @suspects.pop() is some(vertex) {
+    invariant is_tidy(@sketch()) and (old @history).is_prefix_of(@history)
+
     while 0 < @vertices[vertex].need == @vertices[vertex].open_count {
+      invariant is_tidy(@sketch()) and (old @history).is_prefix_of(@history)
+
+      proof shown_vertex(self, vertex)
       @keep(@open_sides(vertex)[0])
     }
 
@@ -176,26 +322,47 @@ pub fn Board.starved_vertex(self) -> Int? { try @suspects.last() }
 pub fn Board.mark(self) -> Size { @history.size }
 
 pub fn Board.undo_to(edit self, mark: Size) {
+  claim @history == (old @history)[..min(mark, old @history.size)]
+
   @suspects.clear()
-  while @history.size > mark and @history.pop() is some(change) {
-    match change {
-      :dropped(side) => @reopen(side)
-      :kept(side, far_a, far_b) => {
-        (a, b) = (@source(side), @target(side))
-        @reopen(side)
-        @vertices[a].need += 1
-        @vertices[b].need += 1
-        @vertices[far_a].far_end = a
-        @vertices[far_b].far_end = b
-        @chain_count += 1
-      }
-    }
+  while @history.size > mark {
+    invariant @history.is_prefix_of(old @history) and @history.size >= min(mark, old @history.size)
+    decreases @history.size
+
+    @undo_last()
   }
 }
 
-fn Board.reopen(edit self, side: Side) {
-  @vertices[@source(side)].open_count += 1
-  @vertices[@target(side)].open_count += 1
+fn Board.undo_last(edit self) {
+  proved require @history.size > 0
+  claim @history == (old @history)[..old @history.size - 1]
+
+  proof can_undo(self)
+  change = @history[@history.size - 1]
+  side = change.side()
+  (a, b) = (@source(side), @target(side))
+  spec earlier = sketch_of(@wiring(), @history[..@history.size - 1])
+  proof {
+    sound_link(earlier, side)
+    sound_at(earlier, a)
+    sound_at(earlier, b)
+    unfold shows(@sketch(), @vertices, @slots, @slot_of)
+  }
+
+  @history.pop()
+  @vertices[a].open_count += 1
+  @vertices[b].open_count += 1
+  if change is :kept(_, far_a, far_b) {
+    @vertices[a].need += 1
+    @vertices[b].need += 1
+    @vertices[far_a].far_end = a
+    @vertices[far_b].far_end = b
+    @chain_count += 1
+  }
+
+  prove shows(earlier, @vertices, @slots, @slot_of) by {
+    unfold shows(earlier, @vertices, @slots, @slot_of)
+  }
 }
 
 // Follows kept links from a vertex, setting off toward one of its partners. Returns the vertices up

@@ -8,10 +8,11 @@
 // a stride meets a dead end, it's walked again in shorter ones, to find the guess that's at fault.
 
 import ./balance { Balance }
-import ./board { Board, Side, opposite }
+import ./board { Board, Side, is_tidy, opposite }
 import ./cuts { Cuts }
 import ./hot_spots { HotSpots }
 import ./layout { Layout }
+import ./sketch { sketch_of }
 
 type Guess { side: Side, mark: Size, tip: Int }
 
@@ -32,6 +33,18 @@ pub type Engine {
   plan: Plan = :examine,
   pace: Pace = Pace {},
 }
+  claim is_tidy(@board.sketch())
+  claim every guess in @guesses { guess.is_on(@board) }
+  claim every j in 0..@guesses.size {
+    every i in 0..j { @guesses[i].mark < @guesses[j].mark }
+  }
+
+// Whether a board's history has this guess at its mark.
+spec fn Guess.is_on(self, board: Board) -> Bool {
+  board.history.get(@mark) is some(:kept(side, _, _))
+    and side == @side
+    and is_tidy(sketch_of(board.wiring(), board.history[..@mark]))
+}
 
 // `unchecked` counts the guesses since the last check or refutation, which have led to no solution.
 type Pace { stride: Int = 1, unchecked: Int = 0, passes: Int = 0 }
@@ -45,6 +58,8 @@ fn Pace.pass(edit self) {
 }
 
 pub fn Engine.new(take board: Board, layout: Layout) -> Engine {
+  proved require is_tidy(board.sketch())
+
   cuts = Cuts(board.vertices.size, layout.is_split)
   balance = Balance(board.vertices.size)
   Engine { board, tip: layout.anchor(), balance, cuts }

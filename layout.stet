@@ -8,7 +8,7 @@
 // Each solution is then exactly one set of links, however it's rotated or reversed. That's why a
 // search that never repeats a set of links never repeats a solution.
 
-import ./board { Board }
+import ./board { Board, is_tidy }
 import ./problem { Edge, Problem }
 
 pub type Layout {
@@ -43,6 +43,8 @@ pub fn Layout.anchor(self) -> Int { @exit(@origin) }
 
 // Returns a board on which the required edges are kept, or none if they can't all be.
 pub fn Layout.draw(self, problem: Problem) -> Board? {
+  claim if result is some(board) { is_tidy(board.sketch()) }
+
   node_count = problem.node_count + Int(@has_hub)
   required = problem.keys(problem.required)
   if node_count == 0 or required.has_any(problem.keys(problem.banned)) { return none }
@@ -63,6 +65,8 @@ pub fn Layout.draw(self, problem: Problem) -> Board? {
   links = fixed + free.map(edge => @link(edge)).filter(((a, b)) => a != b)
   var board = Board(@entrance(node_count), links)
   for number in 0..fixed.size {
+    invariant is_tidy(board.sketch())
+
     if not board.is_open(2 * number) { return none }
     board.keep(2 * number)
   }

@@ -1,0 +1,189 @@
+// How a board's fields stand for the sketch of its history.
+
+part of board
+
+spec fn shows(sketch: Sketch, vertices: [Vertex], slots: [Int], slot_of: [Int]) -> Bool {
+  opaque
+
+  vertices.size == sketch.wiring.vertex_count
+    and slots.size == sketch.wiring.owners.size
+    and slot_of.size == slots.size
+    and (every slot, side in slots { 0 <= side < slots.size and slot_of[side] == slot })
+    and (every side, slot in slot_of { 0 <= slot < slots.size and slots[slot] == side })
+    and (every vertex, state in vertices { shows_vertex(sketch, vertex, state) })
+    and (every state in vertices {
+      0 <= state.first_slot
+        and 0 <= state.open_count
+        and state.first_slot + state.open_count <= slots.size
+    })
+    and (every vertex, state in vertices {
+      every slot, side in slots {
+        if state.first_slot <= slot < state.first_slot + state.open_count {
+          sketch.wiring.source(side) == vertex
+        }
+      }
+    })
+    and every side, slot in slot_of {
+      vertices.get(sketch.wiring.source(side)) is some(state)
+        and shows_side(sketch, side, slot - state.first_slot, state)
+    }
+}
+
+spec fn shows_vertex(sketch: Sketch, vertex: Int, state: Vertex) -> Bool {
+  state.need == sketch.need(vertex)
+    and state.far_end == sketch.far_end(vertex)
+    and state.open_count == sketch.open_count(vertex)
+    and (state.need > 1 or state.partners[0] == sketch.first_partner(vertex))
+    and (state.need > 0 or state.partners[1] == sketch.second_partner(vertex))
+}
+
+// A closed side stays where it was put, which is how undoing finds it.
+spec fn shows_side(sketch: Sketch, side: Int, position: Int, state: Vertex) -> Bool {
+  if sketch.is_open(side) {
+    0 <= position < state.open_count
+  } else {
+    position == sketch.rank(side) and position >= state.open_count
+  }
+}
+
+spec fn Board.has_only_dropped(self, earlier: Board) -> Bool {
+  (now, then) = (@sketch(), earlier.sketch())
+  @wiring() == earlier.wiring()
+    and earlier.history.is_prefix_of(@history)
+    and now.chain_count == then.chain_count
+    and every vertex in 0..@vertices.size {
+      now.need(vertex) == then.need(vertex)
+        and now.far_end(vertex) == then.far_end(vertex)
+        and 0 <= now.open_count(vertex) <= then.open_count(vertex)
+    }
+}
+
+pub proof fn shown_vertex(board: Board, vertex: Int) {
+  require board.wiring().has_vertex(vertex)
+
+  spec sketch = board.sketch()
+  spec state = board.vertices[vertex]
+  claim state.need == sketch.need(vertex) and 0 <= state.need <= 2
+  claim state.far_end == sketch.far_end(vertex) and board.wiring().has_vertex(state.far_end)
+  claim state.open_count == sketch.open_count(vertex) and state.open_count >= 0
+
+  unfold shows(sketch, board.vertices, board.slots, board.slot_of)
+  sound_at(sketch, vertex)
+}
+
+proof fn shown_side(board: Board, side: Int) {
+  require board.wiring().has_side(side)
+
+  spec sketch = board.sketch()
+  spec a = board.wiring().source(side)
+  spec b = board.wiring().target(side)
+  claim board.wiring().has_vertex(a)
+    and board.wiring().has_vertex(b)
+    and board.wiring().has_side(flipped(side))
+  claim board.slot_of.size == board.owners.size
+  claim 0 <= board.vertices[a].first_slot + board.vertices[a].open_count <= board.owners.size
+  claim sketch.is_open(side)
+    == (board.slot_of[side] < board.vertices[a].first_slot + board.vertices[a].open_count)
+  claim if sketch.is_open(side) { sketch.open_count(a) > 0 and sketch.open_count(b) > 0 }
+
+  unfold shows(sketch, board.vertices, board.slots, board.slot_of)
+  sound_link(sketch, side)
+  prove shows_side(
+    sketch,
+    flipped(side),
+    board.slot_of[flipped(side)] - board.vertices[b].first_slot,
+    board.vertices[b],
+  )
+}
+
+proof fn open_slots(board: Board, vertex: Int) {
+  spec state = board.vertices.get(vertex) else Vertex { far_end: 0 }
+  spec end = state.first_slot + state.open_count
+  claim 0 <= state.first_slot <= end <= board.slots.size
+  claim if board.wiring().has_vertex(vertex) {
+    board.sketch().lists_open_sides(vertex, board.slots[state.first_slot..end])
+  }
+
+  unfold shows(board.sketch(), board.vertices, board.slots, board.slot_of)
+  if board.wiring().has_vertex(vertex) {
+    sides = board.slots[state.first_slot..end]
+    prove every side in 0..board.owners.size {
+      if board.wiring().source(side) == vertex and board.sketch().is_open(side) {
+        sides.get(board.slot_of[side] - state.first_slot) == side
+      }
+    }
+  }
+}
+
+proof fn starts_blank(wiring: Wiring, vertices: [Vertex], slots: [Int], slot_of: [Int]) {
+  require wiring.is_valid(), vertices.size == wiring.vertex_count
+  require slots.size == wiring.owners.size, slot_of.size == slots.size
+  require is_permutation(slots, range_list(0, slots.size))
+  require every slot, side in slots { 0 <= side < slots.size and slot_of[side] == slot }
+  require every vertex, state in vertices {
+    state.need == 2
+      and state.far_end == vertex
+      and 0 <= state.first_slot
+      and 0 <= state.open_count
+      and state.first_slot + state.open_count <= slots.size
+  }
+
+  require every vertex, state in vertices {
+    every slot, side in slots {
+      (wiring.source(side) == vertex)
+        == (state.first_slot <= slot < state.first_slot + state.open_count)
+    }
+  }
+
+  require every vertex, state in vertices {
+    state.open_count == slots.count(side => wiring.source(side) == vertex)
+  }
+
+  spec sketch = sketch_of(wiring, [])
+  claim is_legal(wiring, []) and sketch.is_sound() and sketch.has_sizes() and is_tidy(sketch)
+  claim shows(sketch, vertices, slots, slot_of) and sketch.chain_count == vertices.size
+
+  unfold is_legal(wiring, [])
+  prove sketch == blank(wiring) by { unfold sketch_of(wiring, []) }
+  legal_is_sound(wiring, [])
+  prove every side in 0..slots.size {
+    slots.has(side) and wiring.has_vertex(wiring.source(side))
+  } by {
+    sound_link(sketch, side)
+  }
+
+  prove every vertex, state in vertices { state.open_count == sketch.open_count(vertex) } by {
+    prove state.open_count == range_list(0, slots.size).count(side => wiring.source(side) == vertex)
+  }
+
+  unfold shows(sketch, vertices, slots, slot_of)
+}
+
+proof fn can_apply(board: Board, change: Change) {
+  require board.sketch().admits(change)
+
+  spec sketch = board.sketch()
+  spec later = sketch.after(change)
+  claim sketch_of(board.wiring(), board.history + [change]) == later
+  claim is_legal(board.wiring(), board.history + [change])
+  claim later.is_sound() and sketch.leads_to(later, change)
+
+  one_more_change(board.wiring(), board.history, change)
+  legal_is_sound(board.wiring(), board.history + [change])
+  change_has_effect(sketch, change)
+}
+
+proof fn can_undo(board: Board) {
+  require board.history.size > 0
+
+  spec history = board.history[..board.history.size - 1]
+  spec change = board.history[history.size]
+  spec earlier = sketch_of(board.wiring(), history)
+  claim is_legal(board.wiring(), history) and earlier.is_sound() and earlier.has_sizes()
+  claim earlier.admits(change) and earlier.leads_to(board.sketch(), change)
+
+  prove board.history == history + [change]
+  one_more_change(board.wiring(), history, change)
+  legal_is_sound(board.wiring(), history)
+  change_has_effect(earlier, change)
+}
