@@ -6,6 +6,8 @@
 
 part proofs/board
 
+import ./chains { chain_at, closes_only_at_last, followers_agree, takes_what_it_needs }
+import ./tour { Tour, follows_one_more }
 import ./sketch {
   Sketch, Wiring, blank, change_has_effect, end_of, flipped, is_legal, legal_is_sound,
   one_more_change, side_of, sketch_of, sound_at, sound_link,
@@ -59,6 +61,13 @@ pub spec fn Board.wiring(self) -> Wiring {
 }
 
 pub spec fn Board.sketch(self) -> Sketch { sketch_of(@wiring(), @history) }
+
+// Whether this loop can still be drawn.
+pub spec fn Board.allows(self, tour: Tour) -> Bool { tour.follows(@wiring(), @history) }
+
+pub spec fn Board.is_hopeless(self) -> Bool {
+  every tour: Tour { not @allows(tour) }
+}
 
 // Whether no link is open at a vertex that has both of its own, so that any open link can be kept.
 pub spec fn is_tidy(sketch: Sketch) -> Bool {
@@ -140,7 +149,7 @@ pub fn Board.source(self, side: Side) -> Int { @owners[side] }
 pub fn Board.target(self, side: Side) -> Int { @owners[opposite(side)] }
 
 pub fn Board.open_sides(self, vertex: Int) -> [Side] {
-  claim @sketch().lists_open_sides(vertex, result)
+  claim result == @sides_at(vertex) and @sketch().lists_open_sides(vertex, result)
 
   proof open_slots(self, vertex)
   first = @vertices[vertex].first_slot
@@ -175,6 +184,9 @@ pub fn Board.drop(edit self, side: Side) {
   require 0 <= side < @side_count(), @is_open(side)
   claim @history == old @history + [Change.dropped(side)]
   claim (old self).sketch().leads_to(@sketch(), :dropped(side))
+  claim every tour: Tour {
+    @allows(tour) == ((old self).allows(tour) and not tour.uses(side))
+  }
 
   proof shown_side(self, side)
   @apply(:dropped(side))
@@ -186,6 +198,12 @@ pub fn Board.drop(edit self, side: Side) {
 pub fn Board.keep(edit self, side: Side) {
   require 0 <= side < @side_count(), @is_open(side)
   proved require is_tidy(@sketch())
+
+  // The links that it drops as well cost no loop.
+  claim every tour: Tour {
+    @allows(tour) == ((old self).allows(tour) and tour.uses(side))
+  }
+
   claim is_tidy(@sketch()) and (old @history).is_prefix_of(@history)
   claim @history.size > old @history.size
     and @history[old @history.size] is :kept(kept, _, _)
@@ -219,12 +237,14 @@ fn Board.drop_spares(edit self, vertex: Int) {
     invariant @has_only_dropped(old self)
     decreases @sketch().open_count(vertex)
 
+    proof spare_is_unused(self, side)
     @drop(side)
   }
 }
 
 fn Board.drop_between(edit self, a: Int, b: Int) {
-  proved require @wiring().has_vertex(a) and @wiring().has_vertex(b)
+  proved require @wiring().has_vertex(a) and @wiring().has_vertex(b) and @chain_count > 1
+  proved require @sketch().far_end(a) == b and @sketch().far_end(b) == a
   claim @has_only_dropped(old self)
 
   (near, far) = if @vertices[a].open_count <= @vertices[b].open_count { (a, b) } else { (b, a) }
@@ -235,7 +255,9 @@ fn Board.drop_between(edit self, a: Int, b: Int) {
     invariant @has_only_dropped(old self) and at <= @sketch().open_count(near)
 
     side = @open_sides(near)[at]
-    if @target(side) == far { @drop(side) }
+    if @target(side) != far { continue }
+    proof shortcut_is_unused(self, side)
+    @drop(side)
   }
 }
 
@@ -244,11 +266,15 @@ fn Board.apply(edit self, change: Change) {
   proved require @sketch().admits(change)
   claim @history == old @history + [change] and @suspects == old @suspects
   claim (old self).sketch().leads_to(@sketch(), change)
+  claim every tour: Tour {
+    @allows(tour) == ((old self).allows(tour) and tour.obeys(change))
+  }
 
   side = change.side()
   spec before = @sketch()
   proof {
     can_apply(self, change)
+    follows_one_more(@wiring(), @history, change)
     sound_link(before, side)
     unfold shows(before, @vertices, @slots, @slot_of)
   }
@@ -295,18 +321,23 @@ fn close_side(edit vertex: Vertex, edit slots: [Side], edit slot_of: [Int], side
 pub fn Board.deduce(edit self) -> Bool {
   proved require is_tidy(@sketch())
   claim is_tidy(@sketch()) and (old @history).is_prefix_of(@history)
+  claim every tour: Tour { @allows(tour) == (old self).allows(tour) }
+  claim result or @is_hopeless()
 
   while @suspects.pop() is some(vertex) {
+    invariant every tour: Tour { @allows(tour) == (old self).allows(tour) }
     invariant is_tidy(@sketch()) and (old @history).is_prefix_of(@history)
 
     while 0 < @vertices[vertex].need == @vertices[vertex].open_count {
       invariant is_tidy(@sketch()) and (old @history).is_prefix_of(@history)
+      invariant every tour: Tour { @allows(tour) == (old self).allows(tour) }
 
-      proof shown_vertex(self, vertex)
+      proof needs_are_met(self, vertex)
       @keep(@open_sides(vertex)[0])
     }
 
     if @vertices[vertex].open_count < @vertices[vertex].need {
+      proof needs_are_met(self, vertex)
       @suspects.push(vertex)
       return false
     }

@@ -46,11 +46,13 @@ spec fn shows_side(sketch: Sketch, side: Int, position: Int, state: Vertex) -> B
   }
 }
 
+// Whether all that has happened is that links were dropped which no loop could use.
 spec fn Board.has_only_dropped(self, earlier: Board) -> Bool {
   (now, then) = (@sketch(), earlier.sketch())
   @wiring() == earlier.wiring()
     and earlier.history.is_prefix_of(@history)
     and now.chain_count == then.chain_count
+    and (every tour: Tour { @allows(tour) == earlier.allows(tour) })
     and every vertex in 0..@vertices.size {
       now.need(vertex) == then.need(vertex)
         and now.far_end(vertex) == then.far_end(vertex)
@@ -186,4 +188,59 @@ proof fn can_undo(board: Board) {
   one_more_change(board.wiring(), history, change)
   legal_is_sound(board.wiring(), history)
   change_has_effect(earlier, change)
+}
+
+proof fn spare_is_unused(board: Board, side: Int) {
+  require board.wiring().has_side(side), board.sketch().is_open(side)
+  require board.sketch().need(board.wiring().source(side)) == 0
+  claim every tour: Tour {
+    if board.allows(tour) { not tour.uses(side) }
+  } by {
+    followers_agree(board.wiring(), board.history, tour)
+    sound_link(board.sketch(), side)
+    chain_at(board.sketch(), tour, board.wiring().source(side))
+  }
+}
+
+proof fn shortcut_is_unused(board: Board, side: Int) {
+  require board.wiring().has_side(side), board.sketch().is_open(side), board.chain_count > 1
+  require board.sketch().far_end(board.wiring().source(side)) == board.wiring().target(side)
+  claim every tour: Tour {
+    if board.allows(tour) { not tour.uses(side) }
+  } by {
+    followers_agree(board.wiring(), board.history, tour)
+    if tour.uses(side) { closes_only_at_last(board.sketch(), tour, side) }
+  }
+}
+
+// A vertex's open sides, as `open_sides` returns them.
+pub spec fn Board.sides_at(self, vertex: Int) -> [Int] {
+  state = @vertices.get(vertex) else return []
+  end = state.first_slot + state.open_count
+  if 0 <= state.first_slot <= end <= @slots.size { @slots[state.first_slot..end] } else { [] }
+}
+
+proof fn needs_are_met(board: Board, vertex: Int) {
+  require board.wiring().has_vertex(vertex)
+
+  spec state = board.vertices[vertex]
+  claim if state.open_count < state.need { board.is_hopeless() }
+  claim every tour: Tour {
+    if board.allows(tour) and state.open_count == state.need {
+      every side in board.sides_at(vertex) { tour.uses(side) }
+    }
+  }
+
+  shown_vertex(board, vertex)
+  open_slots(board, vertex)
+  sides = board.sides_at(vertex)
+  prove every tour: Tour {
+    if board.allows(tour) {
+      state.open_count >= state.need
+        and (state.open_count > state.need or every side in sides { tour.uses(side) })
+    }
+  } by {
+    followers_agree(board.wiring(), board.history, tour)
+    takes_what_it_needs(board.sketch(), tour, vertex, sides)
+  }
 }
