@@ -6,6 +6,7 @@
 // Undoing a change only allows more ways, so nothing here needs undoing.
 
 import ./board { Board, Side, opposite }
+import ./crowd { is_crowd }
 
 // The sides that a vertex sends tokens from, or that it receives them from.
 type Pair { sides: [Side; 2] = [0, 0], size: Int = 0 }
@@ -59,6 +60,8 @@ pub fn Balance.undo_to(edit self, mark: Size) { @synced = min(@synced, mark) }
 // Stops short after a few passes over the board, so that no step takes long. Call it again to go
 // on.
 pub fn Balance.mend(edit self, board: Board) -> Verdict {
+  claim if result is :unbalanced { board.is_hopeless() }
+
   @sync(board)
   var work = 0
   while @unsent.last() is some(vertex) {
@@ -68,7 +71,9 @@ pub fn Balance.mend(edit self, board: Board) -> Verdict {
     }
 
     if work > 4 * board.side_count() { return :unfinished }
-    if not @send_from(board, vertex, edit work) { return :unbalanced }
+    if @send_from(board, vertex, edit work) { continue }
+    if not is_crowd(board, @is_sender) { panic("the senders that are stuck have enough links") }
+    return :unbalanced
   }
 
   :balanced

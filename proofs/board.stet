@@ -98,7 +98,7 @@ proof fn shown_side(board: Board, side: Int) {
   )
 }
 
-proof fn open_slots(board: Board, vertex: Int) {
+pub proof fn open_slots(board: Board, vertex: Int) {
   spec state = board.vertices.get(vertex) else Vertex { far_end: 0 }
   spec end = state.first_slot + state.open_count
   claim 0 <= state.first_slot <= end <= board.slots.size
