@@ -5,6 +5,7 @@
 // that no one point's removal splits) have to lie in a row, which the chain's two ends reach from
 // opposite sides.
 
+import ./barriers { Barrier }
 import ./board { Board }
 
 // A chain is known by the lower of its two ends.
@@ -18,7 +19,18 @@ type Point {
   block_count: Int = 0,
 }
 
-type Block { bottlenecks: Int = 0, meets_tip: Bool = false, meets_tail: Bool = false }
+// `gate` is one of its bottlenecks, if it has any.
+type Block {
+  bottlenecks: Int = 0,
+  gate: Int = 0,
+  meets_tip: Bool = false,
+  meets_tail: Bool = false,
+}
+
+fn Block.add_bottleneck(edit self, point: Int) {
+  @bottlenecks += 1
+  @gate = point
+}
 
 // A point whose links are being followed, and how many of them have been.
 type Frame { point: Int, followed: Int = 0 }
@@ -32,12 +44,49 @@ pub fn Cuts.new(vertex_count: Size, is_split: Bool) -> Cuts {
 
 // Returns false only if no loop can be finished. `tip` is an end of the chain to take out.
 pub fn Cuts.allow(edit self, board: Board, tip: Int) -> Bool {
-  if board.chain_count <= 2 { return true }
+  claim result or board.is_hopeless()
 
+  if board.chain_count <= 2 { return true }
+  (barrier, regions) = @find_barrier(board, tip) else return true
+  if not barrier.blocks(board, regions) { panic("a cut was found that a loop could get through") }
+  false
+}
+
+fn Cuts.find_barrier(edit self, board: Board, tip: Int) -> (Barrier, List<u8>)? {
   tail = board.vertices[tip].far_end
-  if @is_split and not (@reaches_all(board, tip) and @reaches_all(board, tail)) { return false }
+  for from in [tip, tail] {
+    if not @is_split or @reaches_all(board, from) { continue }
+
+    // The two ends of a chain are an entrance and an exit.
+    return (:trap, @regions(board, (end, _) => u8(end % 2 == from % 2)))
+  }
+
   @explore(board, tip)
-  @seen.size == board.chain_count - 1 and lie_in_a_row(@blocks(board, tip, tail))
+  if @seen.size != board.chain_count - 1 { return (:island(tip), @regions(board, (_, _) => 1)) }
+
+  blocks = @blocks(board, tip, tail)
+  if lie_in_a_row(blocks) { return none }
+
+  var gates = List<Int>(), numbers = List.filled(blocks.size, u8(0))
+  for at, block in blocks {
+    if block.bottlenecks != 1 or gates.size == 3 { continue }
+    gates.push(block.gate)
+    numbers[at] = u8(gates.size)
+  }
+
+  regions =
+    @regions(board, (_, point) => if point.block_count == 1 { numbers[point.block] } else { 0 })
+  (:pockets(tip, gates), regions)
+}
+
+// Numbers both ends of each chain that has been seen, and leaves the other vertices at 0.
+fn Cuts.regions(self, board: Board, number: fn(Int, Point) -> u8) -> List<u8> {
+  var regions = List.filled(board.vertices.size, u8(0))
+  for point in @seen {
+    for end in [point, board.vertices[point].far_end] { regions[end] = number(end, @points[point]) }
+  }
+
+  regions
 }
 
 fn point_of(board: Board, end: Int) -> Int { min(end, board.vertices[end].far_end) }
@@ -130,11 +179,11 @@ fn Cuts.blocks(edit self, board: Board, tip: Int, tail: Int) -> List<Block> {
 
   if blocks.size == 1 { return blocks }
   for block, top in tops {
-    blocks[block].bottlenecks += Int(@points[top].block_count > 1)
+    if @points[top].block_count > 1 { blocks[block].add_bottleneck(top) }
   }
 
   for point in @seen[1..] {
-    blocks[@points[point].block].bottlenecks += Int(@points[point].block_count > 1)
+    if @points[point].block_count > 1 { blocks[@points[point].block].add_bottleneck(point) }
   }
 
   for side in board.open_sides(tip) {

@@ -1,0 +1,190 @@
+// Confirms what the search for cuts finds: a part of the board that no loop can get through. It
+// shares nothing with that search.
+
+part proofs/barriers
+
+import ./board { Board, shown_vertex }
+import ./chains { agrees, chain_at, comes_first, followers_agree, is_head, is_tail }
+import ./sketch { Sketch, sound_at, sound_link }
+import ./tour { Tour, has_own_places, passes_through }
+
+// `regions` has a number for each vertex, which only matters at the ends of chains. A `gate` or a
+// `tip` is either end of a chain.
+pub type Barrier =
+  // Setting off from an end in region 1, one only ever comes out at such ends, and misses a chain.
+  | trap
+  // Region 1 is linked to nothing but the tip's chain, and leaves some other chain out.
+  | island(Int)
+  // Regions 1 and up are each linked to nothing but their gate's chain and the tip's. The loop has
+  // to enter each straight from the tip's chain, whose two ends can't serve them all.
+  | pockets(Int, List<Int>)
+
+pub fn Barrier.blocks(self, board: Board, regions: [u8]) -> Bool {
+  require regions.size == board.vertices.size
+  claim if result { board.is_hopeless() }
+
+  match self {
+    :trap => is_trap(board, regions)
+    :island(tip) => is_island(board, regions, tip)
+    :pockets(tip, gates) => are_too_many_pockets(board, regions, tip, gates)
+  }
+}
+
+fn is_end(board: Board, vertex: Int) -> Bool {
+  claim result == (board.wiring().has_vertex(vertex) and board.sketch().need(vertex) > 0)
+
+  if not 0 <= vertex < board.vertices.size { return false }
+  proof shown_vertex(board, vertex)
+  board.vertices[vertex].need > 0
+}
+
+fn far_end(board: Board, vertex: Int) -> Int {
+  proved require board.wiring().has_vertex(vertex)
+  claim result == board.sketch().far_end(vertex) and board.wiring().has_vertex(result)
+
+  proof shown_vertex(board, vertex)
+  board.vertices[vertex].far_end
+}
+
+fn neighbor(board: Board, side: Int) -> Int {
+  proved require board.wiring().has_side(side)
+  claim result == board.wiring().target(side) and board.wiring().has_vertex(result)
+
+  proof sound_link(board.sketch(), side)
+  board.target(side)
+}
+
+fn is_trap(board: Board, regions: [u8]) -> Bool {
+  proved require regions.size == board.vertices.size
+  claim if result { board.is_hopeless() }
+
+  var inside: Int? = none, missed: Int? = none
+  for end in 0..regions.size {
+    invariant every done in 0..end { stays_trapped(board.sketch(), regions, done) }
+    invariant if inside is some(vertex) { is_end(board, vertex) and region(regions, vertex) == 1 }
+    invariant if missed is some(vertex) {
+      is_end(board, vertex)
+        and region(regions, vertex) != 1
+        and region(regions, board.sketch().far_end(vertex)) != 1
+    }
+
+    if not is_end(board, end) { continue }
+    if regions[end] == 1 {
+      inside = end
+      if board.open_sides(end).any(side => regions[far_end(board, neighbor(board, side))] != 1) {
+        return false
+      }
+    } else if regions[far_end(board, end)] != 1 {
+      missed = end
+    }
+  }
+
+  (some(from), some(to)) = (inside, missed) else return false
+  prove every tour: Tour { not board.allows(tour) } by {
+    followers_agree(board.wiring(), board.history, tour)
+    no_loop_leaves_trap(board.sketch(), tour, regions, from, to)
+  }
+
+  true
+}
+
+// If a region is linked only to itself and the chains of a gate and the tip, and doesn't hold the
+// tip, returns an end that's in it.
+fn sealed_member(board: Board, regions: [u8], number: u8, gate: Int, tip: Int) -> Int? {
+  proved require regions.size == board.vertices.size
+  claim if result is some(member) {
+    is_pocket(board.sketch(), regions, number, gate, tip, member)
+  }
+
+  if not is_end(board, gate) or not is_end(board, tip) or regions[tip] == number { return none }
+  doors = [gate, far_end(board, gate), tip, far_end(board, tip)]
+  var member: Int? = none
+  for end in 0..regions.size {
+    invariant every done in 0..end {
+      is_sealed_at(board.sketch(), regions, number, gate, tip, done)
+    }
+
+    invariant if member is some(vertex) {
+      is_end(board, vertex) and region(regions, vertex) == number
+    }
+
+    if regions[end] != number or not is_end(board, end) { continue }
+    member = end
+    if regions[far_end(board, end)] != number { return none }
+    is_sealed = board.open_sides(end)
+      .all(side => regions[neighbor(board, side)] == number or doors.has(neighbor(board, side)))
+    if not is_sealed { return none }
+  }
+
+  member
+}
+
+fn is_island(board: Board, regions: [u8], tip: Int) -> Bool {
+  proved require regions.size == board.vertices.size
+  claim if result { board.is_hopeless() }
+
+  member = sealed_member(board, regions, 1, tip, tip) else return false
+  tail = far_end(board, tip)
+  for end in 0..regions.size {
+    if regions[end] == 1 or end == tip or end == tail or not is_end(board, end) { continue }
+    prove every tour: Tour { not board.allows(tour) } by {
+      followers_agree(board.wiring(), board.history, tour)
+      no_loop_leaves_island(board.sketch(), tour, regions, tip, member, end)
+    }
+
+    return true
+  }
+
+  false
+}
+
+fn are_too_many_pockets(board: Board, regions: [u8], tip: Int, gates: [Int]) -> Bool {
+  proved require regions.size == board.vertices.size
+  claim if result { board.is_hopeless() }
+
+  if gates.size < 2
+      or not must_be_entered(board, regions, 1, gates[0], tip)
+      or not must_be_entered(board, regions, 2, gates[1], tip) {
+    return false
+  }
+
+  if gates.size > 2 { return must_be_entered(board, regions, 3, gates[2], tip) }
+
+  tail = far_end(board, tip)
+  proof beyond_is_linked(board, regions, tip)
+  not (meets(board, regions, tip, 1) and meets(board, regions, tail, 2))
+    and not (meets(board, regions, tip, 2) and meets(board, regions, tail, 1))
+}
+
+// Whether every loop has to go straight from one end or the other of the tip's chain into a region.
+fn must_be_entered(board: Board, regions: [u8], number: u8, gate: Int, tip: Int) -> Bool {
+  proved require regions.size == board.vertices.size
+  claim if result { is_end(board, tip) }
+  claim every tour: Tour {
+    if result and board.allows(tour) {
+      region(regions, beyond(board.sketch(), tour, tip).0) == number
+        or region(regions, beyond(board.sketch(), tour, tip).1) == number
+    }
+  }
+
+  member = sealed_member(board, regions, number, gate, tip) else return false
+  prove every tour: Tour {
+    if board.allows(tour) {
+      region(regions, beyond(board.sketch(), tour, tip).0) == number
+        or region(regions, beyond(board.sketch(), tour, tip).1) == number
+    }
+  } by {
+    followers_agree(board.wiring(), board.history, tour)
+    pocket_is_entered(board.sketch(), tour, regions, number, gate, tip, member)
+  }
+
+  true
+}
+
+// Whether an end has an open link into a region.
+fn meets(board: Board, regions: [u8], end: Int, number: u8) -> Bool {
+  proved require regions.size == board.vertices.size and board.wiring().has_vertex(end)
+  claim result == leads_into(board.sketch(), regions, end, number)
+
+  board.open_sides(end).any(side => regions[neighbor(board, side)] == number)
+}
