@@ -7,12 +7,15 @@
 // take quadratic time. While they keep passing, the search takes longer strides between them. When
 // a stride meets a dead end, it's walked again in shorter ones, to find the guess that's at fault.
 
+part proofs/engine
+
 import ./balance { Balance }
 import ./board { Board, Side, is_tidy, opposite }
 import ./cuts { Cuts }
 import ./hot_spots { HotSpots }
 import ./layout { Layout }
 import ./sketch { sketch_of }
+import ./tour { Tour }
 
 type Guess { side: Side, mark: Size, tip: Int }
 
@@ -38,6 +41,15 @@ pub type Engine {
   claim every j in 0..@guesses.size {
     every i in 0..j { @guesses[i].mark < @guesses[j].mark }
   }
+  // Nothing under the unchecked guesses has been ruled out, so they can be walked again.
+  claim 0 <= @pace.unchecked <= @guesses.size and (@plan is not :retrace or @pace.unchecked > 1)
+  claim @plan is :refute or @can_retrace()
+  claim every method { @board.wiring() == old @board.wiring() }
+
+// Whether the search has yet to come to this loop.
+pub spec fn Engine.awaits(self, tour: Tour) -> Bool {
+  (@plan is not :refute and @board.allows(tour)) or is_set_aside(@board, @guesses, tour)
+}
 
 // Whether a board's history has this guess at its mark.
 spec fn Guess.is_on(self, board: Board) -> Bool {
@@ -59,6 +71,7 @@ fn Pace.pass(edit self) {
 
 pub fn Engine.new(take board: Board, layout: Layout) -> Engine {
   proved require is_tidy(board.sketch())
+  claim every tour: Tour { result.awaits(tour) == board.allows(tour) }
 
   cuts = Cuts(board.vertices.size, layout.is_split)
   balance = Balance(board.vertices.size)
@@ -66,10 +79,27 @@ pub fn Engine.new(take board: Board, layout: Layout) -> Engine {
 }
 
 // Whether every branch has been followed to its end.
-pub fn Engine.is_exhausted(self) -> Bool { @plan is :refute and @guesses.is_empty() }
+pub fn Engine.is_exhausted(self) -> Bool {
+  claim if result {
+    every tour: Tour { not @awaits(tour) }
+  }
+
+  @plan is :refute and @guesses.is_empty()
+}
 
 pub fn Engine.step(edit self) -> Event {
   require not @is_exhausted()
+
+  // A loop stops being awaited just when the board shows it, and is never awaited again.
+  claim every tour: Tour {
+    @awaits(tour) == ((old self).awaits(tour) and not @has_reached(result, tour))
+  }
+
+  claim every tour: Tour {
+    if @has_reached(result, tour) { (old self).awaits(tour) }
+  }
+
+  claim if result is :complete { @board.chain_count == 0 }
 
   match @plan {
     :examine => {}
@@ -81,10 +111,28 @@ pub fn Engine.step(edit self) -> Event {
   @examine()
 }
 
+pub spec fn Engine.has_reached(self, event: Event, tour: Tour) -> Bool {
+  event is :complete and @board.allows(tour)
+}
+
 // Deduces what it can from the board, and plans the next step.
 fn Engine.examine(edit self) -> Event {
-  if not @board.deduce() { return @meet_dead_end() }
+  proved require @plan is not :refute
+  claim every tour: Tour {
+    @awaits(tour) == ((old self).awaits(tour) and not @has_reached(result, tour))
+  }
+
+  claim every tour: Tour {
+    if @has_reached(result, tour) { (old self).awaits(tour) }
+  }
+
+  claim if result is :complete { @board.chain_count == 0 }
+
+  is_alive = @board.deduce()
+  proof later_changes_keep_guesses(old @board, @board, @guesses)
+  if not is_alive { return @meet_dead_end() }
   if @board.is_complete() {
+    proof branches_are_apart(@board, @guesses)
     @plan = :refute
     return :complete
   }
@@ -103,6 +151,9 @@ fn Engine.examine(edit self) -> Event {
 }
 
 fn Engine.meet_dead_end(edit self) -> Event {
+  proved require @plan is not :refute and @board.is_hopeless()
+  claim result is :dead_end and every tour: Tour { @awaits(tour) == (old self).awaits(tour) }
+
   @plan = if @pace.unchecked > 1 { :retrace } else { :refute }
   if @plan is :refute { @lay_blame() }
   :dead_end
@@ -120,6 +171,9 @@ fn Engine.lay_blame(edit self) {
 // Links a vertex to the neighbor that has the fewest other ways in, as Warnsdorff's rule does. A
 // tie goes to the link that the balance already counts on.
 fn Engine.guess(edit self) {
+  proved require @plan is not :refute
+  claim @plan == old @plan and every tour: Tour { @awaits(tour) == (old self).awaits(tour) }
+
   vertex = @hot_spots.hottest(spot => @board.vertices[spot].need > 0) else @tip
   best = @board.open_sides(vertex).min_by(side => {
     tokens = Int(@balance.carries(@board, side)) + Int(@balance.carries(@board, opposite(side)))
@@ -130,27 +184,45 @@ fn Engine.guess(edit self) {
   @guesses.push(Guess { side, mark: @board.mark(), tip: @tip })
   @pace.unchecked += 1
   @board.keep(side)
+  proof guessing_splits(old @board, @board, old @guesses, @guesses[@guesses.size - 1])
 }
 
 // Withdraws the unchecked guesses without ruling anything out, and sets off again at half the
 // stride.
 fn Engine.retrace(edit self) {
-  _ = @withdraw(@pace.unchecked)
-  @pace = Pace { stride: @pace.unchecked / 2 }
+  proved require @plan is :retrace
+  claim @plan is not :refute and every tour: Tour { @awaits(tour) == (old self).awaits(tour) }
+
+  _ = @withdraw(@pace.unchecked, stride: @pace.unchecked / 2)
+  proof withdrawing_merges(old @board, @board, old @guesses, @guesses.size)
   @guess()
 }
 
 fn Engine.refute(edit self) {
-  @board.drop(@withdraw(1))
-  @pace = Pace {}
+  proved require @plan is :refute and not @guesses.is_empty()
+  claim @plan is not :refute and every tour: Tour { @awaits(tour) == (old self).awaits(tour) }
+
+  side = @withdraw(1, stride: 1)
+  spec undone = @board
+  proof withdrawing_merges(old @board, undone, old @guesses, @guesses.size)
+  @board.drop(side)
+  proof later_changes_keep_guesses(undone, @board, @guesses)
 }
 
-// Undoes the latest guesses, and returns the link that the earliest of them had kept.
-fn Engine.withdraw(edit self, count: Int) -> Side {
+// Undoes the latest guesses, and starts a new pace. Returns the link that the earliest had kept.
+fn Engine.withdraw(edit self, count: Int, stride: Int) -> Side {
+  proved require 0 < count <= @guesses.size
+  claim @guesses == (old @guesses)[..old @guesses.size - count]
+    and result == (old @guesses)[@guesses.size].side
+  claim @board.history == (old @board.history)[..(old @guesses)[@guesses.size].mark]
+  claim @plan is :examine and @pace.unchecked == 0
+
   earliest = @guesses[@guesses.size - count]
   @guesses.truncate(@guesses.size - count)
   @board.undo_to(earliest.mark)
   @balance.undo_to(earliest.mark)
   @tip = earliest.tip
+  @plan = :examine
+  @pace = Pace { stride }
   earliest.side
 }
