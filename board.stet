@@ -7,7 +7,7 @@
 part proofs/board
 
 import ./chains { chain_at, closes_only_at_last, followers_agree, takes_what_it_needs }
-import ./tour { Tour, follows_one_more }
+import ./tour { Tour, follows_one_more, uses_both_sides }
 import ./sketch {
   Sketch, Wiring, blank, change_has_effect, end_of, flipped, is_legal, legal_is_sound,
   one_more_change, side_of, sketch_of, sound_at, sound_link,
@@ -208,6 +208,7 @@ pub fn Board.keep(edit self, side: Side) {
   claim @history.size > old @history.size
     and @history[old @history.size] is :kept(kept, _, _)
     and kept == side
+  claim every at in old @history.size + 1..@history.size { @history[at] is :dropped(_) }
 
   (a, b) = (@source(side), @target(side))
   (far_a, far_b) = (@vertices[a].far_end, @vertices[b].far_end)

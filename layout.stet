@@ -8,7 +8,16 @@
 // Each solution is then exactly one set of links, however it's rotated or reversed. That's why a
 // search that never repeats a set of links never repeats a solution.
 
-import ./board { Board, is_tidy }
+part proofs/layout
+
+import ./board { Board, dropped_link_is_unused, is_tidy }
+import ./rings {
+  can_trace, distinct_links_are_simple, has_link, is_ring, is_simple, item_after,
+  linked_ring_is_traced, links_of, place_in, taken_link_is_used, takes, tour_along,
+}
+import ./sketch { Wiring }
+import ./solution { is_move, is_route, is_solution, move_count, visits_each_once }
+import ./tour { Tour }
 import ./problem { Edge, Problem }
 
 pub type Layout {
@@ -19,6 +28,8 @@ pub type Layout {
 }
 
 pub fn Layout.new(problem: Problem) -> Layout {
+  claim if problem.is_well_formed() { result.fits(problem) }
+
   Layout {
     origin: if problem.is_loop { problem.start else 0 } else { problem.node_count },
     has_hub: not problem.is_loop,
@@ -41,41 +52,136 @@ fn Layout.link(self, edge: Edge) -> (Int, Int) { (@exit(edge.0), @entrance(edge.
 // The vertex that the search sets out from.
 pub fn Layout.anchor(self) -> Int { @exit(@origin) }
 
+// The number of nodes, counting the hub.
+fn Layout.size(self, problem: Problem) -> Int { problem.node_count + Int(@has_hub) }
+
 // Returns a board on which the required edges are kept, or none if they can't all be.
 pub fn Layout.draw(self, problem: Problem) -> Board? {
-  claim if result is some(board) { is_tidy(board.sketch()) }
+  proved require @fits(problem)
 
-  node_count = problem.node_count + Int(@has_hub)
+  // The board allows a loop for every solution.
+  claim every order: List<Int> {
+    if is_solution(problem, order) {
+      result is some(board)
+        and @can_trace(board.wiring(), order)
+        and board.allows(@tour(board.wiring(), order))
+    }
+  }
+
+  claim if result is some(board) {
+    is_tidy(board.sketch()) and @has_wiring(problem, board.wiring())
+  }
+
+  if @has_contradiction(problem) {
+    prove every order: List<Int> { not is_solution(problem, order) } by {
+      solution_is_consistent(self, problem, order)
+    }
+
+    return none
+  }
+
   required = problem.keys(problem.required)
-  if node_count == 0 or required.has_any(problem.keys(problem.banned)) { return none }
-
-  var fixed = required.map(edge => @link(edge))
-  if fixed.any(((a, b)) => a == b) { return none }
-  if @is_split {
-    for node in 0..node_count { fixed.push((@entrance(node), @exit(node))) }
-  }
-
-  var free = problem.allowed_edges().filter(edge => not required.has(edge))
-  if @has_hub {
-    if problem.start is some(node) { fixed.push(@link((@origin, node))) }
-    if problem.end is some(node) { fixed.push(@link((node, @origin))) }
-    free.append(@free_hub_edges(problem))
-  }
-
-  links = fixed + free.map(edge => @link(edge)).filter(((a, b)) => a != b)
-  var board = Board(@entrance(node_count), links)
+  fixed = @fixed_links(problem, required)
+  links = fixed + @free_links(problem, required)
+  proof links_are_listed(self, problem, fixed, links[fixed.size..])
+  var board = Board(@entrance(@size(problem)), links)
+  spec wiring = board.wiring()
+  proof board_has_solutions(self, problem, board, links, fixed.size)
   for number in 0..fixed.size {
-    invariant is_tidy(board.sketch())
+    invariant is_tidy(board.sketch()) and board.wiring() == wiring
+    invariant every change in board.history {
+      if change is :kept(side, _, _) { side < 2 * number and side % 2 == 0 }
+    }
 
-    if not board.is_open(2 * number) { return none }
+    invariant every order: List<Int> {
+      if is_solution(problem, order) { board.allows(@tour(wiring, order)) }
+    }
+
+    if not board.is_open(2 * number) {
+      proof dropped_link_is_unused(board, 2 * number)
+      return none
+    }
+
     board.keep(2 * number)
   }
 
   board
 }
 
+fn Layout.has_contradiction(self, problem: Problem) -> Bool {
+  proved require @fits(problem)
+  claim result == not @is_consistent(problem)
+
+  banned = problem.keys(problem.banned)
+  @size(problem) == 0
+    or problem.required.any(edge => banned.has(problem.key(edge)) or not @can_link(problem, edge))
+    or (problem.node_count > 1 and problem.start is not none and problem.start == problem.end)
+}
+
+// An edge from a node to itself can only be used if there's no other node.
+fn Layout.can_link(self, problem: Problem, edge: Edge) -> Bool {
+  edge.0 != edge.1 or @size(problem) == 1
+}
+
+// Returns the links that every solution uses.
+fn Layout.fixed_links(self, problem: Problem, required: Set<Edge>) -> List<(Int, Int)> {
+  proved require @fits(problem) and has_keys(problem, required)
+  claim result.all_distinct(link => link)
+  claim every link: (Int, Int) { result.has(link) == @is_fixed_link(problem, link) }
+
+  var fixed = @links(problem, required.keys())
+  if @is_split { fixed.append(@inner_links(problem)) }
+
+  var hub_edges = List<Edge>()
+  if @has_hub and problem.start is some(node) { hub_edges.push((@origin, node)) }
+  if @has_hub and problem.end is some(node) { hub_edges.push((node, @origin)) }
+  fixed + @links(problem, hub_edges)
+}
+
+// Returns the link from each node's entrance to its exit.
+fn Layout.inner_links(self, problem: Problem) -> List<(Int, Int)> {
+  proved require @is_split
+  claim result.all_distinct(link => link)
+  claim every link: (Int, Int) { result.has(link) == @is_inner_link(problem, link) } by {
+    prove if @is_inner_link(problem, link) { result[link.0 / 2] == link }
+  }
+
+  List.filled_by(@size(problem), node => (@entrance(node), @exit(node)))
+}
+
+// Returns the links that are left for the search to decide.
+fn Layout.free_links(self, problem: Problem, required: Set<Edge>) -> List<(Int, Int)> {
+  proved require @fits(problem) and has_keys(problem, required)
+  claim result.all_distinct(link => link)
+  claim every link: (Int, Int) { result.has(link) == @is_free_link(problem, link) }
+
+  var free =
+    problem.allowed_edges().filter(edge => not required.has(edge) and @can_link(problem, edge))
+  if @has_hub { free.append(@free_hub_edges(problem)) }
+  prove every edge: Edge { free.has(edge) == @is_free_edge(problem, edge) }
+  @links(problem, free)
+}
+
+fn Layout.links(self, problem: Problem, edges: [Edge]) -> List<(Int, Int)> {
+  proved require edges.all_distinct(edge => edge)
+  proved require every edge in edges {
+    0 <= edge.0 <= problem.node_count and 0 <= edge.1 <= problem.node_count
+  }
+
+  claim result.all_distinct(link => link)
+  claim every link: (Int, Int) {
+    result.has(link) == (@is_edge(link) and edges.has(@edge_of(link)))
+  }
+
+  edges.map(edge => @link(edge))
+}
+
 // Returns the hub's edges for whichever ends of the path the caller left open.
 fn Layout.free_hub_edges(self, problem: Problem) -> List<Edge> {
+  proved require @fits(problem) and @has_hub
+  claim result.all_distinct(edge => edge)
+  claim every edge: Edge { result.has(edge) == @is_free_hub_edge(problem, edge) }
+
   if problem.node_count == 0 { return [(@origin, @origin)] }
 
   // In an undirected graph one edge serves either end, and a second would double each solution.
@@ -83,6 +189,12 @@ fn Layout.free_hub_edges(self, problem: Problem) -> List<Edge> {
   has_ways_out = problem.end is none and (@is_split or not has_ways_in)
   var edges = List<Edge>()
   for node in 0..problem.node_count {
+    invariant edges.all_distinct(edge => edge)
+    invariant every edge: Edge {
+      edges.has(edge) == (@is_free_hub_edge(problem, edge) and min(edge.0, edge.1) < node)
+    }
+
+    if not @is_split and (problem.start == node or problem.end == node) { continue }
     if has_ways_in { edges.push((@origin, node)) }
     if has_ways_out { edges.push((node, @origin)) }
   }

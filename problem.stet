@@ -113,4 +113,11 @@ pub fn Problem.keys(self, edges: [Edge]) -> Set<Edge> {
 }
 
 // Returns the key of each edge that isn't banned, once.
-pub fn Problem.allowed_edges(self) -> List<Edge> { @keys(@edges).difference(@keys(@banned)).keys() }
+pub fn Problem.allowed_edges(self) -> List<Edge> {
+  claim result.all_distinct(key => key)
+  claim every key: Edge {
+    result.has(key) == (key == @key(key) and @lists(@edges, key) and not @lists(@banned, key))
+  }
+
+  @keys(@edges).difference(@keys(@banned)).keys()
+}

@@ -51,6 +51,7 @@ spec fn Board.has_only_dropped(self, earlier: Board) -> Bool {
   (now, then) = (@sketch(), earlier.sketch())
   @wiring() == earlier.wiring()
     and earlier.history.is_prefix_of(@history)
+    and (every at in earlier.history.size..@history.size { @history[at] is :dropped(_) })
     and now.chain_count == then.chain_count
     and (every tour: Tour { @allows(tour) == earlier.allows(tour) })
     and every vertex in 0..@vertices.size {
@@ -242,5 +243,38 @@ proof fn needs_are_met(board: Board, vertex: Int) {
   } by {
     followers_agree(board.wiring(), board.history, tour)
     takes_what_it_needs(board.sketch(), tour, vertex, sides)
+  }
+}
+
+pub proof fn dropped_link_is_unused(board: Board, side: Int) {
+  require board.wiring().has_side(side), not board.sketch().is_open(side)
+  require every change in board.history {
+    if change is :kept(kept, _, _) { kept != side and kept != flipped(side) }
+  }
+
+  claim every tour: Tour {
+    if board.allows(tour) { not tour.uses(side) }
+  } by {
+    closed_link_was_changed(board.wiring(), board.history, side)
+    unfold tour.follows(board.wiring(), board.history)
+    uses_both_sides(tour, side)
+  }
+}
+
+proof fn closed_link_was_changed(wiring: Wiring, history: [Change], side: Int) {
+  require is_legal(wiring, history),
+    wiring.has_side(side),
+    not sketch_of(wiring, history).is_open(side)
+  claim any change in history { side_of(change) == side or side_of(change) == flipped(side) }
+
+  unfold is_legal(wiring, history)
+  unfold sketch_of(wiring, history)
+  if history.last() is some(last) {
+    earlier = history[..history.size - 1]
+    legal_is_sound(wiring, earlier)
+    change_has_effect(sketch_of(wiring, earlier), last)
+    if not sketch_of(wiring, earlier).is_open(side) {
+      closed_link_was_changed(wiring, earlier, side)
+    }
   }
 }

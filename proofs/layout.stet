@@ -1,0 +1,402 @@
+// Why each solution is a loop on the board, and no two links of the board stand for one edge.
+
+part of layout
+
+pub spec fn Layout.fits(self, problem: Problem) -> Bool {
+  problem.is_well_formed()
+    and @has_hub == not problem.is_loop
+    and @origin == (if problem.is_loop { problem.start else 0 } else { problem.node_count })
+    and @is_split == (problem.is_directed or problem.node_count <= 1)
+}
+
+spec fn Layout.nodes_of(self, order: [Int]) -> [Int] {
+  if @has_hub { [@origin] + order } else { order }
+}
+
+// The vertices that a solution goes through.
+pub spec fn Layout.ring(self, order: [Int]) -> [Int] {
+  opaque
+
+  claim result.size == @nodes_of(order).size * if @is_split { 2 } else { 1 }
+  claim every at, vertex in result {
+    vertex == if @is_split { 2 * @nodes_of(order)[at / 2] + at % 2 } else { @nodes_of(order)[at] }
+  }
+
+  nodes = @nodes_of(order)
+  if not @is_split { return nodes }
+  range_list(0, 2 * nodes.size).map(at => 2 * (nodes.get(at / 2) else 0) + at % 2)
+}
+
+pub spec fn Layout.tour(self, wiring: Wiring, order: [Int]) -> Tour {
+  tour_along(wiring, @ring(order))
+}
+
+pub spec fn Layout.can_trace(self, wiring: Wiring, order: [Int]) -> Bool {
+  can_trace(wiring, @ring(order))
+}
+
+pub spec fn Layout.has_wiring(self, problem: Problem, wiring: Wiring) -> Bool {
+  wiring.vertex_count == @vertex_count(problem)
+    and wiring.vertex_count >= 2
+    and (problem.node_count < 2 or is_simple(wiring))
+}
+
+spec fn Layout.node_total(self, problem: Problem) -> Int { problem.node_count + Int(@has_hub) }
+
+spec fn Layout.vertex_count(self, problem: Problem) -> Int {
+  if @is_split { 2 * @node_total(problem) } else { @node_total(problem) }
+}
+
+spec fn Layout.is_consistent(self, problem: Problem) -> Bool {
+  @node_total(problem) > 0
+    and (every edge in problem.required {
+      not problem.lists(problem.banned, edge) and (edge.0 != edge.1 or @node_total(problem) == 1)
+    })
+    and (problem.node_count <= 1 or problem.start is none or problem.start != problem.end)
+}
+
+// Whether a link goes from an exit to an entrance.
+spec fn Layout.is_edge(self, link: (Int, Int)) -> Bool {
+  link.0 >= 0 and link.1 >= 0 and (not @is_split or (link.0 % 2 == 1 and link.1 % 2 == 0))
+}
+
+spec fn Layout.edge_of(self, link: (Int, Int)) -> (Int, Int) {
+  if @is_split { (link.0 / 2, link.1 / 2) } else { link }
+}
+
+spec fn is_key(problem: Problem, edge: (Int, Int)) -> Bool {
+  problem.is_directed or edge.0 <= edge.1
+}
+
+spec fn has_keys(problem: Problem, required: Set<Edge>) -> Bool {
+  every key: Edge {
+    required.has(key) == (is_key(problem, key) and problem.lists(problem.required, key))
+  }
+}
+
+spec fn Layout.is_fixed_edge(self, problem: Problem, edge: (Int, Int)) -> Bool {
+  (is_key(problem, edge) and problem.lists(problem.required, edge))
+    or (@has_hub and edge.0 == @origin and problem.start == edge.1)
+    or (@has_hub and edge.1 == @origin and problem.end == edge.0)
+}
+
+spec fn Layout.is_free_edge(self, problem: Problem, edge: (Int, Int)) -> Bool {
+  (@has_hub and @is_free_hub_edge(problem, edge))
+    or (is_key(problem, edge)
+      and problem.lists(problem.edges, edge)
+      and not problem.lists(problem.banned, edge)
+      and not problem.lists(problem.required, edge)
+      and (edge.0 != edge.1 or @node_total(problem) == 1))
+}
+
+spec fn Layout.is_free_hub_edge(self, problem: Problem, edge: (Int, Int)) -> Bool {
+  if problem.node_count == 0 { return edge == (@origin, @origin) }
+  node = min(edge.0, edge.1)
+  if not problem.has_node(node)
+      or (not @is_split and (problem.start == node or problem.end == node)) {
+    return false
+  }
+
+  (edge.0 == @origin and problem.start is none)
+    or (edge.1 == @origin and problem.end is none and (@is_split or problem.start is not none))
+}
+
+spec fn Layout.is_fixed_link(self, problem: Problem, link: (Int, Int)) -> Bool {
+  opaque
+
+  (@is_edge(link) and @is_fixed_edge(problem, @edge_of(link))) or @is_inner_link(problem, link)
+}
+
+spec fn Layout.is_inner_link(self, problem: Problem, link: (Int, Int)) -> Bool {
+  @is_split and 0 <= link.0 < @vertex_count(problem) and link.0 % 2 == 0 and link.1 == link.0 + 1
+}
+
+spec fn Layout.is_free_link(self, problem: Problem, link: (Int, Int)) -> Bool {
+  opaque
+
+  @is_edge(link) and @is_free_edge(problem, @edge_of(link))
+}
+
+spec fn Layout.is_link(self, problem: Problem, link: (Int, Int)) -> Bool {
+  @is_fixed_link(problem, link) or @is_free_link(problem, link)
+}
+
+proof fn link_is_proper(layout: Layout, problem: Problem, link: (Int, Int)) {
+  require layout.fits(problem), layout.is_consistent(problem), layout.is_link(problem, link)
+  claim link.0 != link.1
+    and 0 <= link.0 < layout.vertex_count(problem)
+    and 0 <= link.1 < layout.vertex_count(problem)
+  claim not (layout.is_fixed_link(problem, link) and layout.is_free_link(problem, link))
+  claim layout.node_total(problem) == 1 or not layout.is_link(problem, (link.1, link.0))
+
+  unfold layout.is_fixed_link(problem, link)
+  unfold layout.is_free_link(problem, link)
+  unfold layout.is_fixed_link(problem, (link.1, link.0))
+  unfold layout.is_free_link(problem, (link.1, link.0))
+}
+
+spec fn Layout.lists_links(self, problem: Problem, links: [(Int, Int)]) -> Bool {
+  links.all_distinct(link => link)
+    and every link: (Int, Int) { links.has(link) == @is_link(problem, link) }
+}
+
+proof fn links_are_listed(
+  layout: Layout,
+  problem: Problem,
+  fixed: [(Int, Int)],
+  free: [(Int, Int)],
+) {
+  require layout.fits(problem), layout.is_consistent(problem)
+  require fixed.all_distinct(link => link),
+    every link: (Int, Int) { fixed.has(link) == layout.is_fixed_link(problem, link) }
+  require free.all_distinct(link => link),
+    every link: (Int, Int) { free.has(link) == layout.is_free_link(problem, link) }
+  claim layout.lists_links(problem, fixed + free)
+  claim every link in fixed + free {
+    link.0 != link.1
+      and 0 <= link.0 < layout.vertex_count(problem)
+      and 0 <= link.1 < layout.vertex_count(problem)
+  }
+
+  prove every link in fixed + free {
+    link.0 != link.1
+      and 0 <= link.0 < layout.vertex_count(problem)
+      and 0 <= link.1 < layout.vertex_count(problem)
+      and not (fixed.has(link) and free.has(link))
+  } by {
+    link_is_proper(layout, problem, link)
+  }
+}
+
+proof fn solution_is_consistent(layout: Layout, problem: Problem, order: [Int]) {
+  require layout.fits(problem), is_solution(problem, order)
+  claim layout.is_consistent(problem)
+
+  unfold is_route(problem, order)
+}
+
+pub proof fn solution_has_ring(layout: Layout, problem: Problem, order: [Int]) {
+  require layout.fits(problem), is_solution(problem, order)
+
+  spec ring = layout.ring(order)
+  claim is_ring(ring, layout.vertex_count(problem)) and order.size == problem.node_count
+  claim ring.size >= (if layout.is_split { 2 } else { 3 })
+    and ring[0] == layout.entrance(layout.origin)
+
+  nodes = layout.nodes_of(order)
+  prove visits_each_once(problem.node_count, order)
+      and (not problem.is_loop
+        or (order.size > 0 and (order.size != 2 or problem.is_directed))) by {
+    unfold is_route(problem, order)
+  }
+
+  prove is_ring(nodes, layout.node_total(problem))
+  if layout.is_split {
+    prove every vertex in 0..ring.size { ring.has(vertex) } by {
+      prove nodes.has(vertex / 2)
+      prove ring[2 * place_in(nodes, vertex / 2) + vertex % 2] == vertex
+    }
+
+    prove every j in 0..ring.size {
+      every i in 0..j { ring[i] != ring[j] }
+    } by {
+      prove i / 2 == j / 2 or nodes[i / 2] != nodes[j / 2]
+    }
+  } else {
+    prove ring == nodes
+  }
+}
+
+spec fn move_at(ring: [Int], at: Int) -> (Int, Int) { (ring.get(at) else -1, item_after(ring, at)) }
+
+spec fn Layout.offers(self, problem: Problem, edge: (Int, Int)) -> Bool {
+  @is_fixed_edge(problem, edge) or @is_free_edge(problem, edge)
+}
+
+proof fn move_is_allowed(problem: Problem, order: [Int], at: Int) {
+  require is_route(problem, order), 0 <= at < move_count(problem, order)
+
+  spec move = move_at(order, at)
+  claim problem.lists(problem.edges, move) and not problem.lists(problem.banned, move)
+  claim move.0 != move.1 or order.size == 1
+
+  unfold is_route(problem, order)
+  prove any edge in problem.edges { is_move(problem, order, at, edge) }
+  prove every edge in problem.banned { not is_move(problem, order, at, edge) }
+}
+
+proof fn move_is_offered(layout: Layout, problem: Problem, order: [Int], at: Int) {
+  require layout.fits(problem), is_solution(problem, order), 0 <= at < layout.nodes_of(order).size
+
+  spec move = move_at(layout.nodes_of(order), at)
+  claim move.0 >= 0 and move.1 >= 0
+  claim layout.offers(problem, move)
+    or (not layout.is_split and layout.offers(problem, (move.1, move.0)))
+
+  unfold is_route(problem, order)
+  if not layout.has_hub {
+    move_is_allowed(problem, order, at)
+  } else if 0 < at < order.size {
+    move_is_allowed(problem, order, at - 1)
+    prove move == move_at(order, at - 1)
+  }
+}
+
+proof fn fixed_edge_is_a_move(layout: Layout, problem: Problem, order: [Int], edge: (Int, Int)) {
+  require layout.fits(problem), is_solution(problem, order), layout.is_fixed_edge(problem, edge)
+
+  spec nodes = layout.nodes_of(order)
+  claim any at in 0..nodes.size {
+    move_at(nodes, at) == edge or (not layout.is_split and move_at(nodes, at) == (edge.1, edge.0))
+  }
+
+  unfold is_route(problem, order)
+  if problem.lists(problem.required, edge) {
+    prove any at in 0..move_count(problem, order) { is_move(problem, order, at, edge) }
+    prove every at in 0..move_count(problem, order) {
+      move_at(nodes, at + Int(layout.has_hub)) == move_at(order, at)
+    }
+  } else {
+    prove move_at(nodes, 0) == edge or move_at(nodes, nodes.size - 1) == edge
+  }
+}
+
+// On a split board, a ring goes through a node and then along an edge, by turns.
+proof fn split_moves(layout: Layout, order: [Int], at: Int) {
+  require layout.is_split, 0 <= at < layout.nodes_of(order).size
+
+  spec ring = layout.ring(order)
+  spec move = move_at(layout.nodes_of(order), at)
+  claim move_at(ring, 2 * at) == (2 * move.0, 2 * move.0 + 1)
+  claim move_at(ring, 2 * at + 1) == (2 * move.0 + 1, 2 * move.1)
+}
+
+proof fn move_has_link(
+  layout: Layout,
+  problem: Problem,
+  order: [Int],
+  links: [(Int, Int)],
+  at: Int,
+) {
+  require layout.fits(problem), is_solution(problem, order), layout.lists_links(problem, links)
+  require 0 <= at < layout.ring(order).size
+  claim has_link(links, layout.ring(order), at)
+
+  solution_has_ring(layout, problem, order)
+  move = move_at(layout.ring(order), at)
+  if layout.is_split {
+    split_moves(layout, order, at / 2)
+    move_is_offered(layout, problem, order, at / 2)
+  } else {
+    prove layout.ring(order) == layout.nodes_of(order)
+    move_is_offered(layout, problem, order, at)
+  }
+
+  prove layout.is_link(problem, move)
+      or (not layout.is_split and layout.is_link(problem, (move.1, move.0))) by {
+    unfold layout.is_fixed_link(problem, move)
+    unfold layout.is_free_link(problem, move)
+    unfold layout.is_fixed_link(problem, (move.1, move.0))
+    unfold layout.is_free_link(problem, (move.1, move.0))
+  }
+}
+
+proof fn fixed_link_is_taken(
+  layout: Layout,
+  problem: Problem,
+  order: [Int],
+  links: [(Int, Int)],
+  link: (Int, Int),
+) {
+  require layout.fits(problem), is_solution(problem, order), layout.lists_links(problem, links)
+  require layout.is_fixed_link(problem, link)
+  claim takes(links, layout.ring(order), link)
+
+  (ring, nodes) = (layout.ring(order), layout.nodes_of(order))
+  solution_is_consistent(layout, problem, order)
+  solution_has_ring(layout, problem, order)
+  link_is_proper(layout, problem, link)
+  unfold layout.is_fixed_link(problem, link)
+  if not layout.is_edge(link) {
+    at = place_in(ring, link.0)
+    prove ring[at] == link.0 and at % 2 == 0
+    split_moves(layout, order, at / 2)
+    prove move_at(ring, at) == link
+  } else if layout.is_split {
+    fixed_edge_is_a_move(layout, problem, order, layout.edge_of(link))
+    prove every at in 0..nodes.size {
+      if move_at(nodes, at) == layout.edge_of(link) { takes(links, ring, link) }
+    } by {
+      split_moves(layout, order, at)
+      prove move_at(ring, 2 * at + 1) == link
+    }
+  } else {
+    prove ring == nodes and not links.has((link.1, link.0))
+    fixed_edge_is_a_move(layout, problem, order, link)
+  }
+}
+
+proof fn board_has_solutions(
+  layout: Layout,
+  problem: Problem,
+  board: Board,
+  links: [(Int, Int)],
+  fixed_count: Int,
+) {
+  require layout.fits(problem), layout.is_consistent(problem), layout.lists_links(problem, links)
+  require board.history.is_empty(),
+    board.wiring().has_links(links),
+    board.vertices.size == layout.vertex_count(problem)
+  require 0 <= fixed_count <= links.size,
+    every number in 0..fixed_count { layout.is_fixed_link(problem, links[number]) }
+
+  spec wiring = board.wiring()
+  claim layout.has_wiring(problem, wiring)
+  claim every order: List<Int> {
+    if is_solution(problem, order) {
+      layout.can_trace(wiring, order)
+        and board.allows(layout.tour(wiring, order))
+        and every number in 0..fixed_count { layout.tour(wiring, order).uses(2 * number) }
+    }
+  } by {
+    solution_is_traced(layout, problem, order, wiring, fixed_count)
+  }
+
+  prove links_of(wiring) == links
+  if problem.node_count >= 2 {
+    prove every link in links { not links.has((link.1, link.0)) } by {
+      link_is_proper(layout, problem, link)
+    }
+
+    distinct_links_are_simple(wiring)
+  }
+}
+
+proof fn solution_is_traced(
+  layout: Layout,
+  problem: Problem,
+  order: [Int],
+  wiring: Wiring,
+  fixed_count: Int,
+) {
+  require layout.fits(problem),
+    is_solution(problem, order),
+    layout.lists_links(problem, links_of(wiring))
+  require wiring.is_valid(), wiring.vertex_count == layout.vertex_count(problem)
+  require 0 <= fixed_count <= links_of(wiring).size,
+    every number in 0..fixed_count { layout.is_fixed_link(problem, links_of(wiring)[number]) }
+  claim layout.can_trace(wiring, order) and layout.tour(wiring, order).follows(wiring, [])
+  claim every number in 0..fixed_count { layout.tour(wiring, order).uses(2 * number) }
+
+  (ring, links) = (layout.ring(order), links_of(wiring))
+  solution_has_ring(layout, problem, order)
+  prove every at in 0..ring.size { has_link(links, ring, at) } by {
+    move_has_link(layout, problem, order, links, at)
+  }
+
+  linked_ring_is_traced(wiring, ring)
+  prove every number in 0..fixed_count { layout.tour(wiring, order).uses(2 * number) } by {
+    fixed_link_is_taken(layout, problem, order, links, links[number])
+    taken_link_is_used(wiring, ring, number)
+  }
+}
