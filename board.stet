@@ -166,6 +166,11 @@ pub fn Board.is_open(self, side: Side) -> Bool {
 
 // Returns the vertices that kept links join this one to.
 pub fn Board.partners(self, vertex: Int) -> [Int] {
+  claim result.size == 2 - @sketch().need(vertex)
+  claim result.size < 1 or result[0] == @sketch().first_partner(vertex)
+  claim result.size < 2 or result[1] == @sketch().second_partner(vertex)
+
+  proof unfold shows(@sketch(), @vertices, @slots, @slot_of)
   @vertices[vertex].partners[..2 - @vertices[vertex].need]
 }
 

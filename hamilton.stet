@@ -6,13 +6,19 @@
 
 pub module
 
+part proofs/hamilton
+
 import ./engine { Engine }
-import ./layout { Layout }
+import ./layout {
+  Layout, shown_solution_is_alone, solution_has_ring, tiny_problem_has_one_solution,
+}
 import ./partial { Progress }
 import ./partial_path { is_partial_path, is_walkable, solution_is_partial_path }
 import ./problem as problems
-import ./solution { is_solution, solves }
-import ./spelling { has_one_spelling, is_copy }
+import ./solution { is_route, is_solution, solves, visits_each_once }
+import ./rings { shows_ring }
+import ./tour { Tour }
+import ./spelling { has_a_spelling, has_one_spelling, is_copy, spelling }
 
 pub type Edge = problems.Edge
 
@@ -54,11 +60,17 @@ pub type Search {
   // This is none if the problem's own rules contradict each other.
   engine: Engine?,
 }
-  claim @problem.is_well_formed()
+  claim @layout.fits(@problem)
+  // Each solution has either been found, once, or is still ahead of the search.
+  claim @found.all_distinct(order => order)
+  claim if @engine is some(engine) {
+    accounts_for_all(@problem, @layout, engine, @found)
+  } else {
+    has_no_solution(@problem)
+  }
   claim every order in @found { is_solution(@problem, order) }
   claim @found == @returned + @waiting and @found.size == @found_count
   claim @first_two == @found[..min(@found_count, 2)]
-  claim @first_two.size < 2 or @first_two[0] != @first_two[1]
   claim @progress.longest.size <= @problem.node_count
   claim every method { identical(@problem, old @problem) }
   // A partial path never gets shorter.
@@ -81,11 +93,38 @@ pub fn Search.new(take problem: Problem) -> Search fails ProblemError {
 }
 
 // Whether the search has nothing left to try.
-pub fn Search.is_exhausted(self) -> Bool { @engine?.is_exhausted() else true }
+pub fn Search.is_exhausted(self) -> Bool {
+  claim if result { has_all_routes(@problem, @found) }
+
+  is_exhausted = @engine?.is_exhausted() else true
+  proof if is_exhausted { solutions_cover_routes(@problem, @found) }
+  is_exhausted
+}
+
+pub spec fn has_no_route(problem: Problem) -> Bool {
+  every route: List<Int> { not is_route(problem, route) }
+}
+
+// Whether every route that keeps the rules is among these, however it's rotated or reversed.
+pub spec fn has_all_routes(problem: Problem, orders: [List<Int>]) -> Bool {
+  every route: List<Int> {
+    if is_route(problem, route) {
+      any order in orders { is_copy(problem, route, order) }
+    }
+  }
+}
 
 // Looks for the next solution, taking at most `budget` steps.
 pub fn Search.next(edit self, budget: Size) -> Outcome {
   claim if result is :found(order) { is_solution(@problem, order) }
+
+  // No solution comes twice, and none is missed.
+  claim if result is :found(order) {
+    every earlier in old @returned { not is_copy(@problem, earlier, order) }
+  }
+
+  claim if result is :impossible { has_no_route(@problem) }
+  claim if result is :no_more { has_all_routes(@problem, @returned) }
   claim @steps_taken <= old @steps_taken + budget
   claim if result is :paused {
     @steps_taken == old @steps_taken + budget and not @is_exhausted()
@@ -97,6 +136,12 @@ pub fn Search.next(edit self, budget: Size) -> Outcome {
 
   if @waiting.is_empty() { @find(budget) }
   if not @waiting.is_empty() {
+    prove every earlier in @returned { not is_copy(@problem, earlier, @waiting[0]) } by {
+      if is_copy(@problem, earlier, @waiting[0]) {
+        has_one_spelling(@problem, earlier, @waiting[0])
+      }
+    }
+
     order = @waiting.remove(0)
     @returned = proof_only(@returned + [order])
     return :found(order)
@@ -110,6 +155,8 @@ pub fn Search.next(edit self, budget: Size) -> Outcome {
 pub fn Search.uniqueness(edit self, budget: Size) -> Uniqueness {
   claim @steps_taken <= old @steps_taken + budget
   claim @returned == old @returned
+  claim if result is :unique(order) { has_all_routes(@problem, [order]) }
+  claim if result is :impossible { has_no_route(@problem) }
   claim match result {
     :unique(order) => is_solution(@problem, order) and @is_exhausted() and @found_count == 1
     :several(a, b) =>
@@ -171,9 +218,11 @@ fn Search.find(edit self, budget: Size) {
   edit engine = @engine else return
   for spent in 0..budget {
     invariant @steps_taken == old @steps_taken + spent
+    invariant accounts_for_all(@problem, @layout, engine, @found)
 
     if engine.is_exhausted() { break }
     @steps_taken += 1
+    spec before = engine
     event = engine.step()
     if event is :dead_end and @found_count == 0 and @progress.is_deepest(engine.board) {
       @progress.observe(@problem, @layout, engine.board)
@@ -183,7 +232,10 @@ fn Search.find(edit self, budget: Size) {
 
     order = @layout.read(@problem, engine.board)
     if not solves(@problem, order) { panic("the search reached an order that isn't a solution") }
+    proof solution_has_ring(@layout, @problem, order)
+    if not @layout.is_shown(engine.board, order) { panic("the search misread its board") }
     if @first_two is [first] and first == order { panic("the search reached a solution twice") }
+    proof finding_keeps_account(@problem, @layout, before, engine, @found, order)
     @found_count += 1
     @found = proof_only(@found + [order])
     if @first_two.size < 2 { @first_two.push(order) }

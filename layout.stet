@@ -12,8 +12,9 @@ part proofs/layout
 
 import ./board { Board, dropped_link_is_unused, is_tidy }
 import ./rings {
-  can_trace, distinct_links_are_simple, has_link, is_ring, is_simple, item_after,
-  linked_ring_is_traced, links_of, place_in, taken_link_is_used, takes, tour_along,
+  can_trace, distinct_links_are_simple, has_link, is_ring, is_simple, item_after, item_before,
+  linked_ring_is_traced, links_of, place_in, shown_ring_is_allowed, shown_ring_is_alone, shows_ring,
+  sits_between, taken_link_is_used, takes, tour_along,
 }
 import ./sketch { Wiring }
 import ./solution { is_move, is_route, is_solution, move_count, visits_each_once }
@@ -212,6 +213,40 @@ pub fn Layout.read(self, problem: Problem, board: Board) -> List<Int> {
   if not @is_split and is_backward(problem, others) { others.reverse() }
   if not @has_hub { others.insert(0, @origin) }
   others
+}
+
+// Whether a board's kept links are just the moves of this order. `read` is unproved, so this is
+// what shows that the search has finished with that solution and no other.
+pub fn Layout.is_shown(self, board: Board, order: [Int]) -> Bool {
+  proved require @ring(order).size == board.vertices.size and board.vertices.size >= 2
+  proved require every vertex in @ring(order) { board.wiring().has_vertex(vertex) }
+  claim if result { shows_ring(board.sketch(), @ring(order)) }
+
+  size = board.vertices.size
+  spec ring = @ring(order)
+  var previous = @vertex_at(order, size - 1), vertex = @vertex_at(order, 0)
+  for at in 0..size {
+    invariant at == size or (vertex == ring[at] and previous == item_before(ring, at))
+    invariant every done in 0..at {
+      sits_between(board.sketch(), ring[done], item_before(ring, done), item_after(ring, done))
+    }
+
+    next = @vertex_at(order, if at + 1 < size { at + 1 } else { 0 })
+    [a, b] = board.partners(vertex) else return false
+    if (a, b) != (previous, next) and (a, b) != (next, previous) { return false }
+    (previous, vertex) = (vertex, next)
+  }
+
+  true
+}
+
+fn Layout.vertex_at(self, order: [Int], at: Int) -> Int {
+  proved require 0 <= at < @ring(order).size
+  claim result == @ring(order)[at]
+
+  position = (if @is_split { at / 2 } else { at }) - Int(@has_hub)
+  node = if position < 0 { @origin } else { order[position] }
+  if @is_split { 2 * node + at % 2 } else { node }
 }
 
 // Returns the longest stretch of an unfinished board that's a partial path.

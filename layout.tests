@@ -47,3 +47,17 @@ test "graphs of up to two nodes" {
   expect deduced(pair) is none
   expect deduced(Problem { ..pair, is_directed: true }) == [0, 1]
 }
+
+test "a finished board shows its own solution, and no other" {
+  problem = Problem {
+    node_count: 4,
+    edges: [(0, 1), (1, 2), (2, 3)],
+    is_directed: each(false, true),
+  }
+
+  layout = Layout(problem)
+  var board = layout.draw(problem) else panic("the rules don't contradict each other")
+  expect not layout.is_shown(board, [0, 1, 2, 3])
+  expect board.deduce() and layout.is_shown(board, [0, 1, 2, 3])
+  expect not layout.is_shown(board, [0, 2, 1, 3]) and not layout.is_shown(board, [1, 2, 3, 0])
+}

@@ -400,3 +400,60 @@ proof fn solution_is_traced(
     taken_link_is_used(wiring, ring, number)
   }
 }
+
+// A board that shows one solution allows the loop of that one, and of no other.
+pub proof fn shown_solution_is_alone(layout: Layout, problem: Problem, board: Board, order: [Int]) {
+  require layout.fits(problem),
+    layout.has_wiring(problem, board.wiring()),
+    is_solution(problem, order)
+  require layout.can_trace(board.wiring(), order), shows_ring(board.sketch(), layout.ring(order))
+
+  spec wiring = board.wiring()
+  claim problem.node_count < 2 or board.allows(layout.tour(wiring, order))
+  claim every other: List<Int> {
+    if is_solution(problem, other)
+        and layout.can_trace(wiring, other)
+        and board.allows(layout.tour(wiring, other)) {
+      other == order
+    }
+  } by {
+    solution_has_ring(layout, problem, order)
+    solution_has_ring(layout, problem, other)
+    shown_ring_is_alone(wiring, board.history, layout.ring(order), layout.ring(other))
+    rings_tell_solutions_apart(layout, problem, order, other)
+  }
+
+  if problem.node_count >= 2 {
+    shown_ring_is_allowed(wiring, board.history, layout.ring(order))
+  }
+}
+
+proof fn rings_tell_solutions_apart(layout: Layout, problem: Problem, a: [Int], b: [Int]) {
+  require layout.fits(problem), is_solution(problem, a), is_solution(problem, b)
+
+  spec first = layout.ring(a)
+  spec second = layout.ring(b)
+  claim if first == second { a == b }
+  claim item_after(first, 0) == item_after(second, 0)
+    or item_after(first, 0) != item_before(second, 0)
+    or item_after(second, 0) != item_before(first, 0)
+
+  solution_has_ring(layout, problem, a)
+  solution_has_ring(layout, problem, b)
+  unfold is_route(problem, a)
+  unfold is_route(problem, b)
+  prove every at in 0..a.size {
+    if first == second { a[at] == b[at] }
+  } by {
+    place = (at + Int(layout.has_hub)) * if layout.is_split { 2 } else { 1 }
+    prove first[place] == second[place]
+  }
+}
+
+pub proof fn tiny_problem_has_one_solution(problem: Problem, a: [Int], b: [Int]) {
+  require is_solution(problem, a), is_solution(problem, b)
+  claim problem.node_count >= 2 or a == b
+
+  unfold is_route(problem, a)
+  unfold is_route(problem, b)
+}

@@ -1,0 +1,88 @@
+// How the solutions that a search has found and the loops that its engine awaits make up all of
+// them.
+
+part of hamilton
+
+spec fn has_no_solution(problem: Problem) -> Bool {
+  every order: List<Int> { not is_solution(problem, order) }
+}
+
+spec fn accounts_for_all(
+  problem: Problem,
+  layout: Layout,
+  engine: Engine,
+  found: [List<Int>],
+) -> Bool {
+  layout.has_wiring(problem, engine.board.wiring()) and every order: List<Int> {
+    if is_solution(problem, order) { accounts_for(problem, layout, engine, found, order) }
+  }
+}
+
+// The board of a problem with under two nodes may have two links between the same vertices, so
+// there it takes the check in `find` to rule out a repeat.
+spec fn accounts_for(
+  problem: Problem,
+  layout: Layout,
+  engine: Engine,
+  found: [List<Int>],
+  order: List<Int>,
+) -> Bool {
+  is_awaited = engine.awaits(layout.tour(engine.board.wiring(), order))
+  layout.can_trace(engine.board.wiring(), order)
+    and if found.has(order) { not is_awaited or problem.node_count < 2 } else { is_awaited }
+}
+
+proof fn finding_keeps_account(
+  problem: Problem,
+  layout: Layout,
+  before: Engine,
+  after: Engine,
+  found: [List<Int>],
+  order: List<Int>,
+) {
+  require layout.fits(problem),
+    accounts_for_all(problem, layout, before, found),
+    after.board.wiring() == before.board.wiring()
+  require every tour: Tour {
+    after.awaits(tour) == (before.awaits(tour) and not after.board.allows(tour))
+  }
+
+  require every tour: Tour {
+    if after.board.allows(tour) { before.awaits(tour) }
+  }
+
+  require is_solution(problem, order), shows_ring(after.board.sketch(), layout.ring(order))
+  require found.all_distinct(each_order => each_order),
+    every earlier in found { is_solution(problem, earlier) }
+  require found.size != 1 or found[0] != order
+  claim accounts_for_all(problem, layout, after, found + [order]) and not found.has(order)
+
+  shown_solution_is_alone(layout, problem, after.board, order)
+  prove every earlier in found { problem.node_count >= 2 or earlier == order } by {
+    tiny_problem_has_one_solution(problem, earlier, order)
+  }
+
+  prove found.size < 2 or found[0] != found[1]
+}
+
+proof fn solutions_cover_routes(problem: Problem, found: [List<Int>]) {
+  require problem.is_well_formed(),
+    every order: List<Int> {
+      if is_solution(problem, order) { found.has(order) }
+    }
+
+  claim has_all_routes(problem, found)
+
+  prove every route: List<Int> {
+    if is_route(problem, route) {
+      any order in found { is_copy(problem, route, order) }
+    }
+  } by {
+    has_a_spelling(problem, route)
+    prove visits_each_once(problem.node_count, spelling(problem, route)) by {
+      unfold is_route(problem, spelling(problem, route))
+    }
+
+    prove found.has(spelling(problem, route))
+  }
+}
