@@ -46,7 +46,7 @@ solution as its reverse. NOTES.md has the small print, such as what happens with
 ## Searches
 | Call | Result |
 |-|-|
-| `Search(problem)` | A search. It fails with a `ProblemError` for an unknown node, a required edge that isn't in the graph, or a loop with an `end`. |
+| `Search(problem)` | A search. It fails with a `ProblemError` for an unknown node, a required edge that isn't in the graph, a loop with an `end`, or a graph of over 2^30 nodes or 2^29 edges. |
 | `next(budget)` | `:found(order)`, `:paused`, `:no_more` after the last solution, or `:impossible` if there never was one. |
 | `uniqueness(budget)` | `:unique(order)`, `:several(a, b)`, `:impossible`, or `:undecided(first)` if the budget ran out, where `first` may be none. You can mix it with `next`, which still returns every solution. |
 | `longest_partial()` | A solution if one was found, or else a path that keeps the rules as far as it goes. A longer one may exist. |

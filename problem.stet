@@ -19,8 +19,17 @@ pub data Problem {
   banned: List<Edge> = [],
 }
 
+// The graphs that partial paths are grown in hold at most 2^30 nodes and 2^30 moves, and an
+// undirected edge is two moves.
+const max_nodes = 1 << 30
+const max_edges = 1 << 29
+
 // Rules that merely contradict each other aren't errors. They make a problem impossible.
-pub type ProblemError = unknown_node(Int) | required_edge_missing(Int, Int) | loop_has_end
+pub type ProblemError =
+  | unknown_node(Int)
+  | required_edge_missing(Int, Int)
+  | loop_has_end
+  | too_large
 
 ProblemError is Shown {
   fn text(self) -> Text {
@@ -28,12 +37,14 @@ ProblemError is Shown {
       :unknown_node(node) => "the graph has no node {node}"
       :required_edge_missing(from, to) => "the required edge ({from}, {to}) isn't in the graph"
       :loop_has_end => "a loop can't have an end node"
+      :too_large => "a graph can have at most {max_nodes} nodes and {max_edges} edges"
     }
   }
 }
 
 pub spec fn Problem.is_well_formed(self) -> Bool {
-  @has_nodes(@edges)
+  not @is_too_large()
+    and @has_nodes(@edges)
     and @has_nodes(@required)
     and @has_nodes(@banned)
     and (if @start is some(node) { @has_node(node) })
@@ -48,8 +59,11 @@ pub spec fn Problem.has_mistake(self, error: ProblemError) -> Bool {
     :unknown_node(node) => @mentions(node) and not @has_node(node)
     :required_edge_missing(from, to) => @required.has((from, to)) and not @lists(@edges, (from, to))
     :loop_has_end => @is_loop and @end is not none
+    :too_large => @is_too_large()
   }
 }
+
+spec fn Problem.is_too_large(self) -> Bool { @node_count > max_nodes or @edges.size > max_edges }
 
 pub spec fn Problem.has_node(self, node: Int) -> Bool { 0 <= node < @node_count }
 
@@ -72,6 +86,7 @@ pub fn Problem.validate(self) fails ProblemError {
   claim succeeds == @is_well_formed()
   claim if fails error { @has_mistake(error) }
 
+  if @node_count > max_nodes or @edges.size > max_edges { fail :too_large }
   for (from, to) in @edges + @required + @banned {
     @validate_node(from)
     @validate_node(to)

@@ -26,6 +26,11 @@ test "a loop may have a start, but not an end" {
   expect Problem { ..line(), is_loop: true, end: 1 }.validate() fails :loop_has_end
 }
 
+test "a graph is refused if it's too large to grow a partial path in" {
+  expect Problem { ..line(), node_count: 1 << 30 }.validate() succeeds
+  expect Problem { ..line(), node_count: each((1 << 30) + 1, 1 << 56) }.validate() fails :too_large
+}
+
 test "repeats count once, and a ban covers both directions only in an undirected graph" {
   problem = Problem { ..line(), edges: [(1, 0), (0, 1), (1, 0), (1, 2)], banned: [(2, 1)] }
   expect problem.allowed_edges() == [(0, 1)]
@@ -35,3 +40,4 @@ test "repeats count once, and a ban covers both directions only in an undirected
 expect "{ProblemError.unknown_node(7)}" == "the graph has no node 7"
 expect "{ProblemError.required_edge_missing(1, 2)}" == "the required edge (1, 2) isn't in the graph"
 expect "{ProblemError.loop_has_end}" == "a loop can't have an end node"
+expect "{ProblemError.too_large}" == "a graph can have at most 1073741824 nodes and 536870912 edges"
