@@ -53,6 +53,7 @@ pub type Board {
   // A board shows just what its history leads to, so a change that was undone leaves no trace.
   claim is_legal(@wiring(), @history) and @sketch().is_sound() and @sketch().has_sizes()
   claim shows(@sketch(), @vertices, @slots, @slot_of) and @chain_count == @sketch().chain_count
+  claim 2 * @history.size <= @owners.size
   claim every vertex in @suspects { 0 <= vertex < @vertices.size }
   claim every method { @wiring() == (old self).wiring() }
 
@@ -78,7 +79,10 @@ pub spec fn is_tidy(sketch: Sketch) -> Bool {
 
 // Two vertices may have several links between them, but a vertex can't be linked to itself.
 pub fn Board.new(vertex_count: Size, links: [(Int, Int)]) -> Board {
-  require links.all(((a, b)) => a != b and 0 <= a < vertex_count and 0 <= b < vertex_count)
+  proved require every (a, b) in links {
+    a != b and 0 <= a < vertex_count and 0 <= b < vertex_count
+  }
+
   claim result.wiring().vertex_count == vertex_count and result.wiring().has_links(links)
   claim result.history.is_empty() and is_tidy(result.sketch())
 
@@ -144,11 +148,24 @@ pub fn Board.is_complete(self) -> Bool { @chain_count == 0 }
 
 pub fn Board.side_count(self) -> Size { @owners.size }
 
-pub fn Board.source(self, side: Side) -> Int { @owners[side] }
+pub fn Board.source(self, side: Side) -> Int {
+  require 0 <= side < @owners.size
+  claim result == @wiring().source(side) and @wiring().has_vertex(result)
 
-pub fn Board.target(self, side: Side) -> Int { @owners[opposite(side)] }
+  proof sound_link(@sketch(), side)
+  @owners[side]
+}
+
+pub fn Board.target(self, side: Side) -> Int {
+  require 0 <= side < @owners.size
+  claim result == @wiring().target(side) and @wiring().has_vertex(result)
+
+  proof sound_link(@sketch(), side)
+  @owners[opposite(side)]
+}
 
 pub fn Board.open_sides(self, vertex: Int) -> [Side] {
+  require 0 <= vertex < @vertices.size
   claim result == @sides_at(vertex) and @sketch().lists_open_sides(vertex, result)
 
   proof open_slots(self, vertex)
@@ -157,31 +174,43 @@ pub fn Board.open_sides(self, vertex: Int) -> [Side] {
 }
 
 pub fn Board.is_open(self, side: Side) -> Bool {
-  claim result == @sketch().is_open(side) and @wiring().has_side(side)
+  require 0 <= side < @owners.size
+  claim result == @sketch().is_open(side)
 
-  proof if @wiring().has_side(side) { shown_side(self, side) }
+  proof shown_side(self, side)
   vertex = @vertices[@source(side)]
   @slot_of[side] < vertex.first_slot + vertex.open_count
 }
 
 // Returns the vertices that kept links join this one to.
 pub fn Board.partners(self, vertex: Int) -> [Int] {
+  require 0 <= vertex < @vertices.size
+  claim every partner in result { @wiring().has_vertex(partner) }
   claim result.size == 2 - @sketch().need(vertex)
   claim result.size < 1 or result[0] == @sketch().first_partner(vertex)
   claim result.size < 2 or result[1] == @sketch().second_partner(vertex)
 
   proof unfold shows(@sketch(), @vertices, @slots, @slot_of)
+  proof sound_at(@sketch(), vertex)
   @vertices[vertex].partners[..2 - @vertices[vertex].need]
 }
 
 // Returns an end of the chain that a vertex is in.
 pub fn Board.chain_end(self, vertex: Int) -> Int {
-  require not @is_complete()
+  require 0 <= vertex < @vertices.size, not @is_complete()
+  claim @wiring().has_vertex(result)
 
   // Each stale far_end stayed an end for longer than the vertex that names it.
   var end = vertex
-  while @vertices[end].need == 0 { end = @vertices[end].far_end }
-  end
+  for _ in 0..@vertices.size {
+    invariant @wiring().has_vertex(end)
+
+    if @vertices[end].need > 0 { return end }
+    proof shown_vertex(self, end)
+    end = @vertices[end].far_end
+  }
+
+  panic("a chain has no end, though the board isn't complete")
 }
 
 // Rules a link out of the loop.
@@ -309,12 +338,14 @@ fn Change.side(self) -> Side {
 }
 
 fn Vertex.attach(edit self, partner: Int) {
+  require 0 < @need <= 2
+
   @partners[2 - @need] = partner
   @need -= 1
 }
 
 // Moves a side just past its vertex's open ones, where undoing only has to count it again.
-fn close_side(edit vertex: Vertex, edit slots: [Side], edit slot_of: [Int], side: Side) {
+inline fn close_side(edit vertex: Vertex, edit slots: [Side], edit slot_of: [Int], side: Side) {
   vertex.open_count -= 1
   (slot, last) = (slot_of[side], vertex.first_slot + vertex.open_count)
   slots.swap(slot, last)
@@ -333,10 +364,15 @@ pub fn Board.deduce(edit self) -> Bool {
   while @suspects.pop() is some(vertex) {
     invariant every tour: Tour { @allows(tour) == (old self).allows(tour) }
     invariant is_tidy(@sketch()) and (old @history).is_prefix_of(@history)
+    decreases (@owners.size - @history.size, @suspects.size)
 
+    spec changes = @history.size
+    spec suspects = @suspects.size
     while 0 < @vertices[vertex].need == @vertices[vertex].open_count {
       invariant is_tidy(@sketch()) and (old @history).is_prefix_of(@history)
       invariant every tour: Tour { @allows(tour) == (old self).allows(tour) }
+      invariant @history.size > changes or (@history.size == changes and @suspects.size == suspects)
+      decreases @owners.size - @history.size
 
       proof needs_are_met(self, vertex)
       @keep(@open_sides(vertex)[0])
@@ -405,8 +441,16 @@ fn Board.undo_last(edit self) {
 // Follows kept links from a vertex, setting off toward one of its partners. Returns the vertices up
 // to the end of the chain, or up to but not including the one that it left from.
 pub fn Board.walk(self, from: Int, toward: Int) -> List<Int> {
+  require 0 <= toward < @vertices.size
+  claim every vertex in result { @wiring().has_vertex(vertex) }
+
   var visited = List<Int>(), previous = from, vertex = toward
   while vertex != from {
+    invariant @wiring().has_vertex(vertex)
+      and every earlier in visited { @wiring().has_vertex(earlier) }
+    decreases max(@vertices.size - visited.size, 0)
+
+    if visited.size >= @vertices.size { panic("a walk along kept links came to a vertex twice") }
     visited.push(vertex)
     [a, b] = @partners(vertex) else break
     (previous, vertex) = (vertex, if a == previous { b } else { a })

@@ -42,8 +42,11 @@ pub type Engine {
     every i in 0..j { @guesses[i].mark < @guesses[j].mark }
   }
   // Nothing under the unchecked guesses has been ruled out, so they can be walked again.
-  claim 0 <= @pace.unchecked <= @guesses.size and (@plan is not :retrace or @pace.unchecked > 1)
+  claim @pace.stride >= 0
+    and 0 <= @pace.unchecked <= @guesses.size
+    and (@plan is not :retrace or @pace.unchecked > 1)
   claim @plan is :refute or @can_retrace()
+  claim @board.wiring().has_vertex(@tip)
   claim every method { @board.wiring() == old @board.wiring() }
 
 // Whether the search has yet to come to this loop.
@@ -55,6 +58,9 @@ pub spec fn Engine.awaits(self, tour: Tour) -> Bool {
 spec fn Guess.is_on(self, board: Board) -> Bool {
   board.history.get(@mark) is some(:kept(side, _, _))
     and side == @side
+    and board.wiring().has_side(side)
+    and board.wiring().has_vertex(@tip)
+    and sketch_of(board.wiring(), board.history[..@mark]).is_open(side)
     and is_tidy(sketch_of(board.wiring(), board.history[..@mark]))
 }
 
@@ -64,13 +70,15 @@ type Pace { stride: Int = 1, unchecked: Int = 0, passes: Int = 0 }
 fn Pace.is_check_due(self) -> Bool { @stride == 1 or @unchecked >= @stride }
 
 fn Pace.pass(edit self) {
+  proved require @is_check_due() and @stride >= 0 and @unchecked <= 1 << 56
+
   @unchecked = 0
   @passes += 1
   if @passes % 2 == 0 { @stride *= 2 }
 }
 
 pub fn Engine.new(take board: Board, layout: Layout) -> Engine {
-  proved require is_tidy(board.sketch())
+  proved require is_tidy(board.sketch()) and board.wiring().has_vertex(layout.anchor())
   claim every tour: Tour { result.awaits(tour) == board.allows(tour) }
 
   cuts = Cuts(board.vertices.size, layout.is_split)
@@ -174,7 +182,12 @@ fn Engine.guess(edit self) {
   proved require @plan is not :refute
   claim @plan == old @plan and every tour: Tour { @awaits(tour) == (old self).awaits(tour) }
 
-  vertex = @hot_spots.hottest(spot => @board.vertices[spot].need > 0) else @tip
+  hottest = @hot_spots.hottest(spot => {
+    state = @board.vertices.get(spot) else panic("only vertices are blamed")
+    state.need > 0
+  })
+
+  vertex = hottest else @tip
   best = @board.open_sides(vertex).min_by(side => {
     tokens = Int(@balance.carries(@board, side)) + Int(@balance.carries(@board, opposite(side)))
     (@board.vertices[@board.target(side)].open_count, -tokens)
@@ -211,10 +224,11 @@ fn Engine.refute(edit self) {
 
 // Undoes the latest guesses, and starts a new pace. Returns the link that the earliest had kept.
 fn Engine.withdraw(edit self, count: Int, stride: Int) -> Side {
-  proved require 0 < count <= @guesses.size
+  proved require 0 < count <= @guesses.size and stride >= 0
   claim @guesses == (old @guesses)[..old @guesses.size - count]
     and result == (old @guesses)[@guesses.size].side
   claim @board.history == (old @board.history)[..(old @guesses)[@guesses.size].mark]
+  claim @board.wiring().has_side(result) and @board.sketch().is_open(result)
   claim @plan is :examine and @pace.unchecked == 0
 
   earliest = @guesses[@guesses.size - count]

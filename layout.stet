@@ -19,17 +19,21 @@ import ./rings {
 import ./sketch { Wiring }
 import ./solution { is_move, is_route, is_solution, move_count, visits_each_once }
 import ./tour { Tour }
-import ./problem { Edge, Problem }
+import ./problem { Edge, Problem, max_nodes }
+
+// A node of the problem, its hub, or the number of both.
+type Node = Int where 0 <= it <= max_nodes + 1
 
 pub type Layout {
   // The node that answers are read from: the hub of a path, or the first node of a loop.
-  origin: Int,
+  origin: Node,
   has_hub: Bool,
   pub readonly is_split: Bool,
 }
 
 pub fn Layout.new(problem: Problem) -> Layout {
-  claim if problem.is_well_formed() { result.fits(problem) }
+  proved require problem.is_well_formed()
+  claim result.fits(problem)
 
   Layout {
     origin: if problem.is_loop { problem.start else 0 } else { problem.node_count },
@@ -40,15 +44,15 @@ pub fn Layout.new(problem: Problem) -> Layout {
   }
 }
 
-fn Layout.entrance(self, node: Int) -> Int {
+fn Layout.entrance(self, node: Node) -> Int {
   if @is_split { 2 * node } else { node }
 }
 
-fn Layout.exit(self, node: Int) -> Int {
+fn Layout.exit(self, node: Node) -> Int {
   if @is_split { 2 * node + 1 } else { node }
 }
 
-fn Layout.link(self, edge: Edge) -> (Int, Int) { (@exit(edge.0), @entrance(edge.1)) }
+inline fn Layout.link(self, edge: Edge) -> (Int, Int) { (@exit(edge.0), @entrance(edge.1)) }
 
 // The vertex that the search sets out from.
 pub fn Layout.anchor(self) -> Int { @exit(@origin) }
@@ -141,7 +145,7 @@ fn Layout.fixed_links(self, problem: Problem, required: Set<Edge>) -> List<(Int,
 
 // Returns the link from each node's entrance to its exit.
 fn Layout.inner_links(self, problem: Problem) -> List<(Int, Int)> {
-  proved require @is_split
+  proved require @fits(problem) and @is_split
   claim result.all_distinct(link => link)
   claim every link: (Int, Int) { result.has(link) == @is_inner_link(problem, link) } by {
     prove if @is_inner_link(problem, link) { result[link.0 / 2] == link }
@@ -164,7 +168,7 @@ fn Layout.free_links(self, problem: Problem, required: Set<Edge>) -> List<(Int, 
 }
 
 fn Layout.links(self, problem: Problem, edges: [Edge]) -> List<(Int, Int)> {
-  proved require edges.all_distinct(edge => edge)
+  proved require problem.is_well_formed() and edges.all_distinct(edge => edge)
   proved require every edge in edges {
     0 <= edge.0 <= problem.node_count and 0 <= edge.1 <= problem.node_count
   }
@@ -206,9 +210,15 @@ fn Layout.free_hub_edges(self, problem: Problem) -> List<Edge> {
 // Returns the nodes in the order that a complete board visits them.
 pub fn Layout.read(self, problem: Problem, board: Board) -> List<Int> {
   require board.is_complete()
+  proved require @fits(problem) and @has_wiring(problem, board.wiring())
 
   first = @entrance(@origin)
-  toward = if @is_split { @exit(@origin) } else { board.partners(first)[0] }
+  toward = if @is_split {
+    @exit(@origin)
+  } else {
+    board.partners(first).first() else panic("the board is complete")
+  }
+
   var others = @nodes_among(board.walk(first, toward))
   if not @is_split and is_backward(problem, others) { others.reverse() }
   if not @has_hub { others.insert(0, @origin) }
@@ -241,7 +251,7 @@ pub fn Layout.is_shown(self, board: Board, order: [Int]) -> Bool {
 }
 
 fn Layout.vertex_at(self, order: [Int], at: Int) -> Int {
-  proved require 0 <= at < @ring(order).size
+  proved require 0 <= at < @ring(order).size and 0 <= @ring(order)[at] <= 1 << 56
   claim result == @ring(order)[at]
 
   position = (if @is_split { at / 2 } else { at }) - Int(@has_hub)
@@ -275,7 +285,7 @@ fn Layout.nodes_among(self, take vertices: List<Int>) -> List<Int> {
 
 // Where nothing else settles the direction, the lower of the origin's two neighbors comes first.
 fn is_backward(problem: Problem, others: [Int]) -> Bool {
-  (first, last) = (others[0], others[others.size - 1])
+  (some(first), some(last)) = (others.first(), others.last()) else panic("the origin has neighbors")
   if not problem.is_loop and problem.start is some(start) { return first != start }
   if problem.end is some(end) { return last != end }
   first > last

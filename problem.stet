@@ -21,7 +21,7 @@ pub data Problem {
 
 // The graphs that partial paths are grown in hold at most 2^30 nodes and 2^30 moves, and an
 // undirected edge is two moves.
-const max_nodes = 1 << 30
+pub const max_nodes = 1 << 30
 const max_edges = 1 << 29
 
 // Rules that merely contradict each other aren't errors. They make a problem impossible.

@@ -114,6 +114,8 @@ fn places_in(node_count: Size, order: [Int]) -> List<Int>? {
 
 // Returns the position of the move that goes from one node straight to the other, if there is one.
 fn find_move(problem: Problem, order: [Int], places: [Int], from: Int, to: Int) -> Int? {
+  proved require is_inverse(order, places)
+
   at = try places.get(from)
   following = if at + 1 < order.size { at + 1 } else if problem.is_loop { 0 } else { return none }
   if order[following] == to { at } else { none }

@@ -169,6 +169,7 @@ proof fn can_apply(board: Board, change: Change) {
   spec later = sketch.after(change)
   claim sketch_of(board.wiring(), board.history + [change]) == later
   claim is_legal(board.wiring(), board.history + [change])
+  claim 2 * (board.history.size + 1) <= board.owners.size
   claim later.is_sound() and sketch.leads_to(later, change)
 
   one_more_change(board.wiring(), board.history, change)
