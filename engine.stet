@@ -47,6 +47,7 @@ pub type Engine {
     and (@plan is not :retrace or @pace.unchecked > 1)
   claim @plan is :refute or @can_retrace()
   claim @board.wiring().has_vertex(@tip)
+  claim @balance.fits(@board.wiring()) and @balance.synced <= @board.history.size
   claim every method { @board.wiring() == old @board.wiring() }
 
 // Whether the search has yet to come to this loop.

@@ -4,8 +4,8 @@
 import ./board { Change }
 import ./chains { chain_at, followers_agree }
 import ./sketch {
-  Sketch, Wiring, change_has_effect, flipped, is_legal, legal_is_sound, side_of, sketch_of,
-  sound_at, sound_link,
+  Sketch, Wiring, change_has_effect, changes_have_sides, flipped, is_legal, legal_is_sound, side_of,
+  sketch_of, sound_at, sound_link,
 }
 import ./tour { Tour, passes_through }
 
@@ -284,14 +284,6 @@ pub proof fn shown_ring_is_allowed(wiring: Wiring, history: [Change], ring: [Int
   }
 
   unfold tour.follows(wiring, history)
-}
-
-proof fn changes_have_sides(wiring: Wiring, history: [Change]) {
-  require is_legal(wiring, history)
-  claim every change in history { wiring.has_side(side_of(change)) }
-
-  unfold is_legal(wiring, history)
-  if history.size > 0 { changes_have_sides(wiring, history[..history.size - 1]) }
 }
 
 // And it allows no other ring that begins at the same vertex, except for its reverse.

@@ -340,3 +340,11 @@ pub proof fn one_more_change(wiring: Wiring, history: [Change], change: Change) 
   unfold sketch_of(wiring, history + [change])
   unfold is_legal(wiring, history + [change])
 }
+
+pub proof fn changes_have_sides(wiring: Wiring, history: [Change]) {
+  require is_legal(wiring, history)
+  claim every change in history { wiring.has_side(side_of(change)) }
+
+  unfold is_legal(wiring, history)
+  if history.size > 0 { changes_have_sides(wiring, history[..history.size - 1]) }
+}
