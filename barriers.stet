@@ -5,7 +5,7 @@ part proofs/barriers
 
 import ./board { Board, shown_vertex }
 import ./chains { agrees, chain_at, comes_first, followers_agree, is_head, is_tail }
-import ./sketch { Sketch, sound_at, sound_link }
+import ./sketch { Sketch, sound_at }
 import ./tour { Tour, has_own_places, passes_through }
 
 // `regions` has a number for each vertex, which only matters at the ends of chains. A `gate` or a
@@ -38,22 +38,6 @@ fn is_end(board: Board, vertex: Int) -> Bool {
   board.vertices[vertex].need > 0
 }
 
-fn far_end(board: Board, vertex: Int) -> Int {
-  proved require board.wiring().has_vertex(vertex)
-  claim result == board.sketch().far_end(vertex) and board.wiring().has_vertex(result)
-
-  proof shown_vertex(board, vertex)
-  board.vertices[vertex].far_end
-}
-
-fn neighbor(board: Board, side: Int) -> Int {
-  proved require board.wiring().has_side(side)
-  claim result == board.wiring().target(side) and board.wiring().has_vertex(result)
-
-  proof sound_link(board.sketch(), side)
-  board.target(side)
-}
-
 fn is_trap(board: Board, regions: [u8]) -> Bool {
   proved require regions.size == board.vertices.size
   claim if result { board.is_hopeless() }
@@ -71,10 +55,10 @@ fn is_trap(board: Board, regions: [u8]) -> Bool {
     if not is_end(board, end) { continue }
     if regions[end] == 1 {
       inside = end
-      if board.open_sides(end).any(side => regions[far_end(board, neighbor(board, side))] != 1) {
+      if board.open_sides(end).any(side => regions[board.far_end(board.target(side))] != 1) {
         return false
       }
-    } else if regions[far_end(board, end)] != 1 {
+    } else if regions[board.far_end(end)] != 1 {
       missed = end
     }
   }
@@ -97,7 +81,7 @@ fn sealed_member(board: Board, regions: [u8], number: u8, gate: Int, tip: Int) -
   }
 
   if not is_end(board, gate) or not is_end(board, tip) or regions[tip] == number { return none }
-  doors = [gate, far_end(board, gate), tip, far_end(board, tip)]
+  doors = [gate, board.far_end(gate), tip, board.far_end(tip)]
   var member: Int? = none
   for end in 0..regions.size {
     invariant every done in 0..end {
@@ -110,9 +94,9 @@ fn sealed_member(board: Board, regions: [u8], number: u8, gate: Int, tip: Int) -
 
     if regions[end] != number or not is_end(board, end) { continue }
     member = end
-    if regions[far_end(board, end)] != number { return none }
+    if regions[board.far_end(end)] != number { return none }
     is_sealed = board.open_sides(end)
-      .all(side => regions[neighbor(board, side)] == number or doors.has(neighbor(board, side)))
+      .all(side => regions[board.target(side)] == number or doors.has(board.target(side)))
     if not is_sealed { return none }
   }
 
@@ -124,7 +108,7 @@ fn is_island(board: Board, regions: [u8], tip: Int) -> Bool {
   claim if result { board.is_hopeless() }
 
   member = sealed_member(board, regions, 1, tip, tip) else return false
-  tail = far_end(board, tip)
+  tail = board.far_end(tip)
   for end in 0..regions.size {
     if regions[end] == 1 or end == tip or end == tail or not is_end(board, end) { continue }
     prove every tour: Tour { not board.allows(tour) } by {
@@ -150,7 +134,7 @@ fn are_too_many_pockets(board: Board, regions: [u8], tip: Int, gates: [Int]) -> 
 
   if gates.size > 2 { return must_be_entered(board, regions, 3, gates[2], tip) }
 
-  tail = far_end(board, tip)
+  tail = board.far_end(tip)
   proof beyond_is_linked(board, regions, tip)
   not (meets(board, regions, tip, 1) and meets(board, regions, tail, 2))
     and not (meets(board, regions, tip, 2) and meets(board, regions, tail, 1))
@@ -186,5 +170,5 @@ fn meets(board: Board, regions: [u8], end: Int, number: u8) -> Bool {
   proved require regions.size == board.vertices.size and board.wiring().has_vertex(end)
   claim result == leads_into(board.sketch(), regions, end, number)
 
-  board.open_sides(end).any(side => regions[neighbor(board, side)] == number)
+  board.open_sides(end).any(side => regions[board.target(side)] == number)
 }

@@ -182,6 +182,14 @@ pub fn Board.is_open(self, side: Side) -> Bool {
   @slot_of[side] < vertex.first_slot + vertex.open_count
 }
 
+pub fn Board.far_end(self, end: Int) -> Int {
+  require 0 <= end < @vertices.size
+  claim result == @sketch().far_end(end) and @wiring().has_vertex(result)
+
+  proof shown_vertex(self, end)
+  @vertices[end].far_end
+}
+
 // Returns the vertices that kept links join this one to.
 pub fn Board.partners(self, vertex: Int) -> [Int] {
   require 0 <= vertex < @vertices.size
@@ -206,8 +214,7 @@ pub fn Board.chain_end(self, vertex: Int) -> Int {
     invariant @wiring().has_vertex(end)
 
     if @vertices[end].need > 0 { return end }
-    proof shown_vertex(self, end)
-    end = @vertices[end].far_end
+    end = @far_end(end)
   }
 
   panic("a chain has no end, though the board isn't complete")

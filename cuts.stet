@@ -19,6 +19,14 @@ type Point {
   block_count: Int = 0,
 }
 
+// Returns its block, of the `count` that there are.
+fn Point.block_in(self, count: Size) -> Size {
+  claim result < count
+
+  if not 0 <= @block < count { panic("each explored point is in a block") }
+  @block
+}
+
 // `gate` is one of its bottlenecks, if it has any.
 type Block {
   bottlenecks: Int = 0,
@@ -37,6 +45,14 @@ type Frame { point: Int, followed: Int = 0 }
 
 // Holds scratch space, so that a check costs only as much as the part of the board that's open.
 pub type Cuts { points: List<Point>, seen: List<Int> = [], is_split: Bool }
+  claim every point in @seen { 0 <= point < @points.size }
+  claim every point in @points { 0 <= point.parent < @points.size }
+  claim every method { @points.size == old @points.size }
+
+pub spec fn Cuts.fits(self, board: Board) -> Bool { @points.size == board.vertices.size }
+
+// This falls each time that a point is seen.
+spec fn Cuts.unseen_count(self) -> Int { @points.count(point => point.rank is none) }
 
 pub fn Cuts.new(vertex_count: Size, is_split: Bool) -> Cuts {
   Cuts { points: List.filled(vertex_count, Point {}), is_split }
@@ -44,6 +60,7 @@ pub fn Cuts.new(vertex_count: Size, is_split: Bool) -> Cuts {
 
 // Returns false only if no loop can be finished. `tip` is an end of the chain to take out.
 pub fn Cuts.allow(edit self, board: Board, tip: Int) -> Bool {
+  proved require @fits(board) and board.wiring().has_vertex(tip)
   claim result or board.is_hopeless()
 
   if board.chain_count <= 2 { return true }
@@ -53,8 +70,13 @@ pub fn Cuts.allow(edit self, board: Board, tip: Int) -> Bool {
 }
 
 fn Cuts.find_barrier(edit self, board: Board, tip: Int) -> (Barrier, List<u8>)? {
-  tail = board.vertices[tip].far_end
+  proved require @fits(board) and board.wiring().has_vertex(tip)
+  claim if result is some((_, regions)) { regions.size == board.vertices.size }
+
+  tail = board.far_end(tip)
   for from in [tip, tail] {
+    invariant @fits(board)
+
     if not @is_split or @reaches_all(board, from) { continue }
 
     // The two ends of a chain are an entrance and an exit.
@@ -69,27 +91,41 @@ fn Cuts.find_barrier(edit self, board: Board, tip: Int) -> (Barrier, List<u8>)? 
 
   var gates = List<Int>(), numbers = List.filled(blocks.size, u8(0))
   for at, block in blocks {
+    invariant numbers.size == blocks.size and gates.size <= 3
+
     if block.bottlenecks != 1 or gates.size == 3 { continue }
     gates.push(block.gate)
     numbers[at] = u8(gates.size)
   }
 
-  regions =
-    @regions(board, (_, point) => if point.block_count == 1 { numbers[point.block] } else { 0 })
+  regions = @regions(board, (_, point) => if point.block_count == 1 {
+    numbers[point.block_in(numbers.size)]
+  } else {
+    0
+  })
+
   (:pockets(tip, gates), regions)
 }
 
 // Numbers both ends of each chain that has been seen, and leaves the other vertices at 0.
 fn Cuts.regions(self, board: Board, number: fn(Int, Point) -> u8) -> List<u8> {
+  proved require @fits(board)
+  claim result.size == board.vertices.size
+
   var regions = List.filled(board.vertices.size, u8(0))
   for point in @seen {
-    for end in [point, board.vertices[point].far_end] { regions[end] = number(end, @points[point]) }
+    for end in [point, board.far_end(point)] { regions[end] = number(end, @points[point]) }
   }
 
   regions
 }
 
-fn point_of(board: Board, end: Int) -> Int { min(end, board.vertices[end].far_end) }
+fn point_of(board: Board, end: Int) -> Int {
+  proved require board.wiring().has_vertex(end)
+  claim board.wiring().has_vertex(result)
+
+  min(end, board.far_end(end))
+}
 
 fn Cuts.forget(edit self) {
   for point in @seen { @points[point].rank = none }
@@ -97,6 +133,10 @@ fn Cuts.forget(edit self) {
 }
 
 fn Cuts.see(edit self, point: Int, parent: Int) {
+  proved require 0 <= point < @points.size and 0 <= parent < @points.size
+  claim @seen.size > 0
+  claim if (old @points)[point].rank is none { @unseen_count() == (old self).unseen_count() - 1 }
+
   @points[point] = Point { rank: @seen.size, low: @seen.size, parent }
   @seen.push(point)
 }
@@ -104,16 +144,25 @@ fn Cuts.see(edit self, point: Int, parent: Int) {
 // In a directed graph, a chain is entered at one end and left at the other. So this follows edges
 // forward if `from` is an exit, and backward if it's an entrance.
 fn Cuts.reaches_all(edit self, board: Board, from: Int) -> Bool {
+  proved require @fits(board) and board.wiring().has_vertex(from)
+
   @forget()
   @see(point_of(board, from), from)
   var pending: List<Int> = [from]
   while pending.pop() is some(end) {
+    invariant @fits(board) and every vertex in pending { board.wiring().has_vertex(vertex) }
+    decreases @unseen_count() + pending.size
+
+    spec left = @unseen_count() + pending.size
     for side in board.open_sides(end) {
+      invariant @fits(board) and every vertex in pending { board.wiring().has_vertex(vertex) }
+      invariant @unseen_count() + pending.size == left
+
       entered = board.target(side)
       point = point_of(board, entered)
       if @points[point].rank is not none { continue }
       @see(point, end)
-      pending.push(board.vertices[entered].far_end)
+      pending.push(board.far_end(entered))
     }
   }
 
@@ -122,13 +171,21 @@ fn Cuts.reaches_all(edit self, board: Board, from: Int) -> Bool {
 
 // Tarjan's depth-first search, of the points that one of the tip's neighbors is connected to.
 fn Cuts.explore(edit self, board: Board, tip: Int) {
+  proved require @fits(board) and board.wiring().has_vertex(tip)
+  claim @seen.size > 0
+
   removed = point_of(board, tip)
-  root = point_of(board, board.target(board.open_sides(tip)[0]))
+  way_out = board.open_sides(tip).first() else panic("after deduction, the tip has open links")
+  root = point_of(board, board.target(way_out))
   @forget()
   @see(root, root)
 
   var stack: List<Frame> = [Frame { point: root }]
   while edit stack.last() is some(frame) {
+    invariant @fits(board) and @seen.size > 0
+    invariant every open in stack { board.wiring().has_vertex(open.point) and open.followed >= 0 }
+    decreases (@unseen_count(), stack.sum(open => 1 + max(2 * (1 << 56) - open.followed, 0)))
+
     point = frame.point
     neighbor = nth_neighbor(board, point, frame.followed) else {
       stack.pop()
@@ -148,23 +205,35 @@ fn Cuts.explore(edit self, board: Board, tip: Int) {
 }
 
 fn Cuts.lower(edit self, point: Int, rank: Int) {
+  proved require 0 <= point < @points.size
+  claim @unseen_count() == (old self).unseen_count() and @seen == old @seen
+
   @points[point].low = min(@points[point].low, rank)
 }
 
 // Counts through the open links at both ends of a chain.
 fn nth_neighbor(board: Board, point: Int, n: Int) -> Int? {
+  proved require board.wiring().has_vertex(point) and n >= 0
+  claim if result is some(neighbor) { board.wiring().has_vertex(neighbor) and n < 2 * (1 << 56) }
+
   near = board.open_sides(point)
   if n < near.size { return point_of(board, board.target(near[n])) }
-  far_end = board.vertices[point].far_end
-  if far_end == point { return none }
-  point_of(board, board.target(try board.open_sides(far_end).get(n - near.size)))
+  far = board.far_end(point)
+  if far == point { return none }
+  point_of(board, board.target(try board.open_sides(far).get(n - near.size)))
 }
 
 // Groups the explored points into blocks. An end of the chain only meets a block at a point that
 // isn't a bottleneck, since a path that began at a bottleneck would strand one side of it.
 fn Cuts.blocks(edit self, board: Board, tip: Int, tail: Int) -> List<Block> {
+  proved require @fits(board) and @seen.size > 0
+  proved require board.wiring().has_vertex(tip) and board.wiring().has_vertex(tail)
+
   var blocks = List<Block>(), tops = List<Int>()
   for point in @seen[1..] {
+    invariant @fits(board) and every state in @points { 0 <= state.parent < @points.size }
+    invariant tops.size == blocks.size and every top in tops { 0 <= top < @points.size }
+
     parent = @points[point].parent
     @points[point].block_count = 1
     if @points[point].low == @points[parent].rank {
@@ -183,24 +252,28 @@ fn Cuts.blocks(edit self, board: Board, tip: Int, tail: Int) -> List<Block> {
   }
 
   for point in @seen[1..] {
-    if @points[point].block_count > 1 { blocks[@points[point].block].add_bottleneck(point) }
+    if @points[point].block_count > 1 {
+      blocks[@points[point].block_in(blocks.size)].add_bottleneck(point)
+    }
   }
 
   for side in board.open_sides(tip) {
-    if @only_block(board, side) is some(block) { blocks[block].meets_tip = true }
+    if @only_block(board, side, blocks.size) is some(block) { blocks[block].meets_tip = true }
   }
 
   for side in board.open_sides(tail) {
-    if @only_block(board, side) is some(block) { blocks[block].meets_tail = true }
+    if @only_block(board, side, blocks.size) is some(block) { blocks[block].meets_tail = true }
   }
 
   blocks
 }
 
 // Returns the block that a link leads into, or none if it leads to a bottleneck.
-fn Cuts.only_block(self, board: Board, side: Int) -> Int? {
+fn Cuts.only_block(self, board: Board, side: Int, count: Size) -> Int? {
+  proved require @fits(board) and board.wiring().has_side(side)
+
   point = @points[point_of(board, board.target(side))]
-  if point.block_count == 1 { point.block } else { none }
+  if point.block_count == 1 { point.block_in(count) } else { none }
 }
 
 // The blocks and bottlenecks form a tree, which is a row if it has just two leaves.

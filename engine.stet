@@ -48,6 +48,7 @@ pub type Engine {
   claim @plan is :refute or @can_retrace()
   claim @board.wiring().has_vertex(@tip)
   claim @balance.fits(@board.wiring()) and @balance.synced <= @board.history.size
+  claim @cuts.fits(@board)
   claim every method { @board.wiring() == old @board.wiring() }
 
 // Whether the search has yet to come to this loop.
