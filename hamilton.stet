@@ -6,6 +6,11 @@
 
 pub module
 
+// Every index, sum and loop in the package is proved. What's left is a `panic` that names its
+// cause.
+must only panic explicitly
+must terminate
+
 part proofs/hamilton
 
 import ./engine { Engine }
@@ -71,7 +76,7 @@ pub type Search {
   claim every order in @found { is_solution(@problem, order) }
   claim @found == @returned + @waiting and @found.size == @found_count
   claim @first_two == @found[..min(@found_count, 2)]
-  claim @progress.longest.size <= @problem.node_count
+  claim @progress.fits(@problem) and @progress.longest.size <= @problem.node_count
   claim every method { identical(@problem, old @problem) }
   // A partial path never gets shorter.
   claim every method { @offered_size() >= (old self).offered_size() }
@@ -218,6 +223,7 @@ fn Search.find(edit self, budget: Size) {
   edit engine = @engine else return
   for spent in 0..budget {
     invariant @steps_taken == old @steps_taken + spent
+    invariant @progress.fits(@problem)
     invariant accounts_for_all(@problem, @layout, engine, @found)
 
     if engine.is_exhausted() { break }

@@ -261,13 +261,20 @@ fn Layout.vertex_at(self, order: [Int], at: Int) -> Int {
 
 // Returns the longest stretch of an unfinished board that's a partial path.
 pub fn Layout.longest_stretch(self, problem: Problem, board: Board) -> List<Int> {
+  proved require @fits(problem) and @has_wiring(problem, board.wiring())
+  claim every node in result { problem.has_node(node) }
+
   var longest = List<Int>()
   for end in 0..board.vertices.size {
+    invariant every node in longest { problem.has_node(node) }
+
     [partner] = board.partners(end) else continue
     if @is_split and end % 2 == 1 { continue }
 
     nodes = @nodes_among([end] + board.walk(end, partner))
     for piece in nodes.split_where(node => @has_hub and node == @origin) {
+      invariant every node in longest { problem.has_node(node) }
+
       first = if problem.start is some(start) { piece.find(start) else continue } else { 0 }
       if piece.size - first > longest.size and piece.first() != problem.end {
         longest = piece[first..].list()

@@ -10,6 +10,14 @@ import ./problem { Edge, Problem }
 
 pub type Progress { fewest_chains: Int?, stretch: List<Int>, pub readonly longest: List<Int> }
 
+pub spec fn Progress.fits(self, problem: Problem) -> Bool {
+  are_nodes(@stretch, problem.node_count)
+}
+
+spec fn are_nodes(path: [Int], node_count: Int) -> Bool {
+  every node in path { 0 <= node < node_count }
+}
+
 pub fn Progress.new() -> Progress { Progress { fewest_chains: none, stretch: [], longest: [] } }
 
 // Observing reads the whole board, so a search only does it where it has kept more links than ever.
@@ -19,12 +27,16 @@ pub fn Progress.is_deepest(self, board: Board) -> Bool {
 }
 
 pub fn Progress.observe(edit self, problem: Problem, layout: Layout, board: Board) {
+  proved require layout.fits(problem) and layout.has_wiring(problem, board.wiring())
+  claim if (old self).fits(problem) { @fits(problem) }
+
   if @is_deepest(board) { @fewest_chains = board.chain_count }
   stretch = layout.longest_stretch(problem, board)
   if stretch.size > @stretch.size { @stretch = stretch }
 }
 
 pub fn Progress.longest_path(edit self, problem: Problem) -> List<Int> {
+  proved require @fits(problem) and problem.is_well_formed()
   claim result == @longest and @longest.size >= old @longest.size
 
   // A longer stretch can grow into a shorter path, so the best is kept.
@@ -36,6 +48,8 @@ pub fn Progress.longest_path(edit self, problem: Problem) -> List<Int> {
 // Returns the longest path that it can grow, either from `seed`, which has to be a partial path
 // itself, or from nothing.
 fn grow(problem: Problem, seed: [Int]) -> List<Int> {
+  proved require are_nodes(seed, problem.node_count) and problem.is_well_formed()
+
   moves = Moves(problem)
   var longest = List<Int>()
   for beginning in [seed.list(), moves.fresh_path(problem)] {
@@ -52,14 +66,30 @@ fn grow(problem: Problem, seed: [Int]) -> List<Int> {
 
 // The moves that a partial path may make, and the required edges as moves.
 type Moves { forward: Graph, backward: Graph, required: Graph }
+  claim is_closed(@forward) and is_closed(@backward)
+  claim @backward.node_count == @forward.node_count and @required.node_count == @forward.node_count
+
+// Whether every edge leads to one of the graph's nodes.
+fn is_closed(graph: Graph) -> Bool { graph.targets.all(target => target < graph.node_count) }
+
+spec fn Moves.can_walk(self, ahead: Graph, behind: Graph) -> Bool {
+  is_closed(ahead)
+    and is_closed(behind)
+    and ahead.node_count == @forward.node_count
+    and behind.node_count == @forward.node_count
+}
 
 fn Moves.new(problem: Problem) -> Moves {
+  claim result.forward.node_count == problem.node_count
+
   required = moves_along(problem, problem.keys(problem.required).keys())
   required_backward = required.reversed()
   forward = moves_along(problem, problem.allowed_edges()).filter_edges(
     (from, edge) => may_move(problem, required, required_backward, (from, edge.target))
   )
-  Moves { backward: forward.reversed(), forward, required }
+  backward = forward.reversed()
+  if not is_closed(forward) or not is_closed(backward) { panic("moves stay inside the graph") }
+  Moves { forward, backward, required }
 }
 
 fn moves_along(problem: Problem, take edges: List<Edge>) -> Graph {
@@ -70,6 +100,11 @@ fn moves_along(problem: Problem, take edges: List<Edge>) -> Graph {
 // Whether a move leaves room for the required edges at its two nodes, whatever comes around it.
 fn may_move(problem: Problem, required: Graph, required_backward: Graph, move: Edge) -> Bool {
   (from, to) = move
+  if not 0 <= min(from, to)
+      or max(from, to) >= min(required.node_count, required_backward.node_count) {
+    panic("moves stay inside the graph")
+  }
+
   if from == to or problem.end == from { return false }
 
   is_first = not problem.is_loop and problem.start == from
@@ -88,11 +123,16 @@ fn may_move(problem: Problem, required: Graph, required_backward: Graph, move: E
 
 // Whether going through a node from one neighbor to another takes all of its required edges.
 fn Moves.may_pass(self, before: Int, node: Int, after: Int) -> Bool {
+  proved require 0 <= node < @required.node_count
+
   @required.successors(node).all(other => other == before or other == after)
 }
 
 // Returns a long path from the start, or if there's none, from whichever part of the graph has one.
 fn Moves.fresh_path(self, problem: Problem) -> List<Int> {
+  proved require problem.is_well_formed() and @forward.node_count == problem.node_count
+  claim are_nodes(result, problem.node_count)
+
   if problem.start is some(start) { return [start] }
 
   // A node with few ways in is hard to pass through, so it's a good place to begin.
@@ -100,6 +140,8 @@ fn Moves.fresh_path(self, problem: Problem) -> List<Int> {
   roots.sort_by_int(node => @backward.successors(node).size)
   var walker = Walker(@forward)
   for root in roots {
+    invariant walker.fits(problem.node_count) and are_nodes(longest, problem.node_count)
+
     if walker.is_visited[root] { continue }
     path = walker.deepest_branch(self, @forward, @backward, root, none)
     if path.size > longest.size { longest = path }
@@ -110,16 +152,33 @@ fn Moves.fresh_path(self, problem: Problem) -> List<Int> {
 
 // Adds to the end of a path. `ahead` has the moves in its direction, and `behind` their reverses.
 fn lengthen(moves: Moves, ahead: Graph, behind: Graph, path: [Int]) -> List<Int> {
+  proved require moves.can_walk(ahead, behind) and are_nodes(path, ahead.node_count)
+  claim are_nodes(result, ahead.node_count)
+
   last = path.last() else return []
   earlier = path[..path.size - 1]
   var walker = Walker(ahead)
-  for node in earlier { walker.visit(behind, node) }
+  for node in earlier {
+    invariant walker.fits(ahead.node_count)
+
+    walker.visit(behind, node)
+  }
+
   earlier + walker.deepest_branch(moves, ahead, behind, last, earlier.last())
 }
 
 type Walker { is_visited: List<Bool>, unvisited_ahead: List<Int>, parents: List<Int> }
 
+spec fn Walker.fits(self, node_count: Int) -> Bool {
+  @is_visited.size == node_count
+    and @unvisited_ahead.size == node_count
+    and @parents.size == node_count
+    and are_nodes(@parents, node_count)
+}
+
 fn Walker.new(ahead: Graph) -> Walker {
+  claim result.fits(ahead.node_count)
+
   Walker {
     is_visited: List.filled(ahead.node_count, false),
     unvisited_ahead: List.filled_by(ahead.node_count, node => ahead.successors(node).size),
@@ -128,11 +187,20 @@ fn Walker.new(ahead: Graph) -> Walker {
 }
 
 fn Walker.visit(edit self, behind: Graph, node: Int) {
+  proved require @fits(behind.node_count) and is_closed(behind) and 0 <= node < behind.node_count
+  claim @fits(behind.node_count) and @is_visited == (old @is_visited).with_item_at(node, true)
+
   @is_visited[node] = true
   for other in behind.successors(node) { @unvisited_ahead[other] -= 1 }
 }
 
 type Stop { node: Int, parent: Int?, depth: Int }
+
+spec fn Stop.fits(self, node_count: Int, visited_count: Int) -> Bool {
+  0 <= @node < node_count
+    and @depth <= visited_count
+    and if @parent is some(node) { 0 <= node < node_count }
+}
 
 // Searches the unvisited nodes depth first, trying those with the fewest ways onward first. Returns
 // the path from the root to the deepest.
@@ -144,9 +212,21 @@ fn Walker.deepest_branch(
   root: Int,
   before_root: Int?,
 ) -> List<Int> {
+  proved require moves.can_walk(ahead, behind) and @fits(ahead.node_count)
+  proved require 0 <= root < ahead.node_count
+    and if before_root is some(node) { 0 <= node < ahead.node_count }
+  claim @fits(ahead.node_count) and are_nodes(result, ahead.node_count)
+
   var deepest = Stop { node: root, parent: before_root, depth: 0 }
   var pending: List<Stop> = [deepest]
   while pending.pop() is some(stop) {
+    invariant @fits(ahead.node_count) and 0 <= deepest.node < ahead.node_count
+    invariant every waiting in pending {
+      waiting.fits(ahead.node_count, @is_visited.count(is_visited => is_visited))
+    }
+
+    decreases (@is_visited.count(is_visited => not is_visited), pending.size)
+
     if @is_visited[stop.node] { continue }
     @visit(behind, stop.node)
     if stop.parent is some(parent) { @parents[stop.node] = parent }
@@ -154,15 +234,24 @@ fn Walker.deepest_branch(
 
     first_new = pending.size
     for next in ahead.successors(stop.node) {
+      invariant first_new <= pending.size and every waiting in pending {
+        waiting.fits(ahead.node_count, @is_visited.count(is_visited => is_visited))
+      }
+
       if @is_visited[next] { continue }
       if stop.parent is some(parent) and not moves.may_pass(parent, stop.node, next) { continue }
       pending.push(Stop { node: next, parent: stop.node, depth: stop.depth + 1 })
     }
 
-    pending[first_new..].sort_by(option => -@unvisited_ahead[option.node])
+    pending[first_new..].sort_with((a, b) => @unvisited_ahead[a.node] > @unvisited_ahead[b.node])
   }
 
   var path: List<Int> = [deepest.node]
-  for _ in 0..deepest.depth { path.push(@parents[path[path.size - 1]]) }
+  for _ in 0..deepest.depth {
+    invariant path.size > 0 and are_nodes(path, ahead.node_count)
+
+    path.push(@parents[path[path.size - 1]])
+  }
+
   path.reversed()
 }

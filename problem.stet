@@ -74,7 +74,13 @@ pub spec fn Problem.has_nodes(self, edges: [Edge]) -> Bool {
 spec fn Problem.mentions(self, node: Int) -> Bool {
   @start == node
     or @end == node
-    or any edge in @edges + @required + @banned { edge.0 == node or edge.1 == node }
+    or touches(@edges, node)
+    or touches(@required, node)
+    or touches(@banned, node)
+}
+
+spec fn touches(edges: [Edge], node: Int) -> Bool {
+  any edge in edges { edge.0 == node or edge.1 == node }
 }
 
 // Whether a list has an edge, either way round if the graph is undirected.
@@ -87,11 +93,9 @@ pub fn Problem.validate(self) fails ProblemError {
   claim if fails error { @has_mistake(error) }
 
   if @node_count > max_nodes or @edges.size > max_edges { fail :too_large }
-  for (from, to) in @edges + @required + @banned {
-    @validate_node(from)
-    @validate_node(to)
-  }
-
+  @validate_nodes(@edges)
+  @validate_nodes(@required)
+  @validate_nodes(@banned)
   if @start is some(node) { @validate_node(node) }
   if @end is some(node) { @validate_node(node) }
   if @is_loop and @end is not none { fail :loop_has_end }
@@ -108,6 +112,18 @@ pub fn Problem.validate(self) fails ProblemError {
 
   if @required.first_where(edge => missing.has(@key(edge))) is some((from, to)) {
     fail :required_edge_missing(from, to)
+  }
+}
+
+fn Problem.validate_nodes(self, edges: [Edge]) fails ProblemError {
+  claim succeeds == @has_nodes(edges)
+  claim if fails error {
+    error is :unknown_node(node) and touches(edges, node) and not @has_node(node)
+  }
+
+  for (from, to) in edges {
+    @validate_node(from)
+    @validate_node(to)
   }
 }
 
