@@ -43,8 +43,11 @@ fn is_trap(board: Board, regions: [u8]) -> Bool {
   claim if result { board.is_hopeless() }
 
   var inside: Int? = none, missed: Int? = none
-  for end in 0..regions.size {
-    invariant every done in 0..end { stays_trapped(board.sketch(), regions, done) }
+  for at, end in board.ends.members {
+    invariant every done in board.ends.members[..at] {
+      stays_trapped(board.sketch(), regions, done)
+    }
+
     invariant if inside is some(vertex) { is_end(board, vertex) and region(regions, vertex) == 1 }
     invariant if missed is some(vertex) {
       is_end(board, vertex)
@@ -52,7 +55,6 @@ fn is_trap(board: Board, regions: [u8]) -> Bool {
         and region(regions, board.sketch().far_end(vertex)) != 1
     }
 
-    if not is_end(board, end) { continue }
     if regions[end] == 1 {
       inside = end
       if board.open_sides(end).any(side => regions[board.far_end(board.target(side))] != 1) {
@@ -83,8 +85,8 @@ fn sealed_member(board: Board, regions: [u8], number: u8, gate: Int, tip: Int) -
   if not is_end(board, gate) or not is_end(board, tip) or regions[tip] == number { return none }
   doors = [gate, board.far_end(gate), tip, board.far_end(tip)]
   var member: Int? = none
-  for end in 0..regions.size {
-    invariant every done in 0..end {
+  for at, end in board.ends.members {
+    invariant every done in board.ends.members[..at] {
       is_sealed_at(board.sketch(), regions, number, gate, tip, done)
     }
 
@@ -92,7 +94,7 @@ fn sealed_member(board: Board, regions: [u8], number: u8, gate: Int, tip: Int) -
       is_end(board, vertex) and region(regions, vertex) == number
     }
 
-    if regions[end] != number or not is_end(board, end) { continue }
+    if regions[end] != number { continue }
     member = end
     if regions[board.far_end(end)] != number { return none }
     is_sealed = board.open_sides(end)
@@ -109,8 +111,8 @@ fn is_island(board: Board, regions: [u8], tip: Int) -> Bool {
 
   member = sealed_member(board, regions, 1, tip, tip) else return false
   tail = board.far_end(tip)
-  for end in 0..regions.size {
-    if regions[end] == 1 or end == tip or end == tail or not is_end(board, end) { continue }
+  for end in board.ends.members {
+    if regions[end] == 1 or end == tip or end == tail { continue }
     prove every tour: Tour { not board.allows(tour) } by {
       followers_agree(board.wiring(), board.history, tour)
       no_loop_leaves_island(board.sketch(), tour, regions, tip, member, end)

@@ -8,6 +8,7 @@ part proofs/board
 
 import ./chains { chain_at, closes_only_at_last, followers_agree, takes_what_it_needs }
 import ./tour { Tour, follows_one_more, uses_both_sides }
+import ./vertex_set { VertexSet }
 import ./sketch {
   Sketch, Wiring, blank, change_has_effect, end_of, flipped, is_legal, legal_is_sound,
   one_more_change, side_of, sketch_of, sound_at, sound_link,
@@ -46,6 +47,8 @@ pub type Board {
   slot_of: List<Int>,
   // How many links are still to be kept, which is also the number of chains.
   pub readonly chain_count: Int,
+  // The vertices that still need a link, so that a check needn't read the rest of the board.
+  pub readonly ends: VertexSet,
   pub readonly history: List<Change> = [],
   // The vertices that have lost a link since `deduce` last looked at them.
   suspects: List<Int>,
@@ -53,6 +56,8 @@ pub type Board {
   // A board shows just what its history leads to, so a change that was undone leaves no trace.
   claim is_legal(@wiring(), @history) and @sketch().is_sound() and @sketch().has_sizes()
   claim shows(@sketch(), @vertices, @slots, @slot_of) and @chain_count == @sketch().chain_count
+  claim @ends.capacity() == @vertices.size
+    and every vertex in 0..@vertices.size { @ends.has(vertex) == (@sketch().need(vertex) > 0) }
   claim 2 * @history.size <= @owners.size
   claim every vertex in @suspects { 0 <= vertex < @vertices.size }
   claim every method { @wiring() == (old self).wiring() }
@@ -141,7 +146,15 @@ pub fn Board.new(vertex_count: Size, links: [(Int, Int)]) -> Board {
 
   proof starts_blank(wiring, vertices, slots, slot_of)
   suspects = List.filled_by(vertex_count, vertex => vertex)
-  Board { vertices, owners, slots, slot_of, chain_count: vertex_count, suspects }
+  Board {
+    vertices,
+    owners,
+    slots,
+    slot_of,
+    chain_count: vertex_count,
+    ends: VertexSet.full(vertex_count),
+    suspects,
+  }
 }
 
 pub fn Board.is_complete(self) -> Bool { @chain_count == 0 }
@@ -149,7 +162,7 @@ pub fn Board.is_complete(self) -> Bool { @chain_count == 0 }
 pub fn Board.side_count(self) -> Size { @owners.size }
 
 pub fn Board.source(self, side: Side) -> Int {
-  require 0 <= side < @owners.size
+  proved require 0 <= side < @owners.size
   claim result == @wiring().source(side) and @wiring().has_vertex(result)
 
   proof sound_link(@sketch(), side)
@@ -157,7 +170,7 @@ pub fn Board.source(self, side: Side) -> Int {
 }
 
 pub fn Board.target(self, side: Side) -> Int {
-  require 0 <= side < @owners.size
+  proved require 0 <= side < @owners.size
   claim result == @wiring().target(side) and @wiring().has_vertex(result)
 
   proof sound_link(@sketch(), side)
@@ -165,7 +178,7 @@ pub fn Board.target(self, side: Side) -> Int {
 }
 
 pub fn Board.open_sides(self, vertex: Int) -> [Side] {
-  require 0 <= vertex < @vertices.size
+  proved require 0 <= vertex < @vertices.size
   claim result == @sides_at(vertex) and @sketch().lists_open_sides(vertex, result)
 
   proof open_slots(self, vertex)
@@ -174,7 +187,7 @@ pub fn Board.open_sides(self, vertex: Int) -> [Side] {
 }
 
 pub fn Board.is_open(self, side: Side) -> Bool {
-  require 0 <= side < @owners.size
+  proved require 0 <= side < @owners.size
   claim result == @sketch().is_open(side)
 
   proof shown_side(self, side)
@@ -183,7 +196,7 @@ pub fn Board.is_open(self, side: Side) -> Bool {
 }
 
 pub fn Board.far_end(self, end: Int) -> Int {
-  require 0 <= end < @vertices.size
+  proved require 0 <= end < @vertices.size
   claim result == @sketch().far_end(end) and @wiring().has_vertex(result)
 
   proof shown_vertex(self, end)
@@ -192,7 +205,7 @@ pub fn Board.far_end(self, end: Int) -> Int {
 
 // Returns the vertices that kept links join this one to.
 pub fn Board.partners(self, vertex: Int) -> [Int] {
-  require 0 <= vertex < @vertices.size
+  proved require 0 <= vertex < @vertices.size
   claim every partner in result { @wiring().has_vertex(partner) }
   claim result.size == 2 - @sketch().need(vertex)
   claim result.size < 1 or result[0] == @sketch().first_partner(vertex)
@@ -222,7 +235,7 @@ pub fn Board.chain_end(self, vertex: Int) -> Int {
 
 // Rules a link out of the loop.
 pub fn Board.drop(edit self, side: Side) {
-  require 0 <= side < @side_count(), @is_open(side)
+  proved require @wiring().has_side(side) and @sketch().is_open(side)
   claim @history == old @history + [Change.dropped(side)]
   claim (old self).sketch().leads_to(@sketch(), :dropped(side))
   claim every tour: Tour {
@@ -237,7 +250,7 @@ pub fn Board.drop(edit self, side: Side) {
 
 // Makes a link part of the loop.
 pub fn Board.keep(edit self, side: Side) {
-  require 0 <= side < @side_count(), @is_open(side)
+  proved require @wiring().has_side(side) and @sketch().is_open(side)
   proved require is_tidy(@sketch())
 
   // The links that it drops as well cost no loop.
@@ -304,7 +317,7 @@ fn Board.drop_between(edit self, a: Int, b: Int) {
 }
 
 // Makes one change, and none of those that follow from it.
-fn Board.apply(edit self, change: Change) {
+inline fn Board.apply(edit self, change: Change) {
   proved require @sketch().admits(change)
   claim @history == old @history + [change] and @suspects == old @suspects
   claim (old self).sketch().leads_to(@sketch(), change)
@@ -318,6 +331,8 @@ fn Board.apply(edit self, change: Change) {
     can_apply(self, change)
     follows_one_more(@wiring(), @history, change)
     sound_link(before, side)
+    sound_at(before, @wiring().source(side))
+    sound_at(before, @wiring().target(side))
     unfold shows(before, @vertices, @slots, @slot_of)
   }
 
@@ -329,6 +344,8 @@ fn Board.apply(edit self, change: Change) {
     @vertices[far_b].far_end = far_a
     @vertices[a].attach(b)
     @vertices[b].attach(a)
+    if @vertices[a].need == 0 { @ends.remove(a) }
+    if @vertices[b].need == 0 { @ends.remove(b) }
     @chain_count -= 1
   }
 
@@ -345,7 +362,7 @@ fn Change.side(self) -> Side {
 }
 
 fn Vertex.attach(edit self, partner: Int) {
-  require 0 < @need <= 2
+  proved require 0 < @need <= 2
 
   @partners[2 - @need] = partner
   @need -= 1
@@ -433,6 +450,8 @@ fn Board.undo_last(edit self) {
   @vertices[a].open_count += 1
   @vertices[b].open_count += 1
   if change is :kept(_, far_a, far_b) {
+    if @vertices[a].need == 0 { @ends.add(a) }
+    if @vertices[b].need == 0 { @ends.add(b) }
     @vertices[a].need += 1
     @vertices[b].need += 1
     @vertices[far_a].far_end = a
@@ -448,7 +467,7 @@ fn Board.undo_last(edit self) {
 // Follows kept links from a vertex, setting off toward one of its partners. Returns the vertices up
 // to the end of the chain, or up to but not including the one that it left from.
 pub fn Board.walk(self, from: Int, toward: Int) -> List<Int> {
-  require 0 <= toward < @vertices.size
+  proved require 0 <= toward < @vertices.size
   claim every vertex in result { @wiring().has_vertex(vertex) }
 
   var visited = List<Int>(), previous = from, vertex = toward

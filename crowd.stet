@@ -11,17 +11,20 @@ pub fn is_crowd(board: Board, is_member: [Bool]) -> Bool {
   claim if result { board.is_hopeless() }
 
   var shortfall = 0
-  for vertex, state in board.vertices {
-    invariant shortfall == range_list(0, vertex).sum(done => shortfall_at(board, is_member, done))
+  for at, end in board.ends.members {
+    invariant shortfall
+      == board.ends.members[..at].sum(done => shortfall_at(board, is_member, done))
+    invariant -2 * at <= shortfall <= 2 * at
 
-    proof shown_vertex(board, vertex)
-    if state.need == 0 { continue }
-    offers = board.open_sides(vertex).count(side => is_member[board.target(side)])
-    prove offers == offers_to(board, is_member, vertex)
-    if is_member[vertex] { shortfall += state.need }
-    shortfall -= min(state.need, offers)
+    proof shown_vertex(board, end)
+    need = board.vertices[end].need
+    offers = board.open_sides(end).count(side => is_member[board.target(side)])
+    prove offers == offers_to(board, is_member, end)
+    if is_member[end] { shortfall += need }
+    shortfall -= min(need, offers)
   }
 
+  proof only_ends_fall_short(board, is_member)
   prove every tour: Tour {
     if board.allows(tour) { shortfall <= 0 }
   } by {
@@ -52,6 +55,26 @@ spec fn outflow(sketch: Sketch, tour: Tour, is_member: [Bool], vertex: Int) -> I
 
   if not is_tail(sketch, tour, vertex) { return 0 }
   weight(is_member, vertex) - weight(is_member, tour.next(vertex))
+}
+
+proof fn only_ends_fall_short(board: Board, is_member: [Bool]) {
+  spec vertices = range_list(0, board.vertices.size)
+  claim board.ends.members.sum(end => shortfall_at(board, is_member, end))
+    == vertices.sum(vertex => shortfall_at(board, is_member, vertex))
+
+  ends = vertices.filter(vertex => board.ends.has(vertex))
+  prove ends.all_distinct(end => end) and board.ends.members.all_distinct(end => end)
+  prove every end in ends { board.ends.members.has(end) }
+  prove every end in board.ends.members { vertices[end] == end and ends.has(end) }
+  prove is_permutation(board.ends.members, ends)
+  prove every vertex in vertices {
+    board.ends.has(vertex) or shortfall_at(board, is_member, vertex) == 0
+  } by {
+    shown_vertex(board, vertex)
+  }
+
+  prove ends.sum(end => shortfall_at(board, is_member, end))
+    == vertices.sum(vertex => shortfall_at(board, is_member, vertex))
 }
 
 proof fn loops_fall_short_nowhere(board: Board, is_member: [Bool], tour: Tour) {

@@ -44,9 +44,10 @@ fn Block.add_bottleneck(edit self, point: Int) {
 type Frame { point: Int, followed: Int = 0 }
 
 // Holds scratch space, so that a check costs only as much as the part of the board that's open.
-pub type Cuts { points: List<Point>, seen: List<Int> = [], is_split: Bool }
+pub type Cuts { points: List<Point>, seen: List<Int> = [], regions: List<u8>, is_split: Bool }
   claim every point in @seen { 0 <= point < @points.size }
   claim every point in @points { 0 <= point.parent < @points.size }
+  claim @regions.size == @points.size
   claim every method { @points.size == old @points.size }
 
 pub spec fn Cuts.fits(self, board: Board) -> Bool { @points.size == board.vertices.size }
@@ -55,7 +56,11 @@ pub spec fn Cuts.fits(self, board: Board) -> Bool { @points.size == board.vertic
 spec fn Cuts.unseen_count(self) -> Int { @points.count(point => point.rank is none) }
 
 pub fn Cuts.new(vertex_count: Size, is_split: Bool) -> Cuts {
-  Cuts { points: List.filled(vertex_count, Point {}), is_split }
+  Cuts {
+    points: List.filled(vertex_count, Point {}),
+    regions: List.filled(vertex_count, u8(0)),
+    is_split,
+  }
 }
 
 // Returns false only if no loop can be finished. `tip` is an end of the chain to take out.
@@ -64,14 +69,14 @@ pub fn Cuts.allow(edit self, board: Board, tip: Int) -> Bool {
   claim result or board.is_hopeless()
 
   if board.chain_count <= 2 { return true }
-  (barrier, regions) = @find_barrier(board, tip) else return true
-  if not barrier.blocks(board, regions) { panic("a cut was found that a loop could get through") }
+  barrier = @find_barrier(board, tip) else return true
+  if not barrier.blocks(board, @regions) { panic("a cut was found that a loop could get through") }
   false
 }
 
-fn Cuts.find_barrier(edit self, board: Board, tip: Int) -> (Barrier, List<u8>)? {
+// If it finds one, it marks its regions.
+fn Cuts.find_barrier(edit self, board: Board, tip: Int) -> Barrier? {
   proved require @fits(board) and board.wiring().has_vertex(tip)
-  claim if result is some((_, regions)) { regions.size == board.vertices.size }
 
   tail = board.far_end(tip)
   for from in [tip, tail] {
@@ -80,11 +85,15 @@ fn Cuts.find_barrier(edit self, board: Board, tip: Int) -> (Barrier, List<u8>)? 
     if not @is_split or @reaches_all(board, from) { continue }
 
     // The two ends of a chain are an entrance and an exit.
-    return (:trap, @regions(board, (end, _) => u8(end % 2 == from % 2)))
+    @mark_regions(board, (end, _) => u8(end % 2 == from % 2))
+    return :trap
   }
 
   @explore(board, tip)
-  if @seen.size != board.chain_count - 1 { return (:island(tip), @regions(board, (_, _) => 1)) }
+  if @seen.size + 1 != board.chain_count {
+    @mark_regions(board, (_, _) => 1)
+    return :island(tip)
+  }
 
   blocks = @blocks(board, tip, tail)
   if lie_in_a_row(blocks) { return none }
@@ -98,26 +107,23 @@ fn Cuts.find_barrier(edit self, board: Board, tip: Int) -> (Barrier, List<u8>)? 
     numbers[at] = u8(gates.size)
   }
 
-  regions = @regions(board, (_, point) => if point.block_count == 1 {
-    numbers[point.block_in(numbers.size)]
-  } else {
-    0
+  @mark_regions(board, (_, point) => {
+    if point.block_count == 1 { numbers[point.block_in(numbers.size)] } else { 0 }
   })
 
-  (:pockets(tip, gates), regions)
+  :pockets(tip, gates)
 }
 
-// Numbers both ends of each chain that has been seen, and leaves the other vertices at 0.
-fn Cuts.regions(self, board: Board, number: fn(Int, Point) -> u8) -> List<u8> {
+// Numbers both ends of each chain that has been seen, and gives the other ends 0.
+fn Cuts.mark_regions(edit self, board: Board, number: fn(Int, Point) -> u8) {
   proved require @fits(board)
-  claim result.size == board.vertices.size
 
-  var regions = List.filled(board.vertices.size, u8(0))
-  for point in @seen {
-    for end in [point, board.far_end(point)] { regions[end] = number(end, @points[point]) }
+  for end in board.ends.members {
+    invariant @regions.size == @points.size
+
+    point = @points[point_of(board, end)]
+    @regions[end] = if point.rank is none { 0 } else { number(end, point) }
   }
-
-  regions
 }
 
 fn point_of(board: Board, end: Int) -> Int {

@@ -81,6 +81,14 @@ pub fn maze(width: Int, wall_share: F64, seed: Int) -> Problem {
   Problem { ..open, banned, start: path.first(), end: path.last() }
 }
 
+// Moves a path's end to the far side of a corridor of `extra` new nodes.
+pub fn with_corridor(problem: Problem, extra: Int) -> Problem {
+  end = problem.end else panic("the path needs an end")
+  stops = [end] + List.filled_by(extra, at => problem.node_count + at)
+  edges = problem.edges + List.filled_by(extra, at => (stops[at], stops[at + 1]))
+  Problem { ..problem, node_count: problem.node_count + extra, edges, end: stops.last() }
+}
+
 // Scrambles a zigzag, by joining an end to one of its neighbors and reversing what lay between.
 fn random_grid_path(width: Int, edit rng: random.Rng) -> List<Int> {
   var path = List.filled_by(width * width, at => {

@@ -1,7 +1,9 @@
 // Times the search on several families of problems. An argument picks those whose name contains it.
 
 import hamilton { Problem, Search }
-import ./graphs { as_loop, cubic, grid, hidden_loop, knight, maze, petersen, square_sums }
+import ./graphs {
+  as_loop, cubic, grid, hidden_loop, knight, maze, petersen, square_sums, with_corridor,
+}
 
 const patience = 30s
 
@@ -47,6 +49,12 @@ fn main() {
   time("maze uniqueness, 20 by 20", 10, 2, seed => maze(20, 0.2, seed))
   time("maze uniqueness, 40 by 40", 10, 2, seed => maze(40, 0.3, seed))
   time("maze uniqueness, 60 by 60", 10, 2, seed => maze(60, 0.3, seed))
+  time(
+    "maze, 40 by 40, and a long corridor",
+    10,
+    1,
+    seed => with_corridor(maze(40, 0.3, seed), 200_000),
+  )
   time("open maze, 30 by 30", 10, 1, seed => maze(30, 0.0, seed))
   time("all 9,862 knight loops, 6 by 6", 1, 10_000, _ => as_loop(knight(6, 6)))
   time("all 301,384 grid loops, 9 by 6", 1, 400_000, _ => as_loop(grid(9, 6)))
