@@ -1,6 +1,7 @@
 // Problems of a realistic size, which a search with weaker pruning or guessing wouldn't finish.
 
 import hamilton { Problem, Search }
+import random
 import /bench/graphs { as_loop, cubic, grid, hidden_loop, knight, maze, square_sums }
 
 test "large problems are solved in a few steps for each node" {
@@ -26,4 +27,42 @@ test "a maze's uniqueness is settled without retrying the same corner" {
 test "a long chain needs no deep recursion" {
   var search = Search(as_loop(grid(2, 50_000)))
   expect search.uniqueness(10) is :unique(_)
+}
+
+// The proofs allow a panic, as when a pruning rule gives up on a branch that its check can't
+// confirm. These problems are too large for the model, but meet far more kinds of dead end.
+test "no check refuses what the search finds, on problems with many dead ends" (seed: u32) {
+  set_time_limit(120s)
+  var rng = random.new(seed)
+  size = 20 + rng.below(60)
+  var problem = if rng.chance(0.3) {
+    maze(5 + rng.below(6), 0.15, seed)
+  } else {
+    hidden_loop(size, size / 2 + rng.below(2 * size), false, seed)
+  }
+
+  if rng.chance(0.5) {
+    // Most edges go both ways, and a few are one-way doors.
+    problem.edges += problem.edges.filter(_ => rng.chance(0.8)).map(((from, to)) => (to, from))
+    problem.is_directed = true
+  }
+
+  problem.is_loop = rng.chance(0.4)
+  problem.start = if rng.chance(0.5) { rng.below(problem.node_count) } else { none }
+  problem.end = if problem.is_loop or rng.chance(0.5) {
+    none
+  } else {
+    rng.below(problem.node_count)
+  }
+
+  problem.required = rng.sample(problem.edges, rng.below(3))
+  problem.banned += rng.sample(problem.edges, rng.below(3))
+
+  var search = Search(problem), found = Set<List<Int>>()
+  while search.steps_taken < 500 and not search.is_exhausted() {
+    if search.next(50) is :found(order) { expect found.add(order) }
+    expect not search.longest_partial().is_empty()
+  }
+
+  expect found.size == search.found_count
 }
