@@ -7,7 +7,7 @@
 
 import ./board { Board, Side, opposite }
 import ./crowd { is_crowd }
-import ./sketch { Wiring, changes_have_sides }
+import ./proofs/sketch { Wiring, changes_have_sides }
 
 // The sides that a vertex sends tokens from, or that it receives them from.
 type Pair { sides: [Side; 2] = [0, 0], size: Int = 0 } where 0 <= size <= 2

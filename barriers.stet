@@ -4,9 +4,9 @@
 part proofs/barriers
 
 import ./board { Board, shown_vertex }
-import ./chains { agrees, chain_at, comes_first, followers_agree, is_head, is_tail }
-import ./sketch { Sketch, sound_at }
-import ./tour { Tour, has_own_places, passes_through }
+import ./proofs/chains { agrees, chain_at, comes_first, followers_agree, is_head, is_tail }
+import ./proofs/sketch { Sketch, sound_at }
+import ./proofs/tour { Tour, has_own_places, passes_through }
 
 // `regions` has a number for each vertex, which only matters at the ends of chains. A `gate` or a
 // `tip` is either end of a chain.

@@ -6,10 +6,10 @@
 
 part proofs/board
 
-import ./chains { chain_at, closes_only_at_last, followers_agree, takes_what_it_needs }
-import ./tour { Tour, follows_one_more, uses_both_sides }
+import ./proofs/chains { chain_at, closes_only_at_last, followers_agree, takes_what_it_needs }
+import ./proofs/tour { Tour, follows_one_more, uses_both_sides }
 import ./vertex_set { VertexSet }
-import ./sketch {
+import ./proofs/sketch {
   Sketch, Wiring, blank, change_has_effect, end_of, flipped, is_legal, legal_is_sound,
   one_more_change, side_of, sketch_of, sound_at, sound_link,
 }

@@ -2,9 +2,9 @@
 // can take. It shares nothing with the matching that finds the group.
 
 import ./board { Board, open_slots, shown_vertex }
-import ./chains { chain_at, followers_agree, is_head, is_tail }
-import ./sketch { Sketch }
-import ./tour { Tour, passes_through }
+import ./proofs/chains { chain_at, followers_agree, is_head, is_tail }
+import ./proofs/sketch { Sketch }
+import ./proofs/tour { Tour, passes_through }
 
 pub fn is_crowd(board: Board, is_member: [Bool]) -> Bool {
   require is_member.size == board.vertices.size

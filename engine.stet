@@ -14,8 +14,8 @@ import ./board { Board, Side, is_tidy, opposite }
 import ./cuts { Cuts }
 import ./hot_spots { HotSpots }
 import ./layout { Layout }
-import ./sketch { sketch_of }
-import ./tour { Tour }
+import ./proofs/sketch { sketch_of }
+import ./proofs/tour { Tour }
 
 type Guess { side: Side, mark: Size, tip: Int }
 

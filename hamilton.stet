@@ -21,8 +21,8 @@ import ./partial { Progress }
 import ./partial_path { is_partial_path, is_walkable, solution_is_partial_path }
 import ./problem as problems
 import ./solution { is_route, is_solution, solves, visits_each_once }
-import ./rings { shows_ring }
-import ./tour { Tour }
+import ./proofs/rings { shows_ring }
+import ./proofs/tour { Tour }
 import ./spelling { has_a_spelling, has_one_spelling, is_copy, spelling }
 
 pub type Edge = problems.Edge

@@ -11,14 +11,14 @@
 part proofs/layout
 
 import ./board { Board, dropped_link_is_unused, is_tidy }
-import ./rings {
+import ./proofs/rings {
   can_trace, distinct_links_are_simple, has_link, is_ring, is_simple, item_after, item_before,
   linked_ring_is_traced, links_of, place_in, shown_ring_is_allowed, shown_ring_is_alone, shows_ring,
   sits_between, taken_link_is_used, takes, tour_along,
 }
-import ./sketch { Wiring }
+import ./proofs/sketch { Wiring }
 import ./solution { is_move, is_route, is_solution, move_count, visits_each_once }
-import ./tour { Tour }
+import ./proofs/tour { Tour }
 import ./problem { Edge, Problem, max_nodes }
 
 // A node of the problem, its hub, or the number of both.

@@ -1,6 +1,6 @@
 // The loops that a board stands for. Only proofs use these.
 
-import ./board { Change }
+import ../board { Change }
 import ./sketch { Wiring, flipped, link_has_two_ends }
 
 // A loop through every vertex. For each vertex, it has the side that the loop leaves by, the side

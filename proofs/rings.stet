@@ -1,7 +1,7 @@
 // A ring is a list of all of a board's vertices. This relates one to the loop that goes along it,
 // and to a finished board. Only proofs use it.
 
-import ./board { Change }
+import ../board { Change }
 import ./chains { chain_at, followers_agree }
 import ./sketch {
   Sketch, Wiring, change_has_effect, changes_have_sides, flipped, is_legal, legal_is_sound, side_of,

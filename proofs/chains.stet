@@ -1,6 +1,6 @@
 // How a board's chains lie along any loop that follows its history. The pruning rules rest on this.
 
-import ./board { Change }
+import ../board { Change }
 import ./sketch {
   Sketch, Wiring, blank, change_has_effect, is_legal, legal_is_sound, side_of, sketch_of, sound_at,
   sound_link,

@@ -1,7 +1,7 @@
 // What a board has to show after a history of changes, worked out from the start and with no undo.
 // Only proofs use this.
 
-import ./board { Change }
+import ../board { Change }
 
 // A board's graph, which never changes. `owners` has the vertex that each side of a link is at.
 pub spec data Wiring { vertex_count: Int, owners: List<Int> }
