@@ -97,7 +97,6 @@ pub fn Balance.mend(edit self, board: Board) -> Verdict {
   @sync(board)
   var work = 0
   while @unsent.last() is some(vertex) {
-    invariant @fits(board.wiring()) and @synced <= board.history.size and work >= 0
     decreases (max(4 * board.side_count() + 1 - work, 0), @unsent.size)
 
     if @sent[vertex].size == 2 {
@@ -122,19 +121,13 @@ fn Balance.sync(edit self, board: Board) {
   proof changes_have_sides(board.wiring(), board.history)
   changes = board.history[@synced..]
   for change in changes {
-    invariant @fits(board.wiring())
-
     :dropped(side) = change else continue
     for each_side in [side, opposite(side)] {
-      invariant @fits(board.wiring())
-
       if @carries(board, each_side) { @recall(board, each_side) }
     }
   }
 
   for change in changes {
-    invariant @fits(board.wiring())
-
     :kept(side, _, _) = change else continue
     @force(board, side)
     @force(board, opposite(side))
@@ -203,11 +196,6 @@ fn Balance.send_from(edit self, board: Board, vertex: Int, edit work: Int) -> Bo
 
     spec left = @left_to_try()
     for offered in board.open_sides(@senders[at].vertex) {
-      invariant @fits(board.wiring())
-        and work >= old work
-        and at < @senders.size
-        and @left_to_try() == left
-
       work += 1
       if @carries(board, offered) { continue }
       rivals = @received[board.target(offered)]
@@ -245,7 +233,6 @@ fn Balance.shift(edit self, board: Board, last: Int, free: Side) {
 
   var at = last, side = free
   while at > 0 {
-    invariant @fits(board.wiring()) and at < @senders.size and board.wiring().has_side(side)
     decreases at
 
     sender = @senders[at]

@@ -3,8 +3,8 @@
 
 part proofs/barriers
 
-import ./board { Board, shown_vertex }
-import ./proofs/chains { agrees, chain_at, comes_first, followers_agree, is_head, is_tail }
+import ./board { Board }
+import ./proofs/chains { agrees, chain_at, comes_first, followers_agree, is_tail }
 import ./proofs/sketch { Sketch, sound_at }
 import ./proofs/tour { Tour, has_own_places, passes_through }
 
@@ -34,7 +34,6 @@ fn is_end(board: Board, vertex: Int) -> Bool {
   claim result == (board.wiring().has_vertex(vertex) and board.sketch().need(vertex) > 0)
 
   if not 0 <= vertex < board.vertices.size { return false }
-  proof shown_vertex(board, vertex)
   board.vertices[vertex].need > 0
 }
 

@@ -7,12 +7,12 @@
 part proofs/board
 
 import ./proofs/chains { chain_at, closes_only_at_last, followers_agree, takes_what_it_needs }
+import ./proofs/sketch {
+  Sketch, Wiring, blank, change_has_effect, end_of, flipped, is_legal, legal_is_sound, side_of,
+  sketch_of, sound_at, sound_link,
+}
 import ./proofs/tour { Tour, follows_one_more, uses_both_sides }
 import ./vertex_set { VertexSet }
-import ./proofs/sketch {
-  Sketch, Wiring, blank, change_has_effect, end_of, flipped, is_legal, legal_is_sound,
-  one_more_change, side_of, sketch_of, sound_at, sound_link,
-}
 
 // Link number n has two sides, 2n and 2n + 1, one at each of its vertices.
 pub type Side = Int
@@ -103,11 +103,8 @@ pub fn Board.new(vertex_count: Size, links: [(Int, Int)]) -> Board {
   var slots = List.filled_by(owners.size, side => side), slot_of = List.filled(owners.size, 0)
   slots.sort_by_int(side => owners[side])
   spec wiring = Wiring { vertex_count, owners }
-  prove wiring.is_valid() by { unfold wiring.is_valid() }
+  prove wiring.is_valid()
   prove slots.all_distinct(side => side) and every side in slots { 0 <= side < owners.size }
-  prove every j in 0..slots.size {
-    every i in 0..j { owners[slots[i]] <= owners[slots[j]] }
-  }
 
   for slot, side in reverse slots {
     invariant vertices.size == vertex_count and slot_of.size == slots.size
@@ -165,7 +162,6 @@ pub fn Board.source(self, side: Side) -> Int {
   proved require 0 <= side < @owners.size
   claim result == @wiring().source(side) and @wiring().has_vertex(result)
 
-  proof sound_link(@sketch(), side)
   @owners[side]
 }
 
@@ -173,7 +169,6 @@ pub fn Board.target(self, side: Side) -> Int {
   proved require 0 <= side < @owners.size
   claim result == @wiring().target(side) and @wiring().has_vertex(result)
 
-  proof sound_link(@sketch(), side)
   @owners[opposite(side)]
 }
 
@@ -181,7 +176,6 @@ pub fn Board.open_sides(self, vertex: Int) -> [Side] {
   proved require 0 <= vertex < @vertices.size
   claim result == @sides_at(vertex) and @sketch().lists_open_sides(vertex, result)
 
-  proof open_slots(self, vertex)
   first = @vertices[vertex].first_slot
   @slots[first..first + @vertices[vertex].open_count]
 }
@@ -190,7 +184,6 @@ pub fn Board.is_open(self, side: Side) -> Bool {
   proved require 0 <= side < @owners.size
   claim result == @sketch().is_open(side)
 
-  proof shown_side(self, side)
   vertex = @vertices[@source(side)]
   @slot_of[side] < vertex.first_slot + vertex.open_count
 }
@@ -199,7 +192,6 @@ pub fn Board.far_end(self, end: Int) -> Int {
   proved require 0 <= end < @vertices.size
   claim result == @sketch().far_end(end) and @wiring().has_vertex(result)
 
-  proof shown_vertex(self, end)
   @vertices[end].far_end
 }
 
@@ -211,8 +203,6 @@ pub fn Board.partners(self, vertex: Int) -> [Int] {
   claim result.size < 1 or result[0] == @sketch().first_partner(vertex)
   claim result.size < 2 or result[1] == @sketch().second_partner(vertex)
 
-  proof unfold shows(@sketch(), @vertices, @slots, @slot_of)
-  proof sound_at(@sketch(), vertex)
   @vertices[vertex].partners[..2 - @vertices[vertex].need]
 }
 
@@ -224,8 +214,6 @@ pub fn Board.chain_end(self, vertex: Int) -> Int {
   // Each stale far_end stayed an end for longer than the vertex that names it.
   var end = vertex
   for _ in 0..@vertices.size {
-    invariant @wiring().has_vertex(end)
-
     if @vertices[end].need > 0 { return end }
     end = @far_end(end)
   }
@@ -242,7 +230,6 @@ pub fn Board.drop(edit self, side: Side) {
     @allows(tour) == ((old self).allows(tour) and not tour.uses(side))
   }
 
-  proof shown_side(self, side)
   @apply(:dropped(side))
   @suspects.push(@source(side))
   @suspects.push(@target(side))
@@ -267,7 +254,6 @@ pub fn Board.keep(edit self, side: Side) {
   (a, b) = (@source(side), @target(side))
   (far_a, far_b) = (@vertices[a].far_end, @vertices[b].far_end)
   proof {
-    shown_side(self, side)
     shown_vertex(self, a)
     shown_vertex(self, b)
   }
@@ -350,9 +336,7 @@ inline fn Board.apply(edit self, change: Change) {
   }
 
   @history.push(change)
-  prove shows(before.after(change), @vertices, @slots, @slot_of) by {
-    unfold shows(before.after(change), @vertices, @slots, @slot_of)
-  }
+  prove shows(before.after(change), @vertices, @slots, @slot_of)
 }
 
 fn Change.side(self) -> Side {
@@ -387,15 +371,9 @@ pub fn Board.deduce(edit self) -> Bool {
 
   while @suspects.pop() is some(vertex) {
     invariant every tour: Tour { @allows(tour) == (old self).allows(tour) }
-    invariant is_tidy(@sketch()) and (old @history).is_prefix_of(@history)
     decreases (@owners.size - @history.size, @suspects.size)
 
-    spec changes = @history.size
-    spec suspects = @suspects.size
     while 0 < @vertices[vertex].need == @vertices[vertex].open_count {
-      invariant is_tidy(@sketch()) and (old @history).is_prefix_of(@history)
-      invariant every tour: Tour { @allows(tour) == (old self).allows(tour) }
-      invariant @history.size > changes or (@history.size == changes and @suspects.size == suspects)
       decreases @owners.size - @history.size
 
       proof needs_are_met(self, vertex)
@@ -423,7 +401,6 @@ pub fn Board.undo_to(edit self, mark: Size) {
 
   @suspects.clear()
   while @history.size > mark {
-    invariant @history.is_prefix_of(old @history) and @history.size >= min(mark, old @history.size)
     decreases @history.size
 
     @undo_last()
@@ -443,7 +420,6 @@ fn Board.undo_last(edit self) {
     sound_link(earlier, side)
     sound_at(earlier, a)
     sound_at(earlier, b)
-    unfold shows(@sketch(), @vertices, @slots, @slot_of)
   }
 
   @history.pop()
@@ -459,9 +435,7 @@ fn Board.undo_last(edit self) {
     @chain_count += 1
   }
 
-  prove shows(earlier, @vertices, @slots, @slot_of) by {
-    unfold shows(earlier, @vertices, @slots, @slot_of)
-  }
+  prove shows(earlier, @vertices, @slots, @slot_of)
 }
 
 // Follows kept links from a vertex, setting off toward one of its partners. Returns the vertices up
@@ -472,8 +446,6 @@ pub fn Board.walk(self, from: Int, toward: Int) -> List<Int> {
 
   var visited = List<Int>(), previous = from, vertex = toward
   while vertex != from {
-    invariant @wiring().has_vertex(vertex)
-      and every earlier in visited { @wiring().has_vertex(earlier) }
     decreases max(@vertices.size - visited.size, 0)
 
     if visited.size >= @vertices.size { panic("a walk along kept links came to a vertex twice") }

@@ -14,7 +14,6 @@ pub fn is_crowd(board: Board, is_member: [Bool]) -> Bool {
   for at, end in board.ends.members {
     invariant shortfall
       == board.ends.members[..at].sum(done => shortfall_at(board, is_member, done))
-    invariant -2 * at <= shortfall <= 2 * at
 
     proof shown_vertex(board, end)
     need = board.vertices[end].need
@@ -101,15 +100,13 @@ proof fn loops_fall_short_nowhere(board: Board, is_member: [Bool], tour: Tour) {
   )
   outflows = vertices.sum(vertex => outflow(sketch, tour, is_member, vertex))
   inflows = vertices.sum(vertex => outflow(sketch, tour, is_member, tour.previous(vertex)))
+
+  // A loop enters the group as often as it leaves it.
   prove inflows == outflows
   prove vertices.sum(
     vertex => outflow(sketch, tour, is_member, vertex)
       - outflow(sketch, tour, is_member, tour.previous(vertex))
   ) == outflows - inflows
-  prove vertices.sum(vertex => shortfall_at(board, is_member, vertex)) <= vertices.sum(
-    vertex => outflow(sketch, tour, is_member, vertex)
-      - outflow(sketch, tour, is_member, tour.previous(vertex))
-  )
 }
 
 proof fn shortfall_is_bounded(board: Board, is_member: [Bool], tour: Tour, vertex: Int) {
@@ -137,7 +134,6 @@ proof fn shortfall_is_bounded(board: Board, is_member: [Bool], tour: Tour, verte
   }
 
   prove offers.size >= Int(is_entered) + Int(is_left)
-  prove offers.size == offers_to(board, is_member, vertex)
 }
 
 proof fn shifting_permutes(tour: Tour) {
@@ -151,10 +147,7 @@ proof fn shifting_permutes(tour: Tour) {
     tour.wiring.has_vertex(shifted[vertex])
       and tour.next(shifted[vertex]) == vertex
       and shifted.get(tour.next(vertex)) == vertex
-  } by {
-    passes_through(tour, vertex)
   }
 
   prove shifted.all_distinct(vertex => vertex)
-  prove every vertex in vertices { shifted.has(vertex) }
 }

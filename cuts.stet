@@ -80,8 +80,6 @@ fn Cuts.find_barrier(edit self, board: Board, tip: Int) -> Barrier? {
 
   tail = board.far_end(tip)
   for from in [tip, tail] {
-    invariant @fits(board)
-
     if not @is_split or @reaches_all(board, from) { continue }
 
     // The two ends of a chain are an entrance and an exit.
@@ -100,8 +98,6 @@ fn Cuts.find_barrier(edit self, board: Board, tip: Int) -> Barrier? {
 
   var gates = List<Int>(), numbers = List.filled(blocks.size, u8(0))
   for at, block in blocks {
-    invariant numbers.size == blocks.size and gates.size <= 3
-
     if block.bottlenecks != 1 or gates.size == 3 { continue }
     gates.push(block.gate)
     numbers[at] = u8(gates.size)
@@ -119,8 +115,6 @@ fn Cuts.mark_regions(edit self, board: Board, number: fn(Int, Point) -> u8) {
   proved require @fits(board)
 
   for end in board.ends.members {
-    invariant @regions.size == @points.size
-
     point = @points[point_of(board, end)]
     @regions[end] = if point.rank is none { 0 } else { number(end, point) }
   }
@@ -188,7 +182,6 @@ fn Cuts.explore(edit self, board: Board, tip: Int) {
 
   var stack: List<Frame> = [Frame { point: root }]
   while edit stack.last() is some(frame) {
-    invariant @fits(board) and @seen.size > 0
     invariant every open in stack { board.wiring().has_vertex(open.point) and open.followed >= 0 }
     decreases (@unseen_count(), stack.sum(open => 1 + max(2 * (1 << 56) - open.followed, 0)))
 
@@ -237,9 +230,6 @@ fn Cuts.blocks(edit self, board: Board, tip: Int, tail: Int) -> List<Block> {
 
   var blocks = List<Block>(), tops = List<Int>()
   for point in @seen[1..] {
-    invariant @fits(board) and every state in @points { 0 <= state.parent < @points.size }
-    invariant tops.size == blocks.size and every top in tops { 0 <= top < @points.size }
-
     parent = @points[point].parent
     @points[point].block_count = 1
     if @points[point].low == @points[parent].rank {

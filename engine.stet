@@ -142,7 +142,6 @@ fn Engine.examine(edit self) -> Event {
   proof later_changes_keep_guesses(old @board, @board, @guesses)
   if not is_alive { return @meet_dead_end() }
   if @board.is_complete() {
-    proof branches_are_apart(@board, @guesses)
     @plan = :refute
     return :complete
   }

@@ -6,24 +6,21 @@
 
 pub module
 
-// Every index, sum and loop in the package is proved. What's left is a `panic` that names its
-// cause.
+// No index can be out of range, and every loop ends. Any panic is one that names its cause.
 must only panic explicitly
 must terminate
 
 part proofs/hamilton
 
 import ./engine { Engine }
-import ./layout {
-  Layout, shown_solution_is_alone, solution_has_ring, tiny_problem_has_one_solution,
-}
+import ./layout { Layout, shown_solution_is_alone, solution_has_ring }
 import ./partial { Progress }
 import ./partial_path { is_partial_path, is_walkable, solution_is_partial_path }
 import ./problem as problems
-import ./solution { is_route, is_solution, solves, visits_each_once }
 import ./proofs/rings { shows_ring }
 import ./proofs/tour { Tour }
-import ./spelling { has_a_spelling, has_one_spelling, is_copy, spelling }
+import ./solution { is_route, is_solution, solves }
+import ./spelling { has_a_spelling, has_one_spelling, is_copy }
 
 pub type Edge = problems.Edge
 

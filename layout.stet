@@ -11,15 +11,15 @@
 part proofs/layout
 
 import ./board { Board, dropped_link_is_unused, is_tidy }
+import ./problem { Edge, Problem, max_nodes }
 import ./proofs/rings {
-  can_trace, distinct_links_are_simple, has_link, is_ring, is_simple, item_after, item_before,
-  linked_ring_is_traced, links_of, place_in, shown_ring_is_allowed, shown_ring_is_alone, shows_ring,
-  sits_between, taken_link_is_used, takes, tour_along,
+  can_trace, has_link, is_ring, is_simple, item_after, item_before, linked_ring_is_traced, links_of,
+  place_in, shown_ring_is_allowed, shown_ring_is_alone, shows_ring, sits_between,
+  taken_link_is_used, takes, tour_along,
 }
 import ./proofs/sketch { Wiring }
-import ./solution { is_move, is_route, is_solution, move_count, visits_each_once }
 import ./proofs/tour { Tour }
-import ./problem { Edge, Problem, max_nodes }
+import ./solution { is_move, is_solution, move_count }
 
 // A node of the problem, its hub, or the number of both.
 type Node = Int where 0 <= it <= max_nodes + 1
@@ -77,13 +77,7 @@ pub fn Layout.draw(self, problem: Problem) -> Board? {
     is_tidy(board.sketch()) and @has_wiring(problem, board.wiring())
   }
 
-  if @has_contradiction(problem) {
-    prove every order: List<Int> { not is_solution(problem, order) } by {
-      solution_is_consistent(self, problem, order)
-    }
-
-    return none
-  }
+  if @has_contradiction(problem) { return none }
 
   required = problem.keys(problem.required)
   fixed = @fixed_links(problem, required)
@@ -93,7 +87,6 @@ pub fn Layout.draw(self, problem: Problem) -> Board? {
   spec wiring = board.wiring()
   proof board_has_solutions(self, problem, board, links, fixed.size)
   for number in 0..fixed.size {
-    invariant is_tidy(board.sketch()) and board.wiring() == wiring
     invariant every change in board.history {
       if change is :kept(side, _, _) { side < 2 * number and side % 2 == 0 }
     }
@@ -194,7 +187,6 @@ fn Layout.free_hub_edges(self, problem: Problem) -> List<Edge> {
   has_ways_out = problem.end is none and (@is_split or not has_ways_in)
   var edges = List<Edge>()
   for node in 0..problem.node_count {
-    invariant edges.all_distinct(edge => edge)
     invariant every edge: Edge {
       edges.has(edge) == (@is_free_hub_edge(problem, edge) and min(edge.0, edge.1) < node)
     }

@@ -140,8 +140,6 @@ fn Moves.fresh_path(self, problem: Problem) -> List<Int> {
   roots.sort_by_int(node => @backward.successors(node).size)
   var walker = Walker(@forward)
   for root in roots {
-    invariant walker.fits(problem.node_count) and are_nodes(longest, problem.node_count)
-
     if walker.is_visited[root] { continue }
     path = walker.deepest_branch(self, @forward, @backward, root, none)
     if path.size > longest.size { longest = path }
@@ -158,11 +156,7 @@ fn lengthen(moves: Moves, ahead: Graph, behind: Graph, path: [Int]) -> List<Int>
   last = path.last() else return []
   earlier = path[..path.size - 1]
   var walker = Walker(ahead)
-  for node in earlier {
-    invariant walker.fits(ahead.node_count)
-
-    walker.visit(behind, node)
-  }
+  for node in earlier { walker.visit(behind, node) }
 
   earlier + walker.deepest_branch(moves, ahead, behind, last, earlier.last())
 }

@@ -1,7 +1,7 @@
 // What it means to be a partial path, and a linear-time check of it.
 
 import ./problem { Edge, Problem }
-import ./solution { is_move, is_route, is_solution, is_used, visits_each_once }
+import ./solution { is_solution }
 
 pub spec fn is_partial_path(problem: Problem, path: [Int]) -> Bool {
   if path.size == 0 { return problem.node_count == 0 }
@@ -34,12 +34,6 @@ spec fn takes(problem: Problem, path: [Int], edge: Edge) -> Bool {
 pub proof fn solution_is_partial_path(problem: Problem, order: [Int]) {
   require problem.is_well_formed(), is_solution(problem, order)
   claim is_partial_path(problem, order) and order.size == problem.node_count
-
-  unfold is_route(problem, order)
-  prove every at in 1..order.size { can_move(problem, (order[at - 1], order[at])) } by {
-    prove any edge in problem.edges { is_move(problem, order, at - 1, edge) }
-    prove every edge in problem.banned { not is_move(problem, order, at - 1, edge) }
-  }
 }
 
 pub fn is_walkable(problem: Problem, path: [Int]) -> Bool {

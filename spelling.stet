@@ -1,7 +1,7 @@
 // Each route can be written in several ways, and exactly one of them is a solution.
 
 import ./problem { Edge, Problem }
-import ./solution { is_move, is_route, is_solution, is_standard, is_used, visits_each_once }
+import ./solution { is_move, is_route, is_solution, is_standard }
 
 // Whether one order is the other, or a loop begun at another node, or an undirected reverse.
 pub spec fn is_copy(problem: Problem, a: [Int], b: [Int]) -> Bool {
@@ -31,30 +31,15 @@ pub proof fn has_a_spelling(problem: Problem, route: [Int]) {
   claim is_solution(problem, spelling(problem, route))
   claim is_copy(problem, route, spelling(problem, route))
 
-  prove visits_each_once(problem.node_count, route)
-
   if problem.is_loop {
     prove route.size > 0 and route.has(problem.start else 0)
     at = route.find(problem.start else 0) else 0
-    prove route[at] == (problem.start else 0)
     rotating_keeps_rules(problem, route, at)
     if not problem.is_directed {
       after = if at + 1 < route.size { at + 1 } else { 0 }
-      rotating_keeps_rules(problem, route, after)
       reversing_keeps_rules(problem, rotated(route, after))
-      (ahead, back) = (rotated(route, at), rotated(route, after).reversed())
-      prove ahead[0] == route[at] and back[0] == route[at]
-      if route.size >= 3 {
-        prove back[1] == ahead[route.size - 1] and ahead[1] == back[route.size - 1]
-        prove ahead[1] != back[1]
-      }
     }
-  } else if not is_standard(problem, route) {
-    reversing_keeps_rules(problem, route)
   }
-
-  prove is_route(problem, spelling(problem, route))
-  prove is_standard(problem, spelling(problem, route))
 }
 
 pub spec fn spelling(problem: Problem, route: [Int]) -> [Int] {
@@ -73,24 +58,11 @@ proof fn rotating_keeps_rules(problem: Problem, route: [Int], by_count: Int) {
 
   other = rotated(route, by_count)
   size = route.size
-  prove every at in 0..size { other[at] == route[wrapped(at + by_count, size)] }
-  prove every at in 0..size { route[at] == other[wrapped(at + size - by_count, size)] }
   prove every at in 0..size {
     every edge: Edge {
       is_move(problem, other, at, edge)
         == is_move(problem, route, wrapped(at + by_count, size), edge)
     }
-  }
-
-  prove every at in 0..size {
-    every edge: Edge {
-      is_move(problem, route, at, edge)
-        == is_move(problem, other, wrapped(at + size - by_count, size), edge)
-    }
-  }
-
-  prove every edge: Edge {
-    is_used(problem, other, edge) == is_used(problem, route, edge)
   }
 }
 
@@ -102,24 +74,4 @@ proof fn reversing_keeps_rules(problem: Problem, route: [Int]) {
   require is_route(problem, route), not problem.is_directed
   require problem.is_loop or (problem.start is none and problem.end is none)
   claim is_route(problem, route.reversed())
-
-  other = route.reversed()
-  size = route.size
-  prove every at in 0..size {
-    every edge: Edge {
-      is_move(problem, other, at, edge)
-        == is_move(problem, route, wrapped(2 * size - 2 - at, size), edge)
-    }
-  }
-
-  prove every at in 0..size {
-    every edge: Edge {
-      is_move(problem, route, at, edge)
-        == is_move(problem, other, wrapped(2 * size - 2 - at, size), edge)
-    }
-  }
-
-  prove every edge: Edge {
-    is_used(problem, other, edge) == is_used(problem, route, edge)
-  }
 }

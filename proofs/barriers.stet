@@ -115,9 +115,7 @@ proof fn next_tail_is_nearer(sketch: Sketch, tour: Tour, tail: Int, goal: Int) {
 
   chain_at(sketch, tour, tail)
   passes_through(tour, tail)
-  chain_at(sketch, tour, tour.next(tail))
   comes_first(sketch, tour, tour.next(tail), goal)
-  has_own_places(tour)
 }
 
 // On its way from a marked tail to one that isn't, the loop leaves the marked ones at this tail.
@@ -152,18 +150,13 @@ proof fn no_loop_leaves_trap(sketch: Sketch, tour: Tour, regions: [u8], inside: 
     next_tail_is_nearer(sketch, tour, last, last)
     chain_at(sketch, tour, last)
     passes_through(tour, last)
-    prove stays_trapped(sketch, regions, last) and is_open_at(sketch, last, tour.exit(last))
   } else {
     // The trap runs against the loop.
     marks = vertices.map(tail => region(regions, sketch.far_end(tail)) != 1)
     last = crossing(sketch, tour, marks, tail_of(sketch, tour, missed), sketch.far_end(inside))
     head = tour.next(last)
-    next_tail_is_nearer(sketch, tour, last, last)
-    chain_at(sketch, tour, last)
     passes_through(tour, last)
     chain_at(sketch, tour, head)
-    passes_through(tour, head)
-    prove stays_trapped(sketch, regions, head) and is_open_at(sketch, head, tour.entry(head))
   }
 }
 
@@ -197,7 +190,6 @@ proof fn crosses_at_a_door(
   }
 
   head = tour.next(tail)
-  next_tail_is_nearer(sketch, tour, tail, tail)
   chain_at(sketch, tour, tail)
   passes_through(tour, tail)
   chain_at(sketch, tour, head)
@@ -206,16 +198,11 @@ proof fn crosses_at_a_door(
   chain_at(sketch, tour, gate)
   chain_at(sketch, tour, tip)
   sound_at(sketch, gate)
-  sound_at(sketch, tip)
-  chain_at(sketch, tour, sketch.far_end(gate))
-  chain_at(sketch, tour, sketch.far_end(tip))
-  sound_at(sketch, sketch.far_end(gate))
   sound_at(sketch, sketch.far_end(tip))
   prove is_sealed_at(sketch, regions, number, gate, tip, tail)
     and is_open_at(sketch, tail, tour.exit(tail))
   prove is_sealed_at(sketch, regions, number, gate, tip, head)
     and is_open_at(sketch, head, tour.entry(head))
-  prove is_sealed_at(sketch, regions, number, gate, tip, next)
 }
 
 proof fn tail_shares_region(
@@ -239,9 +226,6 @@ proof fn tail_shares_region(
     and tour.wiring == sketch.wiring
 
   chain_at(sketch, tour, end)
-  sound_at(sketch, end)
-  prove is_sealed_at(sketch, regions, number, gate, tip, end)
-  prove is_sealed_at(sketch, regions, number, gate, tip, sketch.far_end(end))
 }
 
 // Otherwise the loop would pass the gate both before and after the pocket.
@@ -259,7 +243,6 @@ proof fn pocket_is_entered(
     or region(regions, beyond(sketch, tour, tip).1) == number
 
   tail_shares_region(sketch, tour, regions, number, gate, tip, member, tip)
-  tail_shares_region(sketch, tour, regions, number, gate, tip, member, member)
   (outer, inner) = (tail_of(sketch, tour, tip), tail_of(sketch, tour, member))
   vertices = range_list(0, sketch.wiring.vertex_count)
   way_in =
@@ -270,6 +253,8 @@ proof fn pocket_is_entered(
   crosses_at_a_door(sketch, tour, regions, number, gate, tip, member, way_out)
   next_tail_is_nearer(sketch, tour, way_out, outer)
   has_own_places(tour)
+
+  // The loop passes the gate only once, so it enters or leaves by the tip's chain.
   prove way_in == outer or next_tail(sketch, tour, way_out) == outer
 }
 
@@ -287,11 +272,9 @@ proof fn no_loop_leaves_island(
 
   if region(regions, end) == 1 { return }
   tail_shares_region(sketch, tour, regions, 1, tip, tip, member, tip)
-  tail_shares_region(sketch, tour, regions, 1, tip, tip, member, member)
   tail_shares_region(sketch, tour, regions, 1, tip, tip, member, end)
   (outer, inner, other) =
     (tail_of(sketch, tour, tip), tail_of(sketch, tour, member), tail_of(sketch, tour, end))
-  prove other != outer
   vertices = range_list(0, sketch.wiring.vertex_count)
   way_in = crossing(sketch, tour, vertices.map(tail => region(regions, tail) != 1), other, inner)
   way_out = crossing(sketch, tour, vertices.map(tail => region(regions, tail) == 1), inner, other)

@@ -70,33 +70,7 @@ pub proof fn shown_vertex(board: Board, vertex: Int) {
   claim state.far_end == sketch.far_end(vertex) and board.wiring().has_vertex(state.far_end)
   claim state.open_count == sketch.open_count(vertex) and state.open_count >= 0
 
-  unfold shows(sketch, board.vertices, board.slots, board.slot_of)
   sound_at(sketch, vertex)
-}
-
-proof fn shown_side(board: Board, side: Int) {
-  require board.wiring().has_side(side)
-
-  spec sketch = board.sketch()
-  spec a = board.wiring().source(side)
-  spec b = board.wiring().target(side)
-  claim board.wiring().has_vertex(a)
-    and board.wiring().has_vertex(b)
-    and board.wiring().has_side(flipped(side))
-  claim board.slot_of.size == board.owners.size
-  claim 0 <= board.vertices[a].first_slot + board.vertices[a].open_count <= board.owners.size
-  claim sketch.is_open(side)
-    == (board.slot_of[side] < board.vertices[a].first_slot + board.vertices[a].open_count)
-  claim if sketch.is_open(side) { sketch.open_count(a) > 0 and sketch.open_count(b) > 0 }
-
-  unfold shows(sketch, board.vertices, board.slots, board.slot_of)
-  sound_link(sketch, side)
-  prove shows_side(
-    sketch,
-    flipped(side),
-    board.slot_of[flipped(side)] - board.vertices[b].first_slot,
-    board.vertices[b],
-  )
 }
 
 pub proof fn open_slots(board: Board, vertex: Int) {
@@ -105,16 +79,6 @@ pub proof fn open_slots(board: Board, vertex: Int) {
   claim 0 <= state.first_slot <= end <= board.slots.size
   claim if board.wiring().has_vertex(vertex) {
     board.sketch().lists_open_sides(vertex, board.slots[state.first_slot..end])
-  }
-
-  unfold shows(board.sketch(), board.vertices, board.slots, board.slot_of)
-  if board.wiring().has_vertex(vertex) {
-    sides = board.slots[state.first_slot..end]
-    prove every side in 0..board.owners.size {
-      if board.wiring().source(side) == vertex and board.sketch().is_open(side) {
-        sides.get(board.slot_of[side] - state.first_slot) == side
-      }
-    }
   }
 }
 
@@ -146,20 +110,12 @@ proof fn starts_blank(wiring: Wiring, vertices: [Vertex], slots: [Int], slot_of:
   claim is_legal(wiring, []) and sketch.is_sound() and sketch.has_sizes() and is_tidy(sketch)
   claim shows(sketch, vertices, slots, slot_of) and sketch.chain_count == vertices.size
 
-  unfold is_legal(wiring, [])
-  prove sketch == blank(wiring) by { unfold sketch_of(wiring, []) }
-  legal_is_sound(wiring, [])
-  prove every side in 0..slots.size {
-    slots.has(side) and wiring.has_vertex(wiring.source(side))
-  } by {
-    sound_link(sketch, side)
-  }
+  prove sketch == blank(wiring)
+  prove every side in 0..slots.size { slots.has(side) and wiring.has_vertex(wiring.source(side)) }
 
   prove every vertex, state in vertices { state.open_count == sketch.open_count(vertex) } by {
     prove state.open_count == range_list(0, slots.size).count(side => wiring.source(side) == vertex)
   }
-
-  unfold shows(sketch, vertices, slots, slot_of)
 }
 
 proof fn can_apply(board: Board, change: Change) {
@@ -172,7 +128,6 @@ proof fn can_apply(board: Board, change: Change) {
   claim 2 * (board.history.size + 1) <= board.owners.size
   claim later.is_sound() and sketch.leads_to(later, change)
 
-  one_more_change(board.wiring(), board.history, change)
   legal_is_sound(board.wiring(), board.history + [change])
   change_has_effect(sketch, change)
 }
@@ -186,8 +141,6 @@ proof fn can_undo(board: Board) {
   claim is_legal(board.wiring(), history) and earlier.is_sound() and earlier.has_sizes()
   claim earlier.admits(change) and earlier.leads_to(board.sketch(), change)
 
-  prove board.history == history + [change]
-  one_more_change(board.wiring(), history, change)
   legal_is_sound(board.wiring(), history)
   change_has_effect(earlier, change)
 }
@@ -199,7 +152,6 @@ proof fn spare_is_unused(board: Board, side: Int) {
     if board.allows(tour) { not tour.uses(side) }
   } by {
     followers_agree(board.wiring(), board.history, tour)
-    sound_link(board.sketch(), side)
     chain_at(board.sketch(), tour, board.wiring().source(side))
   }
 }
@@ -233,8 +185,6 @@ proof fn needs_are_met(board: Board, vertex: Int) {
     }
   }
 
-  shown_vertex(board, vertex)
-  open_slots(board, vertex)
   sides = board.sides_at(vertex)
   prove every tour: Tour {
     if board.allows(tour) {
@@ -257,7 +207,6 @@ pub proof fn dropped_link_is_unused(board: Board, side: Int) {
     if board.allows(tour) { not tour.uses(side) }
   } by {
     closed_link_was_changed(board.wiring(), board.history, side)
-    unfold tour.follows(board.wiring(), board.history)
     uses_both_sides(tour, side)
   }
 }
@@ -268,12 +217,8 @@ proof fn closed_link_was_changed(wiring: Wiring, history: [Change], side: Int) {
     not sketch_of(wiring, history).is_open(side)
   claim any change in history { side_of(change) == side or side_of(change) == flipped(side) }
 
-  unfold is_legal(wiring, history)
-  unfold sketch_of(wiring, history)
   if history.last() is some(last) {
     earlier = history[..history.size - 1]
-    legal_is_sound(wiring, earlier)
-    change_has_effect(sketch_of(wiring, earlier), last)
     if not sketch_of(wiring, earlier).is_open(side) {
       closed_link_was_changed(wiring, earlier, side)
     }

@@ -2,10 +2,9 @@
 
 import ../board { Change }
 import ./sketch {
-  Sketch, Wiring, blank, change_has_effect, is_legal, legal_is_sound, side_of, sketch_of, sound_at,
-  sound_link,
+  Sketch, Wiring, change_has_effect, is_legal, legal_is_sound, side_of, sketch_of, sound_link,
 }
-import ./tour { Tour, has_own_places, passes_through, uses_both_sides }
+import ./tour { Tour, passes_through, uses_both_sides }
 
 // The loop enters each chain at its head, and leaves at its tail.
 pub spec fn is_head(sketch: Sketch, tour: Tour, vertex: Int) -> Bool {
@@ -69,13 +68,6 @@ pub proof fn chain_at(sketch: Sketch, tour: Tour, vertex: Int) {
   claim if leaves { is_head(sketch, tour, far) and sketch.far_end(far) == vertex }
   claim leaves == is_head(sketch, tour, tour.next(vertex))
   claim enters == is_tail(sketch, tour, tour.previous(vertex))
-
-  unfold agrees(sketch, tour)
-  unfold agrees_at(sketch, tour, vertex)
-  sound_at(sketch, vertex)
-  passes_through(tour, vertex)
-  sound_link(sketch, tour.exit(vertex))
-  sound_link(sketch, tour.entry(vertex))
 }
 
 pub proof fn comes_first(sketch: Sketch, tour: Tour, head: Int, tail: Int) {
@@ -83,50 +75,20 @@ pub proof fn comes_first(sketch: Sketch, tour: Tour, head: Int, tail: Int) {
   claim if is_head(sketch, tour, head) and is_tail(sketch, tour, tail) {
     tour.distance(head, sketch.far_end(head)) <= tour.distance(head, tail)
   }
-
-  unfold agrees(sketch, tour)
-  unfold is_unbroken(sketch, tour, head, tail)
 }
 
 pub proof fn followers_agree(wiring: Wiring, history: [Change], tour: Tour) {
   require is_legal(wiring, history), tour.follows(wiring, history)
   claim agrees(sketch_of(wiring, history), tour) and tour.wiring == wiring and tour.is_valid()
 
-  unfold tour.follows(wiring, history)
-  unfold is_legal(wiring, history)
-  unfold sketch_of(wiring, history)
   legal_is_sound(wiring, history)
   if history.last() is some(last) {
     earlier = history[..history.size - 1]
-    prove tour.follows(wiring, earlier) by { unfold tour.follows(wiring, earlier) }
     followers_agree(wiring, earlier, tour)
-    legal_is_sound(wiring, earlier)
     (before, after) = (sketch_of(wiring, earlier), sketch_of(wiring, history))
     change_has_effect(before, last)
     change_agrees(before, after, tour, last)
-  } else {
-    blank_agrees(tour)
   }
-}
-
-proof fn blank_agrees(tour: Tour) {
-  require tour.is_valid(), blank(tour.wiring).is_sound()
-  claim agrees(blank(tour.wiring), tour)
-
-  (sketch, size) = (blank(tour.wiring), tour.wiring.vertex_count)
-  has_own_places(tour)
-  prove every vertex in 0..size { agrees_at(sketch, tour, vertex) } by {
-    passes_through(tour, vertex)
-    unfold agrees_at(sketch, tour, vertex)
-  }
-
-  prove every head in 0..size {
-    every tail in 0..size { is_unbroken(sketch, tour, head, tail) }
-  } by {
-    unfold is_unbroken(sketch, tour, head, tail)
-  }
-
-  unfold agrees(sketch, tour)
 }
 
 proof fn change_agrees(before: Sketch, after: Sketch, tour: Tour, change: Change) {
@@ -152,28 +114,17 @@ proof fn change_agrees(before: Sketch, after: Sketch, tour: Tour, change: Change
       passes_through(tour, vertex)
     }
 
-    prove every vertex in 0..wiring.vertex_count { agrees_at(after, tour, vertex) } by {
-      chain_at(before, tour, vertex)
-      unfold agrees_at(after, tour, vertex)
-    }
-
     prove every head in 0..wiring.vertex_count {
       every tail in 0..wiring.vertex_count { is_unbroken(after, tour, head, tail) }
     } by {
       comes_first(before, tour, head, tail)
-      unfold is_unbroken(after, tour, head, tail)
     }
-
-    unfold agrees(after, tour)
   } else {
     from = if tour.exit(a) == side { a } else { b }
-    sound_at(before, a)
-    sound_at(before, b)
     prove every vertex in 0..wiring.vertex_count {
       joins_at(before, after, tour, from, vertex)
     } by {
       passes_through(tour, vertex)
-      unfold joins_at(before, after, tour, from, vertex)
     }
 
     joining_agrees(before, after, tour, from)
@@ -233,22 +184,15 @@ proof fn joining_agrees(before: Sketch, after: Sketch, tour: Tour, from: Int) {
     unfold joins_at(before, after, tour, from, before.far_end(vertex))
     unfold joins_at(before, after, tour, from, before.far_end(from))
     unfold joins_at(before, after, tour, from, before.far_end(to))
-    unfold agrees_at(after, tour, vertex)
   }
 
-  has_own_places(tour)
   prove every head in 0..size {
     every tail in 0..size { is_unbroken(after, tour, head, tail) }
   } by {
-    chain_at(before, tour, head)
     unfold joins_at(before, after, tour, from, head)
-    unfold joins_at(before, after, tour, from, tail)
     comes_first(before, tour, head, tail)
     comes_first(before, tour, to, tail)
-    unfold is_unbroken(after, tour, head, tail)
   }
-
-  unfold agrees(after, tour)
 }
 
 // The loop can't use a link between a chain's two ends while there are other chains.
@@ -257,8 +201,6 @@ pub proof fn closes_only_at_last(sketch: Sketch, tour: Tour, side: Int) {
   require sketch.far_end(sketch.wiring.source(side)) == sketch.wiring.target(side)
   claim sketch.chain_count == 1
 
-  prove sketch.is_sound() by { unfold agrees(sketch, tour) }
-
   sound_link(sketch, side)
   (a, b) = (sketch.wiring.source(side), sketch.wiring.target(side))
   chain_at(sketch, tour, a)
@@ -266,7 +208,6 @@ pub proof fn closes_only_at_last(sketch: Sketch, tour: Tour, side: Int) {
   passes_through(tour, a)
   (tail, head) = if tour.exit(a) == side { (a, b) } else { (b, a) }
   passes_through(tour, tail)
-  has_own_places(tour)
   prove every other in 0..sketch.wiring.vertex_count {
     is_tail(sketch, tour, other) == (other == tail)
   } by {
@@ -275,13 +216,7 @@ pub proof fn closes_only_at_last(sketch: Sketch, tour: Tour, side: Int) {
 
   prove every other in 0..sketch.wiring.vertex_count {
     sketch.needs[other] == Int(other == a) + Int(other == b)
-  } by {
-    chain_at(sketch, tour, other)
   }
-
-  prove sketch.needs.with_item_at(a, 0).with_item_at(b, 0).sum() == 0
-  prove sketch.needs.sum() == 2
-  unfold sketch.is_sound()
 }
 
 // A vertex has at least as many open links as it needs, and if it has no more, the loop uses them.
@@ -296,6 +231,4 @@ pub proof fn takes_what_it_needs(sketch: Sketch, tour: Tour, vertex: Int, sides:
 
   chain_at(sketch, tour, vertex)
   passes_through(tour, vertex)
-  prove if is_head(sketch, tour, vertex) { sides.has(tour.entry(vertex)) }
-  prove if is_tail(sketch, tour, vertex) { sides.has(tour.exit(vertex)) }
 }

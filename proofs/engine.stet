@@ -32,19 +32,6 @@ proof fn later_changes_keep_guesses(before: Board, after: Board, guesses: [Guess
 
   claim every tour: Tour {
     is_set_aside(after, guesses, tour) == is_set_aside(before, guesses, tour)
-  } by {
-    unfold is_set_aside(after, guesses, tour)
-    unfold is_set_aside(before, guesses, tour)
-  }
-}
-
-proof fn branches_are_apart(board: Board, guesses: [Guess]) {
-  require every guess in guesses { guess.is_on(board) }
-  claim every tour: Tour {
-    not (board.allows(tour) and is_set_aside(board, guesses, tour))
-  } by {
-    unfold is_set_aside(board, guesses, tour)
-    unfold tour.follows(board.wiring(), board.history)
   }
 }
 
@@ -60,15 +47,6 @@ proof fn guessing_splits(before: Board, after: Board, guesses: [Guess], guess: G
     is_set_aside(after, guesses + [guess], tour)
       == (is_set_aside(before, guesses, tour)
         or (before.allows(tour) and not tour.uses(guess.side)))
-  }
-
-  later_changes_keep_guesses(before, after, guesses)
-  prove every tour: Tour {
-    is_set_aside(after, guesses + [guess], tour)
-      == (is_set_aside(after, guesses, tour) or (before.allows(tour) and not tour.uses(guess.side)))
-  } by {
-    unfold is_set_aside(after, guesses + [guess], tour)
-    unfold is_set_aside(after, guesses, tour)
   }
 }
 
@@ -100,16 +78,4 @@ proof fn withdrawing_merges(before: Board, after: Board, guesses: [Guess], at: I
       is_set_aside(before, guesses, tour)
     }
   }
-
-  prove every guess in guesses[..at] { after.history[..guess.mark] == before.history[..guess.mark] }
-  prove every tour: Tour {
-    every size in after.history.size..=before.history.size {
-      if tour.follows(before.wiring(), before.history[..size]) { after.allows(tour) }
-    }
-  } by {
-    unfold tour.follows(before.wiring(), before.history[..size])
-    unfold tour.follows(after.wiring(), after.history)
-  }
-
-  prove before.history[..before.history.size] == before.history
 }

@@ -58,9 +58,7 @@ proof fn finding_keeps_account(
   claim accounts_for_all(problem, layout, after, found + [order]) and not found.has(order)
 
   shown_solution_is_alone(layout, problem, after.board, order)
-  prove every earlier in found { problem.node_count >= 2 or earlier == order } by {
-    tiny_problem_has_one_solution(problem, earlier, order)
-  }
+  prove every earlier in found { problem.node_count >= 2 or earlier == order }
 
   prove found.size < 2 or found[0] != found[1]
 }
@@ -79,10 +77,5 @@ proof fn solutions_cover_routes(problem: Problem, found: [List<Int>]) {
     }
   } by {
     has_a_spelling(problem, route)
-    prove visits_each_once(problem.node_count, spelling(problem, route)) by {
-      unfold is_route(problem, spelling(problem, route))
-    }
-
-    prove found.has(spelling(problem, route))
   }
 }

@@ -128,11 +128,6 @@ proof fn link_is_proper(layout: Layout, problem: Problem, link: (Int, Int)) {
     and 0 <= link.1 < layout.vertex_count(problem)
   claim not (layout.is_fixed_link(problem, link) and layout.is_free_link(problem, link))
   claim layout.node_total(problem) == 1 or not layout.is_link(problem, (link.1, link.0))
-
-  unfold layout.is_fixed_link(problem, link)
-  unfold layout.is_free_link(problem, link)
-  unfold layout.is_fixed_link(problem, (link.1, link.0))
-  unfold layout.is_free_link(problem, (link.1, link.0))
 }
 
 spec fn Layout.lists_links(self, problem: Problem, links: [(Int, Int)]) -> Bool {
@@ -157,22 +152,6 @@ proof fn links_are_listed(
       and 0 <= link.0 < layout.vertex_count(problem)
       and 0 <= link.1 < layout.vertex_count(problem)
   }
-
-  prove every link in fixed + free {
-    link.0 != link.1
-      and 0 <= link.0 < layout.vertex_count(problem)
-      and 0 <= link.1 < layout.vertex_count(problem)
-      and not (fixed.has(link) and free.has(link))
-  } by {
-    link_is_proper(layout, problem, link)
-  }
-}
-
-proof fn solution_is_consistent(layout: Layout, problem: Problem, order: [Int]) {
-  require layout.fits(problem), is_solution(problem, order)
-  claim layout.is_consistent(problem)
-
-  unfold is_route(problem, order)
 }
 
 pub proof fn solution_has_ring(layout: Layout, problem: Problem, order: [Int]) {
@@ -184,26 +163,12 @@ pub proof fn solution_has_ring(layout: Layout, problem: Problem, order: [Int]) {
     and ring[0] == layout.entrance(layout.origin)
 
   nodes = layout.nodes_of(order)
-  prove visits_each_once(problem.node_count, order)
-      and (not problem.is_loop
-        or (order.size > 0 and (order.size != 2 or problem.is_directed))) by {
-    unfold is_route(problem, order)
-  }
 
   prove is_ring(nodes, layout.node_total(problem))
   if layout.is_split {
     prove every vertex in 0..ring.size { ring.has(vertex) } by {
-      prove nodes.has(vertex / 2)
       prove ring[2 * place_in(nodes, vertex / 2) + vertex % 2] == vertex
     }
-
-    prove every j in 0..ring.size {
-      every i in 0..j { ring[i] != ring[j] }
-    } by {
-      prove i / 2 == j / 2 or nodes[i / 2] != nodes[j / 2]
-    }
-  } else {
-    prove ring == nodes
   }
 }
 
@@ -213,18 +178,6 @@ spec fn Layout.offers(self, problem: Problem, edge: (Int, Int)) -> Bool {
   @is_fixed_edge(problem, edge) or @is_free_edge(problem, edge)
 }
 
-proof fn move_is_allowed(problem: Problem, order: [Int], at: Int) {
-  require is_route(problem, order), 0 <= at < move_count(problem, order)
-
-  spec move = move_at(order, at)
-  claim problem.lists(problem.edges, move) and not problem.lists(problem.banned, move)
-  claim move.0 != move.1 or order.size == 1
-
-  unfold is_route(problem, order)
-  prove any edge in problem.edges { is_move(problem, order, at, edge) }
-  prove every edge in problem.banned { not is_move(problem, order, at, edge) }
-}
-
 proof fn move_is_offered(layout: Layout, problem: Problem, order: [Int], at: Int) {
   require layout.fits(problem), is_solution(problem, order), 0 <= at < layout.nodes_of(order).size
 
@@ -232,14 +185,6 @@ proof fn move_is_offered(layout: Layout, problem: Problem, order: [Int], at: Int
   claim move.0 >= 0 and move.1 >= 0
   claim layout.offers(problem, move)
     or (not layout.is_split and layout.offers(problem, (move.1, move.0)))
-
-  unfold is_route(problem, order)
-  if not layout.has_hub {
-    move_is_allowed(problem, order, at)
-  } else if 0 < at < order.size {
-    move_is_allowed(problem, order, at - 1)
-    prove move == move_at(order, at - 1)
-  }
 }
 
 proof fn fixed_edge_is_a_move(layout: Layout, problem: Problem, order: [Int], edge: (Int, Int)) {
@@ -250,14 +195,8 @@ proof fn fixed_edge_is_a_move(layout: Layout, problem: Problem, order: [Int], ed
     move_at(nodes, at) == edge or (not layout.is_split and move_at(nodes, at) == (edge.1, edge.0))
   }
 
-  unfold is_route(problem, order)
   if problem.lists(problem.required, edge) {
     prove any at in 0..move_count(problem, order) { is_move(problem, order, at, edge) }
-    prove every at in 0..move_count(problem, order) {
-      move_at(nodes, at + Int(layout.has_hub)) == move_at(order, at)
-    }
-  } else {
-    prove move_at(nodes, 0) == edge or move_at(nodes, nodes.size - 1) == edge
   }
 }
 
@@ -282,23 +221,15 @@ proof fn move_has_link(
   require 0 <= at < layout.ring(order).size
   claim has_link(links, layout.ring(order), at)
 
-  solution_has_ring(layout, problem, order)
   move = move_at(layout.ring(order), at)
   if layout.is_split {
-    split_moves(layout, order, at / 2)
     move_is_offered(layout, problem, order, at / 2)
   } else {
-    prove layout.ring(order) == layout.nodes_of(order)
     move_is_offered(layout, problem, order, at)
   }
 
   prove layout.is_link(problem, move)
-      or (not layout.is_split and layout.is_link(problem, (move.1, move.0))) by {
-    unfold layout.is_fixed_link(problem, move)
-    unfold layout.is_free_link(problem, move)
-    unfold layout.is_fixed_link(problem, (move.1, move.0))
-    unfold layout.is_free_link(problem, (move.1, move.0))
-  }
+    or (not layout.is_split and layout.is_link(problem, (move.1, move.0)))
 }
 
 proof fn fixed_link_is_taken(
@@ -313,26 +244,16 @@ proof fn fixed_link_is_taken(
   claim takes(links, layout.ring(order), link)
 
   (ring, nodes) = (layout.ring(order), layout.nodes_of(order))
-  solution_is_consistent(layout, problem, order)
   solution_has_ring(layout, problem, order)
   link_is_proper(layout, problem, link)
   unfold layout.is_fixed_link(problem, link)
-  if not layout.is_edge(link) {
-    at = place_in(ring, link.0)
-    prove ring[at] == link.0 and at % 2 == 0
-    split_moves(layout, order, at / 2)
-    prove move_at(ring, at) == link
-  } else if layout.is_split {
+  if not layout.is_edge(link) {} else if layout.is_split {
     fixed_edge_is_a_move(layout, problem, order, layout.edge_of(link))
     prove every at in 0..nodes.size {
       if move_at(nodes, at) == layout.edge_of(link) { takes(links, ring, link) }
     } by {
       split_moves(layout, order, at)
-      prove move_at(ring, 2 * at + 1) == link
     }
-  } else {
-    prove ring == nodes and not links.has((link.1, link.0))
-    fixed_edge_is_a_move(layout, problem, order, link)
   }
 }
 
@@ -367,8 +288,6 @@ proof fn board_has_solutions(
     prove every link in links { not links.has((link.1, link.0)) } by {
       link_is_proper(layout, problem, link)
     }
-
-    distinct_links_are_simple(wiring)
   }
 }
 
@@ -417,8 +336,6 @@ pub proof fn shown_solution_is_alone(layout: Layout, problem: Problem, board: Bo
       other == order
     }
   } by {
-    solution_has_ring(layout, problem, order)
-    solution_has_ring(layout, problem, other)
     shown_ring_is_alone(wiring, board.history, layout.ring(order), layout.ring(other))
     rings_tell_solutions_apart(layout, problem, order, other)
   }
@@ -438,10 +355,6 @@ proof fn rings_tell_solutions_apart(layout: Layout, problem: Problem, a: [Int], 
     or item_after(first, 0) != item_before(second, 0)
     or item_after(second, 0) != item_before(first, 0)
 
-  solution_has_ring(layout, problem, a)
-  solution_has_ring(layout, problem, b)
-  unfold is_route(problem, a)
-  unfold is_route(problem, b)
   prove every at in 0..a.size {
     if first == second { a[at] == b[at] }
   } by {
@@ -453,7 +366,4 @@ proof fn rings_tell_solutions_apart(layout: Layout, problem: Problem, a: [Int], 
 pub proof fn tiny_problem_has_one_solution(problem: Problem, a: [Int], b: [Int]) {
   require is_solution(problem, a), is_solution(problem, b)
   claim problem.node_count >= 2 or a == b
-
-  unfold is_route(problem, a)
-  unfold is_route(problem, b)
 }

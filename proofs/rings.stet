@@ -5,7 +5,7 @@ import ../board { Change }
 import ./chains { chain_at, followers_agree }
 import ./sketch {
   Sketch, Wiring, change_has_effect, changes_have_sides, flipped, is_legal, legal_is_sound, side_of,
-  sketch_of, sound_at, sound_link,
+  sketch_of, sound_at,
 }
 import ./tour { Tour, passes_through }
 
@@ -87,8 +87,6 @@ proof fn side_leads(wiring: Wiring, ring: [Int], at: Int) {
   claim wiring.has_side(side) and wiring.has_side(flipped(side)) and flipped(flipped(side)) == side
   claim wiring.source(side) == ring[at] and wiring.target(side) == item_after(ring, at)
   claim ring.size > 2 or side % 2 == 0
-
-  unfold side_between(wiring, ring[at], item_after(ring, at))
 }
 
 proof fn tour_at(wiring: Wiring, ring: [Int], at: Int) {
@@ -98,9 +96,6 @@ proof fn tour_at(wiring: Wiring, ring: [Int], at: Int) {
   claim tour.wiring == wiring and tour.place(ring[at]) == at
   claim tour.exit(ring[at]) == side_between(wiring, ring[at], item_after(ring, at))
   claim tour.entry(ring[at]) == flipped(side_between(wiring, item_before(ring, at), ring[at]))
-
-  prove place_in(ring, ring[at]) == at
-  unfold tour_along(wiring, ring)
 }
 
 proof fn ring_passes(wiring: Wiring, ring: [Int], at: Int) {
@@ -117,9 +112,7 @@ proof fn ring_passes(wiring: Wiring, ring: [Int], at: Int) {
   side_leads(wiring, ring, at)
   side_leads(wiring, ring, earlier)
   tour_at(wiring, ring, at)
-  tour_at(wiring, ring, earlier)
   tour_at(wiring, ring, later)
-  unfold tour.passes(ring[at])
 }
 
 pub proof fn linked_ring_is_traced(wiring: Wiring, ring: [Int]) {
@@ -128,9 +121,6 @@ pub proof fn linked_ring_is_traced(wiring: Wiring, ring: [Int]) {
   claim can_trace(wiring, ring) and tour_along(wiring, ring).follows(wiring, [])
 
   tour = tour_along(wiring, ring)
-  prove tour.wiring == wiring and tour.places.size == ring.size by {
-    unfold tour_along(wiring, ring)
-  }
 
   prove every vertex in 0..ring.size {
     tour.passes(vertex) and ring.get(tour.places[vertex]) == vertex
@@ -143,10 +133,6 @@ pub proof fn linked_ring_is_traced(wiring: Wiring, ring: [Int]) {
   } by {
     ring_passes(wiring, ring, at)
   }
-
-  prove tour.is_valid() by { unfold tour.is_valid() }
-  unfold can_trace(wiring, ring)
-  unfold tour.follows(wiring, [])
 }
 
 // Whether the ring goes along a link, and there's no other that it could take in its place.
@@ -163,7 +149,6 @@ pub proof fn taken_link_is_used(wiring: Wiring, ring: [Int], number: Int) {
     takes(links_of(wiring), ring, links_of(wiring)[number])
   claim tour_along(wiring, ring).uses(2 * number)
 
-  unfold can_trace(wiring, ring)
   (links, tour) = (links_of(wiring), tour_along(wiring, ring))
   link = links[number]
   prove every at in 0..ring.size {
@@ -172,8 +157,6 @@ pub proof fn taken_link_is_used(wiring: Wiring, ring: [Int], number: Int) {
   } by {
     tour_at(wiring, ring, at)
     passes_through(tour, ring[at])
-    prove links.find(link) == number
-    unfold side_between(wiring, ring[at], item_after(ring, at))
   }
 }
 
@@ -194,7 +177,6 @@ pub proof fn distinct_links_are_simple(wiring: Wiring) {
   claim is_simple(wiring)
 
   links = links_of(wiring)
-  prove wiring.owners.size % 2 == 0 by { unfold wiring.is_valid() }
   prove every side in 0..wiring.owners.size {
     links[side / 2]
       == if side % 2 == 0 {
@@ -203,15 +185,11 @@ pub proof fn distinct_links_are_simple(wiring: Wiring) {
         (wiring.target(side), wiring.source(side))
       }
   }
-
-  unfold is_simple(wiring)
 }
 
 proof fn same_ends(wiring: Wiring, a: Int, b: Int) {
   require is_simple(wiring), wiring.has_side(a), wiring.has_side(b)
   claim a == b or wiring.source(a) != wiring.source(b) or wiring.target(a) != wiring.target(b)
-
-  unfold is_simple(wiring)
 }
 
 spec fn joins_partners(sketch: Sketch, side: Int) -> Bool {
@@ -231,19 +209,13 @@ proof fn partners_are_kept_links(wiring: Wiring, history: [Change], side: Int) {
     }
   }
 
-  unfold is_legal(wiring, history)
-  unfold sketch_of(wiring, history)
-  legal_is_sound(wiring, history)
-  sound_link(sketch, side)
   if history.last() is some(last) {
     earlier = history[..history.size - 1]
     before = sketch_of(wiring, earlier)
     partners_are_kept_links(wiring, earlier, side)
     legal_is_sound(wiring, earlier)
     change_has_effect(before, last)
-    sound_link(before, side_of(last))
     sound_at(before, wiring.source(side))
-    same_ends(wiring, side, side_of(last))
     same_ends(wiring, side, flipped(side_of(last)))
   }
 }
@@ -269,21 +241,14 @@ pub proof fn shown_ring_is_allowed(wiring: Wiring, history: [Change], ring: [Int
   claim tour_along(wiring, ring).follows(wiring, history)
 
   (tour, sketch) = (tour_along(wiring, ring), sketch_of(wiring, history))
-  unfold can_trace(wiring, ring)
-  legal_is_sound(wiring, history)
   changes_have_sides(wiring, history)
   prove every change in history { tour.obeys(change) } by {
     side = side_of(change)
     vertex = wiring.source(side)
-    sound_link(sketch, side)
     partners_are_kept_links(wiring, history, side)
     passes_through(tour, vertex)
     prove ring[place_in(ring, vertex)] == vertex
-    same_ends(wiring, side, tour.exit(vertex))
-    same_ends(wiring, side, tour.entry(vertex))
   }
-
-  unfold tour.follows(wiring, history)
 }
 
 // And it allows no other ring that begins at the same vertex, except for its reverse.
@@ -299,7 +264,6 @@ pub proof fn shown_ring_is_alone(wiring: Wiring, history: [Change], ring: [Int],
       and item_after(other, 0) == item_before(ring, 0))
 
   (tour, sketch) = (tour_along(wiring, other), sketch_of(wiring, history))
-  unfold can_trace(wiring, other)
   followers_agree(wiring, history, tour)
   prove every at in 0..ring.size {
     if other[at] == ring[at] { has_same_neighbors(ring, other, at) }
@@ -325,9 +289,5 @@ proof fn rings_go_together(ring: [Int], other: [Int], count: Int) {
 
   claim every at in 0..count { other[at] == ring[at] }
 
-  if count > 2 {
-    rings_go_together(ring, other, count - 1)
-    prove other[count - 3] == ring[count - 3] and other[count - 2] == ring[count - 2]
-    prove has_same_neighbors(ring, other, count - 2)
-  }
+  if count > 2 { rings_go_together(ring, other, count - 1) }
 }

@@ -210,9 +210,6 @@ pub proof fn sound_at(sketch: Sketch, vertex: Int) {
       and sketch.far_end(far) == vertex
       and (far == vertex) == (sketch.need(vertex) == 2)
   }
-
-  unfold sketch.is_sound()
-  unfold sketch.is_sound_at(vertex)
 }
 
 pub proof fn sound_link(sketch: Sketch, side: Int) {
@@ -223,9 +220,6 @@ pub proof fn sound_link(sketch: Sketch, side: Int) {
   claim wiring.has_side(flipped(side)) and flipped(flipped(side)) == side
   claim wiring.has_vertex(wiring.source(side)) and wiring.has_vertex(wiring.target(side))
   claim wiring.source(side) != wiring.target(side)
-
-  unfold sketch.is_sound()
-  link_has_two_ends(wiring, side)
 }
 
 // What a change does, one vertex or side at a time.
@@ -278,13 +272,6 @@ pub proof fn change_has_effect(sketch: Sketch, change: Change) {
   claim sketch.after(change).needs.sum() == 2 * sketch.after(change).chain_count
   claim sketch.after(change).ranks.count(rank => rank < 0)
     == sketch.ranks.count(rank => rank < 0) - 2
-
-  side = side_of(change)
-  prove sketch.needs.sum() == 2 * sketch.chain_count by { unfold sketch.is_sound() }
-  sound_link(sketch, side)
-  sound_at(sketch, sketch.wiring.source(side))
-  sound_at(sketch, sketch.wiring.target(side))
-  unfold sketch.after(change)
 }
 
 proof fn change_keeps_soundness(sketch: Sketch, change: Change) {
@@ -296,20 +283,6 @@ proof fn change_keeps_soundness(sketch: Sketch, change: Change) {
   sound_link(sketch, side)
   sound_at(sketch, wiring.source(side))
   sound_at(sketch, wiring.target(side))
-  prove every other in 0..wiring.owners.size {
-    later.is_open(other) == later.is_open(flipped(other))
-  } by {
-    sound_link(sketch, other)
-  }
-
-  prove every vertex in 0..wiring.vertex_count { later.is_sound_at(vertex) } by {
-    sound_at(sketch, vertex)
-    sound_at(sketch, sketch.far_end(wiring.source(side)))
-    sound_at(sketch, sketch.far_end(wiring.target(side)))
-    unfold later.is_sound_at(vertex)
-  }
-
-  unfold later.is_sound()
 }
 
 pub proof fn legal_is_sound(wiring: Wiring, history: [Change]) {
@@ -318,17 +291,10 @@ pub proof fn legal_is_sound(wiring: Wiring, history: [Change]) {
   claim sketch_of(wiring, history).ranks.count(rank => rank < 0)
     == wiring.owners.size - 2 * history.size
 
-  unfold is_legal(wiring, history)
-  unfold sketch_of(wiring, history)
   if history.last() is some(last) {
     earlier = history[..history.size - 1]
     legal_is_sound(wiring, earlier)
-    change_has_effect(sketch_of(wiring, earlier), last)
     change_keeps_soundness(sketch_of(wiring, earlier), last)
-  } else {
-    unfold wiring.is_valid()
-    prove every vertex in 0..wiring.vertex_count { blank(wiring).is_sound_at(vertex) }
-    unfold blank(wiring).is_sound()
   }
 }
 
@@ -336,15 +302,11 @@ pub proof fn one_more_change(wiring: Wiring, history: [Change], change: Change) 
   claim sketch_of(wiring, history + [change]) == sketch_of(wiring, history).after(change)
   claim is_legal(wiring, history + [change])
     == (is_legal(wiring, history) and sketch_of(wiring, history).admits(change))
-
-  unfold sketch_of(wiring, history + [change])
-  unfold is_legal(wiring, history + [change])
 }
 
 pub proof fn changes_have_sides(wiring: Wiring, history: [Change]) {
   require is_legal(wiring, history)
   claim every change in history { wiring.has_side(side_of(change)) }
 
-  unfold is_legal(wiring, history)
   if history.size > 0 { changes_have_sides(wiring, history[..history.size - 1]) }
 }

@@ -1,7 +1,7 @@
 // The loops that a board stands for. Only proofs use these.
 
 import ../board { Change }
-import ./sketch { Wiring, flipped, link_has_two_ends }
+import ./sketch { Wiring, flipped }
 
 // A loop through every vertex. For each vertex, it has the side that the loop leaves by, the side
 // that it arrives at, and how far round the loop that vertex is.
@@ -67,11 +67,6 @@ pub proof fn passes_through(tour: Tour, vertex: Int) {
   claim tour.previous(next) == vertex and tour.next(previous) == vertex
   claim 0 <= tour.place(vertex) < wiring.vertex_count
   claim 0 <= tour.place(next) < wiring.vertex_count and tour.distance(vertex, next) == 1
-
-  unfold tour.is_valid()
-  unfold tour.passes(vertex)
-  link_has_two_ends(wiring, tour.exit(vertex))
-  link_has_two_ends(wiring, tour.entry(vertex))
 }
 
 pub proof fn has_own_places(tour: Tour) {
@@ -84,13 +79,6 @@ pub proof fn has_own_places(tour: Tour) {
   claim every a in 0..tour.wiring.vertex_count {
     every b in 0..tour.wiring.vertex_count { a == b or tour.place(a) != tour.place(b) }
   }
-
-  unfold tour.is_valid()
-  prove every vertex in 0..tour.wiring.vertex_count {
-    0 <= tour.place(vertex) < tour.wiring.vertex_count
-  } by {
-    passes_through(tour, vertex)
-  }
 }
 
 pub spec fn Tour.uses(self, side: Int) -> Bool {
@@ -100,11 +88,6 @@ pub spec fn Tour.uses(self, side: Int) -> Bool {
 pub proof fn uses_both_sides(tour: Tour, side: Int) {
   require tour.is_valid(), tour.wiring.has_side(side)
   claim tour.uses(flipped(side)) == tour.uses(side)
-
-  has_own_places(tour)
-  link_has_two_ends(tour.wiring, side)
-  passes_through(tour, tour.wiring.source(side))
-  passes_through(tour, tour.wiring.target(side))
 }
 
 // Whether the loop has every link that a history keeps, and none that it drops.
