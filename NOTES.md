@@ -7,6 +7,8 @@
   while unfinished, as the last rule below lists them.
 - **What do endpoints mean for a loop?** Here `start` only says where the loop is written from, and
   `end` is refused.
+- **How large may a graph be?** SPEC.md sets no limit. Here one of over 2^30 nodes or 2^29 edges is
+  refused, since no partial path could be grown in it. A smaller one can still use up the memory.
 
 ## Rules that must always hold
 1. Every solution visits each node exactly once, along the graph's edges, between my endpoints.

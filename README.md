@@ -75,16 +75,56 @@ bench/main.stet, on one core:
 | A loop on a 1,000 by 1,000 grid | 5 s, in about 500 MB |
 
 ## What's proved, and what's tested
-**Checked on every call:** each solution from `next` or `uniqueness` visits every node exactly once,
-moves only along the graph's edges, has the endpoints that were asked for, and uses every required
-edge and no banned one. It's proved that the check tests exactly that, and that no solution is
-returned without it. If a bug in the search ever failed the check, the call would panic.
+The claims are in hamilton.stet, and the terms that they use are defined in problem.stet,
+solution.stet, spelling.stet and partial_path.stet. They cover calls that return, so they don't rule
+out a panic.
 
-**Proved:** a call takes no more steps than its budget, and only pauses once it has used them all.
-`:impossible`, `:no_more` and `:unique` are only said when the search has no branch left to try,
-never because the budget ran out. That its pruning cuts off no solution is only tested.
+**Proved:**
+- No solution is missed. `:impossible` means that no path or loop keeps your rules, `:no_more` that
+  `next` has returned every one, and `:unique` that there's no other. That holds whatever the
+  budgets, and however you mix the calls.
+- No solution is repeated. `next` never returns one twice, nor a rotated or reversed copy of one,
+  and the two in `:several` really differ.
+- A call takes no more steps than its budget, and only pauses once it has used them all.
+- `Search(problem)` accepts every problem that has none of the four mistakes above, and an error
+  names a mistake that the problem really has.
+- A partial path is never shorter than the last one, and is a solution once one has been found.
+- No index is out of range, no sum overflows (apart from counting by ones to 2^63), and every loop
+  ends. `stet add` still lists a few guards and loops, since its count doesn't use the claims that
+  prove them. The proofs rely on the claims of Stet's own libraries.
 
-**Only tested:** that no solution is missed or repeated, that pausing changes none, and all that's
-said of partial paths. The tests compare the search with a brute-force solver on every undirected
-graph of up to five nodes, every directed one of up to four, and random problems of up to 18. They
-also compare it with published counts for grids, knight's tours and other graphs.
+**Checked on every call.** In these places unproved code proposes an answer, and a check decides.
+The checks are proved to accept nothing wrong, and nothing gets past without one. If a bug ever
+failed a check, the call would panic, and not give a wrong answer.
+- Each solution visits every node exactly once, moves only along the graph's edges, has the
+  endpoints that were asked for, uses every required edge and no banned one, and is written as
+  NOTES.md says. It's also the one that the search had drawn, and a graph of under two nodes is
+  checked not to give it twice.
+- Each partial path repeats no node, moves only along edges that aren't banned, begins at `start`,
+  doesn't go on past `end`, and passes through no node without taking its required edges.
+- Each branch that's abandoned for a cut (barriers.stet) or for its balance (crowd.stet) has no
+  solution in it.
+
+**Only tested:**
+- That no call panics, whether at one of those checks or at an assumption that a `panic` names.
+- That a search which is resumed often enough comes to an end, that it prunes well, and how long a
+  step takes.
+- That the solutions come in the same order whatever the budgets.
+- That a partial path is a long one, and that it leaves room for the required edges at its two ends.
+
+The tests compare the search with a brute-force solver on every undirected graph of up to five
+nodes, every directed one of up to four, and random problems of up to 18. They also compare it with
+published counts for grids, knight's tours and other graphs, and run it on random problems of up to
+100 nodes.
+
+## How the proof goes
+1. A board always shows just what its history of kept and dropped links leads to, so undoing leaves
+   no trace (proofs/sketch.stet, proofs/board.stet).
+2. Deduction loses no loop that the board allowed (proofs/tour.stet, proofs/chains.stet), and a board
+   that's given up on allows none (crowd.stet, proofs/barriers.stet).
+3. So the engine comes to each loop on its board once (proofs/engine.stet).
+4. Each solution is a loop on the board, and a finished board allows that of one solution only
+   (proofs/rings.stet, proofs/layout.stet).
+5. So each solution has either been found, once, or is still ahead (proofs/hamilton.stet).
+
+A new way to choose guesses needs no proof. A new pruning rule has to prove `board.is_hopeless()`.
