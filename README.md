@@ -128,3 +128,5 @@ published counts for grids, knight's tours and other graphs, and run it on rando
 5. So each solution has either been found, once, or is still ahead (proofs/hamilton.stet).
 
 A new way to choose guesses needs no proof. A new pruning rule has to prove `board.is_hopeless()`.
+A program that imports the package proves some of this again, which takes about half a minute the
+first time. After you change a proof, run slow/import.sh to see that it still can.

@@ -132,6 +132,7 @@ proof fn link_is_proper(layout: Layout, problem: Problem, link: (Int, Int)) {
 
 spec fn Layout.lists_links(self, problem: Problem, links: [(Int, Int)]) -> Bool {
   links.all_distinct(link => link)
+    and (every link in links { @is_link(problem, link) })
     and every link: (Int, Int) { links.has(link) == @is_link(problem, link) }
 }
 
@@ -146,11 +147,23 @@ proof fn links_are_listed(
     every link: (Int, Int) { fixed.has(link) == layout.is_fixed_link(problem, link) }
   require free.all_distinct(link => link),
     every link: (Int, Int) { free.has(link) == layout.is_free_link(problem, link) }
+  require every link in fixed { layout.is_fixed_link(problem, link) }
+  require every link in free { layout.is_free_link(problem, link) }
   claim layout.lists_links(problem, fixed + free)
   claim every link in fixed + free {
     link.0 != link.1
       and 0 <= link.0 < layout.vertex_count(problem)
       and 0 <= link.1 < layout.vertex_count(problem)
+  }
+
+  // No link is both fixed and free, so joining the lists repeats none.
+  prove every link in fixed + free {
+    link.0 != link.1
+      and 0 <= link.0 < layout.vertex_count(problem)
+      and 0 <= link.1 < layout.vertex_count(problem)
+      and not (fixed.has(link) and free.has(link))
+  } by {
+    link_is_proper(layout, problem, link)
   }
 }
 
