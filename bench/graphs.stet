@@ -26,6 +26,16 @@ pub fn knight(width: Int, height: Int) -> Problem {
 
 pub fn as_loop(problem: Problem) -> Problem { Problem { ..problem, is_loop: true } }
 
+// Writes an undirected problem that has no required edges as a directed one.
+pub fn both_ways(problem: Problem) -> Problem {
+  Problem {
+    ..problem,
+    is_directed: true,
+    edges: problem.edges + problem.edges.map(((from, to)) => (to, from)),
+    banned: problem.banned + problem.banned.map(((from, to)) => (to, from)),
+  }
+}
+
 // The numbers 1 to size, with an edge wherever two add up to a square.
 pub fn square_sums(size: Int) -> Problem {
   var edges = List<Edge>()

@@ -2,7 +2,7 @@
 
 import hamilton { Problem, Search }
 import random
-import /bench/graphs { as_loop, cubic, grid, hidden_loop, knight, maze, square_sums }
+import /bench/graphs { as_loop, both_ways, cubic, grid, hidden_loop, knight, maze, square_sums }
 
 test "large problems are solved in a few steps for each node" {
   problem = each(
@@ -22,6 +22,12 @@ test "large problems are solved in a few steps for each node" {
 test "a maze's uniqueness is settled without retrying the same corner" {
   var search = Search(maze(20, 0.2, each(0..10)))
   expect search.uniqueness(10_000) is :unique(_) | :several(_, _)
+}
+
+test "a small grid is solved when each edge is listed both ways" {
+  (start, end) = each((8, 46), (42, 34), (43, 107))
+  var search = Search(both_ways(Problem { ..grid(12, 12), start, end }))
+  expect search.next(1_000) is :found(_)
 }
 
 test "a long chain needs no deep recursion" {
