@@ -30,6 +30,23 @@ test "a small grid is solved when each edge is listed both ways" {
   expect search.next(1_000) is :found(_)
 }
 
+test "a problem is about as easy with its edges listed both ways as it is undirected" {
+  set_time_limit(120s)
+  seed = each(0..8)
+  var rng = random.new(seed)
+  problem = each(
+    Problem { ..grid(16, 16), start: rng.below(256), end: rng.below(256) },
+    maze(16, 0.3, seed),
+    Problem { ..maze(16, 0.3, seed), start: none, end: none },
+    cubic(300, seed),
+  )
+
+  var undirected = Search(problem), directed = Search(both_ways(problem))
+  expect undirected.uniqueness(3_000) is not :undecided(_)
+  expect directed.uniqueness(3_000) is not :undecided(_)
+  expect directed.found_count >= undirected.found_count
+}
+
 test "a long chain needs no deep recursion" {
   var search = Search(as_loop(grid(2, 50_000)))
   expect search.uniqueness(10) is :unique(_)
