@@ -9,13 +9,11 @@
 
 part proofs/engine
 
-import ./balance { Balance }
-import ./board { Board, Side, is_tidy, opposite }
-import ./cuts { Cuts }
-import ./hot_spots { HotSpots }
+import ./board { Board, Side, is_tidy }
 import ./layout { Layout }
 import ./proofs/sketch { sketch_of }
 import ./proofs/tour { Tour }
+import ./scout { Scout }
 
 type Guess { side: Side, mark: Size, tip: Int }
 
@@ -27,11 +25,7 @@ type Plan = examine | guess | retrace | refute
 
 pub type Engine {
   pub readonly board: Board,
-  // A vertex of the chain that the guesses extend, when no hot spot is open.
-  tip: Int,
-  balance: Balance,
-  cuts: Cuts,
-  hot_spots: HotSpots = HotSpots(),
+  scout: Scout,
   guesses: List<Guess> = [],
   plan: Plan = :examine,
   pace: Pace = Pace {},
@@ -46,9 +40,7 @@ pub type Engine {
     and 0 <= @pace.unchecked <= @guesses.size
     and (@plan is not :retrace or @pace.unchecked > 1)
   claim @plan is :refute or @can_retrace()
-  claim @board.wiring().has_vertex(@tip)
-  claim @balance.fits(@board.wiring()) and @balance.synced <= @board.history.size
-  claim @cuts.fits(@board)
+  claim @scout.fits(@board)
   claim every method { @board.wiring() == old @board.wiring() }
 
 // Whether the search has yet to come to this loop.
@@ -83,9 +75,8 @@ pub fn Engine.new(take board: Board, layout: Layout) -> Engine {
   proved require is_tidy(board.sketch()) and board.wiring().has_vertex(layout.anchor())
   claim every tour: Tour { result.awaits(tour) == board.allows(tour) }
 
-  cuts = Cuts(board.vertices.size, layout.is_split)
-  balance = Balance(board.vertices.size)
-  Engine { board, tip: layout.anchor(), balance, cuts }
+  scout = Scout(board, layout.anchor(), layout.is_split)
+  Engine { board, scout }
 }
 
 // Whether every branch has been followed to its end.
@@ -146,14 +137,14 @@ fn Engine.examine(edit self) -> Event {
     return :complete
   }
 
-  @tip = @board.chain_end(@tip)
+  @scout.advance(@board)
   @plan = :guess
   if not @pace.is_check_due() { return :ongoing }
 
-  match @balance.mend(@board) {
+  match @scout.check(@board) {
     :unfinished => @plan = :examine
-    :balanced if @cuts.allow(@board, @tip) => @pace.pass()
-    :balanced | :unbalanced => return @meet_dead_end()
+    :clear => @pace.pass()
+    :hopeless => return @meet_dead_end()
   }
 
   :ongoing
@@ -164,38 +155,19 @@ fn Engine.meet_dead_end(edit self) -> Event {
   claim result is :dead_end and every tour: Tour { @awaits(tour) == (old self).awaits(tour) }
 
   @plan = if @pace.unchecked > 1 { :retrace } else { :refute }
-  if @plan is :refute { @lay_blame() }
+  if @plan is :refute and @guesses.last() is some(latest) {
+    @scout.lay_blame(@board, @board.starved_vertex(), latest.side)
+  }
+
   :dead_end
 }
 
-fn Engine.lay_blame(edit self) {
-  @hot_spots.cool()
-  if @board.starved_vertex() is some(vertex) { @hot_spots.blame(vertex) }
-  if @guesses.last() is some(latest) {
-    @hot_spots.blame(@board.source(latest.side))
-    @hot_spots.blame(@board.target(latest.side))
-  }
-}
-
-// Links a vertex to the neighbor that has the fewest other ways in, as Warnsdorff's rule does. A
-// tie goes to the link that the balance already counts on.
 fn Engine.guess(edit self) {
   proved require @plan is not :refute
   claim @plan == old @plan and every tour: Tour { @awaits(tour) == (old self).awaits(tour) }
 
-  hottest = @hot_spots.hottest(spot => {
-    state = @board.vertices.get(spot) else panic("only vertices are blamed")
-    state.need > 0
-  })
-
-  vertex = hottest else @tip
-  best = @board.open_sides(vertex).min_by(side => {
-    tokens = Int(@balance.carries(@board, side)) + Int(@balance.carries(@board, opposite(side)))
-    (@board.vertices[@board.target(side)].open_count, -tokens)
-  })
-
-  side = best else panic("after deduction, each end of a chain has open links")
-  @guesses.push(Guess { side, mark: @board.mark(), tip: @tip })
+  side = @scout.choose(@board)
+  @guesses.push(Guess { side, mark: @board.mark(), tip: @scout.tip })
   @pace.unchecked += 1
   @board.keep(side)
   proof guessing_splits(old @board, @board, old @guesses, @guesses[@guesses.size - 1])
@@ -235,8 +207,7 @@ fn Engine.withdraw(edit self, count: Int, stride: Int) -> Side {
   earliest = @guesses[@guesses.size - count]
   @guesses.truncate(@guesses.size - count)
   @board.undo_to(earliest.mark)
-  @balance.undo_to(earliest.mark)
-  @tip = earliest.tip
+  @scout.undo_to(earliest.mark, earliest.tip)
   @plan = :examine
   @pace = Pace { stride }
   earliest.side

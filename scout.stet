@@ -1,0 +1,89 @@
+// Goes ahead on a board: it checks that a loop can still be finished there, and picks the link to
+// guess next.
+
+import ./balance { Balance }
+import ./board { Board, Side, opposite }
+import ./cuts { Cuts }
+import ./hot_spots { HotSpots }
+
+// After :unfinished, check again to go on.
+pub type Outlook = clear | unfinished | hopeless
+
+pub type Scout {
+  // A vertex of the chain that the guesses extend, when no hot spot is open.
+  pub readonly tip: Int,
+  balance: Balance,
+  cuts: Cuts,
+  hot_spots: HotSpots = HotSpots(),
+}
+
+pub spec fn Scout.fits(self, board: Board) -> Bool {
+  board.wiring().has_vertex(@tip)
+    and @balance.fits(board.wiring())
+    and @balance.synced <= board.history.size
+    and @cuts.fits(board)
+}
+
+pub fn Scout.new(board: Board, tip: Int, is_split: Bool) -> Scout {
+  proved require board.wiring().has_vertex(tip)
+  claim result.fits(board)
+
+  Scout { tip, balance: Balance(board.vertices.size), cuts: Cuts(board.vertices.size, is_split) }
+}
+
+// Moves the tip to an end of its chain. Call this after deduction, before a check or a choice.
+pub fn Scout.advance(edit self, board: Board) {
+  proved require @fits(board) and not board.is_complete()
+  claim @fits(board)
+
+  @tip = board.chain_end(@tip)
+}
+
+pub fn Scout.check(edit self, board: Board) -> Outlook {
+  proved require @fits(board)
+  claim @fits(board)
+  claim if result is :hopeless { board.is_hopeless() }
+
+  match @balance.mend(board) {
+    :unfinished => :unfinished
+    :balanced if @cuts.allow(board, @tip) => :clear
+    :balanced | :unbalanced => :hopeless
+  }
+}
+
+// Links a vertex to the neighbor that has the fewest other ways in, as Warnsdorff's rule does. A
+// tie goes to the link that the balance already counts on.
+pub fn Scout.choose(self, board: Board) -> Side {
+  proved require @fits(board)
+  claim board.wiring().has_side(result) and board.sketch().is_open(result)
+
+  hottest = @hot_spots.hottest(spot => {
+    state = board.vertices.get(spot) else panic("only vertices are blamed")
+    state.need > 0
+  })
+
+  vertex = hottest else @tip
+  best = board.open_sides(vertex).min_by(side => {
+    tokens = Int(@balance.carries(board, side)) + Int(@balance.carries(board, opposite(side)))
+    (board.vertices[board.target(side)].open_count, -tokens)
+  })
+
+  best else panic("after deduction, each end of a chain has open links")
+}
+
+// Remembers a dead end, by the vertex that ran out of links and the guess that came last.
+pub fn Scout.lay_blame(edit self, board: Board, starved: Int?, guessed: Side) {
+  proved require @fits(board) and board.wiring().has_side(guessed)
+  claim @fits(board)
+
+  @hot_spots.cool()
+  if starved is some(vertex) { @hot_spots.blame(vertex) }
+  @hot_spots.blame(board.source(guessed))
+  @hot_spots.blame(board.target(guessed))
+}
+
+// Call this whenever the board is undone.
+pub fn Scout.undo_to(edit self, mark: Size, tip: Int) {
+  @balance.undo_to(mark)
+  @tip = tip
+}
