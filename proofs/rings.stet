@@ -187,7 +187,7 @@ pub proof fn distinct_links_are_simple(wiring: Wiring) {
   }
 }
 
-proof fn same_ends(wiring: Wiring, a: Int, b: Int) {
+pub proof fn same_ends(wiring: Wiring, a: Int, b: Int) {
   require is_simple(wiring), wiring.has_side(a), wiring.has_side(b)
   claim a == b or wiring.source(a) != wiring.source(b) or wiring.target(a) != wiring.target(b)
 }
