@@ -7,11 +7,12 @@
 part proofs/board
 
 import ./proofs/chains { chain_at, closes_only_at_last, followers_agree, takes_what_it_needs }
+import ./proofs/rings { is_simple, joins_partners, same_ends }
 import ./proofs/sketch {
   Sketch, Wiring, blank, change_has_effect, end_of, flipped, is_legal, legal_is_sound, side_of,
   sketch_of, sound_at, sound_link,
 }
-import ./proofs/tour { Tour, follows_one_more, uses_both_sides }
+import ./proofs/tour { Tour, follows_one_more, passes_through, uses_both_sides }
 import ./vertex_set { VertexSet }
 
 // Link number n has two sides, 2n and 2n + 1, one at each of its vertices.
@@ -37,6 +38,8 @@ pub type Vertex {
 
 // A kept link records the ends of the chain that it made, each beside the vertex that it replaced.
 pub type Change = dropped(Side) | kept(Side, Int, Int)
+
+pub type Fate = open | kept | dropped
 
 pub type Board {
   pub readonly vertices: List<Vertex>,
@@ -186,6 +189,19 @@ pub fn Board.is_open(self, side: Side) -> Bool {
 
   vertex = @vertices[@source(side)]
   @slot_of[side] < vertex.first_slot + vertex.open_count
+}
+
+// It goes by the vertices at the link's ends, so no other link may join the same two.
+pub fn Board.fate(self, side: Side) -> Fate {
+  proved require 0 <= side < @owners.size and is_simple(@wiring())
+  claim (result is :open) == @sketch().is_open(side)
+  claim every tour: Tour {
+    if @allows(tour) and result is not :open { tour.uses(side) == (result is :kept) }
+  }
+
+  if @is_open(side) { return :open }
+  proof closed_link_shows_its_fate(self, side)
+  if @partners(@source(side)).has(@target(side)) { :kept } else { :dropped }
 }
 
 pub fn Board.far_end(self, end: Int) -> Int {
@@ -339,7 +355,7 @@ inline fn Board.apply(edit self, change: Change) {
   prove shows(before.after(change), @vertices, @slots, @slot_of)
 }
 
-fn Change.side(self) -> Side {
+pub fn Change.side(self) -> Side {
   match self {
     :dropped(side) | :kept(side, _, _) => side
   }

@@ -23,7 +23,7 @@ pub fn Overlay.none() -> Overlay { Overlay {} }
 
 // Returns none where an outline would do little good, as most edges are one-way.
 pub fn outline_of(split: Board) -> (Board, Overlay)? {
-  proved require is_simple(split.wiring())
+  proved require split.vertices.size < 6 or is_simple(split.wiring())
   claim if result is some((outline, overlay)) {
     overlay.fits(split.wiring(), outline.wiring())
       and outline.history.is_empty()

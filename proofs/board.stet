@@ -224,3 +224,18 @@ proof fn closed_link_was_changed(wiring: Wiring, history: [Change], side: Int) {
     }
   }
 }
+
+proof fn closed_link_shows_its_fate(board: Board, side: Int) {
+  require is_simple(board.wiring()),
+    board.wiring().has_side(side),
+    not board.sketch().is_open(side)
+  claim every tour: Tour {
+    if board.allows(tour) { tour.uses(side) == joins_partners(board.sketch(), side) }
+  } by {
+    followers_agree(board.wiring(), board.history, tour)
+    chain_at(board.sketch(), tour, board.wiring().source(side))
+    passes_through(tour, board.wiring().source(side))
+    same_ends(board.wiring(), side, tour.exit(board.wiring().source(side)))
+    same_ends(board.wiring(), side, tour.entry(board.wiring().source(side)))
+  }
+}

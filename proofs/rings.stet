@@ -192,7 +192,7 @@ pub proof fn same_ends(wiring: Wiring, a: Int, b: Int) {
   claim a == b or wiring.source(a) != wiring.source(b) or wiring.target(a) != wiring.target(b)
 }
 
-spec fn joins_partners(sketch: Sketch, side: Int) -> Bool {
+pub spec fn joins_partners(sketch: Sketch, side: Int) -> Bool {
   (vertex, other) = (sketch.wiring.source(side), sketch.wiring.target(side))
   (sketch.need(vertex) < 2 and sketch.first_partner(vertex) == other)
     or (sketch.need(vertex) < 1 and sketch.second_partner(vertex) == other)
