@@ -17,7 +17,7 @@ pub data Mark { board: Size, outline: Size }
 
 pub type Drawing {
   pub readonly board: Board,
-  // Where there's no outline, this has no vertices, and so is complete from the start.
+  // Where there's no outline, this has no vertices.
   pub readonly outline: Board,
   overlay: Overlay,
   // How much of each history has been carried over.
@@ -45,6 +45,8 @@ pub fn Drawing.new(take board: Board, is_split: Bool) -> Drawing {
 }
 
 pub fn Drawing.has_outline(self) -> Bool { @outline.vertices.size > 0 }
+
+pub fn Drawing.is_outlining(self) -> Bool { @has_outline() and not @outline.is_complete() }
 
 // Returns a point to undo to. Take it only once `deduce` has returned true.
 pub fn Drawing.mark(self) -> Mark { Mark { board: @board.mark(), outline: @outline.mark() } }

@@ -1,7 +1,8 @@
 // A depth-first search over a board, which runs one step at a time.
 //
 // Each guess keeps a link, and refuting the guess drops that link. The two branches have no loop in
-// common and leave none out, so every loop comes up exactly once.
+// common and leave none out, so every loop comes up exactly once. Where the board has an outline,
+// the guesses finish that first, and leave it to deduction to say which way each link is taken.
 //
 // The checks for balance and cuts can read the whole board, so making them after every guess would
 // take quadratic time. While they keep passing, the search takes longer strides between them. When
@@ -9,13 +10,15 @@
 
 part proofs/engine
 
-import ./board { Board, Side, is_tidy }
+import ./board { Board, is_tidy }
+import ./drawing { Choice, Drawing, Mark }
 import ./layout { Layout }
-import ./proofs/sketch { sketch_of }
+import ./proofs/rings { is_simple }
 import ./proofs/tour { Tour }
-import ./scout { Scout }
+import ./scout { Outlook, Scout }
 
-type Guess { side: Side, mark: Size, tip: Int }
+// `tip` is that of the scout who made the choice.
+type Guess { choice: Choice, mark: Mark, tip: Int }
 
 // What a step found. After :dead_end or :complete, the board shows it until the next step.
 pub type Event = ongoing | dead_end | complete
@@ -24,38 +27,27 @@ pub type Event = ongoing | dead_end | complete
 type Plan = examine | guess | retrace | refute
 
 pub type Engine {
-  pub readonly board: Board,
+  pub readonly drawing: Drawing,
   scout: Scout,
+  outline_scout: Scout,
   guesses: List<Guess> = [],
   plan: Plan = :examine,
   pace: Pace = Pace {},
 }
-  claim is_tidy(@board.sketch())
-  claim every guess in @guesses { guess.is_on(@board) }
-  claim every j in 0..@guesses.size {
-    every i in 0..j { @guesses[i].mark < @guesses[j].mark }
-  }
+  claim every guess in @guesses { guess.is_on(@drawing) }
+  claim are_in_order(@guesses)
   // Nothing under the unchecked guesses has been ruled out, so they can be walked again.
   claim @pace.stride >= 0
     and 0 <= @pace.unchecked <= @guesses.size
     and (@plan is not :retrace or @pace.unchecked > 1)
   claim @plan is :refute or @can_retrace()
-  claim @scout.fits(@board)
-  claim every method { @board.wiring() == old @board.wiring() }
+  claim @scout.fits(@drawing.board)
+  claim if @drawing.has_outline() { @outline_scout.fits(@drawing.outline) }
+  claim every method { @drawing.has_boards_of(old @drawing) }
 
 // Whether the search has yet to come to this loop.
 pub spec fn Engine.awaits(self, tour: Tour) -> Bool {
-  (@plan is not :refute and @board.allows(tour)) or is_set_aside(@board, @guesses, tour)
-}
-
-// Whether a board's history has this guess at its mark.
-spec fn Guess.is_on(self, board: Board) -> Bool {
-  board.history.get(@mark) is some(:kept(side, _, _))
-    and side == @side
-    and board.wiring().has_side(side)
-    and board.wiring().has_vertex(@tip)
-    and sketch_of(board.wiring(), board.history[..@mark]).is_open(side)
-    and is_tidy(sketch_of(board.wiring(), board.history[..@mark]))
+  (@plan is not :refute and @drawing.allows(tour)) or is_set_aside(@drawing, @guesses, tour)
 }
 
 // `unchecked` counts the guesses since the last check or refutation, which have led to no solution.
@@ -73,10 +65,17 @@ fn Pace.pass(edit self) {
 
 pub fn Engine.new(take board: Board, layout: Layout) -> Engine {
   proved require is_tidy(board.sketch()) and board.wiring().has_vertex(layout.anchor())
-  claim every tour: Tour { result.awaits(tour) == board.allows(tour) }
+  proved require board.vertices.size < 6 or is_simple(board.wiring())
+  claim result.drawing.board.wiring() == (old board).wiring()
+  claim layout.is_split or not result.drawing.has_outline()
+  claim every tour: Tour {
+    result.awaits(tour) == (result.drawing.covers(tour) and (old board).allows(tour))
+  }
 
-  scout = Scout(board, layout.anchor(), layout.is_split)
-  Engine { board, scout }
+  drawing = Drawing(board, layout.is_split)
+  scout = Scout(drawing.board, layout.anchor(), layout.is_split)
+  outline_scout = Scout(drawing.outline, layout.anchor() / 2, is_split: false)
+  Engine { drawing, scout, outline_scout }
 }
 
 // Whether every branch has been followed to its end.
@@ -100,7 +99,7 @@ pub fn Engine.step(edit self) -> Event {
     if @has_reached(result, tour) { (old self).awaits(tour) }
   }
 
-  claim if result is :complete { @board.chain_count == 0 }
+  claim if result is :complete { @drawing.board.chain_count == 0 }
 
   match @plan {
     :examine => {}
@@ -113,7 +112,7 @@ pub fn Engine.step(edit self) -> Event {
 }
 
 pub spec fn Engine.has_reached(self, event: Event, tour: Tour) -> Bool {
-  event is :complete and @board.allows(tour)
+  event is :complete and @drawing.covers(tour) and @drawing.board.allows(tour)
 }
 
 // Deduces what it can from the board, and plans the next step.
@@ -127,21 +126,23 @@ fn Engine.examine(edit self) -> Event {
     if @has_reached(result, tour) { (old self).awaits(tour) }
   }
 
-  claim if result is :complete { @board.chain_count == 0 }
+  claim if result is :complete { @drawing.board.chain_count == 0 }
 
-  is_alive = @board.deduce()
-  proof later_changes_keep_guesses(old @board, @board, @guesses)
+  is_alive = @drawing.deduce()
+  proof later_changes_keep_guesses(old @drawing, @drawing, @guesses)
   if not is_alive { return @meet_dead_end() }
-  if @board.is_complete() {
+  if @drawing.board.is_complete() {
+    if not @drawing.is_in_step() { panic("a finished board disagrees with its outline") }
     @plan = :refute
     return :complete
   }
 
-  @scout.advance(@board)
+  @scout.advance(@drawing.board)
+  if @drawing.is_outlining() { @outline_scout.advance(@drawing.outline) }
   @plan = :guess
   if not @pace.is_check_due() { return :ongoing }
 
-  match @scout.check(@board) {
+  match @check() {
     :unfinished => @plan = :examine
     :clear => @pace.pass()
     :hopeless => return @meet_dead_end()
@@ -150,27 +151,50 @@ fn Engine.examine(edit self) -> Event {
   :ongoing
 }
 
+fn Engine.check(edit self) -> Outlook {
+  claim if result is :hopeless { @drawing.is_hopeless() }
+  claim every tour: Tour { @awaits(tour) == (old self).awaits(tour) }
+
+  outlook = if @drawing.is_outlining() { @outline_scout.check(@drawing.outline) } else { :clear }
+  if outlook is :clear { @scout.check(@drawing.board) } else { outlook }
+}
+
 fn Engine.meet_dead_end(edit self) -> Event {
-  proved require @plan is not :refute and @board.is_hopeless()
+  proved require @plan is not :refute and @drawing.is_hopeless()
   claim result is :dead_end and every tour: Tour { @awaits(tour) == (old self).awaits(tour) }
 
   @plan = if @pace.unchecked > 1 { :retrace } else { :refute }
-  if @plan is :refute and @guesses.last() is some(latest) {
-    @scout.lay_blame(@board, @board.starved_vertex(), latest.side)
-  }
-
+  if @plan is :refute { @lay_blame() }
   :dead_end
+}
+
+fn Engine.lay_blame(edit self) {
+  latest = @guesses.last()?.choice else return
+  starved = @drawing.board.starved_vertex()
+  if latest.is_on_outline {
+    node = starved.map(vertex => vertex / 2) else @drawing.outline.starved_vertex()
+    @outline_scout.lay_blame(@drawing.outline, node, latest.side)
+  } else {
+    @scout.lay_blame(@drawing.board, starved, latest.side)
+  }
 }
 
 fn Engine.guess(edit self) {
   proved require @plan is not :refute
   claim @plan == old @plan and every tour: Tour { @awaits(tour) == (old self).awaits(tour) }
 
-  side = @scout.choose(@board)
-  @guesses.push(Guess { side, mark: @board.mark(), tip: @scout.tip })
+  is_on_outline = @drawing.is_outlining()
+  (side, tip) = if is_on_outline {
+    (@outline_scout.choose(@drawing.outline), @outline_scout.tip)
+  } else {
+    (@scout.choose(@drawing.board), @scout.tip)
+  }
+
+  choice = Choice { side, is_on_outline }
+  @guesses.push(Guess { choice, mark: @drawing.mark(), tip })
   @pace.unchecked += 1
-  @board.keep(side)
-  proof guessing_splits(old @board, @board, old @guesses, @guesses[@guesses.size - 1])
+  @drawing.keep(choice)
+  proof guessing_splits(old @drawing, @drawing, old @guesses, @guesses[@guesses.size - 1])
 }
 
 // Withdraws the unchecked guesses without ruling anything out, and sets off again at half the
@@ -180,7 +204,7 @@ fn Engine.retrace(edit self) {
   claim @plan is not :refute and every tour: Tour { @awaits(tour) == (old self).awaits(tour) }
 
   _ = @withdraw(@pace.unchecked, stride: @pace.unchecked / 2)
-  proof withdrawing_merges(old @board, @board, old @guesses, @guesses.size)
+  proof withdrawing_merges(old @drawing, @drawing, old @guesses, @guesses.size)
   @guess()
 }
 
@@ -188,27 +212,31 @@ fn Engine.refute(edit self) {
   proved require @plan is :refute and not @guesses.is_empty()
   claim @plan is not :refute and every tour: Tour { @awaits(tour) == (old self).awaits(tour) }
 
-  side = @withdraw(1, stride: 1)
-  spec undone = @board
-  proof withdrawing_merges(old @board, undone, old @guesses, @guesses.size)
-  @board.drop(side)
-  proof later_changes_keep_guesses(undone, @board, @guesses)
+  choice = @withdraw(1, stride: 1)
+  spec undone = @drawing
+  proof withdrawing_merges(old @drawing, undone, old @guesses, @guesses.size)
+  @drawing.drop(choice)
+  proof later_changes_keep_guesses(undone, @drawing, @guesses)
 }
 
 // Undoes the latest guesses, and starts a new pace. Returns the link that the earliest had kept.
-fn Engine.withdraw(edit self, count: Int, stride: Int) -> Side {
+fn Engine.withdraw(edit self, count: Int, stride: Int) -> Choice {
   proved require 0 < count <= @guesses.size and stride >= 0
   claim @guesses == (old @guesses)[..old @guesses.size - count]
-    and result == (old @guesses)[@guesses.size].side
-  claim @board.history == (old @board.history)[..(old @guesses)[@guesses.size].mark]
-  claim @board.wiring().has_side(result) and @board.sketch().is_open(result)
+    and result == (old @guesses)[@guesses.size].choice
+  claim (old @drawing).extends(@drawing) and @drawing.mark() == (old @guesses)[@guesses.size].mark
+  claim @drawing.is_open(result)
   claim @plan is :examine and @pace.unchecked == 0
 
   earliest = @guesses[@guesses.size - count]
   @guesses.truncate(@guesses.size - count)
-  @board.undo_to(earliest.mark)
-  @scout.undo_to(earliest.mark, earliest.tip)
+  @drawing.undo_to(earliest.mark)
+  proof undoing_keeps_guesses(old @drawing, @drawing, old @guesses, @guesses.size)
+  @scout.undo_to(earliest.mark.board)
+  @outline_scout.undo_to(earliest.mark.outline)
+  edit chooser = if earliest.choice.is_on_outline { @outline_scout } else { @scout }
+  chooser.tip = earliest.tip
   @plan = :examine
   @pace = Pace { stride }
-  earliest.side
+  earliest.choice
 }

@@ -197,7 +197,7 @@ pub fn Search.longest_partial(edit self) -> List<Int> {
     return order
   }
 
-  if @engine is some(engine) { @progress.observe(@problem, @layout, engine.board) }
+  if @engine is some(engine) { @progress.observe(@problem, @layout, engine.drawing.board) }
   path = @progress.longest_path(@problem)
   if not is_walkable(@problem, path) { panic("the search grew a path that breaks a rule") }
   proof pigeonhole_in_range(path, node => node, 0, @problem.node_count)
@@ -227,16 +227,16 @@ fn Search.find(edit self, budget: Size) {
     @steps_taken += 1
     spec before = engine
     event = engine.step()
-    if event is :dead_end and @found_count == 0 and @progress.is_deepest(engine.board) {
-      @progress.observe(@problem, @layout, engine.board)
+    if event is :dead_end and @found_count == 0 and @progress.is_deepest(engine.drawing.board) {
+      @progress.observe(@problem, @layout, engine.drawing.board)
     }
 
     if event is not :complete { continue }
 
-    order = @layout.read(@problem, engine.board)
+    order = @layout.read(@problem, engine.drawing.board)
     if not solves(@problem, order) { panic("the search reached an order that isn't a solution") }
     proof solution_has_ring(@layout, @problem, order)
-    if not @layout.is_shown(engine.board, order) { panic("the search misread its board") }
+    if not @layout.is_shown(engine.drawing.board, order) { panic("the search misread its board") }
     if @first_two is [first] and first == order { panic("the search reached a solution twice") }
     proof finding_keeps_account(@problem, @layout, before, engine, @found, order)
     @found_count += 1

@@ -11,6 +11,7 @@
 part proofs/layout
 
 import ./board { Board, dropped_link_is_unused, is_tidy }
+import ./outline { is_forward }
 import ./problem { Edge, Problem, max_nodes }
 import ./proofs/rings {
   can_trace, has_link, is_ring, is_simple, item_after, item_before, linked_ring_is_traced, links_of,
@@ -70,6 +71,7 @@ pub fn Layout.draw(self, problem: Problem) -> Board? {
       result is some(board)
         and @can_trace(board.wiring(), order)
         and board.allows(@tour(board.wiring(), order))
+        and (not @is_split or is_forward(@tour(board.wiring(), order)))
     }
   }
 

@@ -11,7 +11,7 @@ pub type Outlook = clear | unfinished | hopeless
 
 pub type Scout {
   // A vertex of the chain that the guesses extend, when no hot spot is open.
-  pub readonly tip: Int,
+  pub tip: Int,
   balance: Balance,
   cuts: Cuts,
   hot_spots: HotSpots = HotSpots(),
@@ -25,8 +25,7 @@ pub spec fn Scout.fits(self, board: Board) -> Bool {
 }
 
 pub fn Scout.new(board: Board, tip: Int, is_split: Bool) -> Scout {
-  proved require board.wiring().has_vertex(tip)
-  claim result.fits(board)
+  claim if board.wiring().has_vertex(tip) { result.fits(board) }
 
   Scout { tip, balance: Balance(board.vertices.size), cuts: Cuts(board.vertices.size, is_split) }
 }
@@ -83,7 +82,4 @@ pub fn Scout.lay_blame(edit self, board: Board, starved: Int?, guessed: Side) {
 }
 
 // Call this whenever the board is undone.
-pub fn Scout.undo_to(edit self, mark: Size, tip: Int) {
-  @balance.undo_to(mark)
-  @tip = tip
-}
+pub fn Scout.undo_to(edit self, mark: Size) { @balance.undo_to(mark) }

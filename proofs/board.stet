@@ -226,9 +226,7 @@ proof fn closed_link_was_changed(wiring: Wiring, history: [Change], side: Int) {
 }
 
 proof fn closed_link_shows_its_fate(board: Board, side: Int) {
-  require is_simple(board.wiring()),
-    board.wiring().has_side(side),
-    not board.sketch().is_open(side)
+  require is_simple(board.wiring()), board.wiring().has_side(side), not board.sketch().is_open(side)
   claim every tour: Tour {
     if board.allows(tour) { tour.uses(side) == joins_partners(board.sketch(), side) }
   } by {

@@ -2,32 +2,55 @@
 
 part of engine
 
-// Whether the loop was allowed just before the guess was made.
-spec fn Guess.follows_up_to(self, board: Board, tour: Tour) -> Bool {
-  tour.follows(board.wiring(), board.history[..min(@mark, board.history.size)])
+// Whether a drawing's history has this guess at its mark.
+spec fn Guess.is_on(self, drawing: Drawing) -> Bool {
+  board = if @choice.is_on_outline { drawing.outline } else { drawing.board }
+  drawing.has_kept(@choice, @mark) and board.wiring().has_vertex(@tip)
+}
+
+// Whether the guess had been made by the time of this mark.
+spec fn Guess.precedes(self, later: Mark) -> Bool {
+  @mark.board + Int(not @choice.is_on_outline) <= later.board
+    and @mark.outline + Int(@choice.is_on_outline) <= later.outline
 }
 
 // Whether the loop is in a branch that refuting one of the guesses will open.
-spec fn is_set_aside(board: Board, guesses: [Guess], tour: Tour) -> Bool {
+spec fn is_set_aside(drawing: Drawing, guesses: [Guess], tour: Tour) -> Bool {
   opaque
 
   any guess in guesses {
-    guess.follows_up_to(board, tour) and not tour.uses(guess.side)
+    drawing.allowed_at(guess.mark, tour) and not drawing.uses(tour, guess.choice)
   }
 }
 
 spec fn Engine.can_retrace(self) -> Bool {
   earliest = @guesses.get(@guesses.size - @pace.unchecked) else return true
   every tour: Tour {
-    if earliest.follows_up_to(@board, tour) { @awaits(tour) }
+    if @drawing.allowed_at(earliest.mark, tour) { @awaits(tour) }
   }
 }
 
-proof fn later_changes_keep_guesses(before: Board, after: Board, guesses: [Guess]) {
-  require after.wiring() == before.wiring(), before.history.is_prefix_of(after.history)
-  require every guess in guesses { guess.is_on(before) }
-  claim every guess in guesses {
-    guess.is_on(after) and after.history[..guess.mark] == before.history[..guess.mark]
+// Whether two drawings say the same of a guess, and of the loops that were allowed before it.
+spec fn Guess.is_alike_on(self, a: Drawing, b: Drawing) -> Bool {
+  @is_on(a) and @is_on(b) and every tour: Tour {
+    a.allowed_at(@mark, tour) == b.allowed_at(@mark, tour)
+      and a.uses(tour, @choice) == b.uses(tour, @choice)
+  }
+}
+
+proof fn shared_past(earlier: Drawing, later: Drawing, guess: Guess) {
+  require later.extends(earlier)
+  require guess.is_on(earlier) or (guess.is_on(later) and guess.precedes(earlier.mark()))
+  claim guess.is_alike_on(earlier, later)
+
+  prove later.board.history[..guess.mark.board] == earlier.board.history[..guess.mark.board]
+  prove later.outline.history[..guess.mark.outline] == earlier.outline.history[..guess.mark.outline]
+}
+
+proof fn later_changes_keep_guesses(before: Drawing, after: Drawing, guesses: [Guess]) {
+  require after.extends(before), every guess in guesses { guess.is_on(before) }
+  claim every guess in guesses { guess.is_alike_on(before, after) } by {
+    shared_past(before, after, guess)
   }
 
   claim every tour: Tour {
@@ -35,29 +58,61 @@ proof fn later_changes_keep_guesses(before: Board, after: Board, guesses: [Guess
   }
 }
 
-proof fn guessing_splits(before: Board, after: Board, guesses: [Guess], guess: Guess) {
-  require after.wiring() == before.wiring(), before.history.is_prefix_of(after.history)
-  require guess.mark == before.history.size, every earlier in guesses { earlier.is_on(before) }
-  claim after.history[..guess.mark] == before.history
+proof fn guessing_splits(before: Drawing, after: Drawing, guesses: [Guess], guess: Guess) {
+  require after.extends(before), guess.mark == before.mark()
+  require every earlier in guesses { earlier.is_on(before) }
+  claim every tour: Tour { after.allowed_at(guess.mark, tour) == before.allows(tour) }
   claim every earlier in guesses {
-    earlier.is_on(after) and after.history[..earlier.mark] == before.history[..earlier.mark]
+    earlier.is_alike_on(before, after) and earlier.precedes(guess.mark)
   }
 
   claim every tour: Tour {
     is_set_aside(after, guesses + [guess], tour)
       == (is_set_aside(before, guesses, tour)
-        or (before.allows(tour) and not tour.uses(guess.side)))
+        or (before.allows(tour) and not after.uses(tour, guess.choice)))
+  }
+
+  later_changes_keep_guesses(before, after, guesses)
+  mark_recalls(before, after)
+}
+
+// What a drawing allowed at a mark is what it allows once it's undone to there.
+proof fn mark_recalls(earlier: Drawing, later: Drawing) {
+  require later.extends(earlier)
+  claim every tour: Tour {
+    later.allowed_at(earlier.mark(), tour) == earlier.allows(tour)
+  }
+
+  prove later.board.history[..earlier.board.history.size] == earlier.board.history
+  prove later.outline.history[..earlier.outline.history.size] == earlier.outline.history
+}
+
+spec fn are_in_order(guesses: [Guess]) -> Bool {
+  every j in 0..guesses.size {
+    every i in 0..j { guesses[i].precedes(guesses[j].mark) }
   }
 }
 
-// Going back to just before guess number `at` allows every loop that it or a later one set aside.
-proof fn withdrawing_merges(before: Board, after: Board, guesses: [Guess], at: Int) {
+proof fn undoing_keeps_guesses(before: Drawing, after: Drawing, guesses: [Guess], at: Int) {
   require 0 <= at < guesses.size, every guess in guesses { guess.is_on(before) }
-  require every j in 0..guesses.size {
-    every i in 0..j { guesses[i].mark < guesses[j].mark }
+  require are_in_order(guesses), before.extends(after), after.mark() == guesses[at].mark
+  claim every guess in guesses[..at] { guess.is_alike_on(after, before) } by {
+    shared_past(after, before, guess)
   }
 
-  require after.wiring() == before.wiring(), after.history == before.history[..guesses[at].mark]
+  claim after.is_open(guesses[at].choice)
+}
+
+// Going back to just before guess number `at` allows every loop that it or a later one set aside.
+proof fn withdrawing_merges(before: Drawing, after: Drawing, guesses: [Guess], at: Int) {
+  require 0 <= at < guesses.size, every guess in guesses { guess.is_on(before) }
+  require are_in_order(guesses), before.extends(after), after.mark() == guesses[at].mark
+
+  spec choice = guesses[at].choice
+  claim every tour: Tour {
+    after.allows(tour) == before.allowed_at(guesses[at].mark, tour)
+  }
+
   claim every tour: Tour {
     if before.allows(tour) { after.allows(tour) }
   }
@@ -69,13 +124,14 @@ proof fn withdrawing_merges(before: Board, after: Board, guesses: [Guess], at: I
   claim every tour: Tour {
     if is_set_aside(before, guesses, tour) {
       is_set_aside(after, guesses[..at], tour)
-        or (after.allows(tour) and (at + 1 < guesses.size or not tour.uses(guesses[at].side)))
+        or (after.allows(tour) and (at + 1 < guesses.size or not after.uses(tour, choice)))
     }
   }
 
   claim every tour: Tour {
-    if after.allows(tour) and not tour.uses(guesses[at].side) {
-      is_set_aside(before, guesses, tour)
-    }
+    if after.allows(tour) and not after.uses(tour, choice) { is_set_aside(before, guesses, tour) }
   }
+
+  undoing_keeps_guesses(before, after, guesses, at)
+  mark_recalls(after, before)
 }

@@ -13,7 +13,7 @@ spec fn accounts_for_all(
   engine: Engine,
   found: [List<Int>],
 ) -> Bool {
-  layout.has_wiring(problem, engine.board.wiring()) and every order: List<Int> {
+  layout.has_wiring(problem, engine.drawing.board.wiring()) and every order: List<Int> {
     if is_solution(problem, order) { accounts_for(problem, layout, engine, found, order) }
   }
 }
@@ -27,8 +27,10 @@ spec fn accounts_for(
   found: [List<Int>],
   order: List<Int>,
 ) -> Bool {
-  is_awaited = engine.awaits(layout.tour(engine.board.wiring(), order))
-  layout.can_trace(engine.board.wiring(), order)
+  tour = layout.tour(engine.drawing.board.wiring(), order)
+  is_awaited = engine.awaits(tour)
+  layout.can_trace(engine.drawing.board.wiring(), order)
+    and engine.drawing.covers(tour)
     and if found.has(order) { not is_awaited or problem.node_count < 2 } else { is_awaited }
 }
 
@@ -42,22 +44,22 @@ proof fn finding_keeps_account(
 ) {
   require layout.fits(problem),
     accounts_for_all(problem, layout, before, found),
-    after.board.wiring() == before.board.wiring()
+    after.drawing.has_boards_of(before.drawing)
   require every tour: Tour {
-    after.awaits(tour) == (before.awaits(tour) and not after.board.allows(tour))
+    after.awaits(tour) == (before.awaits(tour) and not after.has_reached(:complete, tour))
   }
 
   require every tour: Tour {
-    if after.board.allows(tour) { before.awaits(tour) }
+    if after.has_reached(:complete, tour) { before.awaits(tour) }
   }
 
-  require is_solution(problem, order), shows_ring(after.board.sketch(), layout.ring(order))
+  require is_solution(problem, order), shows_ring(after.drawing.board.sketch(), layout.ring(order))
   require found.all_distinct(each_order => each_order),
     every earlier in found { is_solution(problem, earlier) }
   require found.size != 1 or found[0] != order
   claim accounts_for_all(problem, layout, after, found + [order]) and not found.has(order)
 
-  shown_solution_is_alone(layout, problem, after.board, order)
+  shown_solution_is_alone(layout, problem, after.drawing.board, order)
   prove every earlier in found { problem.node_count >= 2 or earlier == order }
 
   prove found.size < 2 or found[0] != found[1]

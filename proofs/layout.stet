@@ -290,10 +290,12 @@ proof fn board_has_solutions(
     if is_solution(problem, order) {
       layout.can_trace(wiring, order)
         and board.allows(layout.tour(wiring, order))
+        and (not layout.is_split or is_forward(layout.tour(wiring, order)))
         and every number in 0..fixed_count { layout.tour(wiring, order).uses(2 * number) }
     }
   } by {
     solution_is_traced(layout, problem, order, wiring, fixed_count)
+    if layout.is_split { split_ring_is_forward(layout, order, wiring) }
   }
 
   prove links_of(wiring) == links
@@ -330,6 +332,19 @@ proof fn solution_is_traced(
   prove every number in 0..fixed_count { layout.tour(wiring, order).uses(2 * number) } by {
     fixed_link_is_taken(layout, problem, order, links, links[number])
     taken_link_is_used(wiring, ring, number)
+  }
+}
+
+proof fn split_ring_is_forward(layout: Layout, order: [Int], wiring: Wiring) {
+  require layout.is_split, layout.can_trace(wiring, order)
+  claim is_forward(layout.tour(wiring, order))
+
+  (ring, tour) = (layout.ring(order), layout.tour(wiring, order))
+  prove every vertex in 0..wiring.vertex_count {
+    vertex % 2 == 1 or tour.next(vertex) == vertex + 1
+  } by {
+    prove ring[place_in(ring, vertex)] == vertex
+    split_moves(layout, order, place_in(ring, vertex) / 2)
   }
 }
 

@@ -65,6 +65,16 @@ test "so do larger sparse problems, where the search takes strides and retraces 
   expect_model_agrees(problem)
 }
 
+test "so do directed problems whose edges mostly go both ways, which have an outline" (seed: u32) {
+  set_time_limit(120s)
+  var rng = random.new(seed)
+  for _ in 0..10 {
+    var problem = Problem { ..random_problem(edit rng, 8), is_directed: true }
+    problem.edges += problem.edges.filter(_ => rng.chance(0.85)).map(((from, to)) => (to, from))
+    expect_model_agrees(problem)
+  }
+}
+
 test "requiring an edge and banning it share a maze's solutions between them" (seed: u32) {
   set_time_limit(120s)
   var rng = random.new(seed)
