@@ -91,6 +91,24 @@ pub fn maze(width: Int, wall_share: F64, seed: Int) -> Problem {
   Problem { ..open, banned, start: path.first(), end: path.last() }
 }
 
+// A square grid with the ends of a random path, where a share of the edges are one-way doors. Those
+// on the path face along it.
+pub fn doors(width: Int, door_share: F64, seed: Int) -> Problem {
+  var rng = random.new(seed)
+  path = random_grid_path(width, edit rng)
+  moves = Set.of(List.filled_by(path.size - 1, at => (path[at], path[at + 1])))
+
+  open = grid(width, width)
+  var banned = List<Edge>()
+  for (a, b) in open.edges {
+    if not rng.chance(door_share) { continue }
+    is_forward = moves.has((a, b)) or (not moves.has((b, a)) and rng.chance(0.5))
+    banned.push(if is_forward { (b, a) } else { (a, b) })
+  }
+
+  Problem { ..both_ways(open), banned, start: path.first(), end: path.last() }
+}
+
 // Moves a path's end to the far side of a corridor of `extra` new nodes.
 pub fn with_corridor(problem: Problem, extra: Int) -> Problem {
   end = problem.end else panic("the path needs an end")

@@ -2,7 +2,9 @@
 
 import hamilton { Problem, Search }
 import random
-import /bench/graphs { as_loop, both_ways, cubic, grid, hidden_loop, knight, maze, square_sums }
+import /bench/graphs {
+  as_loop, both_ways, cubic, doors, grid, hidden_loop, knight, maze, square_sums,
+}
 
 test "large problems are solved in a few steps for each node" {
   problem = each(
@@ -45,6 +47,11 @@ test "a problem is about as easy with its edges listed both ways as it is undire
   expect undirected.uniqueness(3_000) is not :undecided(_)
   expect directed.uniqueness(3_000) is not :undecided(_)
   expect directed.found_count >= undirected.found_count
+}
+
+test "a small grid with some one-way doors is solved" {
+  var search = Search(doors(12, 0.1, each(1, 2)))
+  expect search.next(50_000) is :found(_)
 }
 
 test "a long chain needs no deep recursion" {
