@@ -54,6 +54,12 @@ test "a small grid with some one-way doors is solved" {
   expect search.next(50_000) is :found(_)
 }
 
+test "no bad early guess holds up a small puzzle, however many of its edges are doors" {
+  set_time_limit(120s)
+  var search = Search(doors(10, each(0.02, 0.1, 0.3, 0.5), each(0..25)))
+  expect search.uniqueness(20_000) is :unique(_) | :several(_, _)
+}
+
 test "a long chain needs no deep recursion" {
   var search = Search(as_loop(grid(2, 50_000)))
   expect search.uniqueness(10) is :unique(_)
