@@ -7,12 +7,17 @@
 // The checks for balance and cuts can read the whole board, so making them after every guess would
 // take quadratic time. While they keep passing, the search takes longer strides between them. When
 // a stride meets a dead end, it's walked again in shorter ones, to find the guess that's at fault.
+//
+// An early guess can also be at fault in a way that no check sees, and then the branches under it
+// may be too many to finish. So after a long run of dead ends, the search withdraws every guess
+// made since the last solution, and begins again at the hot spots.
 
 part proofs/engine
 
 import ./board { Board, is_tidy }
 import ./drawing { Choice, Drawing, Mark }
 import ./layout { Layout }
+import ./patience { Patience }
 import ./proofs/rings { is_simple }
 import ./proofs/tour { Tour }
 import ./scout { Outlook, Scout }
@@ -24,23 +29,25 @@ type Guess { choice: Choice, mark: Mark, tip: Int }
 pub type Event = ongoing | dead_end | complete
 
 // What the next step begins by doing.
-type Plan = examine | guess | retrace | refute
+type Plan = examine | guess | retrace | restart | refute
 
 pub type Engine {
   pub readonly drawing: Drawing,
   scout: Scout,
   outline_scout: Scout,
   guesses: List<Guess> = [],
+  // How many of the latest guesses were made since the last solution.
+  fruitless: Int = 0,
   plan: Plan = :examine,
   pace: Pace = Pace {},
+  patience: Patience,
 }
   claim every guess in @guesses { guess.is_on(@drawing) }
   claim are_in_order(@guesses)
-  // Nothing under the unchecked guesses has been ruled out, so they can be walked again.
-  claim @pace.stride >= 0
-    and 0 <= @pace.unchecked <= @guesses.size
-    and (@plan is not :retrace or @pace.unchecked > 1)
-  claim @plan is :refute or @can_retrace()
+  claim @pace.stride >= 0 and 0 <= @pace.unchecked <= @fruitless <= @guesses.size
+  claim (@plan is not :retrace or @pace.unchecked > 1) and (@plan is not :restart or @fruitless > 1)
+  // No loop under the fruitless guesses has been reached, so they can be walked again.
+  claim every guess in @guesses[@guesses.size - @fruitless..] { @can_return_to(guess) }
   claim @scout.fits(@drawing.board)
   claim if @drawing.has_outline() { @outline_scout.fits(@drawing.outline) }
   claim every method { @drawing.has_boards_of(old @drawing) }
@@ -75,7 +82,7 @@ pub fn Engine.new(take board: Board, layout: Layout) -> Engine {
   drawing = Drawing(board, layout.is_split)
   scout = Scout(drawing.board, layout.anchor(), layout.is_split)
   outline_scout = Scout(drawing.outline, layout.anchor() / 2, is_split: false)
-  Engine { drawing, scout, outline_scout }
+  Engine { drawing, scout, outline_scout, patience: Patience(drawing.board.vertices.size) }
 }
 
 // Whether every branch has been followed to its end.
@@ -105,6 +112,7 @@ pub fn Engine.step(edit self) -> Event {
     :examine => {}
     :guess => @guess()
     :retrace => @retrace()
+    :restart => @restart()
     :refute => @refute()
   }
 
@@ -131,11 +139,7 @@ fn Engine.examine(edit self) -> Event {
   is_alive = @drawing.deduce()
   proof later_changes_keep_guesses(old @drawing, @drawing, @guesses)
   if not is_alive { return @meet_dead_end() }
-  if @drawing.board.is_complete() {
-    if not @drawing.is_in_step() { panic("a finished board disagrees with its outline") }
-    @plan = :refute
-    return :complete
-  }
+  if @drawing.board.is_complete() { return @reach_loop() }
 
   @scout.advance(@drawing.board)
   if @drawing.is_outlining() { @outline_scout.advance(@drawing.outline) }
@@ -159,12 +163,37 @@ fn Engine.check(edit self) -> Outlook {
   if outlook is :clear { @scout.check(@drawing.board) } else { outlook }
 }
 
+fn Engine.reach_loop(edit self) -> Event {
+  proved require @plan is not :refute
+  claim result is :complete and identical(@drawing, old @drawing)
+  claim every tour: Tour {
+    @awaits(tour) == ((old self).awaits(tour) and not @has_reached(result, tour))
+  }
+
+  claim every tour: Tour {
+    if @has_reached(result, tour) { (old self).awaits(tour) }
+  }
+
+  if not @drawing.is_in_step() { panic("a finished board disagrees with its outline") }
+  proof guesses_are_obeyed(@drawing, @guesses)
+  @plan = :refute
+  @fruitless = 0
+  @pace.unchecked = 0
+  @patience.renew()
+  :complete
+}
+
 fn Engine.meet_dead_end(edit self) -> Event {
   proved require @plan is not :refute and @drawing.is_hopeless()
   claim result is :dead_end and every tour: Tour { @awaits(tour) == (old self).awaits(tour) }
 
-  @plan = if @pace.unchecked > 1 { :retrace } else { :refute }
-  if @plan is :refute { @lay_blame() }
+  if @pace.unchecked > 1 {
+    @plan = :retrace
+    return :dead_end
+  }
+
+  @lay_blame()
+  @plan = if @patience.runs_out() and @fruitless > 1 { :restart } else { :refute }
   :dead_end
 }
 
@@ -192,6 +221,7 @@ fn Engine.guess(edit self) {
 
   choice = Choice { side, is_on_outline }
   @guesses.push(Guess { choice, mark: @drawing.mark(), tip })
+  @fruitless += 1
   @pace.unchecked += 1
   @drawing.keep(choice)
   proof guessing_splits(old @drawing, @drawing, old @guesses, @guesses[@guesses.size - 1])
@@ -206,6 +236,14 @@ fn Engine.retrace(edit self) {
   _ = @withdraw(@pace.unchecked, stride: @pace.unchecked / 2)
   proof withdrawing_merges(old @drawing, @drawing, old @guesses, @guesses.size)
   @guess()
+}
+
+fn Engine.restart(edit self) {
+  proved require @plan is :restart
+  claim @plan is not :refute and every tour: Tour { @awaits(tour) == (old self).awaits(tour) }
+
+  _ = @withdraw(@fruitless, stride: 1)
+  proof withdrawing_merges(old @drawing, @drawing, old @guesses, @guesses.size)
 }
 
 fn Engine.refute(edit self) {
@@ -230,13 +268,22 @@ fn Engine.withdraw(edit self, count: Int, stride: Int) -> Choice {
 
   earliest = @guesses[@guesses.size - count]
   @guesses.truncate(@guesses.size - count)
+  @fruitless = max(@fruitless - count, 0)
   @drawing.undo_to(earliest.mark)
-  proof undoing_keeps_guesses(old @drawing, @drawing, old @guesses, @guesses.size)
+  proof {
+    undoing_keeps_guesses(old @drawing, @drawing, old @guesses, @guesses.size)
+    withdrawing_merges(old @drawing, @drawing, old @guesses, @guesses.size)
+  }
+
   @scout.undo_to(earliest.mark.board)
   @outline_scout.undo_to(earliest.mark.outline)
   edit chooser = if earliest.choice.is_on_outline { @outline_scout } else { @scout }
   chooser.tip = earliest.tip
   @plan = :examine
   @pace = Pace { stride }
+  prove every tour: Tour {
+    if (old self).awaits(tour) { @awaits(tour) }
+  }
+
   earliest.choice
 }

@@ -23,10 +23,10 @@ spec fn is_set_aside(drawing: Drawing, guesses: [Guess], tour: Tour) -> Bool {
   }
 }
 
-spec fn Engine.can_retrace(self) -> Bool {
-  earliest = @guesses.get(@guesses.size - @pace.unchecked) else return true
+// Whether every loop that was allowed just before the guess is still awaited.
+spec fn Engine.can_return_to(self, guess: Guess) -> Bool {
   every tour: Tour {
-    if @drawing.allowed_at(earliest.mark, tour) { @awaits(tour) }
+    if @drawing.allowed_at(guess.mark, tour) { @awaits(tour) }
   }
 }
 
@@ -74,6 +74,14 @@ proof fn guessing_splits(before: Drawing, after: Drawing, guesses: [Guess], gues
 
   later_changes_keep_guesses(before, after, guesses)
   mark_recalls(before, after)
+}
+
+// A loop that the drawing allows isn't also set aside.
+proof fn guesses_are_obeyed(drawing: Drawing, guesses: [Guess]) {
+  require every guess in guesses { guess.is_on(drawing) }
+  claim every tour: Tour {
+    if drawing.allows(tour) { not is_set_aside(drawing, guesses, tour) }
+  }
 }
 
 // What a drawing allowed at a mark is what it allows once it's undone to there.
