@@ -70,6 +70,14 @@ test "the path takes a required edge even where that cuts it short" {
   expect partial_of_impossible(Problem { ..problem, end: 3 }) == [0, 1, 2, 3]
 }
 
+test "a loop's partial path sets off along one of the start's two required edges" {
+  edges: List<Edge> = [(0, 1), (0, 2), (0, 3), (3, 4), (4, 5)]
+  required: List<Edge> = [(0, 1), (0, 2)]
+  problem = Problem { node_count: 6, edges, is_loop: true, start: 0, required }
+  path = partial_of_impossible(problem)
+  expect path == [0, 1] or path == [0, 2]
+}
+
 test "searching further finds a longer path than the one on offer at first" {
   problem = maze(40, 0.3, 1)
   var fresh = Search(problem), search = Search(problem)
