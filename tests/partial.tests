@@ -23,6 +23,15 @@ fn expect_walkable(problem: Problem, path: [Int]) {
       or (not problem.is_directed and open_head == from)
     expect not path.has(to) or open_head == to or (not problem.is_directed and open_tail == to)
   }
+
+  // And an end has room for only one more.
+  for end in [path[0], path[path.size - 1]] {
+    untaken = problem.required.filter(((from, to)) => {
+      (from == end or to == end) and not lists(problem, moves, from, to)
+    })
+
+    expect untaken.all(((from, to)) => lists(problem, untaken[..1], from, to))
+  }
 }
 
 test "at every pause, the partial path keeps the rules and is no shorter than before" (seed: u32) {
