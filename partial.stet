@@ -107,18 +107,25 @@ fn may_move(problem: Problem, required: Graph, required_backward: Graph, move: E
 
   if from == to or problem.end == from { return false }
 
-  is_first = not problem.is_loop and problem.start == from
-  is_last = problem.end == to
-  fits_exit = required.successors(from).all(node => node == to)
-  fits_entry = required_backward.successors(to).all(node => node == from)
+  // Besides this move, each node can have one more edge, unless the path has to begin or end there.
+  room_before = Int(problem.is_loop or problem.start != from)
+  room_after = Int(problem.end != to)
   if not problem.is_directed {
-    return (fits_exit or not is_first) and (fits_entry or not is_last)
+    return has_room(required, from, to, room_before) and has_room(required, to, from, room_after)
   }
 
-  fits_exit
-    and fits_entry
-    and (not is_first or required_backward.successors(from).is_empty())
-    and (not is_last or required.successors(to).is_empty())
+  has_room(required, from, to, 0)
+    and has_room(required_backward, to, from, 0)
+    and required_backward.successors(from).size <= room_before
+    and required.successors(to).size <= room_after
+}
+
+// Whether a node has at most `room` required edges, apart from the one to `taken`.
+fn has_room(required: Graph, node: Int, taken: Int, room: Int) -> Bool {
+  proved require 0 <= node < required.node_count and 0 <= room <= 1
+
+  others = required.successors(node)
+  others.size <= room + 1 and others.count(other => other != taken) <= room
 }
 
 // Whether going through a node from one neighbor to another takes all of its required edges.
