@@ -5,10 +5,14 @@
   is, since otherwise no undirected path with free ends could ever be unique.
 - **Which rules does a partial path keep?** SPEC.md doesn't say. Here it keeps all that it can keep
   while unfinished, as the last rule below lists them.
+- **How long does the "longest partial path found" have to be?** Here it's grown greedily from the
+  search's deepest dead ends, so it can be far shorter than the longest that exists, and now and then
+  shorter than a stretch that the search drew elsewhere. Asking more often can give a longer one.
 - **What do endpoints mean for a loop?** Here `start` only says where the loop is written from, and
   `end` is refused.
 - **How large may a graph be?** SPEC.md sets no limit. Here one of over 2^30 nodes or 2^29 edges is
-  refused, since no partial path could be grown in it. A smaller one can still use up the memory.
+  refused, since no partial path could be grown in it. A smaller one can still use up the memory, at
+  250 bytes or more for each node.
 
 ## Rules that must always hold
 1. Every solution visits each node exactly once, along the graph's edges, between my endpoints.
@@ -33,3 +37,5 @@
 - The same problem always gives its solutions in the same order, whatever the budgets.
 - A partial path never gets shorter from one call to the next. It needn't reach `end`, and if no
   move from `start` keeps the rules, it's just that node.
+- A partial path makes no move that leaves one of its two nodes with more required edges than that
+  node could still take.

@@ -61,16 +61,21 @@ take no budget, and run in about linear time.
 Every problem is recast as an undirected loop (layout.stet). The search keeps any edge that a node
 can't do without, and drops any that would close a loop early (board.stet). It abandons a branch
 that cuts the graph apart (cuts.stet), or where the nodes can't all get two edges, as on a
-checkerboard with too many black squares (balance.stet).
+checkerboard with too many black squares (balance.stet). Where most edges of a directed graph go
+both ways, it settles which are used before it settles their directions (outline.stet). After a long
+run of dead ends, it begins again where they happened (patience.stet).
 
-The problem is NP-complete, so some graphs will outlast any budget. These times are from
-bench/main.stet, on one core:
+The problem is NP-complete, so some graphs will outlast any budget, and they needn't be large. Two
+that can are a 20 by 20 grid where a tenth of the edges are one-way doors, and a knight's path from
+an inner square of a 4 by 20 board, which is impossible. These times are from bench/main.stet, on
+one core:
 
 | Problem | Time |
 |-|-|
 | A knight's loop on boards 8 to 80 wide | 15 ms on average |
 | A loop in a random graph of 10,000 nodes, with three edges at each | 0.1 s |
 | Whether a 60 by 60 maze has one solution | 0.1 s |
+| Whether a 12 by 12 grid with a tenth of its edges one-way has one solution | 10 ms |
 | All 301,384 loops on a 9 by 6 grid | 0.5 s |
 | A loop on a 1,000 by 1,000 grid | 5 s, in about 500 MB |
 
@@ -104,13 +109,15 @@ failed a check, the call would panic, and not give a wrong answer.
   doesn't go on past `end`, and passes through no node without taking its required edges.
 - Each branch that's abandoned for a cut (barriers.stet) or for its balance (crowd.stet) has no
   solution in it.
+- An outline has the same edges as its directed graph, and agrees with each solution.
 
 **Only tested:**
 - That no call panics, whether at one of those checks or at an assumption that a `panic` names.
 - That a search which is resumed often enough comes to an end, that it prunes well, and how long a
   step takes.
 - That the solutions come in the same order whatever the budgets.
-- That a partial path is a long one, and that it leaves room for the required edges at its two ends.
+- That a partial path is a long one, and that neither of its ends has more required edges left than
+  it could still take.
 
 The tests compare the search with a brute-force solver on every undirected graph of up to five
 nodes, every directed one of up to four, and random problems of up to 18. They also compare it with
@@ -122,10 +129,12 @@ published counts for grids, knight's tours and other graphs, and run it on rando
    no trace (proofs/sketch.stet, proofs/board.stet).
 2. Deduction loses no loop that the board allowed (proofs/tour.stet, proofs/chains.stet), and a board
    that's given up on allows none (crowd.stet, proofs/barriers.stet).
-3. So the engine comes to each loop on its board once (proofs/engine.stet).
-4. Each solution is a loop on the board, and a finished board allows that of one solution only
+3. A loop on a directed board casts one on its outline, so what's deduced on either holds for both
+   (proofs/outline.stet, drawing.stet).
+4. So the engine comes to each loop on its board once (proofs/engine.stet).
+5. Each solution is a loop on the board, and a finished board allows that of one solution only
    (proofs/rings.stet, proofs/layout.stet).
-5. So each solution has either been found, once, or is still ahead (proofs/hamilton.stet).
+6. So each solution has either been found, once, or is still ahead (proofs/hamilton.stet).
 
 A new way to choose guesses needs no proof. A new pruning rule has to prove `board.is_hopeless()`.
 A program that imports the package proves some of this again, which takes about half a minute the

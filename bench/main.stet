@@ -2,7 +2,8 @@
 
 import hamilton { Problem, Search }
 import ./graphs {
-  as_loop, cubic, grid, hidden_loop, knight, maze, petersen, square_sums, with_corridor,
+  as_loop, both_ways, cubic, doors, grid, hidden_loop, knight, maze, petersen, square_sums,
+  with_corridor,
 }
 
 const patience = 30s
@@ -56,6 +57,8 @@ fn main() {
     seed => with_corridor(maze(40, 0.3, seed), 200_000),
   )
   time("open maze, 30 by 30", 10, 1, seed => maze(30, 0.0, seed))
+  time("directed maze uniqueness, 40 by 40", 10, 2, seed => both_ways(maze(40, 0.3, seed)))
+  time("door uniqueness, 12 by 12", 10, 2, seed => doors(12, 0.1, seed))
   time("all 9,862 knight loops, 6 by 6", 1, 10_000, _ => as_loop(knight(6, 6)))
   time("all 301,384 grid loops, 9 by 6", 1, 400_000, _ => as_loop(grid(9, 6)))
   time("no grid loop, 11 by 11", 1, 1, _ => as_loop(grid(11, 11)))
