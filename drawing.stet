@@ -185,6 +185,5 @@ pub fn Drawing.is_in_step(self) -> Bool {
     if not is_borne_out { return false }
   }
 
-  proof casts_are_loops(self)
   true
 }

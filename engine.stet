@@ -281,9 +281,6 @@ fn Engine.withdraw(edit self, count: Int, stride: Int) -> Choice {
   chooser.tip = earliest.tip
   @plan = :examine
   @pace = Pace { stride }
-  prove every tour: Tour {
-    if (old self).awaits(tour) { @awaits(tour) }
-  }
 
   earliest.choice
 }

@@ -55,7 +55,6 @@ pub fn outline_of(split: Board) -> (Board, Overlay)? {
   if 5 * two_way_count < 3 * links.size { return none }
 
   outline = Board(node_count, links)
-  prove links_of(outline.wiring()) == links
   proof distinct_links_are_simple(outline.wiring())
   var arcs: List<Side?> = List.filled(outline.side_count(), none)
   for side, shadow in shadows {
@@ -94,8 +93,6 @@ fn Overlay.lines_up(self, split: Board, outline: Board) -> Bool {
   }
 
   for side, slot in @arcs {
-    invariant every done in 0..side { @has_arc(split.wiring(), outline.wiring(), done) }
-
     arc = slot else continue
     if not 0 <= arc < @shadows.size
         or split.source(arc) != 2 * outline.source(side) + 1

@@ -233,6 +233,8 @@ proof fn closed_link_shows_its_fate(board: Board, side: Int) {
     followers_agree(board.wiring(), board.history, tour)
     chain_at(board.sketch(), tour, board.wiring().source(side))
     passes_through(tour, board.wiring().source(side))
+
+    // No other link leads to the same neighbor.
     same_ends(board.wiring(), side, tour.exit(board.wiring().source(side)))
     same_ends(board.wiring(), side, tour.entry(board.wiring().source(side)))
   }

@@ -78,15 +78,6 @@ spec fn was_kept(board: Board, side: Int, mark: Int) -> Bool {
     and sketch_of(board.wiring(), board.history[..mark]).is_open(side)
 }
 
-proof fn casts_are_loops(drawing: Drawing) {
-  require drawing.has_outline()
-  claim every tour: Tour {
-    if drawing.covers(tour) and drawing.board.allows(tour) { drawing.cast(tour).is_valid() }
-  } by {
-    cast_is_a_loop(drawing.overlay, drawing.outline.wiring(), tour)
-  }
-}
-
 proof fn link_is_either_way(drawing: Drawing, side: Int) {
   require drawing.has_outline(), drawing.outline.wiring().has_side(side)
   claim drawing.outline.wiring().has_side(flipped(side))
@@ -99,6 +90,4 @@ proof fn link_is_either_way(drawing: Drawing, side: Int) {
   } by {
     cast_uses(drawing.overlay, drawing.outline.wiring(), tour, side)
   }
-
-  link_has_two_ends(drawing.outline.wiring(), side)
 }

@@ -38,20 +38,9 @@ spec fn Guess.is_alike_on(self, a: Drawing, b: Drawing) -> Bool {
   }
 }
 
-proof fn shared_past(earlier: Drawing, later: Drawing, guess: Guess) {
-  require later.extends(earlier)
-  require guess.is_on(earlier) or (guess.is_on(later) and guess.precedes(earlier.mark()))
-  claim guess.is_alike_on(earlier, later)
-
-  prove later.board.history[..guess.mark.board] == earlier.board.history[..guess.mark.board]
-  prove later.outline.history[..guess.mark.outline] == earlier.outline.history[..guess.mark.outline]
-}
-
 proof fn later_changes_keep_guesses(before: Drawing, after: Drawing, guesses: [Guess]) {
   require after.extends(before), every guess in guesses { guess.is_on(before) }
-  claim every guess in guesses { guess.is_alike_on(before, after) } by {
-    shared_past(before, after, guess)
-  }
+  claim every guess in guesses { guess.is_alike_on(before, after) }
 
   claim every tour: Tour {
     is_set_aside(after, guesses, tour) == is_set_aside(before, guesses, tour)
@@ -71,9 +60,6 @@ proof fn guessing_splits(before: Drawing, after: Drawing, guesses: [Guess], gues
       == (is_set_aside(before, guesses, tour)
         or (before.allows(tour) and not after.uses(tour, guess.choice)))
   }
-
-  later_changes_keep_guesses(before, after, guesses)
-  mark_recalls(before, after)
 }
 
 // A loop that the drawing allows isn't also set aside.
@@ -90,9 +76,6 @@ proof fn mark_recalls(earlier: Drawing, later: Drawing) {
   claim every tour: Tour {
     later.allowed_at(earlier.mark(), tour) == earlier.allows(tour)
   }
-
-  prove later.board.history[..earlier.board.history.size] == earlier.board.history
-  prove later.outline.history[..earlier.outline.history.size] == earlier.outline.history
 }
 
 spec fn are_in_order(guesses: [Guess]) -> Bool {
@@ -104,9 +87,7 @@ spec fn are_in_order(guesses: [Guess]) -> Bool {
 proof fn undoing_keeps_guesses(before: Drawing, after: Drawing, guesses: [Guess], at: Int) {
   require 0 <= at < guesses.size, every guess in guesses { guess.is_on(before) }
   require are_in_order(guesses), before.extends(after), after.mark() == guesses[at].mark
-  claim every guess in guesses[..at] { guess.is_alike_on(after, before) } by {
-    shared_past(after, before, guess)
-  }
+  claim every guess in guesses[..at] { guess.is_alike_on(after, before) }
 
   claim after.is_open(guesses[at].choice)
 }

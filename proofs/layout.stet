@@ -339,6 +339,7 @@ proof fn split_ring_is_forward(layout: Layout, order: [Int], wiring: Wiring) {
   require layout.is_split, layout.can_trace(wiring, order)
   claim is_forward(layout.tour(wiring, order))
 
+  // Each entrance is at an even place on the ring, with its exit just after it.
   (ring, tour) = (layout.ring(order), layout.tour(wiring, order))
   prove every vertex in 0..wiring.vertex_count {
     vertex % 2 == 1 or tour.next(vertex) == vertex + 1

@@ -120,7 +120,6 @@ proof fn enters_node(overlay: Overlay, outline: Wiring, tour: Tour, node: Int) {
   claim outline.has_vertex(previous) and tour.next(2 * previous + 1) == 2 * node
 
   passes_through(tour, 2 * node)
-  goes_through_node(tour, previous)
 }
 
 proof fn cast_passes(overlay: Overlay, outline: Wiring, tour: Tour, node: Int) {
@@ -131,7 +130,6 @@ proof fn cast_passes(overlay: Overlay, outline: Wiring, tour: Tour, node: Int) {
   enters_node(overlay, outline, tour, node)
   leaves_node(overlay, outline, tour, node)
   leaves_node(overlay, outline, tour, previous)
-  link_has_two_ends(outline, overlay.cast(outline, tour).exit(previous))
 }
 
 pub proof fn cast_is_a_loop(overlay: Overlay, outline: Wiring, tour: Tour) {
@@ -158,11 +156,8 @@ proof fn cast_exits_along(overlay: Overlay, outline: Wiring, tour: Tour, side: I
     == overlay.goes_along(tour, side)
 
   node = outline.source(side)
-  link_has_two_ends(outline, side)
   leaves_node(overlay, outline, tour, node)
   goes_through_node(tour, node)
-  prove overlay.has_arc(tour.wiring, outline, side)
-  same_ends(outline, side, overlay.cast(outline, tour).exit(node))
 }
 
 // It uses a link of the outline just when the split board's loop goes along it, either way.
@@ -173,8 +168,9 @@ pub proof fn cast_uses(overlay: Overlay, outline: Wiring, tour: Tour, side: Int)
     == (overlay.goes_along(tour, side) or overlay.goes_along(tour, flipped(side)))
 
   cast = overlay.cast(outline, tour)
-  link_has_two_ends(outline, side)
   cast_is_a_loop(overlay, outline, tour)
+
+  // Entering by one side of a link is leaving by the other.
   cast_exits_along(overlay, outline, tour, side)
   cast_exits_along(overlay, outline, tour, flipped(side))
   passes_through(cast, outline.source(side))
