@@ -17,7 +17,13 @@ pub data Problem {
   end: Int? = none,
   required: List<Edge> = [],
   banned: List<Edge> = [],
+  // Each is a node and its position in a solution, whose first node is at position 0.
+  positions: List<(Int, Int)> = [],
+  // The first node of each pair comes before the second, though not necessarily just before.
+  before: List<(Int, Int)> = [],
 }
+
+pub fn Problem.has_order_rules(self) -> Bool { @positions.size > 0 or @before.size > 0 }
 
 // The graphs that partial paths are grown in hold at most 2^30 nodes and 2^30 moves, and an
 // undirected edge is two moves.
@@ -30,6 +36,8 @@ pub type ProblemError =
   | required_edge_missing(Int, Int)
   | loop_has_end
   | too_large
+  | position_out_of_range(Int)
+  | ordered_loop_has_no_start
 
 ProblemError is Shown {
   fn text(self) -> Text {
@@ -38,6 +46,8 @@ ProblemError is Shown {
       :required_edge_missing(from, to) => "the required edge ({from}, {to}) isn't in the graph"
       :loop_has_end => "a loop can't have an end node"
       :too_large => "a graph can have at most {max_nodes} nodes and {max_edges} edges"
+      :position_out_of_range(position) => "a solution has no position {position}"
+      :ordered_loop_has_no_start => "a loop with order rules needs a start node to count from"
     }
   }
 }
@@ -50,6 +60,9 @@ pub spec fn Problem.is_well_formed(self) -> Bool {
     and (if @start is some(node) { @has_node(node) })
     and (if @end is some(node) { @has_node(node) })
     and not (@is_loop and @end is not none)
+    and @has_nodes(@before)
+    and (every rule in @positions { @has_node(rule.0) and @has_position(rule.1) })
+    and not (@is_loop and @has_order_rules() and @start is none)
     and every edge in @required { @lists(@edges, edge) }
 }
 
@@ -60,12 +73,17 @@ pub spec fn Problem.has_mistake(self, error: ProblemError) -> Bool {
     :required_edge_missing(from, to) => @required.has((from, to)) and not @lists(@edges, (from, to))
     :loop_has_end => @is_loop and @end is not none
     :too_large => @is_too_large()
+    :position_out_of_range(position) => not @has_position(position)
+      and any rule in @positions { rule.1 == position }
+    :ordered_loop_has_no_start => @is_loop and @has_order_rules() and @start is none
   }
 }
 
 spec fn Problem.is_too_large(self) -> Bool { @node_count > max_nodes or @edges.size > max_edges }
 
 pub spec fn Problem.has_node(self, node: Int) -> Bool { 0 <= node < @node_count }
+
+pub spec fn Problem.has_position(self, position: Int) -> Bool { 0 <= position < @node_count }
 
 pub spec fn Problem.has_nodes(self, edges: [Edge]) -> Bool {
   every edge in edges { @has_node(edge.0) and @has_node(edge.1) }
@@ -77,6 +95,8 @@ spec fn Problem.mentions(self, node: Int) -> Bool {
     or touches(@edges, node)
     or touches(@required, node)
     or touches(@banned, node)
+    or touches(@before, node)
+    or any rule in @positions { rule.0 == node }
 }
 
 spec fn touches(edges: [Edge], node: Int) -> Bool {
@@ -99,6 +119,14 @@ pub fn Problem.validate(self) fails ProblemError {
   if @start is some(node) { @validate_node(node) }
   if @end is some(node) { @validate_node(node) }
   if @is_loop and @end is not none { fail :loop_has_end }
+
+  @validate_nodes(@before)
+  for (node, position) in @positions {
+    @validate_node(node)
+    if not 0 <= position < @node_count { fail :position_out_of_range(position) }
+  }
+
+  if @is_loop and @has_order_rules() and @start is none { fail :ordered_loop_has_no_start }
 
   // The caller may have meant to add such an edge, so "impossible" could mislead them.
   var missing = @keys(@required)
