@@ -14,12 +14,13 @@ part proofs/hamilton
 
 import ./engine { Engine }
 import ./layout { Layout, shown_solution_is_alone, solution_has_ring }
+import ./order_rules { is_in_order }
 import ./partial { Progress }
 import ./partial_path { is_partial_path, is_walkable, solution_is_partial_path }
 import ./problem as problems
 import ./proofs/rings { shows_ring }
 import ./proofs/tour { Tour }
-import ./solution { is_route, is_solution, solves }
+import ./solution { is_ordered_route, is_solution, solves }
 import ./spelling { has_a_spelling, has_one_spelling, is_copy }
 
 pub type Edge = problems.Edge
@@ -104,13 +105,13 @@ pub fn Search.is_exhausted(self) -> Bool {
 }
 
 pub spec fn has_no_route(problem: Problem) -> Bool {
-  every route: List<Int> { not is_route(problem, route) }
+  every route: List<Int> { not is_ordered_route(problem, route) }
 }
 
 // Whether every route that keeps the rules is among these, however it's rotated or reversed.
 pub spec fn has_all_routes(problem: Problem, orders: [List<Int>]) -> Bool {
   every route: List<Int> {
-    if is_route(problem, route) {
+    if is_ordered_route(problem, route) {
       any order in orders { is_copy(problem, route, order) }
     }
   }
@@ -234,6 +235,7 @@ fn Search.find(edit self, budget: Size) {
     if event is not :complete { continue }
 
     order = @layout.read(@problem, engine.drawing.board)
+    if not is_in_order(@problem, order) { continue }
     if not solves(@problem, order) { panic("the search reached an order that isn't a solution") }
     proof solution_has_ring(@layout, @problem, order)
     if not @layout.is_shown(engine.drawing.board, order) { panic("the search misread its board") }

@@ -11,6 +11,7 @@
 part proofs/layout
 
 import ./board { Board, dropped_link_is_unused, is_tidy }
+import ./order_rules { is_in_order }
 import ./outline { is_forward }
 import ./problem { Edge, Problem, max_nodes }
 import ./proofs/rings {
@@ -20,7 +21,7 @@ import ./proofs/rings {
 }
 import ./proofs/sketch { Wiring }
 import ./proofs/tour { Tour }
-import ./solution { is_move, is_solution, move_count }
+import ./solution { is_move, is_solution, move_count, turn }
 
 // A node of the problem, its hub, or the number of both.
 type Node = Int where 0 <= it <= max_nodes + 1
@@ -201,7 +202,8 @@ fn Layout.free_hub_edges(self, problem: Problem) -> List<Edge> {
   edges
 }
 
-// Returns the nodes in the order that a complete board visits them.
+// Returns the nodes in the order that a complete board visits them. If either direction would do
+// but for the order rules, it's the usual one unless that breaks them.
 pub fn Layout.read(self, problem: Problem, board: Board) -> List<Int> {
   require board.is_complete()
   proved require @fits(problem) and @has_wiring(problem, board.wiring())
@@ -216,6 +218,7 @@ pub fn Layout.read(self, problem: Problem, board: Board) -> List<Int> {
   var others = @nodes_among(board.walk(first, toward))
   if not @is_split and is_backward(problem, others) { others.reverse() }
   if not @has_hub { others.insert(0, @origin) }
+  if problem.is_reversible() and not is_in_order(problem, others) { return turn(problem, others) }
   others
 }
 

@@ -25,6 +25,11 @@ pub data Problem {
 
 pub fn Problem.has_order_rules(self) -> Bool { @positions.size > 0 or @before.size > 0 }
 
+// Whether only the order rules can tell a route from its reverse.
+pub fn Problem.is_reversible(self) -> Bool {
+  not @is_directed and (@is_loop or (@start is none and @end is none))
+}
+
 // The graphs that partial paths are grown in hold at most 2^30 nodes and 2^30 moves, and an
 // undirected edge is two moves.
 pub const max_nodes = 1 << 30

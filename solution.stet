@@ -1,13 +1,22 @@
 // What it means to solve a problem, and a linear-time check of it that shares nothing with the
 // search.
 
+import ./order_rules { is_in_order, keeps_order }
 import ./problem { Edge, Problem }
 
 pub spec fn is_solution(problem: Problem, order: [Int]) -> Bool {
-  is_route(problem, order) and is_standard(problem, order)
+  is_ordered_route(problem, order) and is_standard(problem, order)
 }
 
-// Whether an order keeps all of the problem's rules, however it's rotated or reversed.
+// Whether an order keeps all of the problem's rules. A loop's order rules count from its start.
+pub spec fn is_ordered_route(problem: Problem, order: [Int]) -> Bool {
+  is_route(problem, order)
+    and keeps_order(problem, order)
+    and (not problem.is_loop or not problem.has_order_rules() or order.first() == problem.start)
+}
+
+// Whether an order keeps the rules that hold however it's rotated or reversed, which are all but
+// the order rules.
 pub spec fn is_route(problem: Problem, order: [Int]) -> Bool {
   opaque
 
@@ -25,13 +34,27 @@ pub spec fn is_route(problem: Problem, order: [Int]) -> Bool {
 
 // Whether a route is written in the one way that NOTES.md allows.
 pub spec fn is_standard(problem: Problem, order: [Int]) -> Bool {
+  (not problem.is_loop or order.size == 0 or order[0] == (problem.start else 0))
+    and (has_usual_direction(problem, order) or not keeps_order(problem, turned(problem, order)))
+}
+
+// Whether a route goes the way that it would if there were no order rules.
+pub spec fn has_usual_direction(problem: Problem, order: [Int]) -> Bool {
   if order.size == 0 { return true }
   last = order[order.size - 1]
   if problem.is_loop {
-    order[0] == (problem.start else 0)
-      and (problem.is_directed or order.size < 3 or order[1] < last)
+    problem.is_directed or order.size < 3 or order[1] < last
   } else {
     problem.is_directed or problem.start is not none or problem.end is not none or order[0] <= last
+  }
+}
+
+// The same route in the other direction. A loop keeps its first node.
+pub spec fn turned(problem: Problem, order: [Int]) -> [Int] {
+  if problem.is_loop and order.size > 0 {
+    [order[0]] + order[1..].reversed()
+  } else {
+    order.reversed()
   }
 }
 
@@ -73,20 +96,33 @@ pub fn solves(problem: Problem, order: [Int]) -> Bool {
     and problem.required.all(edge => uses(problem, order, places, edge))
     and problem.banned.all(edge => not uses(problem, order, places, edge))
     and has_right_ends(problem, order)
+    and is_in_order(problem, order)
+    and (goes_usual_way(problem, order) or not is_in_order(problem, turn(problem, order)))
 }
 
 fn has_right_ends(problem: Problem, order: [Int]) -> Bool {
   (first, last) = (order.first(), order.last())
   if problem.is_loop {
     return first == (problem.start else 0)
-      and (problem.is_directed or order.size < 3 or order[1] < order[order.size - 1])
-  }
-
-  if problem.start is none and problem.end is none {
-    return problem.is_directed or order.is_empty() or order[0] <= order[order.size - 1]
+      and (problem.start is not none or not problem.has_order_rules())
   }
 
   (problem.start is none or first == problem.start) and (problem.end is none or last == problem.end)
+}
+
+fn goes_usual_way(problem: Problem, order: [Int]) -> Bool {
+  claim result == has_usual_direction(problem, order)
+
+  if not problem.is_reversible() or order.size < 2 { return true }
+  last = order[order.size - 1]
+  if problem.is_loop { order.size < 3 or order[1] < last } else { order[0] <= last }
+}
+
+pub fn turn(problem: Problem, order: [Int]) -> List<Int> {
+  claim result == turned(problem, order)
+
+  if not problem.is_loop or order.is_empty() { return order.reversed() }
+  [order[0]] + order[1..].reversed()
 }
 
 // Whether places has the position in order of each node.

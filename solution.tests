@@ -44,6 +44,17 @@ test "a loop has a move, and doesn't come back along the edge that it left by" {
   expect solves(Problem { node_count: 1, edges: [(0, 0)], is_loop: true }, [0])
 }
 
+test "a solution keeps the order rules, and is reversed only if they leave no choice" {
+  path = Problem { ..square(), before: [(3, 0)] }
+  expect solves(path, [3, 2, 1, 0]) and not solves(path, [0, 1, 2, 3])
+
+  ring = Problem { ..square(), is_loop: true, start: 0, positions: [(3, 1)] }
+  expect solves(ring, [0, 3, 2, 1]) and not solves(ring, [0, 1, 2, 3])
+
+  either_way = Problem { ..ring, positions: [(2, 2)] }
+  expect solves(either_way, [0, 1, 2, 3]) and not solves(either_way, [0, 3, 2, 1])
+}
+
 test "a rotated or reversed copy is refused" {
   ring = Problem { ..square(), is_loop: true }
   expect not solves(ring, [1, 2, 3, 0]) and not solves(ring, [0, 3, 2, 1])

@@ -74,7 +74,7 @@ proof fn solutions_cover_routes(problem: Problem, found: [List<Int>]) {
   claim has_all_routes(problem, found)
 
   prove every route: List<Int> {
-    if is_route(problem, route) {
+    if is_ordered_route(problem, route) {
       any order in found { is_copy(problem, route, order) }
     }
   } by {

@@ -1,4 +1,4 @@
-// A slow solver that's written from SPEC.md alone, and random problems to try it on.
+// A slow solver that's written from SPEC.md and NOTES.md alone, and random problems to try it on.
 
 import hamilton { Edge, Problem }
 import random
@@ -13,13 +13,17 @@ pub fn can_move(problem: Problem, from: Int, to: Int) -> Bool {
 
 // Returns one value for all the ways of writing a solution.
 pub fn normalized(problem: Problem, order: [Int]) -> List<Int> {
+  spellings(problem, order).sorted()[0]
+}
+
+fn spellings(problem: Problem, order: [Int]) -> List<List<Int>> {
   var forms: List<List<Int>> = [order.list()]
   if problem.is_loop {
     for at in 1..order.size { forms.push(order[at..] + order[..at]) }
   }
 
   if not problem.is_directed { forms.append(forms.map(form => form.reversed())) }
-  forms.sorted()[0]
+  forms
 }
 
 // Returns every solution, normalized and sorted.
@@ -27,6 +31,14 @@ pub fn all_solutions(problem: Problem) -> List<List<Int>> {
   var found = Set<List<Int>>(), order = List<Int>()
   extend(problem, edit order, edit found)
   found.keys().sorted()
+}
+
+// Returns every solution as it has to be written, sorted. Of the ways to write one that keep the
+// rules, that's the lowest: from the lower end, or from node 0 or the start to its lower neighbor.
+pub fn written_solutions(problem: Problem) -> List<List<Int>> {
+  all_solutions(problem)
+    .map(order => spellings(problem, order).filter(form => keeps_rules(problem, form)).sorted()[0])
+    .sorted()
 }
 
 fn extend(problem: Problem, edit order: List<Int>, edit found: Set<List<Int>>) {
@@ -54,6 +66,10 @@ fn keeps_rules(problem: Problem, order: [Int]) -> Bool {
   }
 
   problem.required.all(((from, to)) => lists(problem, moves, from, to))
+    and problem.positions.all(((node, position)) => order[position] == node)
+    and problem.before.all(
+      ((first, second)) => (order.find(first) else 0) < (order.find(second) else 0)
+    )
     and (problem.start is none or order.first() == problem.start)
     and (problem.end is none or order.last() == problem.end)
 }
@@ -83,5 +99,30 @@ pub fn random_problem(edit rng: random.Rng, max_nodes: Int) -> Problem {
   }
 
   if rng.chance(0.4) { problem.banned = rng.sample(problem.edges, 1 + rng.below(3)) }
+  problem
+}
+
+// Adds a few order rules. Most are true of one solution of the problem without them, if it has any,
+// read in either direction. The rest are drawn at random, and may repeat or contradict the others.
+pub fn with_order_rules(edit rng: random.Rng, take problem: Problem) -> Problem {
+  size = problem.node_count
+  if problem.is_loop and problem.start is none { problem.start = rng.below(size) }
+  fits = all_solutions(problem)
+    .flat_map(order => spellings(problem, order))
+    .filter(order => keeps_rules(problem, order))
+  order = rng.choice(fits) else List.filled_by(size, node => node)
+
+  for _ in 0..1 + rng.below(4) {
+    (a, b) = (rng.below(size), rng.below(size))
+    is_true = rng.chance(0.85)
+    if rng.chance(0.4) {
+      problem.positions.push((order[a], if is_true { a } else { b }))
+    } else if not is_true {
+      problem.before.push((a, b))
+    } else if a != b {
+      problem.before.push((order[min(a, b)], order[max(a, b)]))
+    }
+  }
+
   problem
 }

@@ -4,7 +4,7 @@ import /bench/graphs { hidden_loop, maze }
 import ./model { all_solutions, normalized, random_problem }
 
 // Runs a search to its end, `budget` steps at a time, and checks the way that it ends.
-fn drain(problem: Problem, budget: Size = 1_000_000) -> List<List<Int>> {
+pub fn drain(problem: Problem, budget: Size = 1_000_000) -> List<List<Int>> {
   var search = Search(problem), found = List<List<Int>>()
   loop {
     match search.next(budget) {

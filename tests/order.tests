@@ -1,0 +1,109 @@
+// Which solutions the order rules leave, and how those are written.
+
+import hamilton { Problem, Search }
+import random
+import /bench/graphs { grid, hidden_loop }
+import ./model { random_problem, with_order_rules, written_solutions }
+import ./search { drain }
+
+fn expect_model_agrees(problem: Problem) {
+  expect (problem, drain(problem).sorted()) == (problem, written_solutions(problem))
+}
+
+fn expect_unique(problem: Problem, order: [Int]) {
+  var search = Search(problem)
+  expect search.uniqueness(1_000) == :unique(order)
+}
+
+test "a path with no endpoints is written in the direction that fits" {
+  problem = Problem { ..grid(3, 3), positions: [(8, 0)], before: [(6, 2)] }
+  expect drain(problem).sorted() == [
+    [8, 5, 4, 7, 6, 3, 0, 1, 2],
+    [8, 7, 6, 3, 0, 1, 2, 5, 4],
+    [8, 7, 6, 3, 0, 1, 4, 5, 2],
+    [8, 7, 6, 3, 4, 5, 2, 1, 0],
+  ]
+
+  expect_unique(Problem { ..problem, positions: [(8, 0), (4, 2)] }, [8, 5, 4, 7, 6, 3, 0, 1, 2])
+  expect drain(Problem { ..grid(3, 3), before: [(8, 0)] }).size == 20
+}
+
+test "if both directions fit, it's one solution, written from its lower end" {
+  expect drain(Problem { ..grid(3, 3), positions: [(4, 4)] }).sorted() == [
+    [0, 1, 2, 5, 4, 3, 6, 7, 8],
+    [0, 3, 6, 7, 4, 1, 2, 5, 8],
+    [2, 1, 0, 3, 4, 5, 8, 7, 6],
+    [2, 5, 8, 7, 4, 1, 0, 3, 6],
+  ]
+}
+
+test "a loop counts from its start, and one direction has to keep all of the rules" {
+  ring = Problem { ..grid(3, 2), is_loop: true, start: 0 }
+  expect_unique(Problem { ..ring, before: [(3, 1)] }, [0, 3, 4, 5, 2, 1])
+  expect_unique(Problem { ..ring, positions: [(5, 3)] }, [0, 1, 2, 5, 4, 3])
+  expect drain(Problem { ..ring, before: [(3, 1), (2, 5)] }).is_empty()
+}
+
+test "mistakes in order rules are refused" {
+  board = grid(30, 30)
+  expect Search(Problem { ..board, positions: [(900, 5)] }) fails :unknown_node(900)
+  expect Search(Problem { ..board, positions: [(5, 900)] }) fails :position_out_of_range(900)
+  expect Search(Problem { ..board, positions: [(5, -1)] }) fails :position_out_of_range(-1)
+  expect Search(Problem { ..board, before: [(5, 900)] }) fails :unknown_node(900)
+  expect Search(Problem {
+    ..board,
+    is_loop: true,
+    before: [(5, 17)],
+  }) fails :ordered_loop_has_no_start
+}
+
+test "random problems have exactly the model's solutions, written as it writes them" (seed: u32) {
+  set_time_limit(120s)
+  var rng = random.new(seed)
+  for _ in 0..10 {
+    plain = random_problem(edit rng, 8)
+    expect_model_agrees(with_order_rules(edit rng, plain))
+  }
+}
+
+test "so do larger sparse problems, and those with an outline" (seed: u32) {
+  set_time_limit(120s)
+  var rng = random.new(seed)
+  var problem = hidden_loop(10 + rng.below(6), 6 + rng.below(6), rng.chance(0.5), seed)
+  if problem.is_directed and rng.chance(0.5) {
+    problem.edges += problem.edges.filter(_ => rng.chance(0.85)).map(((from, to)) => (to, from))
+  }
+
+  problem.is_loop = rng.chance(0.3)
+  if rng.chance(0.5) { problem.start = rng.below(problem.node_count) }
+  if not problem.is_loop and rng.chance(0.3) { problem.end = rng.below(problem.node_count) }
+  expect_model_agrees(with_order_rules(edit rng, problem))
+}
+
+test "so does every pair of rules on a complete graph of up to four nodes" {
+  set_time_limit(120s)
+  size = each(1..=4)
+  pairs = List.filled_by(size * size, at => (at / size, at % size))
+  complete = Problem { node_count: size, edges: pairs, is_directed: each(false, true) }
+  plain = each(
+    complete,
+    Problem { ..complete, start: 0 },
+    Problem { ..complete, end: 0 },
+    Problem { ..complete, is_loop: true, start: size - 1 },
+  )
+
+  for a in pairs {
+    for b in pairs {
+      expect_model_agrees(Problem { ..plain, positions: [a, b] })
+      expect_model_agrees(Problem { ..plain, positions: [a], before: [b] })
+      expect_model_agrees(Problem { ..plain, before: [a, b] })
+    }
+  }
+}
+
+test "pausing changes neither the solutions nor their order" (seed: u32) {
+  var rng = random.new(seed)
+  plain = random_problem(edit rng, 9)
+  problem = with_order_rules(edit rng, plain)
+  expect drain(problem, 1 + rng.below(3)) == drain(problem)
+}
