@@ -58,7 +58,7 @@ pub type Search {
   // `uniqueness` can find solutions before `next` is asked for them.
   waiting: List<List<Int>> = [],
   first_two: List<List<Int>> = [],
-  progress: Progress = Progress(),
+  progress: Progress,
   layout: Layout,
   // This is none if the problem's own rules contradict each other.
   engine: Engine?,
@@ -92,7 +92,7 @@ pub fn Search.new(take problem: Problem) -> Search fails ProblemError {
   problem.validate()
   layout = Layout(problem)
   engine = layout.draw(problem).map(board => Engine(board, layout))
-  Search { problem, layout, engine }
+  Search { progress: Progress(problem), problem, layout, engine }
 }
 
 // Whether the search has nothing left to try.
@@ -187,7 +187,8 @@ pub fn Search.uniqueness(edit self, budget: Size) -> Uniqueness {
 // which needn't be the longest that exists. It's never shorter than the last call's.
 //
 // The path repeats no node, uses no banned edge, begins at `start`, doesn't go on past `end`, and
-// passes through no node without taking that node's required edges.
+// passes through no node without taking that node's required edges. It keeps the order rules as far
+// as it goes, with its first node at position 0, and is empty if they let no node come first.
 pub fn Search.longest_partial(edit self) -> List<Int> {
   claim is_partial_path(@problem, result) and result.size == @offered_size()
   claim if @found_count > 0 { is_solution(@problem, result) }
@@ -228,7 +229,9 @@ fn Search.find(edit self, budget: Size) {
     @steps_taken += 1
     spec before = engine
     event = engine.step()
-    if event is :dead_end and @found_count == 0 and @progress.is_deepest(engine.drawing.board) {
+    if event is :dead_end
+        and @found_count == 0
+        and @progress.should_observe(@problem, engine.drawing.board) {
       @progress.observe(@problem, @layout, engine.drawing.board)
     }
 

@@ -282,6 +282,31 @@ pub fn Layout.longest_stretch(self, problem: Problem, board: Board) -> List<Int>
   longest
 }
 
+// Returns the stretches that are tied to position 0, one for each way that the origin may be left.
+// They're partial paths, apart from the order rules.
+pub fn Layout.openings(self, problem: Problem, board: Board) -> List<List<Int>> {
+  proved require @fits(problem) and @has_wiring(problem, board.wiring())
+  claim every opening in result {
+    every node in opening { problem.has_node(node) }
+  }
+
+  first = @entrance(@origin)
+  var openings = List<List<Int>>()
+  for toward in board.partners(first) {
+    if @is_split and toward != @exit(@origin) { continue }
+
+    nodes = @nodes_among(board.walk(first, toward))
+    if not @has_hub {
+      openings.push([@origin] + nodes)
+    } else if nodes.first() != problem.end
+        and (problem.start is none or nodes.first() == problem.start) {
+      openings.push(nodes)
+    }
+  }
+
+  openings
+}
+
 fn Layout.nodes_among(self, take vertices: List<Int>) -> List<Int> {
   if not @is_split { return vertices }
   vertices.filter_map(vertex => if vertex % 2 == 0 { vertex / 2 } else { none })

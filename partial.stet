@@ -7,8 +7,15 @@ import graph { Graph }
 import ./board { Board }
 import ./layout { Layout }
 import ./problem { Edge, Problem }
+import ./trail { Trail }
 
-pub type Progress { fewest_chains: Int?, stretch: List<Int>, pub readonly longest: List<Int> }
+pub type Progress {
+  fewest_chains: Int? = none,
+  stretch: List<Int> = [],
+  pub readonly longest: List<Int> = [],
+  // Finds how much of a stretch keeps the order rules.
+  trail: Trail,
+}
 
 pub spec fn Progress.fits(self, problem: Problem) -> Bool {
   are_nodes(@stretch, problem.node_count)
@@ -18,10 +25,15 @@ spec fn are_nodes(path: [Int], node_count: Int) -> Bool {
   every node in path { 0 <= node < node_count }
 }
 
-pub fn Progress.new() -> Progress { Progress { fewest_chains: none, stretch: [], longest: [] } }
+pub fn Progress.new(problem: Problem) -> Progress { Progress { trail: Trail(problem) } }
 
 // Observing reads the whole board, so a search only does it where it has kept more links than ever.
-pub fn Progress.is_deepest(self, board: Board) -> Bool {
+// With order rules it reads just the origin's chain, and more links may keep fewer of the rules.
+pub fn Progress.should_observe(self, problem: Problem, board: Board) -> Bool {
+  problem.has_order_rules() or @is_deepest(board)
+}
+
+fn Progress.is_deepest(self, board: Board) -> Bool {
   fewest = @fewest_chains else return true
   board.chain_count < fewest
 }
@@ -29,6 +41,16 @@ pub fn Progress.is_deepest(self, board: Board) -> Bool {
 pub fn Progress.observe(edit self, problem: Problem, layout: Layout, board: Board) {
   proved require layout.fits(problem) and layout.has_wiring(problem, board.wiring())
   claim if (old self).fits(problem) { @fits(problem) }
+
+  if problem.has_order_rules() {
+    for opening in layout.openings(problem, board) {
+      if opening.size <= @stretch.size { continue }
+      size = @trail.follow(opening)
+      if size > @stretch.size { @stretch = opening[..size].list() }
+    }
+
+    return
+  }
 
   if @is_deepest(board) { @fewest_chains = board.chain_count }
   stretch = layout.longest_stretch(problem, board)
@@ -54,7 +76,9 @@ fn grow(problem: Problem, seed: [Int]) -> List<Int> {
   var longest = List<Int>()
   for beginning in [seed.list(), moves.fresh_path(problem)] {
     var path = lengthen(moves, moves.forward, moves.backward, beginning)
-    if problem.start is none {
+
+    // Adding to the front would move every node to another position.
+    if problem.start is none and not problem.has_order_rules() {
       path = lengthen(moves, moves.backward, moves.forward, path.reversed()).reversed()
     }
 
@@ -64,8 +88,8 @@ fn grow(problem: Problem, seed: [Int]) -> List<Int> {
   longest
 }
 
-// The moves that a partial path may make, and the required edges as moves.
-type Moves { forward: Graph, backward: Graph, required: Graph }
+// The moves that a partial path may make, the required edges as moves, and a trail with no nodes.
+type Moves { forward: Graph, backward: Graph, required: Graph, trail: Trail }
   claim is_closed(@forward) and is_closed(@backward)
   claim @backward.node_count == @forward.node_count and @required.node_count == @forward.node_count
 
@@ -89,7 +113,7 @@ fn Moves.new(problem: Problem) -> Moves {
   )
   backward = forward.reversed()
   if not is_closed(forward) or not is_closed(backward) { panic("moves stay inside the graph") }
-  Moves { forward, backward, required }
+  Moves { forward, backward, required, trail: Trail(problem) }
 }
 
 fn moves_along(problem: Problem, take edges: List<Edge>) -> Graph {
@@ -136,18 +160,21 @@ fn Moves.may_pass(self, before: Int, node: Int, after: Int) -> Bool {
 }
 
 // Returns a long path from the start, or if there's none, from whichever part of the graph has one.
+// It's empty if no node may come first.
 fn Moves.fresh_path(self, problem: Problem) -> List<Int> {
   proved require problem.is_well_formed() and @forward.node_count == problem.node_count
   claim are_nodes(result, problem.node_count)
 
-  if problem.start is some(start) { return [start] }
+  if problem.start is some(start) {
+    return if @trail.may_add(start) { [start] } else { [] }
+  }
 
   // A node with few ways in is hard to pass through, so it's a good place to begin.
   var roots = List.filled_by(problem.node_count, node => node), longest = List<Int>()
   roots.sort_by_int(node => @backward.successors(node).size)
-  var walker = Walker(@forward)
+  var walker = Walker(@forward, @trail)
   for root in roots {
-    if walker.is_visited[root] { continue }
+    if walker.is_visited[root] or not @trail.may_add(root) { continue }
     path = walker.deepest_branch(self, @forward, @backward, root, none)
     if path.size > longest.size { longest = path }
   }
@@ -162,13 +189,13 @@ fn lengthen(moves: Moves, ahead: Graph, behind: Graph, path: [Int]) -> List<Int>
 
   last = path.last() else return []
   earlier = path[..path.size - 1]
-  var walker = Walker(ahead)
+  var walker = Walker(ahead, moves.trail)
   for node in earlier { walker.visit(behind, node) }
 
   earlier + walker.deepest_branch(moves, ahead, behind, last, earlier.last())
 }
 
-type Walker { is_visited: List<Bool>, unvisited_ahead: List<Int>, parents: List<Int> }
+type Walker { is_visited: List<Bool>, unvisited_ahead: List<Int>, parents: List<Int>, trail: Trail }
 
 spec fn Walker.fits(self, node_count: Int) -> Bool {
   @is_visited.size == node_count
@@ -177,13 +204,14 @@ spec fn Walker.fits(self, node_count: Int) -> Bool {
     and are_nodes(@parents, node_count)
 }
 
-fn Walker.new(ahead: Graph) -> Walker {
+fn Walker.new(ahead: Graph, take trail: Trail) -> Walker {
   claim result.fits(ahead.node_count)
 
   Walker {
     is_visited: List.filled(ahead.node_count, false),
     unvisited_ahead: List.filled_by(ahead.node_count, node => ahead.successors(node).size),
     parents: List.filled(ahead.node_count, 0),
+    trail,
   }
 }
 
@@ -192,6 +220,7 @@ fn Walker.visit(edit self, behind: Graph, node: Int) {
   claim @fits(behind.node_count) and @is_visited == (old @is_visited).with_item_at(node, true)
 
   @is_visited[node] = true
+  @trail.add(node)
   for other in behind.successors(node) { @unvisited_ahead[other] -= 1 }
 }
 
@@ -218,6 +247,7 @@ fn Walker.deepest_branch(
     and if before_root is some(node) { 0 <= node < ahead.node_count }
   claim @fits(ahead.node_count) and are_nodes(result, ahead.node_count)
 
+  root_position = @trail.nodes.size
   var deepest = Stop { node: root, parent: before_root, depth: 0 }
   var pending: List<Stop> = [deepest]
   while pending.pop() is some(stop) {
@@ -229,6 +259,7 @@ fn Walker.deepest_branch(
     decreases (@is_visited.count(is_visited => not is_visited), pending.size)
 
     if @is_visited[stop.node] { continue }
+    @trail.cut_to(root_position + stop.depth)
     @visit(behind, stop.node)
     if stop.parent is some(parent) { @parents[stop.node] = parent }
     if stop.depth > deepest.depth { deepest = stop }
@@ -239,7 +270,7 @@ fn Walker.deepest_branch(
         waiting.fits(ahead.node_count, @is_visited.count(is_visited => is_visited))
       }
 
-      if @is_visited[next] { continue }
+      if @is_visited[next] or not @trail.may_add(next) { continue }
       if stop.parent is some(parent) and not moves.may_pass(parent, stop.node, next) { continue }
       pending.push(Stop { node: next, parent: stop.node, depth: stop.depth + 1 })
     }
@@ -247,6 +278,7 @@ fn Walker.deepest_branch(
     pending[first_new..].sort_with((a, b) => @unvisited_ahead[a.node] > @unvisited_ahead[b.node])
   }
 
+  @trail.cut_to(root_position)
   var path: List<Int> = [deepest.node]
   for _ in 0..deepest.depth {
     invariant path.size > 0 and are_nodes(path, ahead.node_count)

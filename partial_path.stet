@@ -1,19 +1,27 @@
 // What it means to be a partial path, and a linear-time check of it.
 
+import ./order_rules { is_in_order, keeps_order }
 import ./problem { Edge, Problem }
 import ./solution { is_solution }
 
 pub spec fn is_partial_path(problem: Problem, path: [Int]) -> Bool {
-  if path.size == 0 { return problem.node_count == 0 }
+  if path.size == 0 {
+    return every node in 0..problem.node_count { not may_come_first(problem, node) }
+  }
 
   (every node in path { problem.has_node(node) })
     and path.all_distinct(node => node)
     and (every at in 1..path.size { can_move(problem, (path[at - 1], path[at])) })
     and (problem.start is none or problem.start == path[0])
     and (every at in 0..path.size - 1 { problem.end != path[at] })
+    and keeps_order(problem, path)
     and every edge in problem.required {
       if passes_through(path, edge.0) or passes_through(path, edge.1) { takes(problem, path, edge) }
     }
+}
+
+spec fn may_come_first(problem: Problem, node: Int) -> Bool {
+  (problem.start is none or problem.start == node) and keeps_order(problem, [node])
 }
 
 spec fn can_move(problem: Problem, move: Edge) -> Bool {
@@ -39,7 +47,7 @@ pub proof fn solution_is_partial_path(problem: Problem, order: [Int]) {
 pub fn is_walkable(problem: Problem, path: [Int]) -> Bool {
   claim result == is_partial_path(problem, path)
 
-  if path.is_empty() { return problem.node_count == 0 }
+  if path.is_empty() { return not has_first_node(problem) }
   places = places_in(problem, path) else return false
   (edges, banned) = (problem.keys(problem.edges), problem.keys(problem.banned))
   for at in 1..path.size {
@@ -48,7 +56,21 @@ pub fn is_walkable(problem: Problem, path: [Int]) -> Bool {
   }
 
   (problem.start is none or problem.start == path[0])
+    and is_in_order(problem, path)
     and problem.required.all(edge => honors(problem, path, places, edge))
+}
+
+fn has_first_node(problem: Problem) -> Bool {
+  claim result == any node in 0..problem.node_count { may_come_first(problem, node) }
+
+  later = Set.of(problem.before.map(rule => rule.1))
+    .union(Set.of(problem.positions.filter(rule => rule.1 != 0).map(rule => rule.0)))
+  firsts = Set.of(problem.positions.filter(rule => rule.1 == 0).map(rule => rule.0))
+  any node in 0..problem.node_count {
+    (problem.start is none or problem.start == node)
+      and not later.has(node)
+      and firsts.all(first => first == node)
+  }
 }
 
 // Whether places has the position of each node on the path, and no others.

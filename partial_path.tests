@@ -22,3 +22,11 @@ test "it may stop at a required edge, but not pass it by" {
   expect is_walkable(problem, [0, 1, 2]) and is_walkable(problem, [1, 0, 2, 3])
   expect not is_walkable(problem, [1, 2, 3]) and not is_walkable(problem, [3, 0, 1, 2])
 }
+
+test "it keeps the order rules, and is empty only if they let no node come first" {
+  problem = Problem { ..square(), positions: [(2, 1)], before: [(3, 0)] }
+  expect is_walkable(problem, [3, 2, 0]) and not is_walkable(problem, [1, 2, 0])
+  expect not is_walkable(problem, []) and not is_walkable(Problem { ..problem, start: 1 }, [])
+  expect is_walkable(Problem { ..problem, start: each(0, 2) }, [])
+  expect is_walkable(Problem { ..square(), positions: [(1, 0), (2, 0)] }, [])
+}

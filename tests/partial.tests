@@ -1,10 +1,25 @@
 import hamilton { Edge, Problem, Search }
 import random
 import /bench/graphs { as_loop, grid, knight, maze }
-import ./model { can_move, lists, random_problem }
+import ./model { can_move, lists, random_problem, with_order_rules }
+
+fn is_in_turn(problem: Problem, earlier: [Int], node: Int) -> Bool {
+  problem.positions.all(((holder, position)) => (holder == node) == (position == earlier.size))
+    and problem.before.all(((first, second)) => second != node or earlier.has(first))
+}
 
 fn expect_walkable(problem: Problem, path: [Int]) {
-  expect not path.is_empty() and Set.of(path).size == path.size
+  firsts = if problem.start is some(start) {
+    [start]
+  } else {
+    List.filled_by(problem.node_count, node => node)
+  }
+
+  expect path.is_empty() == not firsts.any(node => is_in_turn(problem, [], node))
+  if path.is_empty() { return }
+
+  for at, node in path { expect is_in_turn(problem, path[..at], node) }
+  expect Set.of(path).size == path.size
   expect path.all(node => 0 <= node < problem.node_count)
   expect problem.start is none or path.first() == problem.start
   expect path[..path.size - 1].all(node => problem.end != node)
@@ -34,21 +49,38 @@ fn expect_walkable(problem: Problem, path: [Int]) {
   }
 }
 
+fn expect_walkable_at_every_pause(problem: Problem) {
+  var search = Search(problem), size = 0, is_over = false
+  loop {
+    path = search.longest_partial()
+    expect_walkable(problem, path)
+    expect path.size >= size
+    size = path.size
+    if is_over { break }
+    is_over = search.next(1) is not :paused
+  }
+
+  if search.found_count > 0 { expect size == problem.node_count }
+}
+
 test "at every pause, the partial path keeps the rules and is no shorter than before" (seed: u32) {
   var rng = random.new(seed)
-  for _ in 0..20 {
-    problem = random_problem(edit rng, 16)
-    var search = Search(problem), size = 0, is_over = false
-    loop {
-      path = search.longest_partial()
-      expect_walkable(problem, path)
-      expect path.size >= size
-      size = path.size
-      if is_over { break }
-      is_over = search.next(1) is not :paused
-    }
+  for _ in 0..20 { expect_walkable_at_every_pause(random_problem(edit rng, 16)) }
+}
 
-    if search.found_count > 0 { expect size == problem.node_count }
+test "so it does with order rules" (seed: u32) {
+  set_time_limit(120s)
+  var rng = random.new(seed)
+  for _ in 0..10 {
+    small = random_problem(edit rng, 8)
+    expect_walkable_at_every_pause(with_order_rules(edit rng, small))
+
+    var problem = random_problem(edit rng, 16)
+    size = problem.node_count
+    if problem.is_loop { problem.start = rng.below(size) }
+    problem.positions = List.filled_by(rng.below(3), _ => (rng.below(size), rng.below(size)))
+    problem.before = List.filled_by(rng.below(5), _ => (rng.below(size), rng.below(size)))
+    expect_walkable_at_every_pause(problem)
   }
 }
 
@@ -85,6 +117,21 @@ test "a loop's partial path sets off along one of the start's two required edges
   problem = Problem { node_count: 6, edges, is_loop: true, start: 0, required }
   path = partial_of_impossible(problem)
   expect path == [0, 1] or path == [0, 2]
+}
+
+test "the path stops where it would break an order rule, and is empty if no node may come first" {
+  line = Problem { ..grid(5, 1), start: 0 }
+  expect partial_of_impossible(Problem { ..line, before: [(4, 3)] }) == [0, 1, 2]
+  expect partial_of_impossible(Problem { ..line, positions: [(4, 2)] }) == [0, 1]
+  expect partial_of_impossible(Problem { ..line, before: [(1, 0)] }).is_empty()
+  expect partial_of_impossible(Problem { ..grid(5, 1), positions: [(1, 0), (2, 0)] }).is_empty()
+  expect partial_of_impossible(Problem { ..grid(5, 1), positions: [(1, 0)] }) == [1, 2, 3, 4]
+}
+
+test "a node on an abandoned branch doesn't count as having come earlier" {
+  edges: List<Edge> = [(0, 1), (0, 2), (2, 3), (3, 4)]
+  problem = Problem { node_count: 5, edges, start: 0, before: [(1, 4)] }
+  expect partial_of_impossible(problem) == [0, 2, 3]
 }
 
 test "searching further finds a longer path than the one on offer at first" {
