@@ -1,5 +1,6 @@
 // What a search draws on: a board, and for a directed graph with many two-way edges, its outline.
-// Whatever is settled on one is carried over to the other.
+// Whatever is settled on one is carried over to the other. If there are order rules, a timekeeper
+// holds the board to them.
 
 part proofs/drawing
 
@@ -8,6 +9,7 @@ import ./outline { Overlay, cast_is_a_loop, cast_uses, is_forward, outline_of }
 import ./proofs/rings { is_simple }
 import ./proofs/sketch { changes_have_sides, flipped, link_has_two_ends, sketch_of }
 import ./proofs/tour { Tour }
+import ./timekeeper { Timekeeper }
 
 // A link that can be kept or dropped.
 pub data Choice { side: Side, is_on_outline: Bool }
@@ -20,6 +22,7 @@ pub type Drawing {
   // Where there's no outline, this has no vertices.
   pub readonly outline: Board,
   overlay: Overlay,
+  timekeeper: Timekeeper?,
   // How much of each history has been carried over.
   carried: Mark = Mark { board: 0, outline: 0 },
 }
@@ -27,7 +30,11 @@ pub type Drawing {
   claim if @has_outline() { @overlay.fits(@board.wiring(), @outline.wiring()) }
   claim every method { @has_boards_of(old self) }
 
-pub fn Drawing.new(take board: Board, is_split: Bool) -> Drawing {
+pub fn Drawing.new(
+  take board: Board,
+  is_split: Bool,
+  take timekeeper: Timekeeper? = none,
+) -> Drawing {
   proved require is_tidy(board.sketch())
   proved require board.vertices.size < 6 or is_simple(board.wiring())
   claim result.board.wiring() == (old board).wiring() and (is_split or not result.has_outline())
@@ -41,7 +48,7 @@ pub fn Drawing.new(take board: Board, is_split: Bool) -> Drawing {
 
   found = if is_split { outline_of(board) } else { none }
   (outline, overlay) = found else (Board(0, []), Overlay.none())
-  Drawing { board, outline, overlay }
+  Drawing { board, outline, overlay, timekeeper }
 }
 
 pub fn Drawing.has_outline(self) -> Bool { @outline.vertices.size > 0 }
@@ -111,6 +118,12 @@ pub fn Drawing.deduce(edit self) -> Bool {
       if not @reconcile(side) { return false }
     }
   }
+}
+
+// Returns false if no loop that's left keeps the order rules. This reads the whole board.
+pub fn Drawing.keep_time(self) -> Bool {
+  timekeeper = @timekeeper else return true
+  timekeeper.allows(@board)
 }
 
 // A link of the outline is used just when one of the two ways along it is. This settles whichever

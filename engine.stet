@@ -4,9 +4,9 @@
 // common and leave none out, so every loop comes up exactly once. Where the board has an outline,
 // the guesses finish that first, and leave it to deduction to say which way each link is taken.
 //
-// The checks for balance and cuts can read the whole board, so making them after every guess would
-// take quadratic time. While they keep passing, the search takes longer strides between them. When
-// a stride meets a dead end, it's walked again in shorter ones, to find the guess that's at fault.
+// The checks for order, balance and cuts can read the whole board, so making them after every guess
+// would take quadratic time. While they keep passing, the search takes longer strides between them.
+// When a stride meets a dead end, it's walked again in shorter ones, to find the guess at fault.
 //
 // An early guess can also be at fault in a way that no check sees, and then the branches under it
 // may be too many to finish. So after a long run of dead ends, the search withdraws every guess
@@ -21,6 +21,7 @@ import ./patience { Patience }
 import ./proofs/rings { is_simple }
 import ./proofs/tour { Tour }
 import ./scout { Outlook, Scout }
+import ./timekeeper { Timekeeper }
 
 // `tip` is that of the scout who made the choice.
 type Guess { choice: Choice, mark: Mark, tip: Int }
@@ -70,7 +71,7 @@ fn Pace.pass(edit self) {
   if @passes % 2 == 0 { @stride *= 2 }
 }
 
-pub fn Engine.new(take board: Board, layout: Layout) -> Engine {
+pub fn Engine.new(take board: Board, layout: Layout, take timekeeper: Timekeeper?) -> Engine {
   proved require is_tidy(board.sketch()) and board.wiring().has_vertex(layout.anchor())
   proved require board.vertices.size < 6 or is_simple(board.wiring())
   claim result.drawing.board.wiring() == (old board).wiring()
@@ -79,7 +80,7 @@ pub fn Engine.new(take board: Board, layout: Layout) -> Engine {
     result.awaits(tour) == (result.drawing.covers(tour) and (old board).allows(tour))
   }
 
-  drawing = Drawing(board, layout.is_split)
+  drawing = Drawing(board, layout.is_split, timekeeper)
   scout = Scout(drawing.board, layout.anchor(), layout.is_split)
   outline_scout = Scout(drawing.outline, layout.anchor() / 2, is_split: false)
   Engine { drawing, scout, outline_scout, patience: Patience(drawing.board.vertices.size) }
@@ -139,6 +140,10 @@ fn Engine.examine(edit self) -> Event {
   is_alive = @drawing.deduce()
   proof later_changes_keep_guesses(old @drawing, @drawing, @guesses)
   if not is_alive { return @meet_dead_end() }
+  if @pace.is_check_due() or @drawing.board.is_complete() {
+    if not @drawing.keep_time() { return @meet_dead_end() }
+  }
+
   if @drawing.board.is_complete() { return @reach_loop() }
 
   @scout.advance(@drawing.board)

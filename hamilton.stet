@@ -14,7 +14,6 @@ part proofs/hamilton
 
 import ./engine { Engine }
 import ./layout { Layout, shown_solution_is_alone, solution_has_ring }
-import ./order_rules { is_in_order }
 import ./partial { Progress }
 import ./partial_path { is_partial_path, is_walkable, solution_is_partial_path }
 import ./problem as problems
@@ -91,7 +90,7 @@ pub fn Search.new(take problem: Problem) -> Search fails ProblemError {
 
   problem.validate()
   layout = Layout(problem)
-  engine = layout.draw(problem).map(board => Engine(board, layout))
+  engine = layout.draw(problem).map(board => Engine(board, layout, layout.timekeeper(problem)))
   Search { progress: Progress(problem), problem, layout, engine }
 }
 
@@ -238,7 +237,6 @@ fn Search.find(edit self, budget: Size) {
     if event is not :complete { continue }
 
     order = @layout.read(@problem, engine.drawing.board)
-    if not is_in_order(@problem, order) { continue }
     if not solves(@problem, order) { panic("the search reached an order that isn't a solution") }
     proof solution_has_ring(@layout, @problem, order)
     if not @layout.is_shown(engine.drawing.board, order) { panic("the search misread its board") }

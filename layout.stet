@@ -22,6 +22,8 @@ import ./proofs/rings {
 import ./proofs/sketch { Wiring }
 import ./proofs/tour { Tour }
 import ./solution { is_move, is_solution, move_count, turn }
+import ./timekeeper { Timekeeper }
+import ./timetable { Timetable }
 
 // A node of the problem, its hub, or the number of both.
 type Node = Int where 0 <= it <= max_nodes + 1
@@ -107,6 +109,27 @@ pub fn Layout.draw(self, problem: Problem) -> Board? {
   }
 
   board
+}
+
+// Returns none for a problem without order rules, which is searched as if there were no such thing.
+pub fn Layout.timekeeper(self, problem: Problem) -> Timekeeper? {
+  proved require @fits(problem)
+
+  if not problem.has_order_rules() { return none }
+
+  // The endpoints, and the way through a split origin, say which way round the loop goes.
+  var places = problem.positions.map(((node, position)) => @placing(node, position))
+  if problem.start is some(node) { places.push(@placing(node, 0)) }
+  if problem.end is some(node) { places.push(@placing(node, problem.node_count - 1)) }
+  if @is_split { places.push((@exit(@origin), 1)) }
+
+  before = problem.before.map(((first, second)) => (@entrance(first), @entrance(second)))
+  Timekeeper(@entrance(@origin), Timetable { size: @entrance(@size(problem)), places, before })
+}
+
+// Returns a node's vertex, and the place on the loop that goes with a position in a solution.
+fn Layout.placing(self, node: Node, position: Node) -> (Int, Int) {
+  (@entrance(node), @entrance(position + Int(@has_hub)))
 }
 
 fn Layout.has_contradiction(self, problem: Problem) -> Bool {

@@ -44,6 +44,14 @@ test "a loop counts from its start, and one direction has to keep all of the rul
   expect drain(Problem { ..ring, before: [(3, 1), (2, 5)] }).is_empty()
 }
 
+test "a branch is abandoned once the path from the start has broken a rule" {
+  required: List<(Int, Int)> = [(0, 1), (1, 2)]
+  board = Problem { ..grid(30, 30), start: 0, required }
+  var search =
+    Search(each(Problem { ..board, before: [(2, 1)] }, Problem { ..board, positions: [(2, 4)] }))
+  expect search.next(1) == :impossible
+}
+
 test "mistakes in order rules are refused" {
   board = grid(30, 30)
   expect Search(Problem { ..board, positions: [(900, 5)] }) fails :unknown_node(900)

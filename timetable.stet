@@ -1,0 +1,26 @@
+// A problem's order rules, as they apply to the loop on its board. The loop's places are numbered
+// from its origin, which is at place 0.
+
+import ./ruler { Gap, Ruler }
+
+pub data Timetable {
+  // The number of places, which is that of the vertices.
+  size: Size,
+  // Each is a vertex and its place.
+  places: List<(Int, Int)>,
+  before: List<(Int, Int)>,
+}
+
+// Returns false if a rule is broken within the origin's chain. On a finished board that's any rule.
+pub fn Timetable.allows_gap(self, ruler: Ruler, gap: Gap) -> Bool {
+  for (vertex, place) in @places {
+    if ruler.place(gap, vertex) is some(settled) and settled != place { return false }
+  }
+
+  for (first, second) in @before {
+    (some(a), some(b)) = (ruler.place(gap, first), ruler.place(gap, second)) else continue
+    if a >= b { return false }
+  }
+
+  true
+}
