@@ -17,6 +17,9 @@ pub data Choice { side: Side, is_on_outline: Bool }
 // A point in the history of both boards.
 pub data Mark { board: Size, outline: Size }
 
+// After :narrowed, some links have been dropped, and there's more to deduce.
+pub type Timing = on_time | narrowed | hopeless
+
 pub type Drawing {
   pub readonly board: Board,
   // Where there's no outline, this has no vertices.
@@ -120,10 +123,12 @@ pub fn Drawing.deduce(edit self) -> Bool {
   }
 }
 
-// Returns false if no loop that's left keeps the order rules. This reads the whole board.
-pub fn Drawing.keep_time(self) -> Bool {
-  timekeeper = @timekeeper else return true
-  timekeeper.allows(@board)
+// Drops the links that the order rules leave no time for. This reads the whole board.
+pub fn Drawing.keep_time(edit self) -> Timing {
+  timekeeper = @timekeeper else return :on_time
+  untimely = timekeeper.untimely_sides(@board) else return :hopeless
+  for side in untimely { @board.drop(side) }
+  if untimely.is_empty() { :on_time } else { :narrowed }
 }
 
 // A link of the outline is used just when one of the two ways along it is. This settles whichever

@@ -141,7 +141,14 @@ fn Engine.examine(edit self) -> Event {
   proof later_changes_keep_guesses(old @drawing, @drawing, @guesses)
   if not is_alive { return @meet_dead_end() }
   if @pace.is_check_due() or @drawing.board.is_complete() {
-    if not @drawing.keep_time() { return @meet_dead_end() }
+    match @drawing.keep_time() {
+      :on_time => {}
+      :hopeless => return @meet_dead_end()
+      :narrowed => {
+        @plan = :examine
+        return :ongoing
+      }
+    }
   }
 
   if @drawing.board.is_complete() { return @reach_loop() }

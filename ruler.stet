@@ -56,6 +56,11 @@ pub fn Ruler.distance(self, end: Int, vertex: Int) -> Int {
 // fills the places in first..end with the other chains, and comes back to it at `goal`.
 pub data Gap { tip: Int, goal: Int, first: Int, end: Int }
 
+// The same gap in a loop of this size that's walked backward, from its last place to its first.
+pub fn Gap.reversed(self, size: Int) -> Gap {
+  Gap { tip: @goal, goal: @tip, first: size - @end, end: size - @first }
+}
+
 // Returns a gap for each way round that the origin's chain can go, if the origin is at place 0.
 pub fn Ruler.gaps(self, origin: Int) -> List<Gap> {
   [home, far] = @ends(origin)

@@ -11,6 +11,26 @@ pub data Timetable {
   before: List<(Int, Int)>,
 }
 
+// The same rules for a loop that's walked backward, from its last place to its first.
+pub fn Timetable.reversed(self) -> Timetable {
+  Timetable {
+    size: @size,
+    places: @places.map(((vertex, place)) => (vertex, @size - 1 - place)),
+    before: @before.map(((first, second)) => (second, first)),
+  }
+}
+
+// Returns the vertex that each place is given to, if any. It's none if two are given one place.
+pub fn Timetable.holders(self) -> List<Int?>? {
+  var holders: List<Int?> = List.filled(@size, none)
+  for (vertex, place) in @places {
+    if holders[place] is some(rival) and rival != vertex { return none }
+    holders[place] = vertex
+  }
+
+  holders
+}
+
 // Returns false if a rule is broken within the origin's chain. On a finished board that's any rule.
 pub fn Timetable.allows_gap(self, ruler: Ruler, gap: Gap) -> Bool {
   for (vertex, place) in @places {

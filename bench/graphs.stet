@@ -109,6 +109,29 @@ pub fn doors(width: Int, door_share: F64, seed: Int) -> Problem {
   Problem { ..both_ways(open), banned, start: path.first(), end: path.last() }
 }
 
+// A square grid with the ends of a random path, and checkpoints to pass in the order that it does.
+pub fn zip(width: Int, checkpoint_count: Int, seed: Int) -> Problem {
+  var rng = random.new(seed)
+  path = random_grid_path(width, edit rng)
+  stops = rng.sample(List.filled_by(path.size, at => at), checkpoint_count).sorted()
+  before = in_turn(stops.map(at => path[at]))
+  Problem { ..grid(width, width), start: path.first(), end: path.last(), before }
+}
+
+// The rules that each of these nodes comes before the next.
+pub fn in_turn(nodes: [Int]) -> List<(Int, Int)> {
+  List.filled_by(nodes.size - 1, at => (nodes[at], nodes[at + 1]))
+}
+
+// A directed path from node 0 that goes round a circle by the given hops. Each node in the first
+// half is a delivery, which comes after its pickup on the other side.
+pub fn pickups(size: Int, hops: [Int]) -> Problem {
+  edges =
+    List.filled_by(size, node => hops.map(hop => (node, (node + hop) % size))).flat_map(out => out)
+  before = List.filled_by(size / 2 - 1, at => (at + 1 + size / 2, at + 1))
+  Problem { node_count: size, edges, is_directed: true, start: 0, before }
+}
+
 // Moves a path's end to the far side of a corridor of `extra` new nodes.
 pub fn with_corridor(problem: Problem, extra: Int) -> Problem {
   end = problem.end else panic("the path needs an end")

@@ -1,0 +1,69 @@
+// Problems with order rules that are far too large to sift, so the rules have to guide the search.
+
+import hamilton { Problem, Search, Uniqueness }
+import /bench/graphs { as_loop, both_ways, grid, in_turn, pickups, zip }
+
+fn verdict(problem: Problem, budget: Size) -> Uniqueness {
+  var search = Search(problem)
+  search.uniqueness(budget)
+}
+
+test "contradictory order rules are impossible within one step, in any kind of problem" {
+  board = each(grid(30, 30), both_ways(grid(30, 30)))
+  plain = each(board, Problem { ..board, start: 0 }, Problem { ..as_loop(board), start: 5 })
+  problem = each(
+    Problem { ..plain, before: [(5, 17), (17, 400), (400, 5)] },
+    Problem { ..plain, before: [(5, 5)] },
+    Problem { ..plain, before: [(0, 1), (1, 30), (30, 0)] },
+    Problem { ..plain, positions: [(5, 10), (17, 10)] },
+    Problem { ..plain, positions: [(5, 10), (5, 12)] },
+    Problem { ..plain, positions: [(465, 400), (467, 400)] },
+    Problem { ..plain, positions: [(465, 400), (465, 402)] },
+  )
+
+  var search = Search(problem)
+  expect search.next(1) == :impossible
+}
+
+test "a Zip puzzle is unique" {
+  before = in_turn([44, 42, 28, 8, 3, 20, 39, 32, 48, 18])
+  expect verdict(Problem { ..grid(7, 7), start: 22, end: 24, before }, 1_000) == :unique([
+    22, 29, 36, 37, 44, 43, 42, 35, 28, 21, 14, 15, 8, 7, 0, 1, 2, 3, 4, 5, 6, 13, 20, 19, 12, 11,
+    10, 9, 16, 23, 30, 31, 38, 45, 46, 39, 32, 33, 40, 47, 48, 41, 34, 27, 26, 25, 18, 17, 24,
+  ])
+}
+
+test "so are others settled, with or without their endpoints" {
+  set_time_limit(120s)
+  seed = each(0..10)
+  problem = each(zip(8, 12, seed), both_ways(zip(7, 10, seed)), Problem {
+    ..zip(7, 12, seed),
+    start: none,
+    end: none,
+  })
+
+  expect verdict(problem, 10_000) is :unique(_) | :several(_, _)
+}
+
+test "pickups come before deliveries in several ways" {
+  problem = pickups(40, [1, 7, 18, 31])
+  expect verdict(problem, 5_000) is :several(_, _)
+
+  one = [
+    0, 31, 22, 23, 24, 2, 3, 4, 11, 29, 20, 21, 28, 35, 36, 37, 38, 39, 17, 18, 25, 32, 33, 34, 12,
+    30, 8, 9, 10, 1, 19, 26, 27, 5, 6, 13, 14, 15, 16, 7,
+  ]
+
+  expect verdict(Problem { ..problem, required: in_turn(one) }, 10) == :unique(one)
+}
+
+test "rules that give the whole order of a large grid settle it in a few steps" {
+  zigzag =
+    List.filled_by(10_000, at => if (at / 100) % 2 == 0 { at } else { at + 99 - 2 * (at % 100) })
+  problem = each(
+    Problem { ..grid(100, 100), before: in_turn(zigzag) },
+    Problem { ..grid(100, 100), positions: List.filled_by(10_000, at => (zigzag[at], at)) },
+  )
+
+  expect verdict(problem, 5) == :unique(zigzag)
+}
