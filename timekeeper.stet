@@ -4,6 +4,7 @@
 // and a link stays if either could take it.
 
 import ./board { Board, Side }
+import ./layers { walked_links }
 import ./ruler { Gap, Ruler }
 import ./timetable { Timetable }
 import ./windows { Windows }
@@ -17,15 +18,14 @@ pub fn Timekeeper.new(origin: Int, take timetable: Timetable) -> Timekeeper {
 // Returns a side of each open link that's ruled out, or none if no loop on the board keeps the
 // timetable. It never passes a finished board that doesn't.
 pub fn Timekeeper.untimely_sides(self, board: Board) -> List<Side>? {
-  if @timetable.holders() is none { return none }
-
+  holders = try @timetable.holders()
   ruler = Ruler(board, @origin)
   gaps = ruler.gaps(@origin).filter(gap => @timetable.allows_gap(ruler, gap))
   if board.is_complete() {
     return if gaps.is_empty() { none } else { [] }
   }
 
-  ways = gaps.filter_map(gap => @timely_links(board, ruler, gap))
+  ways = gaps.filter_map(gap => @timely_links(board, ruler, gap, holders))
   if ways.is_empty() { return none }
 
   var untimely = List<Side>()
@@ -40,8 +40,17 @@ pub fn Timekeeper.untimely_sides(self, board: Board) -> List<Side>? {
 
 // Says for each open link whether a loop through this gap could take it. Returns none if that
 // strands a chain.
-fn Timekeeper.timely_links(self, board: Board, ruler: Ruler, gap: Gap) -> List<Bool>? {
-  is_timely = Windows(board, ruler, gap, @timetable).timely_links(board, ruler)
+fn Timekeeper.timely_links(
+  self,
+  board: Board,
+  ruler: Ruler,
+  gap: Gap,
+  holders: [Int?],
+) -> List<Bool>? {
+  windows = Windows(board, ruler, gap, @timetable)
+  has_given_places = holders[gap.first..gap.end].any(holder => holder is not none)
+  walked = if has_given_places { walked_links(board, ruler, windows, holders) } else { none }
+  is_timely = walked else windows.timely_links(board, ruler)
   if not board.ends.members.all(end => board.open_sides(end).any(side => is_timely[side / 2])) {
     return none
   }

@@ -27,6 +27,32 @@ pub fn VertexSet.full(size: Size) -> VertexSet {
   VertexSet { places: members, members }
 }
 
+pub fn VertexSet.empty(capacity: Size) -> VertexSet {
+  claim result.capacity() == capacity and result.members.is_empty()
+
+  VertexSet { places: List.filled(capacity, 0), members: [] }
+}
+
+pub fn VertexSet.contains(self, vertex: Int) -> Bool {
+  claim result == @has(vertex)
+
+  @places.get(vertex) is some(at) and @members.get(at) == vertex
+}
+
+pub fn VertexSet.clear(edit self) {
+  claim @members.is_empty()
+
+  @members.clear()
+}
+
+// Adds a vertex unless it's already there.
+pub fn VertexSet.include(edit self, vertex: Int) {
+  proved require 0 <= vertex < @capacity()
+  claim every other in 0..@capacity() { @has(other) == (other == vertex or (old self).has(other)) }
+
+  if not @contains(vertex) { @add(vertex) }
+}
+
 pub fn VertexSet.add(edit self, vertex: Int) {
   proved require 0 <= vertex < @capacity() and not @has(vertex)
   claim every other in 0..@capacity() { @has(other) == (other == vertex or (old self).has(other)) }

@@ -20,6 +20,11 @@ fn board(width: Int, height: Int, moves: [(Int, Int)]) -> Problem {
 
 pub fn grid(width: Int, height: Int) -> Problem { board(width, height, [(1, 0), (0, 1)]) }
 
+// A grid whose cells are also joined diagonally.
+pub fn king(width: Int, height: Int) -> Problem {
+  board(width, height, [(1, 0), (0, 1), (1, 1), (-1, 1)])
+}
+
 pub fn knight(width: Int, height: Int) -> Problem {
   board(width, height, [(1, 2), (-1, 2), (2, 1), (-2, 1)])
 }
@@ -118,6 +123,22 @@ pub fn zip(width: Int, checkpoint_count: Int, seed: Int) -> Problem {
   Problem { ..grid(width, width), start: path.first(), end: path.last(), before }
 }
 
+// A square grid with no endpoints, and the positions of some cells on a random path.
+pub fn numbrix(width: Int, clue_count: Int, seed: Int) -> Problem {
+  var rng = random.new(seed)
+  path = random_grid_path(width, edit rng)
+  positions = rng.sample(List.filled_by(path.size, at => (path[at], at)), clue_count)
+  Problem { ..grid(width, width), positions }
+}
+
+// The same where the path may move diagonally, and has its ends given.
+pub fn hidato(width: Int, clue_count: Int, seed: Int) -> Problem {
+  var rng = random.new(seed)
+  path = random_grid_path(width, edit rng, straight_moves + diagonal_moves)
+  positions = rng.sample(List.filled_by(path.size, at => (path[at], at)), clue_count)
+  Problem { ..king(width, width), start: path.first(), end: path.last(), positions }
+}
+
 // The rules that each of these nodes comes before the next.
 pub fn in_turn(nodes: [Int]) -> List<(Int, Int)> {
   List.filled_by(nodes.size - 1, at => (nodes[at], nodes[at + 1]))
@@ -140,8 +161,15 @@ pub fn with_corridor(problem: Problem, extra: Int) -> Problem {
   Problem { ..problem, node_count: problem.node_count + extra, edges, end: stops.last() }
 }
 
+const straight_moves: List<(Int, Int)> = [(1, 0), (-1, 0), (0, 1), (0, -1)]
+const diagonal_moves: List<(Int, Int)> = [(1, 1), (-1, 1), (1, -1), (-1, -1)]
+
 // Scrambles a zigzag, by joining an end to one of its neighbors and reversing what lay between.
-fn random_grid_path(width: Int, edit rng: random.Rng) -> List<Int> {
+fn random_grid_path(
+  width: Int,
+  edit rng: random.Rng,
+  moves: [(Int, Int)] = straight_moves,
+) -> List<Int> {
   var path = List.filled_by(width * width, at => {
     (x, y) = (at % width, at / width)
     y * width + if y % 2 == 0 { x } else { width - 1 - x }
@@ -149,7 +177,7 @@ fn random_grid_path(width: Int, edit rng: random.Rng) -> List<Int> {
 
   for _ in 0..20 * path.size {
     if rng.chance(0.1) { path.reverse() }
-    (dx, dy) = [(1, 0), (-1, 0), (0, 1), (0, -1)][rng.below(4)]
+    (dx, dy) = moves[rng.below(moves.size)]
     (x, y) = (path[0] % width + dx, path[0] / width + dy)
     if 0 <= x < width and path.find(y * width + x) is some(at) { path[..at].reverse() }
   }

@@ -1,7 +1,7 @@
 // Problems with order rules that are far too large to sift, so the rules have to guide the search.
 
 import hamilton { Problem, Search, Uniqueness }
-import /bench/graphs { as_loop, both_ways, grid, in_turn, pickups, zip }
+import /bench/graphs { as_loop, both_ways, grid, hidato, in_turn, king, numbrix, pickups, zip }
 
 fn verdict(problem: Problem, budget: Size) -> Uniqueness {
   var search = Search(problem)
@@ -25,6 +25,67 @@ test "contradictory order rules are impossible within one step, in any kind of p
   expect search.next(1) == :impossible
 }
 
+test "a Numbrix puzzle is unique" {
+  positions: List<(Int, Int)> = [
+    (76, 4),
+    (57, 13),
+    (75, 15),
+    (45, 23),
+    (20, 30),
+    (0, 34),
+    (10, 36),
+    (12, 40),
+    (30, 44),
+    (68, 52),
+    (51, 59),
+    (44, 72),
+    (26, 74),
+    (5, 79),
+  ]
+
+  expect verdict(Problem { ..grid(9, 9), positions }, 1_000) == :unique([
+    80, 79, 78, 77, 76, 67, 58, 49, 48, 47, 46, 55, 56, 57, 66, 75, 74, 65, 64, 73, 72, 63, 54, 45,
+    36, 27, 28, 37, 38, 29, 20, 19, 18, 9, 0, 1, 10, 11, 2, 3, 12, 13, 22, 21, 30, 39, 40, 31, 32,
+    41, 50, 59, 68, 69, 70, 71, 62, 61, 60, 51, 42, 33, 24, 23, 14, 15, 16, 25, 34, 43, 52, 53, 44,
+    35, 26, 17, 8, 7, 6, 5, 4,
+  ])
+}
+
+test "a Hidato puzzle is unique" {
+  positions: List<(Int, Int)> = [
+    (4, 1),
+    (18, 4),
+    (26, 5),
+    (2, 8),
+    (9, 9),
+    (0, 10),
+    (24, 14),
+    (40, 17),
+    (35, 20),
+    (42, 22),
+    (50, 23),
+    (57, 24),
+    (19, 37),
+    (53, 41),
+    (45, 44),
+    (62, 46),
+    (38, 50),
+    (22, 55),
+    (15, 56),
+    (5, 59),
+  ]
+
+  expect verdict(Problem { ..king(8, 8), start: 13, end: 29, positions }, 1_000) == :unique([
+    13, 4, 3, 11, 18, 26, 17, 10, 2, 9, 0, 1, 8, 16, 24, 25, 32, 40, 33, 34, 35, 43, 42, 50, 57, 56,
+    48, 41, 49, 58, 59, 60, 51, 44, 36, 27, 20, 19, 28, 37, 46, 53, 61, 52, 45, 54, 62, 63, 55, 47,
+    38, 39, 31, 23, 14, 22, 15, 7, 6, 5, 12, 21, 30, 29,
+  ])
+}
+
+test "two clues that are on the wrong colors for each other are impossible at once" {
+  expect verdict(Problem { ..grid(9, 9), positions: [(20, 30), (60, 45)] }, 1) == :impossible
+}
+
 test "a Zip puzzle is unique" {
   before = in_turn([44, 42, 28, 8, 3, 20, 39, 32, 48, 18])
   expect verdict(Problem { ..grid(7, 7), start: 22, end: 24, before }, 1_000) == :unique([
@@ -33,14 +94,17 @@ test "a Zip puzzle is unique" {
   ])
 }
 
-test "so are others settled, with or without their endpoints" {
+test "other puzzles of those kinds are settled" {
   set_time_limit(120s)
   seed = each(0..10)
-  problem = each(zip(8, 12, seed), both_ways(zip(7, 10, seed)), Problem {
-    ..zip(7, 12, seed),
-    start: none,
-    end: none,
-  })
+  problem = each(
+    numbrix(9, 14, seed),
+    both_ways(numbrix(8, 12, seed)),
+    hidato(8, 20, seed),
+    zip(8, 12, seed),
+    both_ways(zip(7, 10, seed)),
+    Problem { ..zip(7, 12, seed), start: none, end: none },
+  )
 
   expect verdict(problem, 10_000) is :unique(_) | :several(_, _)
 }
