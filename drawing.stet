@@ -56,6 +56,8 @@ pub fn Drawing.new(
 
 pub fn Drawing.has_outline(self) -> Bool { @outline.vertices.size > 0 }
 
+pub fn Drawing.has_timekeeper(self) -> Bool { @timekeeper is not none }
+
 pub fn Drawing.is_outlining(self) -> Bool { @has_outline() and not @outline.is_complete() }
 
 // Returns a point to undo to. Take it only once `deduce` has returned true.

@@ -10,7 +10,8 @@
 //
 // An early guess can also be at fault in a way that no check sees, and then the branches under it
 // may be too many to finish. So after a long run of dead ends, the search withdraws every guess
-// made since the last solution, and begins again at the hot spots.
+// made since the last solution, and begins again at the hot spots. Order rules say most about the
+// vertices next to the origin's chain, so with those it takes turns at only extending that.
 
 part proofs/engine
 
@@ -20,7 +21,7 @@ import ./layout { Layout }
 import ./patience { Patience }
 import ./proofs/rings { is_simple }
 import ./proofs/tour { Tour }
-import ./scout { Outlook, Scout }
+import ./scout { Focus, Outlook, Scout }
 import ./timekeeper { Timekeeper }
 
 // `tip` is that of the scout who made the choice.
@@ -41,6 +42,7 @@ pub type Engine {
   fruitless: Int = 0,
   plan: Plan = :examine,
   pace: Pace = Pace {},
+  focus: Focus = :hot_spots,
   patience: Patience,
 }
   claim every guess in @guesses { guess.is_on(@drawing) }
@@ -226,9 +228,9 @@ fn Engine.guess(edit self) {
 
   is_on_outline = @drawing.is_outlining()
   (side, tip) = if is_on_outline {
-    (@outline_scout.choose(@drawing.outline), @outline_scout.tip)
+    (@outline_scout.choose(@drawing.outline, @focus), @outline_scout.tip)
   } else {
-    (@scout.choose(@drawing.board), @scout.tip)
+    (@scout.choose(@drawing.board, @focus), @scout.tip)
   }
 
   choice = Choice { side, is_on_outline }
@@ -254,6 +256,7 @@ fn Engine.restart(edit self) {
   proved require @plan is :restart
   claim @plan is not :refute and every tour: Tour { @awaits(tour) == (old self).awaits(tour) }
 
+  @focus = if @drawing.has_timekeeper() and @focus is :hot_spots { :chain } else { :hot_spots }
   _ = @withdraw(@fruitless, stride: 1)
   proof withdrawing_merges(old @drawing, @drawing, old @guesses, @guesses.size)
 }

@@ -9,6 +9,9 @@ import ./hot_spots { HotSpots }
 // After :unfinished, check again to go on.
 pub type Outlook = clear | unfinished | hopeless
 
+// Where to guess: at the hot spots first, or only at the two ends of the tip's chain.
+pub type Focus = hot_spots | chain
+
 pub type Scout {
   // A vertex of the chain that the guesses extend, when no hot spot is open.
   pub tip: Int,
@@ -52,22 +55,38 @@ pub fn Scout.check(edit self, board: Board) -> Outlook {
 
 // Links a vertex to the neighbor that has the fewest other ways in, as Warnsdorff's rule does. A
 // tie goes to the link that the balance already counts on.
-pub fn Scout.choose(self, board: Board) -> Side {
+pub fn Scout.choose(self, board: Board, focus: Focus) -> Side {
   proved require @fits(board)
   claim board.wiring().has_side(result) and board.sketch().is_open(result)
 
-  hottest = @hot_spots.hottest(spot => {
-    state = board.vertices.get(spot) else panic("only vertices are blamed")
-    state.need > 0
-  })
+  vertex = match focus {
+    :hot_spots => @hottest(board) else @tip
+    :chain => @narrower_end(board)
+  }
 
-  vertex = hottest else @tip
   best = board.open_sides(vertex).min_by(side => {
     tokens = Int(@balance.carries(board, side)) + Int(@balance.carries(board, opposite(side)))
     (board.vertices[board.target(side)].open_count, -tokens)
   })
 
   best else panic("after deduction, each end of a chain has open links")
+}
+
+fn Scout.hottest(self, board: Board) -> Int? {
+  claim if result is some(spot) { board.wiring().has_vertex(spot) }
+
+  @hot_spots.hottest(spot => {
+    state = board.vertices.get(spot) else panic("only vertices are blamed")
+    state.need > 0
+  })
+}
+
+// Returns whichever end of the tip's chain has fewer open links.
+fn Scout.narrower_end(self, board: Board) -> Int {
+  proved require @fits(board)
+
+  far = board.far_end(@tip)
+  if board.vertices[far].open_count < board.vertices[@tip].open_count { far } else { @tip }
 }
 
 // Remembers a dead end, by the vertex that ran out of links and the guess that came last.

@@ -121,6 +121,12 @@ test "pickups come before deliveries in several ways" {
   expect verdict(Problem { ..problem, required: in_turn(one) }, 10) == :unique(one)
 }
 
+test "a longer round of pickups is settled, which guessing only at hot spots wouldn't do" {
+  set_time_limit(120s)
+  problem = pickups(80, [1, each(7, 11), each(18, 26), each(53, 67)])
+  expect verdict(problem, 20_000) is :several(_, _)
+}
+
 test "rules that give the whole order of a large grid settle it in a few steps" {
   zigzag =
     List.filled_by(10_000, at => if (at / 100) % 2 == 0 { at } else { at + 99 - 2 * (at % 100) })
