@@ -458,7 +458,7 @@ fn Board.undo_last(edit self) {
 // to the end of the chain, or up to but not including the one that it left from.
 pub fn Board.walk(self, from: Int, toward: Int) -> List<Int> {
   proved require 0 <= toward < @vertices.size
-  claim every vertex in result { @wiring().has_vertex(vertex) }
+  claim every vertex in result { @wiring().has_vertex(vertex) and vertex != from }
 
   var visited = List<Int>(), previous = from, vertex = toward
   while vertex != from {

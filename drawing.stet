@@ -9,7 +9,7 @@ import ./outline { Overlay, cast_is_a_loop, cast_uses, is_forward, outline_of }
 import ./proofs/rings { is_simple }
 import ./proofs/sketch { changes_have_sides, flipped, link_has_two_ends, sketch_of }
 import ./proofs/tour { Tour }
-import ./timekeeper { Timekeeper }
+import ./timekeeper { Timekeeper, used_link_is_marked }
 
 // A link that can be kept or dropped.
 pub data Choice { side: Side, is_on_outline: Bool }
@@ -25,12 +25,13 @@ pub type Drawing {
   // Where there's no outline, this has no vertices.
   pub readonly outline: Board,
   overlay: Overlay,
-  timekeeper: Timekeeper?,
+  pub readonly timekeeper: Timekeeper?,
   // How much of each history has been carried over.
   carried: Mark = Mark { board: 0, outline: 0 },
 }
   claim is_tidy(@board.sketch()) and is_tidy(@outline.sketch())
   claim if @has_outline() { @overlay.fits(@board.wiring(), @outline.wiring()) }
+  claim if @timekeeper is some(timekeeper) { timekeeper.fits(@board.vertices.size) }
   claim every method { @has_boards_of(old self) }
 
 pub fn Drawing.new(
@@ -40,6 +41,8 @@ pub fn Drawing.new(
 ) -> Drawing {
   proved require is_tidy(board.sketch())
   proved require board.vertices.size < 6 or is_simple(board.wiring())
+  proved require if timekeeper is some(keeper) { keeper.fits(board.vertices.size) }
+  claim identical(result.timekeeper, old timekeeper)
   claim result.board.wiring() == (old board).wiring() and (is_split or not result.has_outline())
   claim every tour: Tour {
     result.allows(tour) == (result.covers(tour) and (old board).allows(tour))
@@ -55,8 +58,6 @@ pub fn Drawing.new(
 }
 
 pub fn Drawing.has_outline(self) -> Bool { @outline.vertices.size > 0 }
-
-pub fn Drawing.has_timekeeper(self) -> Bool { @timekeeper is not none }
 
 pub fn Drawing.is_outlining(self) -> Bool { @has_outline() and not @outline.is_complete() }
 
@@ -127,10 +128,37 @@ pub fn Drawing.deduce(edit self) -> Bool {
 
 // Drops the links that the order rules leave no time for. This reads the whole board.
 pub fn Drawing.keep_time(edit self) -> Timing {
+  claim @extends(old self) and every tour: Tour { @allows(tour) == (old self).allows(tour) }
+  claim if result is :hopeless { @is_hopeless() }
+
   timekeeper = @timekeeper else return :on_time
-  untimely = timekeeper.untimely_sides(@board) else return :hopeless
-  for side in untimely { @board.drop(side) }
-  if untimely.is_empty() { :on_time } else { :narrowed }
+  is_timely = timekeeper.timely_links(@board) else return :hopeless
+  prove every tour: Tour {
+    if @allows(tour) {
+      every link in 0..is_timely.size {
+        is_timely[link] or not @board.sketch().is_open(2 * link) or not tour.uses(2 * link)
+      }
+    }
+  } by {
+    prove every link in 0..is_timely.size {
+      is_timely[link] or not @board.sketch().is_open(2 * link) or not tour.uses(2 * link)
+    } by {
+      used_link_is_marked(@board, tour, is_timely, 2 * link)
+    }
+  }
+
+  mark = @board.mark()
+  for link in 0..is_timely.size {
+    invariant @extends(old self) and is_tidy(@board.sketch())
+    invariant every tour: Tour { @allows(tour) == (old self).allows(tour) }
+    invariant every later in link..is_timely.size {
+      if @board.sketch().is_open(2 * later) { (old @board).sketch().is_open(2 * later) }
+    }
+
+    if not is_timely[link] and @board.is_open(2 * link) { @board.drop(2 * link) }
+  }
+
+  if @board.mark() == mark { :on_time } else { :narrowed }
 }
 
 // A link of the outline is used just when one of the two ways along it is. This settles whichever

@@ -16,7 +16,7 @@
 part proofs/engine
 
 import ./board { Board, is_tidy }
-import ./drawing { Choice, Drawing, Mark }
+import ./drawing { Choice, Drawing, Mark, Timing }
 import ./layout { Layout }
 import ./patience { Patience }
 import ./proofs/rings { is_simple }
@@ -76,6 +76,8 @@ fn Pace.pass(edit self) {
 pub fn Engine.new(take board: Board, layout: Layout, take timekeeper: Timekeeper?) -> Engine {
   proved require is_tidy(board.sketch()) and board.wiring().has_vertex(layout.anchor())
   proved require board.vertices.size < 6 or is_simple(board.wiring())
+  proved require if timekeeper is some(keeper) { keeper.fits(board.vertices.size) }
+  claim identical(result.drawing.timekeeper, old timekeeper)
   claim result.drawing.board.wiring() == (old board).wiring()
   claim layout.is_split or not result.drawing.has_outline()
   claim every tour: Tour {
@@ -140,17 +142,20 @@ fn Engine.examine(edit self) -> Event {
   claim if result is :complete { @drawing.board.chain_count == 0 }
 
   is_alive = @drawing.deduce()
+  is_due = @pace.is_check_due() or @drawing.board.is_complete()
+  timing = if not is_alive {
+    Timing.hopeless
+  } else if is_due {
+    @drawing.keep_time()
+  } else {
+    :on_time
+  }
+
   proof later_changes_keep_guesses(old @drawing, @drawing, @guesses)
-  if not is_alive { return @meet_dead_end() }
-  if @pace.is_check_due() or @drawing.board.is_complete() {
-    match @drawing.keep_time() {
-      :on_time => {}
-      :hopeless => return @meet_dead_end()
-      :narrowed => {
-        @plan = :examine
-        return :ongoing
-      }
-    }
+  if timing is :hopeless { return @meet_dead_end() }
+  if timing is :narrowed {
+    @plan = :examine
+    return :ongoing
   }
 
   if @drawing.board.is_complete() { return @reach_loop() }
@@ -256,7 +261,12 @@ fn Engine.restart(edit self) {
   proved require @plan is :restart
   claim @plan is not :refute and every tour: Tour { @awaits(tour) == (old self).awaits(tour) }
 
-  @focus = if @drawing.has_timekeeper() and @focus is :hot_spots { :chain } else { :hot_spots }
+  @focus = if @drawing.timekeeper is not none and @focus is :hot_spots {
+    :chain
+  } else {
+    :hot_spots
+  }
+
   _ = @withdraw(@fruitless, stride: 1)
   proof withdrawing_merges(old @drawing, @drawing, old @guesses, @guesses.size)
 }

@@ -14,6 +14,7 @@ part proofs/hamilton
 
 import ./engine { Engine }
 import ./layout { Layout, shown_solution_is_alone, solution_has_ring }
+import ./order_rules { keeps_every_order_rule, whole_path_keeps_order }
 import ./partial { Progress }
 import ./partial_path { is_partial_path, is_walkable, solution_is_partial_path }
 import ./problem as problems
@@ -119,6 +120,7 @@ pub spec fn has_all_routes(problem: Problem, orders: [List<Int>]) -> Bool {
 // Looks for the next solution, taking at most `budget` steps.
 pub fn Search.next(edit self, budget: Size) -> Outcome {
   claim if result is :found(order) { is_solution(@problem, order) }
+  claim if result is :found(order) { keeps_every_order_rule(@problem, order) }
 
   // No solution comes twice, and none is missed.
   claim if result is :found(order) {
@@ -144,6 +146,7 @@ pub fn Search.next(edit self, budget: Size) -> Outcome {
       }
     }
 
+    proof whole_path_keeps_order(@problem, @waiting[0])
     order = @waiting.remove(0)
     @returned = proof_only(@returned + [order])
     return :found(order)

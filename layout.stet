@@ -11,17 +11,18 @@
 part proofs/layout
 
 import ./board { Board, dropped_link_is_unused, is_tidy }
-import ./order_rules { is_in_order }
+import ./order_rules { comes_before, is_in_order, whole_path_keeps_order }
 import ./outline { is_forward }
 import ./problem { Edge, Problem, max_nodes }
 import ./proofs/rings {
-  can_trace, has_link, is_ring, is_simple, item_after, item_before, linked_ring_is_traced, links_of,
-  place_in, shown_ring_is_allowed, shown_ring_is_alone, shows_ring, sits_between,
-  taken_link_is_used, takes, tour_along,
+  can_trace, has_link, is_reverse, is_ring, is_simple, item_after, item_before,
+  linked_ring_is_traced, links_of, place_in, shown_ring_is_allowed, shown_ring_is_alone, shows_ring,
+  sits_between, taken_link_is_used, takes, tour_along, tour_at,
 }
 import ./proofs/sketch { Wiring }
 import ./proofs/tour { Tour }
-import ./solution { is_move, is_solution, move_count, turn }
+import ./solution { is_move, is_solution, move_count, turn, turned }
+import ./spelling { turning_twice }
 import ./timekeeper { Timekeeper }
 import ./timetable { Timetable }
 
@@ -114,6 +115,16 @@ pub fn Layout.draw(self, problem: Problem) -> Board? {
 // Returns none for a problem without order rules, which is searched as if there were no such thing.
 pub fn Layout.timekeeper(self, problem: Problem) -> Timekeeper? {
   proved require @fits(problem)
+  claim if result is some(timekeeper) { timekeeper.fits(@vertex_count(problem)) }
+
+  // It admits the loop of every solution.
+  claim every order: List<Int> {
+    every wiring: Wiring {
+      if result is some(timekeeper) and is_solution(problem, order) and @can_trace(wiring, order) {
+        timekeeper.admits(@tour(wiring, order))
+      }
+    }
+  }
 
   if not problem.has_order_rules() { return none }
 
@@ -124,11 +135,25 @@ pub fn Layout.timekeeper(self, problem: Problem) -> Timekeeper? {
   if @is_split { places.push((@exit(@origin), 1)) }
 
   before = problem.before.map(((first, second)) => (@entrance(first), @entrance(second)))
-  Timekeeper(@entrance(@origin), Timetable { size: @entrance(@size(problem)), places, before })
+  timetable = Timetable { size: @entrance(@size(problem)), places, before }
+  prove every order: List<Int> {
+    every wiring: Wiring {
+      if is_solution(problem, order) and @can_trace(wiring, order) {
+        timetable.is_kept_by(@tour(wiring, order))
+          and @tour(wiring, order).place(@entrance(@origin)) == 0
+      }
+    }
+  } by {
+    solution_has_places(self, problem, order, wiring)
+  }
+
+  Timekeeper(@entrance(@origin), timetable)
 }
 
 // Returns a node's vertex, and the place on the loop that goes with a position in a solution.
 fn Layout.placing(self, node: Node, position: Node) -> (Int, Int) {
+  proved require position <= max_nodes
+
   (@entrance(node), @entrance(position + Int(@has_hub)))
 }
 
@@ -316,6 +341,10 @@ pub fn Layout.openings(self, problem: Problem, board: Board) -> List<List<Int>> 
   first = @entrance(@origin)
   var openings = List<List<Int>>()
   for toward in board.partners(first) {
+    invariant every opening in openings {
+      every node in opening { problem.has_node(node) }
+    }
+
     if @is_split and toward != @exit(@origin) { continue }
 
     nodes = @nodes_among(board.walk(first, toward))

@@ -22,19 +22,65 @@ spec fn keeps_before(path: [Int], first: Int, second: Int) -> Bool {
   }
 }
 
+pub proof fn keeps_order_alone(problem: Problem, node: Int) {
+  claim keeps_order(problem, [node])
+    == ((every rule in problem.positions { (rule.0 == node) == (rule.1 == 0) })
+      and every rule in problem.before { rule.1 != node })
+}
+
+pub proof fn whole_path_keeps_order(problem: Problem, path: [Int]) {
+  require problem.is_well_formed(), keeps_order(problem, path)
+  require path.size == problem.node_count, every node in 0..problem.node_count { path.has(node) }
+  claim keeps_every_order_rule(problem, path)
+
+  prove every rule in problem.before { comes_before(path, rule.0, rule.1) } by {
+    prove path.has(rule.1) and keeps_before(path, rule.0, rule.1)
+  }
+}
+
+// The same said directly, of a path that has every node.
+pub spec fn keeps_every_order_rule(problem: Problem, path: [Int]) -> Bool {
+  (every rule in problem.positions { path.get(rule.1) == rule.0 })
+    and every rule in problem.before { comes_before(path, rule.0, rule.1) }
+}
+
+pub spec fn comes_before(path: [Int], first: Int, second: Int) -> Bool {
+  any at in 0..path.size {
+    path[at] == second and any earlier in 0..at { path[earlier] == first }
+  }
+}
+
+// Whether places has the position of each node on the path, and no others.
+pub spec fn locates(path: [Int], places: Map<Int, Size>) -> Bool {
+  (every at, node in path { places.get(node) == at })
+    and every node, at in places { at < path.size and path[at] == node }
+}
+
 pub fn is_in_order(problem: Problem, path: [Int]) -> Bool {
   claim if path.all_distinct(node => node) { result == keeps_order(problem, path) }
 
   if not problem.has_order_rules() { return true }
 
   var places = Map<Int, Size>()
-  for at, node in path { places[node] = at }
+  for at, node in path {
+    invariant if path.all_distinct(each_node => each_node) { locates(path[..at], places) }
 
-  problem.positions.all(((node, position)) => {
-    if places.get(node) is some(at) { at == position } else { not 0 <= position < path.size }
-  })
-    and problem.before.all(((first, second)) => {
-      at = places.get(second) else return true
-      places.get(first) is some(earlier) and earlier < at
-    })
+    places[node] = at
+  }
+
+  problem.positions.all(rule => is_at(path, places, rule.0, rule.1))
+    and problem.before.all(rule => is_before(path, places, rule.0, rule.1))
+}
+
+fn is_at(path: [Int], places: Map<Int, Size>, node: Int, position: Int) -> Bool {
+  claim if locates(path, places) { result == keeps_position(path, node, position) }
+
+  if places.get(node) is some(at) { at == position } else { not 0 <= position < path.size }
+}
+
+fn is_before(path: [Int], places: Map<Int, Size>, first: Int, second: Int) -> Bool {
+  claim if locates(path, places) { result == keeps_before(path, first, second) }
+
+  at = places.get(second) else return true
+  places.get(first) is some(earlier) and earlier < at
 }

@@ -1,6 +1,6 @@
 // What it means to be a partial path, and a linear-time check of it.
 
-import ./order_rules { is_in_order, keeps_order }
+import ./order_rules { is_in_order, keeps_order, keeps_order_alone, locates }
 import ./problem { Edge, Problem }
 import ./solution { is_solution }
 
@@ -63,20 +63,25 @@ pub fn is_walkable(problem: Problem, path: [Int]) -> Bool {
 fn has_first_node(problem: Problem) -> Bool {
   claim result == any node in 0..problem.node_count { may_come_first(problem, node) }
 
-  later = Set.of(problem.before.map(rule => rule.1))
+  barred = Set.of(problem.before.map(rule => rule.1))
     .union(Set.of(problem.positions.filter(rule => rule.1 != 0).map(rule => rule.0)))
   firsts = Set.of(problem.positions.filter(rule => rule.1 == 0).map(rule => rule.0))
-  any node in 0..problem.node_count {
-    (problem.start is none or problem.start == node)
-      and not later.has(node)
-      and firsts.all(first => first == node)
+  prove every node: Int {
+    barred.has(node)
+      == ((any rule in problem.before { rule.1 == node })
+        or any rule in problem.positions { rule.0 == node and rule.1 != 0 })
   }
-}
 
-// Whether places has the position of each node on the path, and no others.
-spec fn locates(path: [Int], places: Map<Int, Size>) -> Bool {
-  (every at, node in path { places.get(node) == at })
-    and every node, at in places { at < path.size and path[at] == node }
+  prove every node: Int { firsts.has(node) == problem.positions.has((node, 0)) }
+  for node in 0..problem.node_count {
+    invariant every done in 0..node { not may_come_first(problem, done) }
+
+    proof keeps_order_alone(problem, node)
+    if problem.start is some(start) and start != node { continue }
+    if not barred.has(node) and firsts.all(first => first == node) { return true }
+  }
+
+  false
 }
 
 // Returns none if the path leaves the graph or repeats a node.

@@ -1,7 +1,9 @@
 // Each route can be written in several ways, and exactly one of them is a solution.
 
 import ./problem { Edge, Problem }
-import ./solution { is_move, is_route, is_solution, is_standard }
+import ./solution {
+  has_usual_direction, is_move, is_ordered_route, is_route, is_solution, is_standard, turned,
+}
 
 // Whether one order is the other, or a loop begun at another node, or an undirected reverse.
 pub spec fn is_copy(problem: Problem, a: [Int], b: [Int]) -> Bool {
@@ -22,34 +24,49 @@ spec fn rotated(order: [Int], at: Int) -> [Int] {
 pub proof fn has_one_spelling(problem: Problem, a: [Int], b: [Int]) {
   require is_solution(problem, a), is_solution(problem, b), is_copy(problem, a, b)
   claim a == b
+
+  prove a == b or (not problem.is_directed and b == turned(problem, a))
+
+  turning_twice(problem, a)
+}
+
+pub proof fn turning_twice(problem: Problem, order: [Int]) {
+  claim turned(problem, turned(problem, order)) == order
 }
 
 // Asking for the standard spelling rules out no route.
 pub proof fn has_a_spelling(problem: Problem, route: [Int]) {
-  require is_route(problem, route)
+  require is_ordered_route(problem, route)
   require if problem.start is some(start) { 0 <= start < problem.node_count }
   claim is_solution(problem, spelling(problem, route))
   claim is_copy(problem, route, spelling(problem, route))
 
+  begun = from_start(problem, route)
+  turning_twice(problem, begun)
   if problem.is_loop {
     prove route.size > 0 and route.has(problem.start else 0)
     at = route.find(problem.start else 0) else 0
     rotating_keeps_rules(problem, route, at)
+    prove begun == route or not problem.has_order_rules()
+    prove is_ordered_route(problem, begun) and begun[0] == (problem.start else 0)
     if not problem.is_directed {
       after = if at + 1 < route.size { at + 1 } else { 0 }
+      rotating_keeps_rules(problem, route, after)
       reversing_keeps_rules(problem, rotated(route, after))
+      prove turned(problem, begun) == rotated(route, after).reversed()
     }
+  } else if problem.is_reversible() {
+    reversing_keeps_rules(problem, route)
   }
 }
 
 pub spec fn spelling(problem: Problem, route: [Int]) -> [Int] {
-  if not problem.is_loop {
-    return if is_standard(problem, route) { route } else { route.reversed() }
-  }
+  begun = from_start(problem, route)
+  if is_standard(problem, begun) { begun } else { turned(problem, begun) }
+}
 
-  at = route.find(problem.start else 0) else 0
-  if is_standard(problem, rotated(route, at)) { return rotated(route, at) }
-  rotated(route, if at + 1 < route.size { at + 1 } else { 0 }).reversed()
+spec fn from_start(problem: Problem, route: [Int]) -> [Int] {
+  if problem.is_loop { rotated(route, route.find(problem.start else 0) else 0) } else { route }
 }
 
 proof fn rotating_keeps_rules(problem: Problem, route: [Int], by_count: Int) {

@@ -45,6 +45,18 @@ pub fn VertexSet.clear(edit self) {
   @members.clear()
 }
 
+pub fn VertexSet.replace_with(edit self, vertices: [Int]) {
+  proved require every vertex in vertices { 0 <= vertex < @capacity() }
+  claim every vertex in vertices { @members.has(vertex) }
+
+  @clear()
+  for at, vertex in vertices {
+    invariant @capacity() == (old self).capacity() and every done in vertices[..at] { @has(done) }
+
+    @include(vertex)
+  }
+}
+
 // Adds a vertex unless it's already there.
 pub fn VertexSet.include(edit self, vertex: Int) {
   proved require 0 <= vertex < @capacity()

@@ -4,8 +4,12 @@ part of drawing
 
 spec fn Drawing.cast(self, tour: Tour) -> Tour { @overlay.cast(@outline.wiring(), tour) }
 
-// A drawing with an outline only speaks of the loops that follow the graph's directions.
-pub spec fn Drawing.covers(self, tour: Tour) -> Bool { not @has_outline() or is_forward(tour) }
+// A drawing with an outline only speaks of the loops that follow the graph's directions, and one
+// with a timekeeper of those that keep the order rules.
+pub spec fn Drawing.covers(self, tour: Tour) -> Bool {
+  (not @has_outline() or is_forward(tour))
+    and if @timekeeper is some(timekeeper) { timekeeper.admits(tour) }
+}
 
 // Whether this loop can still be drawn.
 pub spec fn Drawing.allows(self, tour: Tour) -> Bool {
@@ -45,6 +49,7 @@ pub spec fn Drawing.has_boards_of(self, other: Drawing) -> Bool {
   @board.wiring() == other.board.wiring()
     and @outline.wiring() == other.outline.wiring()
     and identical(@overlay, other.overlay)
+    and identical(@timekeeper, other.timekeeper)
 }
 
 // Whether this is the earlier drawing with more changes, if any.

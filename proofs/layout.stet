@@ -380,9 +380,7 @@ proof fn rings_tell_solutions_apart(layout: Layout, problem: Problem, a: [Int], 
   spec first = layout.ring(a)
   spec second = layout.ring(b)
   claim if first == second { a == b }
-  claim item_after(first, 0) == item_after(second, 0)
-    or item_after(first, 0) != item_before(second, 0)
-    or item_after(second, 0) != item_before(first, 0)
+  claim not is_reverse(first, second)
 
   prove every at in 0..a.size {
     if first == second { a[at] == b[at] }
@@ -390,9 +388,47 @@ proof fn rings_tell_solutions_apart(layout: Layout, problem: Problem, a: [Int], 
     place = (at + Int(layout.has_hub)) * if layout.is_split { 2 } else { 1 }
     prove first[place] == second[place]
   }
+
+  // A loop has only one direction that's standard.
+  if is_reverse(first, second) and not layout.is_split {
+    prove every at in 0..a.size { b[at] == turned(problem, a)[at] } by {
+      place = at + Int(layout.has_hub)
+      prove place == 0 or second[place] == first[first.size - place]
+    }
+
+    prove b == turned(problem, a)
+    turning_twice(problem, a)
+  }
 }
 
 pub proof fn tiny_problem_has_one_solution(problem: Problem, a: [Int], b: [Int]) {
   require is_solution(problem, a), is_solution(problem, b)
   claim problem.node_count >= 2 or a == b
+}
+
+// The loop of a solution has each node at the place that goes with its position.
+proof fn solution_has_places(layout: Layout, problem: Problem, order: [Int], wiring: Wiring) {
+  require layout.fits(problem), is_solution(problem, order), layout.can_trace(wiring, order)
+
+  spec tour = layout.tour(wiring, order)
+  spec scale = if layout.is_split { 2 } else { 1 }
+  claim tour.place(layout.entrance(layout.origin)) == 0
+  claim not layout.is_split or tour.place(layout.exit(layout.origin)) == 1
+  claim every at, node in order {
+    tour.place(scale * node) == scale * (at + Int(layout.has_hub))
+  } by {
+    tour_at(wiring, layout.ring(order), scale * (at + Int(layout.has_hub)))
+  }
+
+  claim every rule in problem.positions { order.get(rule.1) == rule.0 }
+  claim every rule in problem.before {
+    tour.place(scale * rule.0) < tour.place(scale * rule.1)
+  } by {
+    prove comes_before(order, rule.0, rule.1)
+  }
+
+  solution_has_ring(layout, problem, order)
+  whole_path_keeps_order(problem, order)
+  tour_at(wiring, layout.ring(order), 0)
+  tour_at(wiring, layout.ring(order), 1)
 }

@@ -89,7 +89,7 @@ proof fn side_leads(wiring: Wiring, ring: [Int], at: Int) {
   claim ring.size > 2 or side % 2 == 0
 }
 
-proof fn tour_at(wiring: Wiring, ring: [Int], at: Int) {
+pub proof fn tour_at(wiring: Wiring, ring: [Int], at: Int) {
   require is_ring(ring, wiring.vertex_count), 0 <= at < ring.size
 
   spec tour = tour_along(wiring, ring)
@@ -258,36 +258,63 @@ pub proof fn shown_ring_is_alone(wiring: Wiring, history: [Change], ring: [Int],
     shows_ring(sketch_of(wiring, history), ring)
   require can_trace(wiring, other), tour_along(wiring, other).follows(wiring, history)
   require ring.size >= 2, other.first() == ring.first()
-  claim other == ring
-    or (item_after(ring, 0) != item_after(other, 0)
-      and item_after(ring, 0) == item_before(other, 0)
-      and item_after(other, 0) == item_before(ring, 0))
+  claim other == ring or is_reverse(ring, other)
 
   (tour, sketch) = (tour_along(wiring, other), sketch_of(wiring, history))
   followers_agree(wiring, history, tour)
   prove every at in 0..ring.size {
-    if other[at] == ring[at] { has_same_neighbors(ring, other, at) }
+    every place in 0..ring.size {
+      if other[at] == ring[place] { has_same_neighbors(ring, place, other, at) }
+    }
   } by {
     chain_at(sketch, tour, other[at])
   }
 
-  if other[1] == ring[1] { rings_go_together(ring, other, ring.size) }
+  prove has_same_neighbors(ring, 0, other, 0)
+
+  if other[1] == ring[1] {
+    rings_go_together(ring, other, ring.size)
+  } else {
+    rings_go_apart(ring, other, ring.size)
+  }
 }
 
-spec fn has_same_neighbors(ring: [Int], other: [Int], at: Int) -> Bool {
-  (item_before(ring, at) == item_before(other, at)
-      and item_after(ring, at) == item_after(other, at))
-    or (item_before(ring, at) == item_after(other, at)
-      and item_after(ring, at) == item_before(other, at))
+// Whether two rings set off in different directions, and go round the same loop.
+pub spec fn is_reverse(ring: [Int], other: [Int]) -> Bool {
+  other.size == ring.size
+    and item_after(ring, 0) != item_after(other, 0)
+    and every at in 1..ring.size { other[at] == ring[ring.size - at] }
+}
+
+spec fn has_same_neighbors(ring: [Int], place: Int, other: [Int], at: Int) -> Bool {
+  (item_before(ring, place) == item_before(other, at)
+      and item_after(ring, place) == item_after(other, at))
+    or (item_before(ring, place) == item_after(other, at)
+      and item_after(ring, place) == item_before(other, at))
 }
 
 proof fn rings_go_together(ring: [Int], other: [Int], count: Int) {
   require 2 <= count <= ring.size, other.size == ring.size, other[0] == ring[0], other[1] == ring[1]
   require every at in 0..ring.size {
-    if other[at] == ring[at] { has_same_neighbors(ring, other, at) }
+    if other[at] == ring[at] { has_same_neighbors(ring, at, other, at) }
   }
 
   claim every at in 0..count { other[at] == ring[at] }
 
   if count > 2 { rings_go_together(ring, other, count - 1) }
+}
+
+proof fn rings_go_apart(ring: [Int], other: [Int], count: Int) {
+  require 2 <= count <= ring.size, other.size == ring.size
+  require other[0] == ring[0], other[1] == ring[ring.size - 1]
+  require every at in 1..ring.size {
+    if other[at] == ring[ring.size - at] { has_same_neighbors(ring, ring.size - at, other, at) }
+  }
+
+  claim every at in 1..count { other[at] == ring[ring.size - at] }
+
+  if count > 2 {
+    rings_go_apart(ring, other, count - 1)
+    prove has_same_neighbors(ring, ring.size - (count - 2), other, count - 2)
+  }
 }

@@ -110,3 +110,36 @@ pub proof fn follows_one_more(wiring: Wiring, history: [Change], change: Change)
       == (tour.follows(wiring, history) and tour.obeys(change))
   }
 }
+
+// The same loop walked backward, from its last place to its first.
+pub spec fn Tour.reversed(self) -> Tour {
+  opaque
+
+  claim result.wiring == @wiring and result.exits == @entries and result.entries == @exits
+  claim result.places.size == @places.size and every vertex in 0..@places.size {
+    result.place(vertex) == @places.size - 1 - @place(vertex)
+  }
+
+  Tour {
+    wiring: @wiring,
+    exits: @entries,
+    entries: @exits,
+    places: @places.map(place => @places.size - 1 - place),
+  }
+}
+
+pub proof fn reversing_follows(tour: Tour, wiring: Wiring, history: [Change]) {
+  require tour.follows(wiring, history)
+  claim tour.reversed().follows(wiring, history)
+  claim every vertex in 0..wiring.vertex_count {
+    tour.reversed().place(vertex) == wiring.vertex_count - 1 - tour.place(vertex)
+  }
+
+  has_own_places(tour)
+  prove every vertex in 0..wiring.vertex_count { tour.reversed().passes(vertex) } by {
+    passes_through(tour, vertex)
+    passes_through(tour, tour.previous(vertex))
+  }
+
+  prove tour.reversed().is_valid()
+}
