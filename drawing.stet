@@ -150,7 +150,6 @@ pub fn Drawing.keep_time(edit self) -> Timing {
   mark = @board.mark()
   for link in 0..is_timely.size {
     invariant @extends(old self) and is_tidy(@board.sketch())
-    invariant every tour: Tour { @allows(tour) == (old self).allows(tour) }
     invariant every later in link..is_timely.size {
       if @board.sketch().is_open(2 * later) { (old @board).sketch().is_open(2 * later) }
     }

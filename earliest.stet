@@ -29,8 +29,6 @@ pub fn earliest_places(board: Board, ruler: Ruler, gap: Gap, timetable: Timetabl
   limits = Limits(board, ruler, gap, timetable)
   var sweep = Sweep(ruler, limits, gap)
   for side in board.open_sides(gap.tip) {
-    invariant sweep.fits(ruler, gap)
-
     // Nothing can come between the tip and the next chain, so there's no waiting here.
     head = board.target(side)
     if sweep.waits[ruler.home(head)] > 0 or limits.floors[head] > gap.first { continue }
@@ -38,12 +36,7 @@ pub fn earliest_places(board: Board, ruler: Ruler, gap: Gap, timetable: Timetabl
     sweep.enter(board, ruler, limits, gap, head, gap.first)
   }
 
-  for place in gap.first..gap.end {
-    invariant sweep.fits(ruler, gap)
-
-    sweep.spread(board, ruler, limits, gap, place)
-  }
-
+  for place in gap.first..gap.end { sweep.spread(board, ruler, limits, gap, place) }
   if not limits.justify(board, ruler, gap, sweep.places) {
     panic("a chain was held up for nothing")
   }
@@ -75,25 +68,8 @@ fn Limits.new(board: Board, ruler: Ruler, gap: Gap, timetable: Timetable) -> Lim
     }
   }
 
-  for (vertex, place) in timetable.places {
-    invariant limits.fits(ruler, gap) and every tour: Tour {
-      if gap.is_in(board, ruler, tour) and timetable.is_kept_by(tour) {
-        limits.are_kept_by(board, ruler, gap, tour)
-      }
-    }
-
-    limits.hold_back(board, ruler, gap, vertex, place)
-  }
-
-  for (first, second) in timetable.before {
-    invariant limits.fits(ruler, gap) and every tour: Tour {
-      if gap.is_in(board, ruler, tour) and timetable.is_kept_by(tour) {
-        limits.are_kept_by(board, ruler, gap, tour)
-      }
-    }
-
-    limits.put_before(board, ruler, gap, first, second)
-  }
+  for (vertex, place) in timetable.places { limits.hold_back(board, ruler, gap, vertex, place) }
+  for (first, second) in timetable.before { limits.put_before(board, ruler, gap, first, second) }
 
   limits
 }
@@ -160,7 +136,6 @@ fn Limits.put_before(edit self, board: Board, ruler: Ruler, gap: Gap, first: Int
         is_no_sooner(board, gap, tour, @floors)
       }
     } by {
-      head_leads_vertex(board, ruler, gap, tour, first)
       head_leads_vertex(board, ruler, gap, tour, second)
     }
   }
@@ -178,8 +153,6 @@ fn Limits.justify(self, board: Board, ruler: Ruler, gap: Gap, places: [Int]) -> 
 
   var releases = List.filled(places.size, gap.first)
   for (first, second) in @before {
-    invariant @allow_releases(ruler, gap, places, releases)
-
     [a, b] = ruler.ends(first)
     releases[second] = max(releases[second], min(places[a], places[b]) + ruler.size(first))
   }

@@ -115,14 +115,9 @@ fn gather_targets(board: Board, tails: [Int], edit heads: VertexSet) -> Int {
 
   var count = 0
   heads.clear()
-  for at, tail in tails {
-    invariant heads.capacity() == board.vertices.size and count >= 0
-    invariant every done in tails[..at] { leads_only_to(board, done, heads.members) }
-
+  for tail in tails {
     sides = board.open_sides(tail)
     for seen, side in sides {
-      invariant heads.capacity() == board.vertices.size
-      invariant every done in tails[..at] { leads_only_to(board, done, heads.members) }
       invariant every done in sides[..seen] { heads.members.has(board.wiring().target(done)) }
 
       heads.include(board.target(side))
@@ -225,12 +220,7 @@ fn mark_links(board: Board, tail: Int, heads: VertexSet, edit is_walked: [Bool])
   }
 
   var has_any = false
-  sides = board.open_sides(tail)
-  for at, side in sides {
-    invariant has_marks_of(is_walked, old is_walked) and every done in sides[..at] {
-      if heads.has(board.wiring().target(done)) { has_any and is_walked.get(done / 2) == true }
-    }
-
+  for side in board.open_sides(tail) {
     if not heads.contains(board.target(side)) { continue }
     is_walked[side / 2] = true
     has_any = true

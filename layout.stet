@@ -341,10 +341,6 @@ pub fn Layout.openings(self, problem: Problem, board: Board) -> List<List<Int>> 
   first = @entrance(@origin)
   var openings = List<List<Int>>()
   for toward in board.partners(first) {
-    invariant every opening in openings {
-      every node in opening { problem.has_node(node) }
-    }
-
     if @is_split and toward != @exit(@origin) { continue }
 
     nodes = @nodes_among(board.walk(first, toward))

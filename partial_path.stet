@@ -74,8 +74,6 @@ fn has_first_node(problem: Problem) -> Bool {
 
   prove every node: Int { firsts.has(node) == problem.positions.has((node, 0)) }
   for node in 0..problem.node_count {
-    invariant every done in 0..node { not may_come_first(problem, done) }
-
     proof keeps_order_alone(problem, node)
     if problem.start is some(start) and start != node { continue }
     if not barred.has(node) and firsts.all(first => first == node) { return true }

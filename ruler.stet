@@ -22,8 +22,6 @@ pub fn Ruler.new(board: Board, origin: Int) -> Ruler {
   var marks = List.filled(board.vertices.size, Mark {})
   if board.is_complete() { measure(edit marks, board, origin) }
   for end in board.ends.members {
-    invariant are_measured(marks, board)
-
     if marks[end].home < 0 { measure(edit marks, board, end) }
   }
 
@@ -42,7 +40,6 @@ fn measure(edit marks: [Mark], board: Board, home: Int) {
 
   var previous = home, vertex = home
   for offset in 0..marks.size {
-    invariant are_measured(marks, board) and board.wiring().has_vertex(vertex)
     invariant every tour: Tour {
       if board.allows(tour) {
         has_walked(board.sketch(), tour, home, previous, vertex, offset)

@@ -26,8 +26,6 @@ pub proof fn has_one_spelling(problem: Problem, a: [Int], b: [Int]) {
   claim a == b
 
   prove a == b or (not problem.is_directed and b == turned(problem, a))
-
-  turning_twice(problem, a)
 }
 
 pub proof fn turning_twice(problem: Problem, order: [Int]) {
@@ -42,20 +40,17 @@ pub proof fn has_a_spelling(problem: Problem, route: [Int]) {
   claim is_copy(problem, route, spelling(problem, route))
 
   begun = from_start(problem, route)
-  turning_twice(problem, begun)
   if problem.is_loop {
     prove route.size > 0 and route.has(problem.start else 0)
     at = route.find(problem.start else 0) else 0
     rotating_keeps_rules(problem, route, at)
-    prove begun == route or not problem.has_order_rules()
-    prove is_ordered_route(problem, begun) and begun[0] == (problem.start else 0)
     if not problem.is_directed {
       after = if at + 1 < route.size { at + 1 } else { 0 }
-      rotating_keeps_rules(problem, route, after)
       reversing_keeps_rules(problem, rotated(route, after))
       prove turned(problem, begun) == rotated(route, after).reversed()
     }
   } else if problem.is_reversible() {
+    // Only a path with free ends can be written the other way round.
     reversing_keeps_rules(problem, route)
   }
 }

@@ -110,8 +110,6 @@ fn strands_a_chain(board: Board, is_timely: [Bool]) -> Bool {
         followers_agree(board.wiring(), board.history, tour)
         chain_at(board.sketch(), tour, end)
         passes_through(tour, end)
-        open_slots(board, end)
-        used_link_is_marked(board, tour, is_timely, tour.exit(end))
         used_link_is_marked(board, tour, is_timely, tour.entry(end))
       }
     }
@@ -127,7 +125,5 @@ pub proof fn used_link_is_marked(board: Board, tour: Tour, is_marked: [Bool], si
   claim if board.sketch().is_open(side) and tour.uses(side) { is_marked.get(side / 2) == true }
 
   vertex = board.wiring().source(side)
-  followers_agree(board.wiring(), board.history, tour)
-  chain_at(board.sketch(), tour, vertex)
   passes_through(tour, vertex)
 }

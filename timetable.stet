@@ -65,11 +65,6 @@ pub fn Timetable.holders(self) -> List<Int?>? {
 
   var holders: List<Int?> = List.filled(@size, none)
   for (vertex, place) in @places {
-    invariant are_holders(holders, @size)
-    invariant every tour: Tour {
-      if @is_kept_by(tour) { has_holders(tour, holders) }
-    }
-
     if holders[place] is some(rival) and rival != vertex { return none }
     holders[place] = vertex
   }

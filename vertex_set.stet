@@ -50,11 +50,7 @@ pub fn VertexSet.replace_with(edit self, vertices: [Int]) {
   claim every vertex in vertices { @members.has(vertex) }
 
   @clear()
-  for at, vertex in vertices {
-    invariant @capacity() == (old self).capacity() and every done in vertices[..at] { @has(done) }
-
-    @include(vertex)
-  }
+  for vertex in vertices { @include(vertex) }
 }
 
 // Adds a vertex unless it's already there.

@@ -72,14 +72,12 @@ pub fn Windows.new(board: Board, ruler: Ruler, gap: Gap, timetable: Timetable) -
   } by {
     gap_is_settled(ruler, board, gap, tour)
     reversing_keeps_gap(ruler, board, gap, tour)
-    prove is_no_sooner(board, gap.reversed(size), tour.reversed(), backward)
     prove every head, window in windows.entering {
       if is_head(board.sketch(), tour, head) {
         window.first <= gap.arrival(tour, head) <= window.last
       }
     } by {
       enters_chain(ruler, board, gap, tour, head)
-      prove is_head(board.sketch(), tour.reversed(), board.sketch().far_end(head))
     }
   }
 
@@ -104,7 +102,6 @@ pub fn Windows.timely_links(self, board: Board, ruler: Ruler) -> List<Bool> {
 
   var is_timely = List.filled(board.side_count() / 2, false)
   for at, tail in board.ends.members {
-    invariant is_timely.size == board.side_count() / 2
     invariant every done in board.ends.members[..at] {
       every side in board.sides_at(done) {
         @is_marked_if_timely(board, ruler, is_timely, done, side)
@@ -114,7 +111,6 @@ pub fn Windows.timely_links(self, board: Board, ruler: Ruler) -> List<Bool> {
     window = @leaving(board, ruler, tail)
     sides = board.open_sides(tail)
     for count, side in sides {
-      invariant is_timely.size == board.side_count() / 2
       invariant every done in board.ends.members[..at] {
         every other in board.sides_at(done) {
           @is_marked_if_timely(board, ruler, is_timely, done, other)

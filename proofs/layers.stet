@@ -128,7 +128,6 @@ proof fn forward_step(
     has_tail(board, gap, tour, leaving, place + 1, tail)
   } by {
     head = sketch.far_end(tail)
-    prove has_tail(board, gap, tour, earlier, place, tail)
     if is_tail(sketch, tour, tail) and tail != gap.tip and tour.place(head) == place {
       previous = tour.previous(head)
       leaves_chain(ruler, board, gap, tour, tail)
@@ -269,7 +268,6 @@ proof fn backward_step(
       prove is_traced_at(board, gap, tour, earlier, was_walked, place + 1, sketch.far_end(next))
       prove has_tail(board, gap, tour, leaving, gap.end, tail)
       prove heads.has(next) and leaving[place].has(tail)
-      prove is_followed(board, ruler, gap, heads, entering, is_walked, tail, place)
     }
   }
 }
@@ -291,6 +289,5 @@ proof fn all_is_traced(
   } by {
     leaves_chain(ruler, board, gap, tour, tail)
     enters_chain(ruler, board, gap, tour, tour.next(tail))
-    prove is_traced_at(board, gap, tour, entering, is_walked, gap.first, tail)
   }
 }

@@ -421,14 +421,8 @@ proof fn solution_has_places(layout: Layout, problem: Problem, order: [Int], wir
   }
 
   claim every rule in problem.positions { order.get(rule.1) == rule.0 }
-  claim every rule in problem.before {
-    tour.place(scale * rule.0) < tour.place(scale * rule.1)
-  } by {
-    prove comes_before(order, rule.0, rule.1)
-  }
+  claim every rule in problem.before { tour.place(scale * rule.0) < tour.place(scale * rule.1) }
 
-  solution_has_ring(layout, problem, order)
   whole_path_keeps_order(problem, order)
   tour_at(wiring, layout.ring(order), 0)
-  tour_at(wiring, layout.ring(order), 1)
 }

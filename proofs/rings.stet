@@ -270,8 +270,6 @@ pub proof fn shown_ring_is_alone(wiring: Wiring, history: [Change], ring: [Int],
     chain_at(sketch, tour, other[at])
   }
 
-  prove has_same_neighbors(ring, 0, other, 0)
-
   if other[1] == ring[1] {
     rings_go_together(ring, other, ring.size)
   } else {
@@ -313,8 +311,5 @@ proof fn rings_go_apart(ring: [Int], other: [Int], count: Int) {
 
   claim every at in 1..count { other[at] == ring[ring.size - at] }
 
-  if count > 2 {
-    rings_go_apart(ring, other, count - 1)
-    prove has_same_neighbors(ring, ring.size - (count - 2), other, count - 2)
-  }
+  if count > 2 { rings_go_apart(ring, other, count - 1) }
 }

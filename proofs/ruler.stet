@@ -81,7 +81,6 @@ proof fn walk_goes_on(
 
   followers_agree(board.wiring(), board.history, tour)
   chain_at(board.sketch(), tour, vertex)
-  passes_through(tour, home)
   passes_through(tour, vertex)
   passes_through(tour, next)
   has_own_places(tour)
@@ -125,8 +124,6 @@ pub spec fn Ruler.head_of(self, board: Board, tour: Tour, vertex: Int) -> Int {
 pub proof fn chain_is_whole(ruler: Ruler, board: Board, vertex: Int) {
   require ruler.fits(board), ruler.has_vertex(vertex)
   claim ruler.home(board.far_end(vertex)) == ruler.home(vertex)
-
-  prove has_chain_at(ruler.marks, board, vertex)
 }
 
 proof fn chain_has_head(ruler: Ruler, board: Board, tour: Tour, vertex: Int) {
@@ -183,7 +180,6 @@ proof fn chains_are_apart(ruler: Ruler, board: Board, tour: Tour, vertex: Int, o
   chain_has_tail(ruler, board, tour, other)
   comes_first(sketch, tour, a, sketch.far_end(b))
   comes_first(sketch, tour, b, sketch.far_end(a))
-  prove tour.place(sketch.far_end(a)) != tour.place(sketch.far_end(b))
 }
 
 // Whether the loop has each vertex of the origin's chain at the place that the gap gives it.
@@ -199,7 +195,6 @@ pub proof fn gap_is_settled(ruler: Ruler, board: Board, gap: Gap, tour: Tour) {
   claim tour.places.size == ruler.count() and tour.places.all_distinct(place => place)
 
   followers_agree(board.wiring(), board.history, tour)
-  has_own_places(tour)
 }
 
 // Any other chain lies inside the gap, with its vertices in a row.
@@ -269,10 +264,7 @@ pub proof fn leaves_chain(ruler: Ruler, board: Board, gap: Gap, tour: Tour, tail
   chain_at(board.sketch(), tour, tail)
   passes_through(tour, tail)
   open_slots(board, tail)
-  chain_is_whole(ruler, board, tail)
   enters_chain(ruler, board, gap, tour, board.sketch().far_end(tail))
-  enters_chain(ruler, board, gap, tour, tour.next(tail))
-  chain_at(board.sketch(), tour, gap.goal)
   chain_has_tail(ruler, board, tour, gap.goal)
 }
 
@@ -300,7 +292,6 @@ pub proof fn enters_chain(ruler: Ruler, board: Board, gap: Gap, tour: Tour, head
 
   followers_agree(board.wiring(), board.history, tour)
   chain_at(board.sketch(), tour, head)
-  chain_at(board.sketch(), tour, gap.goal)
   passes_through(tour, head)
   open_slots(board, head)
   chain_has_head(ruler, board, tour, head)
@@ -316,13 +307,8 @@ pub proof fn has_a_gap(ruler: Ruler, board: Board, tour: Tour, origin: Int, gaps
   require ruler.are_gaps(origin, gaps)
   claim any gap in gaps { gap.is_in(board, ruler, tour) }
 
-  goal = ruler.head_of(board, tour, origin)
-  followers_agree(board.wiring(), board.history, tour)
   has_own_places(tour)
   chain_has_head(ruler, board, tour, origin)
-  prove every gap in gaps {
-    if gap.goal == goal { gap.is_in(board, ruler, tour) }
-  }
 }
 
 pub spec fn Ruler.are_gaps(self, origin: Int, gaps: [Gap]) -> Bool {

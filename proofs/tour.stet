@@ -134,12 +134,4 @@ pub proof fn reversing_follows(tour: Tour, wiring: Wiring, history: [Change]) {
   claim every vertex in 0..wiring.vertex_count {
     tour.reversed().place(vertex) == wiring.vertex_count - 1 - tour.place(vertex)
   }
-
-  has_own_places(tour)
-  prove every vertex in 0..wiring.vertex_count { tour.reversed().passes(vertex) } by {
-    passes_through(tour, vertex)
-    passes_through(tour, tour.previous(vertex))
-  }
-
-  prove tour.reversed().is_valid()
 }
