@@ -2,7 +2,7 @@
 
 import hamilton { Problem, Search }
 import random
-import /bench/graphs { grid, hidden_loop }
+import /bench/graphs { doors, grid, hidden_loop, maze }
 import ./model { random_problem, with_order_rules, written_solutions }
 import ./search { drain }
 
@@ -114,4 +114,37 @@ test "pausing changes neither the solutions nor their order" (seed: u32) {
   plain = random_problem(edit rng, 9)
   problem = with_order_rules(edit rng, plain)
   expect drain(problem, 1 + rng.below(3)) == drain(problem)
+}
+
+test "uniqueness agrees with the model, a step at a time" (seed: u32) {
+  var rng = random.new(seed)
+  plain = random_problem(edit rng, 7)
+  problem = with_order_rules(edit rng, plain)
+  expected = written_solutions(problem)
+
+  var search = Search(problem)
+  while search.uniqueness(1) is :undecided(_) {}
+  match search.uniqueness(0) {
+    :unique(order) => expect expected == [order]
+    :several(a, b) => expect a != b and expected.has(a) and expected.has(b)
+    :impossible => expect expected.is_empty()
+    :undecided(_) => panic("it was just decided")
+  }
+}
+
+// These are too large for the model, so the search without order rules stands in for it.
+test "a rule and its opposite share a larger problem's solutions between them" (seed: u32) {
+  set_time_limit(120s)
+  var rng = random.new(seed)
+  var problem = if rng.chance(0.5) { maze(7, 0.3, seed) } else { doors(6, 0.3, seed) }
+  all = drain(problem).sorted()
+  at = rng.below(problem.node_count)
+  problem.positions = [(all[0][at], at)]
+  sifted = all.filter(order => order[at] == all[0][at])
+  expect drain(problem).sorted() == sifted
+
+  [a, b] = rng.sample(all[0], 2) else panic("there are enough nodes")
+  one_way = drain(Problem { ..problem, before: [(a, b)] })
+  other_way = drain(Problem { ..problem, before: [(b, a)] })
+  expect (one_way + other_way).sorted() == sifted
 }
