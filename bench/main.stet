@@ -2,8 +2,8 @@
 
 import hamilton { Problem, Search }
 import ./graphs {
-  as_loop, both_ways, cubic, doors, grid, hidden_loop, knight, maze, petersen, square_sums,
-  with_corridor,
+  as_loop, both_ways, cubic, doors, grid, hidato, hidden_loop, knight, maze, numbrix, petersen,
+  pickups, square_sums, with_corridor, zip,
 }
 
 const patience = 30s
@@ -59,6 +59,17 @@ fn main() {
   time("open maze, 30 by 30", 10, 1, seed => maze(30, 0.0, seed))
   time("directed maze uniqueness, 40 by 40", 10, 2, seed => both_ways(maze(40, 0.3, seed)))
   time("door uniqueness, 12 by 12", 10, 2, seed => doors(12, 0.1, seed))
+  time("Numbrix uniqueness, 9 by 9", 100, 2, seed => numbrix(9, 14, seed))
+  time("Hidato uniqueness, 8 by 8", 100, 2, seed => hidato(8, 20, seed))
+  time("Zip uniqueness, 7 by 7", 100, 2, seed => zip(7, 10, seed))
+  time("Zip uniqueness, 10 by 10", 10, 2, seed => zip(10, 16, seed))
+  time("pickup uniqueness, 40 nodes", 15, 2, n => pickups(40, [1, 7, 18, 25 + n]))
+  time("grid path with a rule, 1,000 by 1,000", 1, 1, _ => Problem {
+    ..grid(1_000, 1_000),
+    start: 0,
+    before: [(500_000, 17)],
+  })
+
   time("all 9,862 knight loops, 6 by 6", 1, 10_000, _ => as_loop(knight(6, 6)))
   time("all 301,384 grid loops, 9 by 6", 1, 400_000, _ => as_loop(grid(9, 6)))
   time("no grid loop, 11 by 11", 1, 1, _ => as_loop(grid(11, 11)))
