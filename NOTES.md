@@ -10,8 +10,9 @@ None.
    graph.
 4. No solution is missed: "impossible", "no more" and "unique" are true when I'm told them.
 5. Running out of budget is never reported as impossibility, and pausing changes no solution.
-6. A partial path is one that I could really walk: it repeats no node, uses no banned edge, begins at
-   my start, doesn't go on past my end, and passes through no node without taking its required edges.
+6. A partial path is one that I could really walk: it repeats no node, uses no banned edge, begins
+   at my start, doesn't go on past my end, and passes through no node without taking its required
+   edges.
 7. Every solution, as it's written, keeps all my order rules, and every partial path keeps them as
    far as it goes.
 8. With order rules too, no solution is missed or given twice, whichever of its directions fit.
@@ -21,27 +22,26 @@ None.
 ## Other rules that a user would notice
 - Rules that contradict each other make a problem impossible, and aren't an error. Examples are an
   edge that's both required and banned, and a path of several nodes whose start is its end.
-- A circle of "before" rules (including a node before itself), two nodes at one position and one node
-  at two positions are found impossible within one step, however large the graph.
-- A position outside 0 to the node count minus one is refused, as is an order rule with an unknown
-  node, and a loop that has order rules but no start.
-- Banning an edge that isn't in the graph does nothing. An edge or a rule that's repeated counts once.
+- A circle of "before" rules (including a node before itself), two nodes at one position and one
+  node at two positions are found impossible within one step, however large the graph.
+- Banning an edge that isn't in the graph does nothing. An edge or a rule that's repeated counts
+  once.
 - An edge from a node to itself is only ever used by the loop of a one-node graph, which needs it.
 - Two nodes have a loop only in a directed graph, with an edge each way.
 - A graph with no nodes has one path, which is empty, and no loop.
 - A loop is written from `start`, or else from node 0, and doesn't repeat that node at its end. An
   undirected one sets off toward the lower of that node's two neighbors on it.
 - An undirected path with neither endpoint given is written from its lower end.
-- Such a path, or an undirected loop, is a solution if either direction keeps all the order rules. If
-  only one does, it's written that way, whatever the last two rules say. If both do, it counts once.
-- A solution's first node is at position 0, so a loop's positions and order count from its start.
+- Such a path, or an undirected loop, is a solution if either direction keeps all the order rules.
+  If only one does, it's written that way, whatever the last two rules say. If both do, it counts
+  once.
 - The same problem always gives its solutions in the same order, whatever the budgets.
 - A partial path never gets shorter from one call to the next. It needn't reach `end`, and if
   `start` may come first but no move from it keeps the rules, it's just that node.
 - A partial path needn't be the longest that exists. It's grown greedily, and asking more often can
   give a longer one.
 - A partial path's first node is at position 0. It holds no node away from its given position, fills
-  no position that's given to another node, and holds no node unless all that must come before it are
-  earlier in the path. If no node may come first, it's empty, even with a start.
+  no position that's given to another node, and holds no node unless all that must come before it
+  are earlier in the path. If no node may come first, it's empty, even with a start.
 - A partial path makes no move that leaves one of its two nodes with more required edges than that
   node could still take.

@@ -39,23 +39,59 @@ demo/main.stet adds walls to a puzzle until it has one solution, and draws it. B
 | `is_loop` | Whether a solution has to return to its first node. False by default. |
 | `start`, `end` | Optional ends of a path. A loop is written from `start`, and can't have an `end`. |
 | `required`, `banned` | Edges that a solution must use, and edges that it mustn't. |
+| `positions` | Pairs of a node and the position that it's at. A solution's first node is at position 0. |
+| `before` | Pairs of nodes, whose first comes before the second, though not necessarily just before. |
 
 A loop counts once wherever it starts. In an undirected graph, a loop or a path is also the same
 solution as its reverse. NOTES.md has the small print, such as what happens with very few nodes.
 
+## Order rules
+`positions` and `before` are judged on a solution just as it's returned. This checks that a numbered
+puzzle has only one solution:
+
+```stet
+import puzzles/hamilton { Problem, Search }
+
+fn main() {
+  // The cells    The clues
+  //  0  1  2      .  .  .
+  //  3  4  5      .  2  .
+  //  6  7  8      .  3  0
+  var edges = List<(Int, Int)>()
+  for cell in 0..9 {
+    if cell % 3 < 2 { edges.push((cell, cell + 1)) }
+    if cell < 6 { edges.push((cell, cell + 3)) }
+  }
+
+  var search = Search(Problem { node_count: 9, edges, positions: [(8, 0), (4, 2), (7, 3)] })
+  match search.uniqueness(1_000) {
+    :unique(order) => Console.print("{order}")  // [8, 5, 4, 7, 6, 3, 0, 1, 2]
+    :several(a, b) => Console.print("it needs a clue that tells {a} from {b}")
+    :impossible => Console.print("the clues contradict each other")
+    :undecided(_) => Console.print("still looking")
+  }
+}
+```
+
+An undirected loop, or an undirected path with neither endpoint given, is a solution if either
+direction keeps all the order rules, and is written in a direction that does. A loop with order
+rules needs a `start` to count from. Rules that contradict each other make a problem impossible.
+
 ## Searches
 | Call | Result |
 |-|-|
-| `Search(problem)` | A search. It fails with a `ProblemError` for an unknown node, a required edge that isn't in the graph, a loop with an `end`, or a graph of over 2^30 nodes or 2^29 edges. |
+| `Search(problem)` | A search. It fails with a `ProblemError` for an unknown node, a required edge that isn't in the graph, a position outside 0 to `node_count - 1`, a loop with an `end`, a loop with order rules and no `start`, or a graph of over 2^30 nodes or 2^29 edges. |
 | `next(budget)` | `:found(order)`, `:paused`, `:no_more` after the last solution, or `:impossible` if there never was one. |
 | `uniqueness(budget)` | `:unique(order)`, `:several(a, b)`, `:impossible`, or `:undecided(first)` if the budget ran out, where `first` may be none. You can mix it with `next`, which still returns every solution. |
-| `longest_partial()` | A solution if one was found, or else a path that keeps the rules as far as it goes. A longer one may exist. |
+| `longest_partial()` | A solution if one was found, or else a path that keeps the rules as far as it goes, from position 0. It's empty if no node may come first. A longer one may exist. |
 | `steps_taken`, `found_count`, `is_exhausted()` | How far the search has come. |
 
 A budget counts steps. A step makes or takes back a guess and deduces what follows, in time that's
-at worst about proportional to the graph's size. An easy problem needs about one step for each node.
-To stop by the clock, call with a small budget in a loop. `Search(problem)` and `longest_partial()`
-take no budget, and run in about linear time.
+at worst about proportional to the size of the graph and its rules. An easy problem needs about one
+step for each node. With order rules, the slowest step on a large graph takes about three times as
+long, and a step in a 9 by 9 numbered puzzle takes about 30 microseconds. To stop by the clock, call
+with a small budget in a loop. `Search(problem)` and `longest_partial()` take no budget, and run in
+about linear time.
 
 ## How it searches
 Every problem is recast as an undirected loop (layout.stet). The search keeps any edge that a node
@@ -65,33 +101,44 @@ checkerboard with too many black squares (balance.stet). Where most edges of a d
 both ways, it settles which are used before it settles their directions (outline.stet). After a long
 run of dead ends, it begins again where they happened (patience.stet).
 
+With order rules it also works out how soon and how late it could come to each part of the graph
+(earliest.stet, windows.stet), and between given positions, where it could be at each move
+(layers.stet). It drops the edges that it would never be in time for (timekeeper.stet).
+
 The problem is NP-complete, so some graphs will outlast any budget, and they needn't be large. Two
 that can are a 20 by 20 grid where a tenth of the edges are one-way doors, and a knight's path from
-an inner square of a 4 by 20 board, which is impossible. These times are from bench/main.stet, on
-one core:
+an inner square of a 4 by 20 board, which is impossible. Order rules on a large board can stall it
+too. Some 30 by 30 grids with one position or 180 checkpoints, and some 20 by 20 with 70 clues, were
+unsettled after 10,000 steps. These times are from bench/main.stet, on one core:
 
 | Problem | Time |
 |-|-|
 | A knight's loop on boards 8 to 80 wide | 15 ms on average |
 | A loop in a random graph of 10,000 nodes, with three edges at each | 0.1 s |
 | Whether a 60 by 60 maze has one solution | 0.1 s |
-| Whether a 12 by 12 grid with a tenth of its edges one-way has one solution | 10 ms |
+| Whether a 12 by 12 grid with a tenth of its edges one-way has one solution, if it was built around a known path | 10 ms |
+| Whether a 9 by 9 Numbrix with 14 clues, or an 8 by 8 Hidato with 20, has one solution | 2 ms on average |
+| Whether a 7 by 7 Zip with 10 checkpoints, or a round of 19 pickups and deliveries, has one solution | 1 ms on average |
 | All 301,384 loops on a 9 by 6 grid | 0.5 s |
 | A loop on a 1,000 by 1,000 grid | 5 s, in about 500 MB |
+| A path on that grid with one `before` rule | 15 s |
+
+The doors on that known path all face along it. With doors facing at random, even a 10 by 10 grid
+can still be undecided after a million steps.
 
 ## What's proved, and what's tested
 The claims are in hamilton.stet, and the terms that they use are defined in problem.stet,
-solution.stet, spelling.stet and partial_path.stet. They cover calls that return, so they don't rule
-out a panic.
+solution.stet, order_rules.stet, spelling.stet and partial_path.stet. They cover calls that return,
+so they don't rule out a panic.
 
 **Proved:**
 - No solution is missed. `:impossible` means that no path or loop keeps your rules, `:no_more` that
   `next` has returned every one, and `:unique` that there's no other. That holds whatever the
-  budgets, and however you mix the calls.
+  budgets, however you mix the calls, and whichever directions of a solution keep your order rules.
 - No solution is repeated. `next` never returns one twice, nor a rotated or reversed copy of one,
   and the two in `:several` really differ.
 - A call takes no more steps than its budget, and only pauses once it has used them all.
-- `Search(problem)` accepts every problem that has none of the four mistakes above, and an error
+- `Search(problem)` accepts every problem that has none of the six mistakes above, and an error
   names a mistake that the problem really has.
 - A partial path is never shorter than the last one, and is a solution once one has been found.
 - No index is out of range, no sum overflows (apart from counting by ones to 2^63), and every loop
@@ -102,40 +149,48 @@ out a panic.
 The checks are proved to accept nothing wrong, and nothing gets past without one. If a bug ever
 failed a check, the call would panic, and not give a wrong answer.
 - Each solution visits every node exactly once, moves only along the graph's edges, has the
-  endpoints that were asked for, uses every required edge and no banned one, and is written as
-  NOTES.md says. It's also the one that the search had drawn, and a graph of under two nodes is
-  checked not to give it twice.
+  endpoints that were asked for, uses every required edge and no banned one, keeps every order rule,
+  and is written as NOTES.md says. It's also the one that the search had drawn, and a graph of under
+  two nodes is checked not to give it twice.
 - Each partial path repeats no node, moves only along edges that aren't banned, begins at `start`,
-  doesn't go on past `end`, and passes through no node without taking its required edges.
+  doesn't go on past `end`, passes through no node without taking its required edges, and keeps the
+  order rules as far as it goes. It's only empty if no node may come first.
 - Each branch that's abandoned for a cut (barriers.stet) or for its balance (crowd.stet) has no
   solution in it.
 - An outline has the same edges as its directed graph, and agrees with each solution.
+- Each stretch that's drawn is measured from end to end (ruler.stet), and no solution comes to it
+  sooner or later than the search has worked out (earliest.stet).
 
 **Only tested:**
 - That no call panics, whether at one of those checks or at an assumption that a `panic` names.
 - That a search which is resumed often enough comes to an end, that it prunes well, and how long a
   step takes.
-- That the solutions come in the same order whatever the budgets.
+- That the solutions come in the same order whatever the budgets, and that a problem without order
+  rules gets the answers that it got before there were any.
+- That a circle of `before` rules, two nodes at one position or one node at two is found impossible
+  within one step.
 - That a partial path is a long one, and that neither of its ends has more required edges left than
   it could still take.
 
 The tests compare the search with a brute-force solver on every undirected graph of up to five
-nodes, every directed one of up to four, and random problems of up to 18. They also compare it with
-published counts for grids, knight's tours and other graphs, and run it on random problems of up to
-100 nodes.
+nodes, every directed one of up to four, and random problems of up to 18, or 15 with order rules.
+They also compare it with published counts for grids, knight's tours and other graphs, and run it on
+random problems of up to 100 nodes.
 
 ## How the proof goes
 1. A board always shows just what its history of kept and dropped links leads to, so undoing leaves
    no trace (proofs/sketch.stet, proofs/board.stet).
-2. Deduction loses no loop that the board allowed (proofs/tour.stet, proofs/chains.stet), and a board
-   that's given up on allows none (crowd.stet, proofs/barriers.stet).
+2. Deduction loses no loop that the board allowed (proofs/tour.stet, proofs/chains.stet), and a
+   board that's given up on allows none (crowd.stet, proofs/barriers.stet).
 3. A loop on a directed board casts one on its outline, so what's deduced on either holds for both
    (proofs/outline.stet, drawing.stet).
-4. So the engine comes to each loop on its board once (proofs/engine.stet).
-5. Each solution is a loop on the board, and a finished board allows that of one solution only
+4. A link that's dropped for the order rules is on no loop that keeps them (proofs/ruler.stet,
+   proofs/earliest.stet, proofs/layers.stet).
+5. So the engine comes once to each loop on its board that keeps them (proofs/engine.stet).
+6. Each solution is such a loop, and a finished board allows that of one solution only
    (proofs/rings.stet, proofs/layout.stet).
-6. So each solution has either been found, once, or is still ahead (proofs/hamilton.stet).
+7. So each solution has either been found, once, or is still ahead (proofs/hamilton.stet).
 
 A new way to choose guesses needs no proof. A new pruning rule has to prove `board.is_hopeless()`.
-A program that imports the package proves some of this again, which takes about half a minute the
+A program that imports the package proves some of this again, which takes under a minute the
 first time. After you change a proof, run slow/import.sh to see that it still can.

@@ -1,8 +1,8 @@
 // Searches a sparse graph for a path or a loop that visits every node exactly once.
 //
 // A search runs for a budget of steps, and can be resumed with another. A step makes or takes back
-// a guess, and deduces what follows, in time that's at worst about proportional to the graph's
-// size.
+// a guess, and deduces what follows, in time that's at worst about proportional to the size of
+// the graph and its rules.
 
 pub module
 
