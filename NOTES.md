@@ -1,7 +1,12 @@
 # Notes
 
 ## Open questions about the spec
-None.
+- **What if turning off for the end would break rule 6 or 7?** The ticket turns off at the last node
+  that has an unbanned edge to the end. That can skip a required edge of that node, or reach the end
+  when the order rules forbid it. Here those two rules win, so it turns off at the last node where
+  it can keep them, and gives none if there isn't one.
+- **Should a path to the end take the required edges of its first node and of the end?** Here it
+  needn't, as the ticket has it. Rule 6 only covers the nodes that a path passes through.
 
 ## Rules that must always hold
 1. Every solution visits each node exactly once, along the graph's edges, between my endpoints.
@@ -18,6 +23,8 @@ None.
 8. With order rules too, no solution is missed or given twice, whichever of its directions fit.
    "Impossible", "no more" and "unique" are true, whatever the budgets.
 9. A problem without order rules gets the same answers as before there were any, in the same order.
+10. Whenever I'm given a partial path to my end, its last node is my end. Rules 6 and 7 hold for it.
+11. Asking for that path takes no steps, and changes neither the solutions nor their order.
 
 ## Other rules that a user would notice
 - Rules that contradict each other make a problem impossible, and aren't an error. Examples are an
@@ -36,12 +43,13 @@ None.
   If only one does, it's written that way, whatever the last two rules say. If both do, it counts
   once.
 - The same problem always gives its solutions in the same order, whatever the budgets.
-- A partial path never gets shorter from one call to the next. It needn't reach `end`, and if
-  `start` may come first but no move from it keeps the rules, it's just that node.
+- The ordinary partial path never gets shorter from one call to the next. It needn't reach `end`,
+  and if `start` may come first but no move from it keeps the rules, it's just that node.
 - A partial path needn't be the longest that exists. It's grown greedily, and asking more often can
   give a longer one.
 - A partial path's first node is at position 0. It holds no node away from its given position, fills
   no position that's given to another node, and holds no node unless all that must come before it
-  are earlier in the path. If no node may come first, it's empty, even with a start.
-- A partial path makes no move that leaves one of its two nodes with more required edges than that
-  node could still take.
+  are earlier in the path. If no node may come first, the ordinary one is empty, even with a start,
+  and there's none to the end.
+- The ordinary partial path makes no move that leaves one of its two nodes with more required edges
+  than that node could still take. The last move of a path to the end may.
