@@ -22,6 +22,7 @@ import ./proofs/rings { shows_ring }
 import ./proofs/tour { Tour }
 import ./solution { is_ordered_route, is_solution, solves }
 import ./spelling { has_a_spelling, has_one_spelling, is_copy }
+import ./turn_off { cut_to_end }
 
 pub type Edge = problems.Edge
 
@@ -206,6 +207,16 @@ pub fn Search.longest_partial(edit self) -> List<Int> {
   if not is_walkable(@problem, path) { panic("the search grew a path that breaks a rule") }
   proof pigeonhole_in_range(path, node => node, 0, @problem.node_count)
   path
+}
+
+// Returns a partial path that finishes at `end`. It asks for `longest_partial()`, and unless that
+// already finishes there, cuts it back to the last node from which a move to `end` keeps the rules.
+//
+// It's none if there's no such node, or no `end`. It looks for no other way there, so none doesn't
+// mean that `end` can't be reached. It may be shorter than the last call's, or be gone.
+pub fn Search.partial_to_end(edit self) -> List<Int>? {
+  path = @longest_partial()
+  cut_to_end(@problem, path)
 }
 
 // The size of the last partial path, or of a solution once there is one.

@@ -1,0 +1,72 @@
+// Partial paths that finish at the end.
+
+import hamilton { Edge, Problem, Search }
+import /bench/graphs { as_loop, grid }
+
+fn searched(problem: Problem) -> Search {
+  var search = Search(problem)
+  _ = search.next(1_000)
+  search
+}
+
+fn to_end(problem: Problem) -> List<Int>? {
+  var search = searched(problem)
+  search.partial_to_end()
+}
+
+// The line 0-1-2-3-4-5, and these other edges.
+fn line_with(others: [Edge]) -> Problem {
+  Problem { node_count: 7, edges: grid(6, 1).edges + others, start: 0, end: 6 }
+}
+
+test "it turns off for the end as late as it can, and leaves the ordinary partial path alone" {
+  var search = Search(line_with([(1, 6), (3, 6)]))
+  expect search.next(1_000) == :impossible
+  expect search.longest_partial() == [0, 1, 2, 3, 4, 5]
+  expect search.partial_to_end() == [0, 1, 2, 3, 6]
+  expect search.longest_partial() == [0, 1, 2, 3, 4, 5]
+}
+
+test "it doesn't turn off along a banned edge" {
+  problem = line_with([(1, 6), (3, 6)])
+  expect to_end(Problem { ..problem, banned: [(6, 3)] }) == [0, 1, 6]
+  expect to_end(Problem { ..problem, banned: [(6, 3), (1, 6)] }) is none
+}
+
+test "in a directed graph, the edge has to lead to the end" {
+  expect to_end(Problem { ..line_with([(1, 6), (6, 3)]), is_directed: true }) == [0, 1, 6]
+  expect to_end(Problem { ..line_with([(1, 6)]), is_directed: true, start: none }) == [0, 1, 6]
+}
+
+test "an ordinary partial path that finishes at the end is the answer" {
+  (start, end, path): (Int, Int, List<Int>) = each((0, 2, [0, 1, 2]), (1, 1, [1]))
+  var search = searched(Problem { node_count: 4, edges: [(0, 1), (1, 2)], start, end })
+  expect search.partial_to_end() == path and search.longest_partial() == path
+}
+
+test "so is a solution" {
+  var search = searched(Problem { ..grid(3, 2), start: 0, end: 5 })
+  expect search.partial_to_end() == [0, 3, 4, 1, 2, 5]
+  expect search.next(1_000) == :no_more
+}
+
+test "a problem with no end gives none, though it has solutions" {
+  var search = searched(each(Problem { ..grid(3, 2), start: 0 }, as_loop(grid(3, 2))))
+  expect search.found_count == 1 and search.partial_to_end() is none
+}
+
+test "it turns off earlier, or gives none, where the last turning would break a rule" {
+  problem = line_with([(1, 6), (3, 6)])
+  expect to_end(Problem { ..problem, required: [(3, 4)] }) == [0, 1, 6]
+  expect to_end(Problem { ..problem, required: [(3, 4), (1, 2)] }) is none
+  expect to_end(Problem { ..problem, positions: [(4, 4)] }) == [0, 1, 6]
+  expect to_end(Problem { ..problem, positions: [(6, 6)] }) is none
+  expect to_end(Problem { ..problem, before: [(4, 6)] }) is none
+}
+
+test "it turns off halfway along a line of a million nodes" {
+  set_time_limit(120s)
+  edges = grid(1_000_000, 1).edges + [(500_000, 1_000_000)]
+  path = to_end(Problem { node_count: 1_000_001, edges, start: 0, end: 1_000_000 })
+  expect path == List.filled_by(500_001, node => node) + [1_000_000]
+}
