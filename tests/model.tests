@@ -11,6 +11,11 @@ pub fn can_move(problem: Problem, from: Int, to: Int) -> Bool {
   lists(problem, problem.edges, from, to) and not lists(problem, problem.banned, from, to)
 }
 
+pub fn is_in_turn(problem: Problem, earlier: [Int], node: Int) -> Bool {
+  problem.positions.all(((holder, position)) => (holder == node) == (position == earlier.size))
+    and problem.before.all(((first, second)) => second != node or earlier.has(first))
+}
+
 // Returns one value for all the ways of writing a solution.
 pub fn normalized(problem: Problem, order: [Int]) -> List<Int> {
   spellings(problem, order).sorted()[0]
@@ -72,6 +77,31 @@ fn keeps_rules(problem: Problem, order: [Int]) -> Bool {
     )
     and (problem.start is none or order.first() == problem.start)
     and (problem.end is none or order.last() == problem.end)
+}
+
+// Returns the partial path to the end that's made from this ordinary one.
+pub fn turned_off(problem: Problem, path: [Int]) -> List<Int>? {
+  end = try problem.end
+  if path.last() == end { return path.list() }
+
+  for at, node in reverse path {
+    kept = path[..at + 1]
+    if can_move(problem, node, end)
+        and is_in_turn(problem, kept, end)
+        and not passes_by_required(problem, kept + [end]) {
+      return kept + [end]
+    }
+  }
+
+  none
+}
+
+fn passes_by_required(problem: Problem, path: [Int]) -> Bool {
+  moves = List.filled_by(path.size - 1, at => (path[at], path[at + 1]))
+  inside = path[1..path.size - 1]
+  problem.required.any(((from, to)) => {
+    (inside.has(from) or inside.has(to)) and not lists(problem, moves, from, to)
+  })
 }
 
 // Returns a valid problem of any kind, which may have repeated edges and edges from a node to

@@ -1,12 +1,7 @@
 import hamilton { Edge, Problem, Search }
 import random
 import /bench/graphs { as_loop, grid, knight, maze }
-import ./model { can_move, lists, random_problem, with_order_rules }
-
-fn is_in_turn(problem: Problem, earlier: [Int], node: Int) -> Bool {
-  problem.positions.all(((holder, position)) => (holder == node) == (position == earlier.size))
-    and problem.before.all(((first, second)) => second != node or earlier.has(first))
-}
+import ./model { can_move, is_in_turn, lists, random_problem, with_order_rules }
 
 fn expect_walkable(problem: Problem, path: [Int]) {
   firsts = if problem.start is some(start) {

@@ -1,7 +1,10 @@
 // Partial paths that finish at the end.
 
 import hamilton { Edge, Problem, Search }
-import /bench/graphs { as_loop, grid }
+import random
+import /bench/graphs { as_loop, grid, maze }
+import ./model { random_problem, turned_off }
+import ./search { drain }
 
 fn searched(problem: Problem) -> Search {
   var search = Search(problem)
@@ -69,4 +72,68 @@ test "it turns off halfway along a line of a million nodes" {
   edges = grid(1_000_000, 1).edges + [(500_000, 1_000_000)]
   path = to_end(Problem { node_count: 1_000_001, edges, start: 0, end: 1_000_000 })
   expect path == List.filled_by(500_001, node => node) + [1_000_000]
+}
+
+// Asks before the first step and after each one. A twin is asked for the ordinary path instead.
+fn expect_model_agrees(problem: Problem) {
+  var search = Search(problem), twin = Search(problem), is_over = false
+  loop {
+    expected = turned_off(problem, twin.longest_partial())
+    expect (problem, search.partial_to_end()) == (problem, expected)
+    expect search.steps_taken == twin.steps_taken
+    if is_over { break }
+    outcome = search.next(1)
+    expect outcome == twin.next(1)
+    is_over = outcome is not :paused
+  }
+
+  expect search.longest_partial() == twin.longest_partial()
+}
+
+test "at every pause, it's what the model makes of the ordinary partial path" (seed: u32) {
+  set_time_limit(120s)
+  var rng = random.new(seed)
+  for _ in 0..30 {
+    var problem = random_problem(edit rng, 12)
+    size = problem.node_count
+    problem.is_loop = false
+    end = rng.below(size)
+    problem.end = end
+    problem.edges += List.filled_by(rng.below(4), _ => (rng.below(size), end))
+    if rng.chance(0.5) {
+      // Half of these rules name the end.
+      nodes = List.filled_by(2 * size, at => if at < size { at } else { end })
+      problem.positions =
+        List.filled_by(rng.below(3), _ => (nodes[rng.below(2 * size)], rng.below(size)))
+      problem.before =
+        List.filled_by(rng.below(3), _ => (rng.below(size), nodes[rng.below(2 * size)]))
+    }
+
+    expect_model_agrees(problem)
+  }
+}
+
+test "so it is in a maze, where the ordinary path depends on when it was asked for" {
+  expect_model_agrees(maze(12, 0.2, each(0..5)))
+}
+
+test "asking changes neither the solutions nor their order" (seed: u32) {
+  set_time_limit(120s)
+  var rng = random.new(seed)
+  var problem = maze(6, 0.2, seed)
+  if rng.chance(0.5) { problem.before = [(rng.below(36), rng.below(36))] }
+
+  var search = Search(problem), found = List<List<Int>>()
+  loop {
+    steps = search.steps_taken
+    _ = search.partial_to_end()
+    expect search.steps_taken == steps
+    match search.next(1 + rng.below(5)) {
+      :found(order) => found.push(order)
+      :paused => {}
+      :no_more | :impossible => break
+    }
+  }
+
+  expect found == drain(problem)
 }
