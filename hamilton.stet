@@ -22,7 +22,7 @@ import ./proofs/rings { shows_ring }
 import ./proofs/tour { Tour }
 import ./solution { is_ordered_route, is_solution, solves }
 import ./spelling { has_a_spelling, has_one_spelling, is_copy }
-import ./turn_off { cut_to_end }
+import ./turn_off { cut_to_end, is_cut_to_end }
 
 pub type Edge = problems.Edge
 
@@ -196,6 +196,7 @@ pub fn Search.longest_partial(edit self) -> List<Int> {
   claim is_partial_path(@problem, result) and result.size == @offered_size()
   claim if @found_count > 0 { is_solution(@problem, result) }
   claim @found == old @found and @returned == old @returned and @steps_taken == old @steps_taken
+  claim result == @offered_path() and @stands_as(old self)
 
   if @first_two.first() is some(order) {
     proof solution_is_partial_path(@problem, order)
@@ -215,9 +216,28 @@ pub fn Search.longest_partial(edit self) -> List<Int> {
 // It's none if there's no such node, or no `end`. It looks for no other way there, so none doesn't
 // mean that `end` can't be reached. It may be shorter than the last call's, or be gone.
 pub fn Search.partial_to_end(edit self) -> List<Int>? {
+  claim if result is some(path) { @problem.end is some(end) and path.last() == end }
+  claim if result is some(path) { is_partial_path(@problem, path) }
+  claim is_cut_to_end(@problem, @offered_path(), result)
+  claim is_partial_path(@problem, @offered_path())
+  claim if @found_count > 0 { is_solution(@problem, @offered_path()) }
+  claim @found == old @found and @returned == old @returned and @steps_taken == old @steps_taken
+  claim @stands_as(old self)
+
   path = @longest_partial()
   cut_to_end(@problem, path)
 }
+
+// Whether nothing differs but what's kept for partial paths.
+pub spec fn Search.stands_as(self, other: Search) -> Bool {
+  identical(@engine, other.engine)
+    and identical(@layout, other.layout)
+    and @waiting == other.waiting
+    and @first_two == other.first_two
+}
+
+// The last ordinary partial path, or the first solution once there is one.
+pub spec fn Search.offered_path(self) -> [Int] { @first_two.first() else @progress.longest }
 
 // The size of the last partial path, or of a solution once there is one.
 pub spec fn Search.offered_size(self) -> Int {

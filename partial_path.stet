@@ -24,15 +24,15 @@ spec fn may_come_first(problem: Problem, node: Int) -> Bool {
   (problem.start is none or problem.start == node) and keeps_order(problem, [node])
 }
 
-spec fn can_move(problem: Problem, move: Edge) -> Bool {
+pub spec fn can_move(problem: Problem, move: Edge) -> Bool {
   problem.lists(problem.edges, move) and not problem.lists(problem.banned, move)
 }
 
-spec fn passes_through(path: [Int], node: Int) -> Bool {
+pub spec fn passes_through(path: [Int], node: Int) -> Bool {
   any at in 1..path.size - 1 { path[at] == node }
 }
 
-spec fn takes(problem: Problem, path: [Int], edge: Edge) -> Bool {
+pub spec fn takes(problem: Problem, path: [Int], edge: Edge) -> Bool {
   any at in 1..path.size {
     edge == (path[at - 1], path[at])
       or (not problem.is_directed and edge == (path[at], path[at - 1]))

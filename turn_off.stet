@@ -1,21 +1,63 @@
 // Cuts a partial path back to where it can turn off for the end, in about linear time.
 
-import ./partial_path { is_walkable }
+part proofs/turn_off
+
+import ./order_rules { keeps_order_after }
+import ./partial_path { can_move, is_partial_path, is_walkable, passes_through, takes }
 import ./problem { Problem }
+
+// Whether `cut` is the partial path to the end that's made from `path`.
+pub spec fn is_cut_to_end(problem: Problem, path: [Int], cut: List<Int>?) -> Bool {
+  end = problem.end else return cut is none
+  if path.last() == end { return cut == path }
+  nodes = cut else return has_no_turn_off(problem, path, end, 0)
+
+  size = nodes.size - 1
+  1 <= size <= path.size
+    and nodes == path[..size] + [end]
+    and can_turn_off(problem, path, end, size)
+    and has_no_turn_off(problem, path, end, size)
+}
+
+// Whether the first `size` nodes of a path, and then the end, make a partial path.
+spec fn can_turn_off(problem: Problem, path: [Int], end: Int, size: Int) -> Bool {
+  1 <= size <= path.size and is_partial_path(problem, path[..size] + [end])
+}
+
+spec fn has_no_turn_off(problem: Problem, path: [Int], end: Int, above: Int) -> Bool {
+  every size in above + 1..path.size + 1 { not can_turn_off(problem, path, end, size) }
+}
 
 // Returns a partial path as it is if it finishes at the end. Otherwise returns as much of it as the
 // end can follow without breaking a rule, and then the end.
 pub fn cut_to_end(problem: Problem, path: [Int]) -> List<Int>? {
+  proved require problem.is_well_formed() and is_partial_path(problem, path)
+  claim is_cut_to_end(problem, path, result)
+  claim if result is some(cut) {
+    cut.size > 0 and cut.last() == problem.end and is_partial_path(problem, cut)
+  }
+
   end = try problem.end
   if (try path.last()) == end { return path.list() }
+  if is_walkable(problem, path + [end]) { return path + [end] }
+
+  prove every size in 1..path.size {
+    can_turn_off(problem, path, end, size) == allows_turn_off(problem, path, end, size)
+  } by {
+    turn_off_conditions(problem, path, end, size)
+  }
 
   size = try last_turn_off(problem, path, end)
   path[..size] + [end]
 }
 
-// Returns how many of the path's nodes to keep.
+// Returns how many nodes to keep of a partial path that has to lose some.
 fn last_turn_off(problem: Problem, path: [Int], end: Int) -> Size? {
-  if is_walkable(problem, path + [end]) { return path.size }
+  proved require path.all_distinct(node => node)
+  claim if result is some(size) { allows_turn_off(problem, path, end, size) }
+  claim every size in (result else 0) + 1..path.size {
+    not allows_turn_off(problem, path, end, size)
+  }
 
   // The path stops short of any position that's given to the end, and a cut only makes it shorter.
   if problem.positions.any(rule => rule.0 == end) { return none }
@@ -26,6 +68,9 @@ fn last_turn_off(problem: Problem, path: [Int], end: Int) -> Size? {
   (edges, banned) = (problem.keys(problem.edges), problem.keys(problem.banned))
   required = problem.keys(problem.required)
   for size in reverse 1..path.size {
+    invariant every later in size..path.size { not allows_turn_off(problem, path, end, later) }
+    invariant every rule in problem.before { rule.1 != end or path[..size].has(rule.0) }
+
     (last, dropped) = (path[size - 1], path[size])
     if awaited.has(dropped) { return none }
 
