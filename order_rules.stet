@@ -28,14 +28,6 @@ pub proof fn keeps_order_alone(problem: Problem, node: Int) {
       and every rule in problem.before { rule.1 != node })
 }
 
-// What it takes for a new node to follow the first `size` nodes of a path.
-pub proof fn keeps_order_after(problem: Problem, path: [Int], size: Int, node: Int) {
-  require keeps_order(problem, path), 0 <= size <= path.size, not path.has(node)
-  claim keeps_order(problem, path[..size] + [node])
-    == ((every rule in problem.positions { (rule.0 == node) == (rule.1 == size) })
-      and every rule in problem.before { rule.1 != node or path[..size].has(rule.0) })
-}
-
 pub proof fn whole_path_keeps_order(problem: Problem, path: [Int]) {
   require problem.is_well_formed(), keeps_order(problem, path)
   require path.size == problem.node_count, every node in 0..problem.node_count { path.has(node) }

@@ -28,11 +28,11 @@ pub spec fn can_move(problem: Problem, move: Edge) -> Bool {
   problem.lists(problem.edges, move) and not problem.lists(problem.banned, move)
 }
 
-pub spec fn passes_through(path: [Int], node: Int) -> Bool {
+spec fn passes_through(path: [Int], node: Int) -> Bool {
   any at in 1..path.size - 1 { path[at] == node }
 }
 
-pub spec fn takes(problem: Problem, path: [Int], edge: Edge) -> Bool {
+spec fn takes(problem: Problem, path: [Int], edge: Edge) -> Bool {
   any at in 1..path.size {
     edge == (path[at - 1], path[at])
       or (not problem.is_directed and edge == (path[at], path[at - 1]))

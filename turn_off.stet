@@ -2,8 +2,7 @@
 
 part proofs/turn_off
 
-import ./order_rules { keeps_order_after }
-import ./partial_path { can_move, is_partial_path, is_walkable, passes_through, takes }
+import ./partial_path { can_move, is_partial_path, is_walkable }
 import ./problem { Problem }
 
 // Whether `cut` is the partial path to the end that's made from `path`.
