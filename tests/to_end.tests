@@ -137,3 +137,9 @@ test "asking changes neither the solutions nor their order" (seed: u32) {
 
   expect found == drain(problem)
 }
+
+test "unlike the ordinary partial path, it may be gone the next time" {
+  var search = Search(maze(8, 0.2, 94))
+  expect search.next(1) == :paused and search.partial_to_end() is not none
+  expect search.next(1) == :paused and search.partial_to_end() is none
+}
