@@ -84,14 +84,29 @@ rules needs a `start` to count from. Rules that contradict each other make a pro
 | `next(budget)` | `:found(order)`, `:paused`, `:no_more` after the last solution, or `:impossible` if there never was one. |
 | `uniqueness(budget)` | `:unique(order)`, `:several(a, b)`, `:impossible`, or `:undecided(first)` if the budget ran out, where `first` may be none. You can mix it with `next`, which still returns every solution. |
 | `longest_partial()` | A solution if one was found, or else a path that keeps the rules as far as it goes, from position 0. It's empty if no node may come first. A longer one may exist. |
+| `partial_to_end()` | A partial path that finishes at `end`, or none. None doesn't mean that `end` can't be reached. |
 | `steps_taken`, `found_count`, `is_exhausted()` | How far the search has come. |
 
 A budget counts steps. A step makes or takes back a guess and deduces what follows, in time that's
 at worst about proportional to the size of the graph and its rules. An easy problem needs about one
 step for each node. With order rules, the slowest step on a large graph takes about three times as
 long, and a step in a 9 by 9 numbered puzzle takes about 30 microseconds. To stop by the clock, call
-with a small budget in a loop. `Search(problem)` and `longest_partial()` take no budget, and run in
-about linear time.
+with a small budget in a loop. `Search(problem)`, `longest_partial()` and `partial_to_end()` take no
+budget, and run in about linear time.
+
+## Getting to the end
+`longest_partial()` seldom finishes at `end`. `partial_to_end()` asks for that path, and returns it
+if it does. Otherwise it keeps the path as far as its last node that has an unbanned edge to `end`,
+and adds `end`. On the line 0-1-2-3-4-5, with edges from 1 and 3 to the end, 6, it gives
+`[0, 1, 2, 3, 6]`.
+
+It's still a partial path, so it doesn't turn off where that would pass a required edge by, or break
+an order rule. If the edge 3-4 is required, it gives `[0, 1, 6]`, and if 4 has to come before 6, it
+gives none.
+
+It gives none if there's nowhere to turn off, and for a problem with no `end`, such as a loop. It
+looks for no other way there, so **none doesn't mean that the end can't be reached.** You can ask at
+any time, but the path may be shorter than it was the last time, or may be gone.
 
 ## How it searches
 Every problem is recast as an undirected loop (layout.stet). The search keeps any edge that a node
@@ -128,8 +143,8 @@ can still be undecided after a million steps.
 
 ## What's proved, and what's tested
 The claims are in hamilton.stet, and the terms that they use are defined in problem.stet,
-solution.stet, order_rules.stet, spelling.stet and partial_path.stet. They cover calls that return,
-so they don't rule out a panic.
+solution.stet, order_rules.stet, spelling.stet, partial_path.stet and turn_off.stet. They cover calls
+that return, so they don't rule out a panic.
 
 **Proved:**
 - No solution is missed. `:impossible` means that no path or loop keeps your rules, `:no_more` that
@@ -140,7 +155,13 @@ so they don't rule out a panic.
 - A call takes no more steps than its budget, and only pauses once it has used them all.
 - `Search(problem)` accepts every problem that has none of the six mistakes above, and an error
   names a mistake that the problem really has.
-- A partial path is never shorter than the last one, and is a solution once one has been found.
+- The path from `longest_partial()` is never shorter than the last one, and is a solution once one
+  has been found.
+- A path from `partial_to_end()` finishes at `end`, and keeps the rules that the ordinary partial
+  path is checked for, below. It's that path, or as much of it as `end` can follow within those
+  rules. It's only none if there's no `end`, or nowhere to turn off.
+- Asking for either path takes no steps, and leaves the search's place and its solutions as they
+  were.
 - No index is out of range, no sum overflows (apart from counting by ones to 2^63), and every loop
   ends. `stet add` still lists a few guards and loops, since its count doesn't use the claims that
   prove them. The proofs rely on the claims of Stet's own libraries.
@@ -152,9 +173,9 @@ failed a check, the call would panic, and not give a wrong answer.
   endpoints that were asked for, uses every required edge and no banned one, keeps every order rule,
   and is written as NOTES.md says. It's also the one that the search had drawn, and a graph of under
   two nodes is checked not to give it twice.
-- Each partial path repeats no node, moves only along edges that aren't banned, begins at `start`,
-  doesn't go on past `end`, passes through no node without taking its required edges, and keeps the
-  order rules as far as it goes. It's only empty if no node may come first.
+- Each ordinary partial path repeats no node, moves only along edges that aren't banned, begins at
+  `start`, doesn't go on past `end`, passes through no node without taking its required edges, and
+  keeps the order rules as far as it goes. It's only empty if no node may come first.
 - Each branch that's abandoned for a cut (barriers.stet) or for its balance (crowd.stet) has no
   solution in it.
 - An outline has the same edges as its directed graph, and agrees with each solution.
@@ -165,12 +186,14 @@ failed a check, the call would panic, and not give a wrong answer.
 - That no call panics, whether at one of those checks or at an assumption that a `panic` names.
 - That a search which is resumed often enough comes to an end, that it prunes well, and how long a
   step takes.
-- That the solutions come in the same order whatever the budgets, and that a problem without order
-  rules gets the answers that it got before there were any.
+- That the solutions come in the same order whatever the budgets and whichever partial paths were
+  asked for, and that a problem without order rules gets the answers that it got before there were
+  any.
 - That a circle of `before` rules, two nodes at one position or one node at two is found impossible
   within one step.
-- That a partial path is a long one, and that neither of its ends has more required edges left than
-  it could still take.
+- That the ordinary partial path is a long one, and that neither of its ends has more required edges
+  left than it could still take.
+- That `partial_to_end()` counts as just one call of `longest_partial()`, and how long it takes.
 
 The tests compare the search with a brute-force solver on every undirected graph of up to five
 nodes, every directed one of up to four, and random problems of up to 18, or 15 with order rules.
