@@ -100,9 +100,9 @@ if it does. Otherwise it keeps the path as far as its last node that has an unba
 and adds `end`. On the line 0-1-2-3-4-5, with edges from 1 and 3 to the end, 6, it gives
 `[0, 1, 2, 3, 6]`.
 
-It's still a partial path, so it doesn't turn off where that would pass a required edge by, or break
-an order rule. If the edge 3-4 is required, it gives `[0, 1, 6]`, and if 4 has to come before 6, it
-gives none.
+It's still a partial path, so it keeps the order rules, and takes the required edges of each node
+that it passes through. If the edge 3-4 is required, it gives `[0, 1, 6]`, and if 4 has to come
+before 6, it gives none. But **it may skip a required edge of its first node, or of `end`.**
 
 It gives none if there's nowhere to turn off, and for a problem with no `end`, such as a loop. It
 looks for no other way there, so **none doesn't mean that the end can't be reached.** You can ask at
@@ -143,8 +143,9 @@ can still be undecided after a million steps.
 
 ## What's proved, and what's tested
 The claims are in hamilton.stet, and the terms that they use are defined in problem.stet,
-solution.stet, order_rules.stet, spelling.stet, partial_path.stet and turn_off.stet. They cover calls
-that return, so they don't rule out a panic.
+solution.stet, order_rules.stet, spelling.stet, partial_path.stet and turn_off.stet. They cover
+calls that return, so they don't rule out a panic, or running out of memory. A graph takes hundreds
+of bytes for each node, so memory is likely to run out well before the limit of 2^30 nodes.
 
 **Proved:**
 - No solution is missed. `:impossible` means that no path or loop keeps your rules, `:no_more` that
@@ -153,37 +154,39 @@ that return, so they don't rule out a panic.
 - No solution is repeated. `next` never returns one twice, nor a rotated or reversed copy of one,
   and the two in `:several` really differ.
 - A call takes no more steps than its budget, and only pauses once it has used them all.
-- `Search(problem)` accepts every problem that has none of the six mistakes above, and an error
-  names a mistake that the problem really has.
+- `Search(problem)` refuses just the problems that have one of the six mistakes listed under
+  Searches, and its error names a mistake that the problem really has.
 - The path from `longest_partial()` is never shorter than the last one, and is a solution once one
   has been found.
-- A path from `partial_to_end()` finishes at `end`, and keeps the rules that the ordinary partial
-  path is checked for, below. It's that path, or as much of it as `end` can follow within those
-  rules. It's only none if there's no `end`, or nowhere to turn off.
+- A path from `partial_to_end()` finishes at `end`. It follows the path from `longest_partial()`,
+  which is checked as below, and turns off as late as it can while keeping the same rules. It's only
+  none if there's no `end`, or nowhere on that path to turn off.
 - Asking for either path takes no steps, and leaves the search's place and its solutions as they
   were.
-- No index is out of range, no sum overflows (apart from counting by ones to 2^63), and every loop
-  ends. `stet add` still lists a few guards and loops, since its count doesn't use the claims that
-  prove them. The proofs rely on the claims of Stet's own libraries.
+- No call runs forever, uses an index that's out of range, or overflows a sum (apart from counting
+  by ones to 2^63). In a few places that's only because the code checks first, and would panic.
+
+The proofs rely on the claims of Stet's own libraries, and on the checks below. `stet add` still
+lists a few guards and loops as unproved, since its count doesn't use the claims that prove them.
 
 **Checked on every call.** In these places unproved code proposes an answer, and a check decides.
 The checks are proved to accept nothing wrong, and nothing gets past without one. If a bug ever
 failed a check, the call would panic, and not give a wrong answer.
 - Each solution visits every node exactly once, moves only along the graph's edges, has the
   endpoints that were asked for, uses every required edge and no banned one, keeps every order rule,
-  and is written as NOTES.md says. It's also the one that the search had drawn, and a graph of under
-  two nodes is checked not to give it twice.
-- Each ordinary partial path repeats no node, moves only along edges that aren't banned, begins at
-  `start`, doesn't go on past `end`, passes through no node without taking its required edges, and
-  keeps the order rules as far as it goes. It's only empty if no node may come first.
-- Each branch that's abandoned for a cut (barriers.stet) or for its balance (crowd.stet) has no
-  solution in it.
-- An outline has the same edges as its directed graph, and agrees with each solution.
-- Each stretch that's drawn is measured from end to end (ruler.stet), and no solution comes to it
-  sooner or later than the search has worked out (earliest.stet).
+  and is written as NOTES.md says. For a graph of under two nodes, that it isn't a repeat is checked
+  too.
+- Each path from `longest_partial()` repeats no node, moves only along edges that aren't banned,
+  begins at `start`, doesn't go on past `end`, and keeps the order rules as far as it goes. It takes
+  the required edges of every node but its first and last. It's only empty if no node may come
+  first.
+- The search's own working loses no solution. That covers the branches that it abandons
+  (barriers.stet, crowd.stet), its undirected copy of a directed graph (outline.stet), how soon and
+  how late it could reach a node (ruler.stet, earliest.stet), and reading off a solution
+  (layout.stet).
 
 **Only tested:**
-- That no call panics, whether at one of those checks or at an assumption that a `panic` names.
+- That no call panics.
 - That a search which is resumed often enough comes to an end, that it prunes well, and how long a
   step takes.
 - That the solutions come in the same order whatever the budgets and whichever partial paths were
@@ -191,8 +194,10 @@ failed a check, the call would panic, and not give a wrong answer.
   any.
 - That a circle of `before` rules, two nodes at one position or one node at two is found impossible
   within one step.
-- That the ordinary partial path is a long one, and that neither of its ends has more required edges
-  left than it could still take.
+- That the path from `longest_partial()` is a long one, on some kinds of graph. With `positions` it
+  can be just two nodes, where nearly all could be walked.
+- That neither end of that path has more required edges left than it could still take. A path from
+  `partial_to_end()` may have.
 - That `partial_to_end()` counts as just one call of `longest_partial()`, and how long it takes.
 
 The tests compare the search with a brute-force solver on every undirected graph of up to five
