@@ -67,6 +67,30 @@ test "it turns off earlier, or gives none, where the last turning would break a 
   expect to_end(Problem { ..problem, before: [(4, 6)] }) is none
 }
 
+test "it doesn't leave the start by another edge than the one that's required" {
+  is_directed = each(false, true)
+  edges: List<Edge> = [(0, 1), (1, 2), (0, 3)]
+  fork = Problem { node_count: 4, edges, is_directed, start: 0, end: 3, required: [(0, 1)] }
+  expect to_end(fork) is none
+
+  var problem = Problem { ..line_with([(0, 6)]), is_directed, required: [(0, 1)] }
+  var search = Search(problem)
+  expect search.next(1_000) == :impossible
+  expect search.longest_partial() == [0, 1, 2, 3, 4, 5] and search.partial_to_end() is none
+
+  problem.edges.push((3, 6))
+  search = searched(problem)
+  expect search.longest_partial() == [0, 1, 2, 3, 4, 5]
+  expect search.partial_to_end() == [0, 1, 2, 3, 6]
+}
+
+test "it doesn't come to the end by another edge than the one that's required" {
+  is_directed = each(false, true)
+  problem = Problem { ..line_with([(1, 6), (3, 6), (7, 6)]), node_count: 8, is_directed }
+  expect to_end(Problem { ..problem, required: [(7, 6)] }) is none
+  expect to_end(problem) == [0, 1, 2, 3, 6]
+}
+
 test "it turns off halfway along a line of a million nodes" {
   set_time_limit(120s)
   edges = grid(1_000_000, 1).edges + [(500_000, 1_000_000)]
