@@ -12,6 +12,7 @@ pub spec fn is_partial_path(problem: Problem, path: [Int]) -> Bool {
   (every node in path { problem.has_node(node) })
     and path.all_distinct(node => node)
     and (every at in 1..path.size { can_move(problem, (path[at - 1], path[at])) })
+    and (every at in 1..path.size { leaves_room(problem, (path[at - 1], path[at])) })
     and (problem.start is none or problem.start == path[0])
     and (every at in 0..path.size - 1 { problem.end != path[at] })
     and keeps_order(problem, path)
@@ -26,6 +27,41 @@ spec fn may_come_first(problem: Problem, node: Int) -> Bool {
 
 pub spec fn can_move(problem: Problem, move: Edge) -> Bool {
   problem.lists(problem.edges, move) and not problem.lists(problem.banned, move)
+}
+
+// Whether a move leaves neither of its nodes with more required edges than it could still take.
+pub spec fn leaves_room(problem: Problem, move: Edge) -> Bool {
+  has_room(problem, move, move.0) and has_room(problem, move, move.1)
+}
+
+pub spec fn has_room(problem: Problem, move: Edge, node: Int) -> Bool {
+  opaque
+
+  every edge in problem.required {
+    if is_left(problem, move, node, edge) {
+      could_take(problem, move, node, edge) and every other in problem.required {
+        if is_left(problem, move, node, other) { problem.key(other) == problem.key(edge) }
+      }
+    }
+  }
+}
+
+// Whether an edge is at this node, and isn't the move's own.
+fn is_left(problem: Problem, move: Edge, node: Int, edge: Edge) -> Bool {
+  (edge.0 == node or edge.1 == node) and problem.key(edge) != problem.key(move)
+}
+
+// Whether an edge at one of a move's nodes could come just before that move, or just after it.
+fn could_take(problem: Problem, move: Edge, node: Int, edge: Edge) -> Bool {
+  (is_entered, endpoint, position) = if node == move.0 {
+    (true, problem.start, 0)
+  } else {
+    (false, problem.end, problem.node_count - 1)
+  }
+
+  edge.0 != edge.1
+    and (not problem.is_directed or is_entered == (edge.1 == node))
+    and (problem.is_loop or (endpoint != node and not problem.positions.has((node, position))))
 }
 
 spec fn passes_through(path: [Int], node: Int) -> Bool {
@@ -58,6 +94,23 @@ pub fn is_walkable(problem: Problem, path: [Int]) -> Bool {
   (problem.start is none or problem.start == path[0])
     and is_in_order(problem, path)
     and problem.required.all(edge => honors(problem, path, places, edge))
+    and has_room_at_ends(problem, path)
+}
+
+// The nodes in between take all of their required edges, so only these two can be short of room.
+fn has_room_at_ends(problem: Problem, path: [Int]) -> Bool {
+  ([first, second, ..], [.., next_to_last, last]) = (path, path) else return true
+  finds_room(problem, (first, second), first) and finds_room(problem, (next_to_last, last), last)
+}
+
+// This reads all of the problem's rules.
+pub fn finds_room(problem: Problem, move: Edge, node: Int) -> Bool {
+  claim result == has_room(problem, move, node)
+
+  left = problem.required.filter(edge => is_left(problem, move, node, edge))
+  edge = left.first() else return true
+  could_take(problem, move, node, edge)
+    and left.all(other => problem.key(other) == problem.key(edge))
 }
 
 fn has_first_node(problem: Problem) -> Bool {

@@ -23,6 +23,18 @@ test "it may stop at a required edge, but not pass it by" {
   expect not is_walkable(problem, [1, 2, 3]) and not is_walkable(problem, [3, 0, 1, 2])
 }
 
+test "its first and last nodes may each have one required edge left, if they could take it" {
+  problem = Problem { ..square(), required: [(3, 0)] }
+  expect is_walkable(problem, [0, 1]) and is_walkable(problem, [1, 0])
+  expect not is_walkable(Problem { ..problem, required: [(3, 0), (0, 2)] }, each([0, 1], [1, 0]))
+  expect not is_walkable(Problem { ..problem, start: 0 }, [0, 1])
+  expect not is_walkable(Problem { ..problem, positions: [(0, 0)] }, [0, 1])
+  expect not is_walkable(Problem { ..problem, end: 0 }, [1, 0])
+  expect is_walkable(Problem { ..problem, start: 0, is_loop: true }, [0, 1])
+  expect is_walkable(Problem { ..problem, is_directed: true }, [0, 1])
+  expect not is_walkable(Problem { ..problem, is_directed: true, required: [(0, 2)] }, [0, 1])
+}
+
 test "it keeps the order rules, and is empty only if they let no node come first" {
   problem = Problem { ..square(), positions: [(2, 1)], before: [(3, 0)] }
   expect is_walkable(problem, [3, 2, 0]) and not is_walkable(problem, [1, 2, 0])

@@ -88,7 +88,8 @@ pub fn turned_off(problem: Problem, path: [Int]) -> List<Int>? {
     kept = path[..at + 1]
     if can_move(problem, node, end)
         and is_in_turn(problem, kept, end)
-        and not passes_by_required(problem, kept + [end]) {
+        and not passes_by_required(problem, kept + [end])
+        and leaves_room(problem, kept + [end]) {
       return kept + [end]
     }
   }
@@ -102,6 +103,39 @@ fn passes_by_required(problem: Problem, path: [Int]) -> Bool {
   problem.required.any(((from, to)) => {
     (inside.has(from) or inside.has(to)) and not lists(problem, moves, from, to)
   })
+}
+
+// Whether, after any one of a path's moves, each of its two nodes could take its required edges
+// with at most one more move.
+pub fn leaves_room(problem: Problem, path: [Int]) -> Bool {
+  for at in 1..path.size {
+    (from, to) = (path[at - 1], path[at])
+    is_first = problem.start == from or problem.positions.has((from, 0))
+    is_last = problem.end == to or problem.positions.has((to, problem.node_count - 1))
+    var ways_in: List<List<Edge>> = [[(from, to)]], ways_on: List<List<Edge>> = [[(from, to)]]
+    for other in 0..problem.node_count {
+      if other != from and (problem.is_loop or not is_first) {
+        ways_in.push([(other, from), (from, to)])
+      }
+
+      if other != to and (problem.is_loop or not is_last) {
+        ways_on.push([(from, to), (to, other)])
+      }
+    }
+
+    if not ways_in.any(moves => takes_required(problem, moves, from))
+        or not ways_on.any(moves => takes_required(problem, moves, to)) {
+      return false
+    }
+  }
+
+  true
+}
+
+fn takes_required(problem: Problem, moves: [Edge], node: Int) -> Bool {
+  problem.required.all(
+    ((from, to)) => (from != node and to != node) or lists(problem, moves, from, to)
+  )
 }
 
 // Returns a valid problem of any kind, which may have repeated edges and edges from a node to

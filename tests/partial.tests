@@ -1,7 +1,7 @@
 import hamilton { Edge, Problem, Search }
 import random
 import /bench/graphs { as_loop, grid, knight, maze }
-import ./model { can_move, is_in_turn, lists, random_problem, with_order_rules }
+import ./model { can_move, is_in_turn, leaves_room, lists, random_problem, with_order_rules }
 
 fn expect_walkable(problem: Problem, path: [Int]) {
   firsts = if problem.start is some(start) {
@@ -21,6 +21,7 @@ fn expect_walkable(problem: Problem, path: [Int]) {
 
   moves = List.filled_by(path.size - 1, at => (path[at], path[at + 1]))
   expect moves.all(((from, to)) => can_move(problem, from, to))
+  expect leaves_room(problem, path)
   if moves.is_empty() { return }
 
   // A required edge that wasn't taken has to be one that could still be added at an open end.
@@ -51,6 +52,7 @@ fn expect_walkable_at_every_pause(problem: Problem) {
     expect_walkable(problem, path)
     expect path.size >= size
     size = path.size
+    if search.partial_to_end() is some(cut) { expect_walkable(problem, cut) }
     if is_over { break }
     is_over = search.next(1) is not :paused
   }
@@ -75,6 +77,18 @@ test "so it does with order rules" (seed: u32) {
     if problem.is_loop { problem.start = rng.below(size) }
     problem.positions = List.filled_by(rng.below(3), _ => (rng.below(size), rng.below(size)))
     problem.before = List.filled_by(rng.below(5), _ => (rng.below(size), rng.below(size)))
+    expect_walkable_at_every_pause(problem)
+  }
+}
+
+test "so it does with required edges, where clues give the first or the last node" (seed: u32) {
+  var rng = random.new(seed)
+  for _ in 0..20 {
+    var problem = random_problem(edit rng, 6)
+    size = problem.node_count
+    if problem.is_loop { problem.start = rng.below(size) }
+    problem.required = rng.sample(problem.edges, 1 + rng.below(4))
+    problem.positions = [0, size - 1].filter(_ => rng.chance(0.6)).map(at => (rng.below(size), at))
     expect_walkable_at_every_pause(problem)
   }
 }
@@ -172,6 +186,7 @@ test "the path keeps the rules in every graph of three nodes, with up to two req
           expect_walkable(problem, search.longest_partial())
           _ = search.next(100)
           expect_walkable(problem, search.longest_partial())
+          if search.partial_to_end() is some(cut) { expect_walkable(problem, cut) }
         }
       }
     }
