@@ -1,12 +1,8 @@
 # Notes
 
 ## Open questions about the spec
-- **What if turning off for the end would break rule 6 or 7?** The ticket turns off at the last node
-  that has an unbanned edge to the end. That can skip a required edge of that node, or reach the end
-  when the order rules forbid it. Here those two rules win, so it turns off at the last node where
-  it can keep them, and gives none if there isn't one.
-- **Should a path to the end take the required edges of its first node and of the end?** Here it
-  needn't, as the ticket has it. Rule 6 only covers the nodes that a path passes through.
+- **Can a path's node still take a required edge, if a clue puts it first or last?** Here it can't,
+  just as if it were the start or the end, since no node can come before it or after it.
 
 ## Rules that must always hold
 1. Every solution visits each node exactly once, along the graph's edges, between my endpoints.
@@ -25,6 +21,8 @@
 9. A problem without order rules gets the same answers as before there were any, in the same order.
 10. Whenever I'm given a partial path to my end, its last node is my end. Rules 6 and 7 hold for it.
 11. Asking for that path takes no steps, and changes neither the solutions nor their order.
+12. No partial path, of either kind, makes a move that leaves one of its two nodes with more required
+    edges than it could still take.
 
 ## Other rules that a user would notice
 - Rules that contradict each other make a problem impossible, and aren't an error. Examples are an
@@ -51,5 +49,6 @@
   no position that's given to another node, and holds no node unless all that must come before it
   are earlier in the path. If no node may come first, the ordinary one is empty, even with a start,
   and there's none to the end.
-- The ordinary partial path makes no move that leaves one of its two nodes with more required edges
-  than that node could still take. The last move of a path to the end may.
+- Besides a move of a partial path, the node that it leaves could still take one edge in, and the
+  node that it enters one edge out. A path's start could take none, and nor could its end. A loop's
+  start is like any other node.

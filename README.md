@@ -102,7 +102,9 @@ and adds `end`. On the line 0-1-2-3-4-5, with edges from 1 and 3 to the end, 6, 
 
 It's still a partial path, so it keeps the order rules, and takes the required edges of each node
 that it passes through. If the edge 3-4 is required, it gives `[0, 1, 6]`, and if 4 has to come
-before 6, it gives none. But **it may skip a required edge of its first node, or of `end`.**
+before 6, it gives none. Neither kind of partial path makes a move that leaves one of its two nodes
+with more required edges than it could still take. So if `start` or `end` has a required edge, the
+path to the end takes it, or there's none.
 
 It gives none if there's nowhere to turn off, and for a problem with no `end`, such as a loop. It
 looks for no other way there, so **none doesn't mean that the end can't be reached.** You can ask at
@@ -178,8 +180,8 @@ failed a check, the call would panic, and not give a wrong answer.
   too.
 - Each path from `longest_partial()` repeats no node, moves only along edges that aren't banned,
   begins at `start`, doesn't go on past `end`, and keeps the order rules as far as it goes. It takes
-  the required edges of every node but its first and last. It's only empty if no node may come
-  first.
+  the required edges of every node but its first and last, and leaves those two no more than they
+  could still take. It's only empty if no node may come first.
 - The search's own working loses no solution. That covers the branches that it abandons
   (barriers.stet, crowd.stet), its undirected copy of a directed graph (outline.stet), how soon and
   how late it could reach a node (ruler.stet, earliest.stet), and reading off a solution
@@ -196,8 +198,6 @@ failed a check, the call would panic, and not give a wrong answer.
   within one step.
 - That the path from `longest_partial()` is a long one, on some kinds of graph. With `positions` it
   can be just two nodes, where nearly all could be walked.
-- That neither end of that path has more required edges left than it could still take. A path from
-  `partial_to_end()` may have.
 - That `partial_to_end()` counts as just one call of `longest_partial()`, and how long it takes.
 
 The tests compare the search with a brute-force solver on every undirected graph of up to five

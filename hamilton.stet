@@ -190,8 +190,9 @@ pub fn Search.uniqueness(edit self, budget: Size) -> Uniqueness {
 // which needn't be the longest that exists. It's never shorter than the last call's.
 //
 // The path repeats no node, uses no banned edge, begins at `start`, doesn't go on past `end`, and
-// passes through no node without taking that node's required edges. It keeps the order rules as far
-// as it goes, with its first node at position 0, and is empty if they let no node come first.
+// passes through no node without taking that node's required edges. No move leaves a node with more
+// of those than it could still take. The path keeps the order rules as far as it goes, with its
+// first node at position 0, and is empty if they let no node come first.
 pub fn Search.longest_partial(edit self) -> List<Int> {
   claim is_partial_path(@problem, result) and result.size == @offered_size()
   claim if @found_count > 0 { is_solution(@problem, result) }

@@ -108,8 +108,9 @@ fn Moves.new(problem: Problem) -> Moves {
 
   required = moves_along(problem, problem.keys(problem.required).keys())
   required_backward = required.reversed()
+  ends = (problem.first_node(), problem.last_node())
   forward = moves_along(problem, problem.allowed_edges()).filter_edges(
-    (from, edge) => may_move(problem, required, required_backward, (from, edge.target))
+    (from, edge) => may_move(problem, ends, required, required_backward, (from, edge.target))
   )
   backward = forward.reversed()
   if not is_closed(forward) or not is_closed(backward) { panic("moves stay inside the graph") }
@@ -122,8 +123,14 @@ fn moves_along(problem: Problem, take edges: List<Edge>) -> Graph {
 }
 
 // Whether a move leaves room for the required edges at its two nodes, whatever comes around it.
-fn may_move(problem: Problem, required: Graph, required_backward: Graph, move: Edge) -> Bool {
-  (from, to) = move
+fn may_move(
+  problem: Problem,
+  ends: (Int?, Int?),
+  required: Graph,
+  required_backward: Graph,
+  move: Edge,
+) -> Bool {
+  ((first, last), (from, to)) = (ends, move)
   if not 0 <= min(from, to)
       or max(from, to) >= min(required.node_count, required_backward.node_count) {
     panic("moves stay inside the graph")
@@ -132,8 +139,7 @@ fn may_move(problem: Problem, required: Graph, required_backward: Graph, move: E
   if from == to or problem.end == from { return false }
 
   // Besides this move, each node can have one more edge, unless the path has to begin or end there.
-  room_before = Int(problem.is_loop or problem.start != from)
-  room_after = Int(problem.end != to)
+  (room_before, room_after) = (Int(first != from), Int(last != to))
   if not problem.is_directed {
     return has_room(required, from, to, room_before) and has_room(required, to, from, room_after)
   }

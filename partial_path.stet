@@ -16,9 +16,14 @@ pub spec fn is_partial_path(problem: Problem, path: [Int]) -> Bool {
     and (problem.start is none or problem.start == path[0])
     and (every at in 0..path.size - 1 { problem.end != path[at] })
     and keeps_order(problem, path)
-    and every edge in problem.required {
-      if passes_through(path, edge.0) or passes_through(path, edge.1) { takes(problem, path, edge) }
-    }
+    and takes_required(problem, path)
+}
+
+// Whether a path takes the required edges of each node that it passes through.
+spec fn takes_required(problem: Problem, path: [Int]) -> Bool {
+  every edge in problem.required {
+    if passes_through(path, edge.0) or passes_through(path, edge.1) { takes(problem, path, edge) }
+  }
 }
 
 spec fn may_come_first(problem: Problem, node: Int) -> Bool {
@@ -47,21 +52,27 @@ pub spec fn has_room(problem: Problem, move: Edge, node: Int) -> Bool {
 }
 
 // Whether an edge is at this node, and isn't the move's own.
-fn is_left(problem: Problem, move: Edge, node: Int, edge: Edge) -> Bool {
+spec fn is_left(problem: Problem, move: Edge, node: Int, edge: Edge) -> Bool {
   (edge.0 == node or edge.1 == node) and problem.key(edge) != problem.key(move)
 }
 
 // Whether an edge at one of a move's nodes could come just before that move, or just after it.
-fn could_take(problem: Problem, move: Edge, node: Int, edge: Edge) -> Bool {
-  (is_entered, endpoint, position) = if node == move.0 {
-    (true, problem.start, 0)
+spec fn could_take(problem: Problem, move: Edge, node: Int, edge: Edge) -> Bool {
+  if edge.0 == edge.1 { return false }
+  if node == move.0 {
+    not must_begin_at(problem, node) and (not problem.is_directed or edge.1 == node)
   } else {
-    (false, problem.end, problem.node_count - 1)
+    not must_finish_at(problem, node) and (not problem.is_directed or edge.0 == node)
   }
+}
 
-  edge.0 != edge.1
-    and (not problem.is_directed or is_entered == (edge.1 == node))
-    and (problem.is_loop or (endpoint != node and not problem.positions.has((node, position))))
+spec fn must_begin_at(problem: Problem, node: Int) -> Bool {
+  not problem.is_loop and (problem.start == node or problem.positions.has((node, 0)))
+}
+
+spec fn must_finish_at(problem: Problem, node: Int) -> Bool {
+  not problem.is_loop
+    and (problem.end == node or problem.positions.has((node, problem.node_count - 1)))
 }
 
 spec fn passes_through(path: [Int], node: Int) -> Bool {
@@ -80,6 +91,18 @@ pub proof fn solution_is_partial_path(problem: Problem, order: [Int]) {
   claim is_partial_path(problem, order) and order.size == problem.node_count
 }
 
+proof fn inner_node_has_room(problem: Problem, path: [Int], at: Int) {
+  require 0 < at < path.size - 1,
+    path.all_distinct(node => node),
+    every node in path { problem.has_node(node) }
+  require problem.start is none or problem.start == path[0], problem.end != path[at]
+  require keeps_order(problem, path), takes_required(problem, path)
+  claim has_room(problem, (path[at - 1], path[at]), path[at])
+  claim has_room(problem, (path[at], path[at + 1]), path[at])
+
+  pigeonhole_in_range(path, node => node, 0, problem.node_count)
+}
+
 pub fn is_walkable(problem: Problem, path: [Int]) -> Bool {
   claim result == is_partial_path(problem, path)
 
@@ -89,6 +112,17 @@ pub fn is_walkable(problem: Problem, path: [Int]) -> Bool {
   for at in 1..path.size {
     move = problem.key((path[at - 1], path[at]))
     if not edges.has(move) or banned.has(move) or problem.end == path[at - 1] { return false }
+  }
+
+  prove every at in 1..path.size - 1 {
+    if takes_required(problem, path)
+        and keeps_order(problem, path)
+        and (problem.start is none or problem.start == path[0]) {
+      has_room(problem, (path[at - 1], path[at]), path[at])
+        and has_room(problem, (path[at], path[at + 1]), path[at])
+    }
+  } by {
+    inner_node_has_room(problem, path, at)
   }
 
   (problem.start is none or problem.start == path[0])
@@ -103,14 +137,25 @@ fn has_room_at_ends(problem: Problem, path: [Int]) -> Bool {
   finds_room(problem, (first, second), first) and finds_room(problem, (next_to_last, last), last)
 }
 
-// This reads all of the problem's rules.
+// It reads all of the problem's rules, so it's too slow to ask about every move of a path.
 pub fn finds_room(problem: Problem, move: Edge, node: Int) -> Bool {
   claim result == has_room(problem, move, node)
 
-  left = problem.required.filter(edge => is_left(problem, move, node, edge))
-  edge = left.first() else return true
-  could_take(problem, move, node, edge)
-    and left.all(other => problem.key(other) == problem.key(edge))
+  left = problem.required.filter(edge => {
+    (edge.0 == node or edge.1 == node) and problem.key(edge) != problem.key(move)
+  })
+
+  spare = left.first() else return true
+  (endpoint, position, outer) = if node == move.0 {
+    (problem.start, 0, spare.0)
+  } else {
+    (problem.end, problem.node_count - 1, spare.1)
+  }
+
+  is_pinned = endpoint == node or problem.positions.has((node, position))
+  (problem.is_loop or not is_pinned)
+    and (if problem.is_directed { outer != node } else { spare.0 != spare.1 })
+    and left.all(edge => problem.key(edge) == problem.key(spare))
 }
 
 fn has_first_node(problem: Problem) -> Bool {

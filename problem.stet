@@ -25,6 +25,20 @@ pub data Problem {
 
 pub fn Problem.has_order_rules(self) -> Bool { @positions.size > 0 or @before.size > 0 }
 
+// The node that a path has to begin at, if `start` or a position gives one. A loop has no ends.
+pub fn Problem.first_node(self) -> Int? {
+  if @is_loop { none } else { @start else @holder(0) }
+}
+
+pub fn Problem.last_node(self) -> Int? {
+  if @is_loop { none } else { @end else @holder(@node_count - 1) }
+}
+
+// Returns one of the nodes that are given this position.
+fn Problem.holder(self, position: Int) -> Int? {
+  @positions.first_where(rule => rule.1 == position)?.0
+}
+
 // Whether only the order rules can tell a route from its reverse.
 pub fn Problem.is_reversible(self) -> Bool {
   not @is_directed and (@is_loop or (@start is none and @end is none))

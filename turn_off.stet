@@ -2,7 +2,7 @@
 
 part proofs/turn_off
 
-import ./partial_path { can_move, is_partial_path, is_walkable }
+import ./partial_path { can_move, finds_room, has_room, is_partial_path, is_walkable }
 import ./problem { Problem }
 
 // Whether `cut` is the partial path to the end that's made from `path`.
@@ -66,6 +66,7 @@ fn last_turn_off(problem: Problem, path: [Int], end: Int) -> Size? {
   reserved = Set.of(problem.positions.map(rule => rule.1))
   (edges, banned) = (problem.keys(problem.edges), problem.keys(problem.banned))
   required = problem.keys(problem.required)
+  required_at_end = problem.required.filter(edge => edge.0 == end or edge.1 == end)
   for size in reverse 1..path.size {
     invariant every later in size..path.size { not allows_turn_off(problem, path, end, later) }
     invariant every rule in problem.before { rule.1 != end or path[..size].has(rule.0) }
@@ -76,7 +77,11 @@ fn last_turn_off(problem: Problem, path: [Int], end: Int) -> Size? {
     // The path took every required edge of a node that it passed through, so a cut can only lose
     // the one that it left by.
     if size > 1 and required.has(problem.key((last, dropped))) { continue }
+    if size == 1 and not finds_room(problem, (last, end), last) { continue }
+
+    // The end has just the one edge that the path arrives by.
     turn = problem.key((last, end))
+    if required_at_end.any(edge => problem.key(edge) != turn) { continue }
     if edges.has(turn) and not banned.has(turn) and not reserved.has(size) { return size }
   }
 

@@ -21,10 +21,17 @@ test "it doesn't turn off where it would pass a required edge by" {
   expect cut_to_end(Problem { ..comb(), required: [(3, 5)] }, [1, 2, 3]) == [1, 2, 3, 5]
 }
 
-test "its first node and the end aren't passed through, so they may leave a required edge" {
-  required: List<(Int, Int)> = [(0, 1), (1, 2), (2, 3), (3, 4)]
-  expect cut_line(Problem { ..comb(), required }) == [0, 5]
-  expect cut_to_end(Problem { ..comb(), required: [(3, 5)] }, [0, 1]) == [0, 1, 5]
+test "its first node may only leave a required edge if the path could begin with that" {
+  problem = Problem { ..comb(), required: [(0, 1), (1, 2), (2, 3), (3, 4)] }
+  expect cut_line(problem) == [0, 5]
+  expect cut_line(Problem { ..problem, start: 0 }) is none
+  expect cut_line(Problem { ..problem, positions: [(0, 0)] }) is none
+  expect cut_line(Problem { ..problem, is_directed: true }) is none
+}
+
+test "it only comes to the end by the end's required edge" {
+  expect cut_to_end(Problem { ..comb(), required: [(3, 5)] }, [0, 1]) is none
+  expect cut_line(Problem { ..comb(), required: [(5, 0)] }) == [0, 5]
 }
 
 test "the end comes at its own position, and at no other node's" {

@@ -6,6 +6,10 @@ spec fn allows_turn_off(problem: Problem, path: [Int], end: Int, size: Int) -> B
   1 <= size < path.size
     and can_move(problem, (path[size - 1], end))
     and (size == 1 or not problem.lists(problem.required, (path[size - 1], path[size])))
+    and (size > 1 or has_room(problem, (path[0], end), path[0]))
+    and (every edge in problem.required {
+      if edge.0 == end or edge.1 == end { problem.key(edge) == problem.key((path[size - 1], end)) }
+    })
     and (every rule in problem.positions { rule.0 != end and rule.1 != size })
     and every rule in problem.before { rule.1 != end or path[..size].has(rule.0) }
 }
