@@ -95,7 +95,7 @@ test "so it does with required edges, where clues give the first or the last nod
 
 fn partial_of_impossible(problem: Problem) -> List<Int> {
   var search = Search(problem)
-  expect search.next(10_000) == :impossible
+  expect search.next(1_000) == :impossible
   path = search.longest_partial()
   expect_walkable(problem, path)
   path
@@ -141,6 +141,16 @@ test "a node on an abandoned branch doesn't count as having come earlier" {
   edges: List<Edge> = [(0, 1), (0, 2), (2, 3), (3, 4)]
   problem = Problem { node_count: 5, edges, start: 0, before: [(1, 4)] }
   expect partial_of_impossible(problem) == [0, 2, 3]
+}
+
+test "the path gets past a clue that the first way tried would miss" {
+  expect partial_of_impossible(Problem { ..grid(4, 4), positions: [(0, 2), (7, 15)] }).size >= 10
+}
+
+test "the path gets past a required edge or a before rule that the first way tried would break" {
+  line = Problem { node_count: 1_001, edges: grid(1_000, 1).edges + [(0, 2), (1, 4)], start: 0 }
+  problem = each(Problem { ..line, required: [(3, 4)] }, Problem { ..line, before: [(3, 5)] })
+  expect partial_of_impossible(problem).size >= 900
 }
 
 test "searching further finds a longer path than the one on offer at first" {
