@@ -131,7 +131,16 @@ pub fn numbrix(width: Int, clue_count: Int, seed: Int) -> Problem {
   Problem { ..grid(width, width), positions }
 }
 
-// The same where the path may move diagonally, and has its ends given.
+// A Numbrix with one more clue, which wrongly gives the last position to the cell before the last.
+pub fn misnumbered(width: Int, clue_count: Int, seed: Int) -> Problem {
+  var rng = random.new(seed)
+  path = random_grid_path(width, edit rng)
+  last = path.size - 1
+  positions = rng.sample(List.filled_by(last - 1, at => (path[at], at)), clue_count)
+  Problem { ..grid(width, width), positions: positions + [(path[last - 1], last)] }
+}
+
+// A Numbrix whose path may move diagonally, and has its ends given.
 pub fn hidato(width: Int, clue_count: Int, seed: Int) -> Problem {
   var rng = random.new(seed)
   path = random_grid_path(width, edit rng, straight_moves + diagonal_moves)

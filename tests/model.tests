@@ -97,7 +97,7 @@ pub fn turned_off(problem: Problem, path: [Int]) -> List<Int>? {
   none
 }
 
-fn passes_by_required(problem: Problem, path: [Int]) -> Bool {
+pub fn passes_by_required(problem: Problem, path: [Int]) -> Bool {
   moves = List.filled_by(path.size - 1, at => (path[at], path[at + 1]))
   inside = path[1..path.size - 1]
   problem.required.any(((from, to)) => {

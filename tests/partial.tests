@@ -1,7 +1,9 @@
 import hamilton { Edge, Problem, Search }
 import random
-import /bench/graphs { as_loop, grid, knight, maze }
-import ./model { can_move, is_in_turn, leaves_room, lists, random_problem, with_order_rules }
+import /bench/graphs { as_loop, grid, knight, maze, misnumbered }
+import ./model {
+  can_move, is_in_turn, leaves_room, lists, passes_by_required, random_problem, with_order_rules,
+}
 
 fn expect_walkable(problem: Problem, path: [Int]) {
   firsts = if problem.start is some(start) {
@@ -151,6 +153,73 @@ test "the path gets past a required edge or a before rule that the first way tri
   line = Problem { node_count: 1_001, edges: grid(1_000, 1).edges + [(0, 2), (1, 4)], start: 0 }
   problem = each(Problem { ..line, required: [(3, 4)] }, Problem { ..line, before: [(3, 5)] })
   expect partial_of_impossible(problem).size >= 900
+}
+
+// Returns the size of the longest partial path that begins with this one, by trying them all.
+fn longest_size(problem: Problem, path: [Int]) -> Int {
+  var longest = path.size
+  for node in 0..problem.node_count {
+    may_add = if path.last() is some(last) {
+      last != problem.end
+        and not path.has(node)
+        and can_move(problem, last, node)
+        and not passes_by_required(problem, path + [node])
+        and leaves_room(problem, [last, node])
+    } else {
+      problem.start is none or problem.start == node
+    }
+
+    if may_add and is_in_turn(problem, path, node) {
+      longest = max(longest, longest_size(problem, path + [node]))
+    }
+  }
+
+  longest
+}
+
+test "in a graph of a few nodes, the rules cost the path no node that it could have" (seed: u32) {
+  set_time_limit(120s)
+  var rng = random.new(seed)
+  for _ in 0..10 {
+    var problem = random_problem(edit rng, 7)
+    if problem.required.is_empty() or rng.chance(0.5) {
+      problem = with_order_rules(edit rng, problem)
+    }
+
+    if problem.required.is_empty() and not problem.has_order_rules() { continue }
+    var search = Search(problem)
+    expect (problem, search.longest_partial().size) == (problem, longest_size(problem, []))
+  }
+}
+
+test "one rule that a long line keeps costs its path little, wherever the shortcuts are" (
+  seed: u32,
+) {
+  set_time_limit(120s)
+  var rng = random.new(seed)
+  at = rng.below(100)
+  shortcuts = List.filled_by(4, _ => (at + rng.below(8), at + rng.below(8)))
+  line = Problem {
+    node_count: 1_001,
+    edges: grid(1_000, 1).edges + shortcuts,
+    is_directed: rng.chance(0.5),
+    start: if rng.chance(0.5) { 0 } else { none },
+  }
+
+  node = at + rng.below(8)
+  problem = match rng.below(3) {
+    0 => Problem { ..line, required: [(node, node + 1)] }
+    1 => Problem { ..line, before: [(node, node + 1 + rng.below(8))] }
+    else => Problem { ..line, positions: [(node, node)] }
+  }
+
+  expect partial_of_impossible(problem).size >= 990
+}
+
+test "the path gets most of the way to a wrong last clue, in most numbered puzzles" {
+  set_time_limit(120s)
+  sizes = List.filled_by(25, seed => partial_of_impossible(misnumbered(9, 14, seed)).size).sorted()
+  expect sizes[12] >= 60
 }
 
 test "searching further finds a longer path than the one on offer at first" {
