@@ -94,6 +94,18 @@ long, and a step in a 9 by 9 numbered puzzle takes about 30 microseconds. To sto
 with a small budget in a loop. `Search(problem)`, `longest_partial()` and `partial_to_end()` take no
 budget, and run in about linear time.
 
+## How long a partial path is
+It's grown greedily, depth first. With required edges or order rules, how far one can go from a node
+depends on how one came to it, so a walk that backs out of a node may come to it again. **The limit
+is 8 retries for each node, plus 300,000 divided by the problem's size,** which counts its nodes, the
+moves that a path may make (two for an undirected edge) and its `before` rules. That's about 800
+retries on a 9 by 9 grid, where a call takes a few milliseconds.
+
+So a path can still stop at a rule that isn't at fault, if few of the ways to that rule keep it. In
+100 puzzles of 9 by 9 with 14 right clues and a wrong one for the last position, where 79 nodes can
+be walked, the median path had 68 and the shortest 28. On a 40 by 40 grid, a first clue at position
+10 or 30 is sometimes missed altogether.
+
 ## Getting to the end
 `longest_partial()` seldom finishes at `end`. `partial_to_end()` asks for that path, and returns it
 if it does. Otherwise it keeps the path as far as its last node that has an unbanned edge to `end`,
@@ -196,8 +208,7 @@ failed a check, the call would panic, and not give a wrong answer.
   any.
 - That a circle of `before` rules, two nodes at one position or one node at two is found impossible
   within one step.
-- That the path from `longest_partial()` is a long one, on some kinds of graph. With `positions` it
-  can be just two nodes, where nearly all could be walked.
+- That the path from `longest_partial()` is a long one, on some kinds of graph.
 - That `partial_to_end()` counts as just one call of `longest_partial()`, and how long it takes.
 
 The tests compare the search with a brute-force solver on every undirected graph of up to five

@@ -2,6 +2,9 @@
 //
 // Pruning ends a hopeless search before it has drawn much, which is just when a caller wants to see
 // how far one can get. So growing ignores whether the path could ever be finished.
+//
+// With required edges or order rules, how far one can go from a node depends on how one came to it.
+// So there a walk that backs out of a node may come to it again, a limited number of times.
 
 import graph { Graph }
 import ./board { Board }
@@ -88,10 +91,12 @@ fn grow(problem: Problem, seed: [Int]) -> List<Int> {
   longest
 }
 
-// The moves that a partial path may make, the required edges as moves, and a trail with no nodes.
-type Moves { forward: Graph, backward: Graph, required: Graph, trail: Trail }
+// The moves that a partial path may make, the required edges as moves, a trail with no nodes, and
+// how many times a walk may come back to each node.
+type Moves { forward: Graph, backward: Graph, required: Graph, trail: Trail, retries: Size }
   claim is_closed(@forward) and is_closed(@backward)
   claim @backward.node_count == @forward.node_count and @required.node_count == @forward.node_count
+  claim @trail.nodes.is_empty()
 
 // Whether every edge leads to one of the graph's nodes.
 fn is_closed(graph: Graph) -> Bool { graph.targets.all(target => target < graph.node_count) }
@@ -114,7 +119,19 @@ fn Moves.new(problem: Problem) -> Moves {
   )
   backward = forward.reversed()
   if not is_closed(forward) or not is_closed(backward) { panic("moves stay inside the graph") }
-  Moves { forward, backward, required, trail: Trail(problem) }
+  retries = retries_for(problem, forward)
+  Moves { forward, backward, required, trail: Trail(problem), retries }
+}
+
+// A retry of every node reads about the whole problem, so a small one can afford more of them.
+// README.md gives these numbers as the limit.
+const least_retries = 8
+const spare_work = 300_000
+
+fn retries_for(problem: Problem, moves: Graph) -> Size {
+  if problem.required.is_empty() and not problem.has_order_rules() { return 0 }
+  size = problem.node_count + moves.targets.size + problem.before.size
+  least_retries + spare_work / max(size, 1)
 }
 
 fn moves_along(problem: Problem, take edges: List<Edge>) -> Graph {
@@ -178,10 +195,10 @@ fn Moves.fresh_path(self, problem: Problem) -> List<Int> {
   // A node with few ways in is hard to pass through, so it's a good place to begin.
   var roots = List.filled_by(problem.node_count, node => node), longest = List<Int>()
   roots.sort_by_int(node => @backward.successors(node).size)
-  var walker = Walker(@forward, @trail)
+  var walker = Walker(self, @forward)
   for root in roots {
     if walker.is_visited[root] or not @trail.may_add(root) { continue }
-    path = walker.deepest_branch(self, @forward, @backward, root, none)
+    path = walker.deepest_branch(self, @forward, @backward, root)
     if path.size > longest.size { longest = path }
   }
 
@@ -194,103 +211,121 @@ fn lengthen(moves: Moves, ahead: Graph, behind: Graph, path: [Int]) -> List<Int>
   claim are_nodes(result, ahead.node_count)
 
   last = path.last() else return []
-  earlier = path[..path.size - 1]
-  var walker = Walker(ahead, moves.trail)
-  for node in earlier { walker.visit(behind, node) }
+  var walker = Walker(moves, ahead)
+  for node in path[..path.size - 1] { walker.visit(behind, node) }
 
-  earlier + walker.deepest_branch(moves, ahead, behind, last, earlier.last())
+  walker.deepest_branch(moves, ahead, behind, last)
 }
 
-type Walker { is_visited: List<Bool>, unvisited_ahead: List<Int>, parents: List<Int>, trail: Trail }
+// A node counts as visited while it's on the trail, and for good once it has no retries left.
+type Walker {
+  is_visited: List<Bool>,
+  retries: List<Size>,
+  unvisited_ahead: List<Int>,
+  trail: Trail,
+}
 
 spec fn Walker.fits(self, node_count: Int) -> Bool {
   @is_visited.size == node_count
+    and @retries.size == node_count
     and @unvisited_ahead.size == node_count
-    and @parents.size == node_count
-    and are_nodes(@parents, node_count)
+    and are_nodes(@trail.nodes, node_count)
 }
 
-fn Walker.new(ahead: Graph, take trail: Trail) -> Walker {
+spec fn Walker.visits_left(self) -> Int {
+  @is_visited.count(is_visited => not is_visited) + @retries.sum()
+}
+
+fn Walker.new(moves: Moves, ahead: Graph) -> Walker {
   claim result.fits(ahead.node_count)
 
   Walker {
     is_visited: List.filled(ahead.node_count, false),
+    retries: List.filled(ahead.node_count, moves.retries),
     unvisited_ahead: List.filled_by(ahead.node_count, node => ahead.successors(node).size),
-    parents: List.filled(ahead.node_count, 0),
-    trail,
+    trail: moves.trail,
   }
 }
 
 fn Walker.visit(edit self, behind: Graph, node: Int) {
   proved require @fits(behind.node_count) and is_closed(behind) and 0 <= node < behind.node_count
-  claim @fits(behind.node_count) and @is_visited == (old @is_visited).with_item_at(node, true)
+  claim @fits(behind.node_count)
+  claim (old @is_visited)[node] or @visits_left() == (old self).visits_left() - 1
 
   @is_visited[node] = true
   @trail.add(node)
   for other in behind.successors(node) { @unvisited_ahead[other] -= 1 }
 }
 
-type Stop { node: Int, parent: Int?, depth: Int }
+// Walks back until the trail has at most this many nodes.
+fn Walker.back_up(edit self, behind: Graph, size: Size) {
+  proved require @fits(behind.node_count) and is_closed(behind)
+  claim @fits(behind.node_count) and @visits_left() <= (old self).visits_left()
 
-spec fn Stop.fits(self, node_count: Int, visited_count: Int) -> Bool {
-  0 <= @node < node_count
-    and @depth <= visited_count
-    and if @parent is some(node) { 0 <= node < node_count }
+  for at in size..@trail.nodes.size {
+    invariant @fits(behind.node_count) and @visits_left() <= (old self).visits_left()
+
+    node = @trail.nodes[at]
+    if @retries[node] == 0 { continue }
+    @retries[node] -= 1
+    @is_visited[node] = false
+    for other in behind.successors(node) { @unvisited_ahead[other] += 1 }
+  }
+
+  @trail.cut_to(size)
 }
 
-// Searches the unvisited nodes depth first, trying those with the fewest ways onward first. Returns
-// the path from the root to the deepest.
+type Stop { node: Int, position: Size }
+
+// Adds the root to the trail, and searches the unvisited nodes from there depth first, trying those
+// with the fewest ways onward first. Returns the longest that the trail got.
 fn Walker.deepest_branch(
   edit self,
   moves: Moves,
   ahead: Graph,
   behind: Graph,
   root: Int,
-  before_root: Int?,
 ) -> List<Int> {
   proved require moves.can_walk(ahead, behind) and @fits(ahead.node_count)
   proved require 0 <= root < ahead.node_count
-    and if before_root is some(node) { 0 <= node < ahead.node_count }
   claim @fits(ahead.node_count) and are_nodes(result, ahead.node_count)
 
   root_position = @trail.nodes.size
-  var deepest = Stop { node: root, parent: before_root, depth: 0 }
-  var pending: List<Stop> = [deepest]
+  var pending: List<Stop> = [Stop { node: root, position: root_position }]
+
+  // The first `shared` nodes of the longest are still on the trail, so they needn't be copied
+  // again.
+  var longest = List<Int>(), shared: Size = 0
   while pending.pop() is some(stop) {
-    invariant @fits(ahead.node_count) and 0 <= deepest.node < ahead.node_count
-    invariant every waiting in pending {
-      waiting.fits(ahead.node_count, @is_visited.count(is_visited => is_visited))
-    }
+    invariant @fits(ahead.node_count) and are_nodes(longest, ahead.node_count)
+    invariant every waiting in pending { 0 <= waiting.node < ahead.node_count }
+    decreases (@visits_left(), pending.size)
 
-    decreases (@is_visited.count(is_visited => not is_visited), pending.size)
-
+    @back_up(behind, stop.position)
+    shared = min(shared, @trail.nodes.size)
     if @is_visited[stop.node] { continue }
-    @trail.cut_to(root_position + stop.depth)
+
+    parent = @trail.nodes.last()
     @visit(behind, stop.node)
-    if stop.parent is some(parent) { @parents[stop.node] = parent }
-    if stop.depth > deepest.depth { deepest = stop }
+    if @trail.nodes.size > longest.size {
+      longest.truncate(shared)
+      longest.extend(@trail.nodes[longest.size..])
+      shared = longest.size
+    }
 
     first_new = pending.size
     for next in ahead.successors(stop.node) {
-      invariant first_new <= pending.size and every waiting in pending {
-        waiting.fits(ahead.node_count, @is_visited.count(is_visited => is_visited))
-      }
+      invariant first_new <= pending.size
+      invariant every waiting in pending { 0 <= waiting.node < ahead.node_count }
 
       if @is_visited[next] or not @trail.may_add(next) { continue }
-      if stop.parent is some(parent) and not moves.may_pass(parent, stop.node, next) { continue }
-      pending.push(Stop { node: next, parent: stop.node, depth: stop.depth + 1 })
+      if parent is some(before) and not moves.may_pass(before, stop.node, next) { continue }
+      pending.push(Stop { node: next, position: @trail.nodes.size })
     }
 
     pending[first_new..].sort_with((a, b) => @unvisited_ahead[a.node] > @unvisited_ahead[b.node])
   }
 
-  @trail.cut_to(root_position)
-  var path: List<Int> = [deepest.node]
-  for _ in 0..deepest.depth {
-    invariant path.size > 0 and are_nodes(path, ahead.node_count)
-
-    path.push(@parents[path[path.size - 1]])
-  }
-
-  path.reversed()
+  @back_up(behind, root_position)
+  longest
 }
