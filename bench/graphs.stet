@@ -41,6 +41,17 @@ pub fn both_ways(problem: Problem) -> Problem {
   }
 }
 
+// A grid that walls divide into a row of rooms. Each wall is just to the right of its door's cell,
+// and that door is the only edge through it.
+pub fn rooms(width: Int, height: Int, door_cells: [Int]) -> Problem {
+  open = grid(width, height)
+  edges = open.edges.filter(((from, to)) => {
+    to != from + 1 or door_cells.all(cell => cell == from or cell % width != from % width)
+  })
+
+  Problem { ..open, edges }
+}
+
 // The numbers 1 to size, with an edge wherever two add up to a square.
 pub fn square_sums(size: Int) -> Problem {
   var edges = List<Edge>()

@@ -3,7 +3,7 @@
 import hamilton { Problem, Search }
 import random
 import /bench/graphs {
-  as_loop, both_ways, cubic, doors, grid, hidden_loop, knight, maze, square_sums,
+  as_loop, both_ways, cubic, doors, grid, hidden_loop, knight, maze, rooms, square_sums,
 }
 
 test "large problems are solved in a few steps for each node" {
@@ -58,6 +58,16 @@ test "no bad early guess holds up a small puzzle, however many of its edges are 
   set_time_limit(120s)
   var search = Search(doors(10, each(0.02, 0.1, 0.3, 0.5), each(0..25)))
   expect search.uniqueness(20_000) is :unique(_) | :several(_, _)
+}
+
+test "three rooms in a row are settled without being told to use their doors" {
+  set_time_limit(120s)
+  (blocked, open) = (rooms(90, 30, [29, 689]), rooms(90, 30, [29, 59]))
+  (impossible, solvable) = each((blocked, open), (both_ways(blocked), both_ways(open)))
+  var search = Search(impossible)
+  expect search.next(10_000) == :impossible
+  search = Search(solvable)
+  expect search.next(10_000) is :found(_)
 }
 
 test "a long chain needs no deep recursion" {
