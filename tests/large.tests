@@ -70,6 +70,26 @@ test "three rooms in a row are settled without being told to use their doors" {
   expect search.next(10_000) is :found(_)
 }
 
+test "a row of rooms that's impossible at once with its doors required is so without" (seed: u32) {
+  set_time_limit(120s)
+  var rng = random.new(seed), width = 0, columns = List<Int>()
+  for _ in 0..2 + rng.below(5) {
+    if width > 0 { columns.push(width - 1) }
+    width += 2 + rng.below(9)
+  }
+
+  height = 2 + rng.below(9)
+  door_cells = columns.map(column => rng.below(height) * width + column)
+  var problem = rooms(width, height, door_cells)
+  if rng.chance(0.3) { problem.start = rng.below(height) * width }
+  if rng.chance(0.3) { problem.end = rng.below(height) * width + width - 1 }
+
+  var told = Search(Problem { ..problem, required: door_cells.map(cell => (cell, cell + 1)) })
+  if told.next(1) != :impossible { return }
+  var search = Search(each(problem, both_ways(problem)))
+  expect search.next(2) == :impossible
+}
+
 test "a long chain needs no deep recursion" {
   var search = Search(as_loop(grid(2, 50_000)))
   expect search.uniqueness(10) is :unique(_)

@@ -75,6 +75,29 @@ test "so do directed problems whose edges mostly go both ways, which have an out
   }
 }
 
+test "so do small graphs that single edges join together" (seed: u32) {
+  set_time_limit(120s)
+  var rng = random.new(seed), problem = Problem { node_count: 0, edges: [] }
+  for _ in 0..2 + rng.below(3) {
+    (first, size) = (problem.node_count, 1 + rng.below(4))
+    room = hidden_loop(size, size, false, rng.below(1_000))
+    problem.edges += room.edges.map(((from, to)) => (first + from, first + to))
+    problem.node_count += size
+    if first > 0 {
+      problem.edges.push((first - 1 - rng.below(min(first, 3)), first + rng.below(size)))
+    }
+  }
+
+  if rng.chance(0.5) {
+    problem.edges += problem.edges.filter(_ => rng.chance(0.85)).map(((from, to)) => (to, from))
+    problem.is_directed = true
+  }
+
+  if rng.chance(0.3) { problem.start = 0 }
+  if rng.chance(0.3) { problem.required = rng.sample(problem.edges, 1) }
+  expect_model_agrees(problem)
+}
+
 test "requiring an edge and banning it share a maze's solutions between them" (seed: u32) {
   set_time_limit(120s)
   var rng = random.new(seed)
