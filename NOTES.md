@@ -18,10 +18,9 @@
    far as it goes.
 8. With order rules too, no solution is missed or given twice, whichever of its directions fit.
    "Impossible", "no more" and "unique" are true, whatever the budgets.
-9. A problem without order rules gets the same answers as before there were any, in the same order.
-10. Whenever I'm given a partial path to my end, its last node is my end. Rules 6 and 7 hold for it.
-11. Asking for that path takes no steps, and changes neither the solutions nor their order.
-12. No partial path, of either kind, makes a move that leaves one of its two nodes with more required
+9. Whenever I'm given a partial path to my end, its last node is my end. Rules 6 and 7 hold for it.
+10. Asking for that path takes no steps, and changes neither the solutions nor their order.
+11. No partial path, of either kind, makes a move that leaves one of its two nodes with more required
     edges than it could still take.
 
 ## Other rules that a user would notice

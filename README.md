@@ -126,9 +126,11 @@ any time, but the path may be shorter than it was the last time, or may be gone.
 Every problem is recast as an undirected loop (layout.stet). The search keeps any edge that a node
 can't do without, and drops any that would close a loop early (board.stet). It abandons a branch
 that cuts the graph apart (cuts.stet), or where the nodes can't all get two edges, as on a
-checkerboard with too many black squares (balance.stet). Where most edges of a directed graph go
-both ways, it settles which are used before it settles their directions (outline.stet). After a long
-run of dead ends, it begins again where they happened (patience.stet).
+checkerboard with too many black squares (balance.stet). Before it guesses, it keeps each door, which
+is an edge that's the only way between two parts of the graph (cuts.stet). Where most edges of a
+directed graph go both ways, it settles which are used before it settles their directions
+(outline.stet). In other directed graphs it only sees a door that's one-way. After a long run of
+dead ends, it begins again where they happened (patience.stet).
 
 With order rules it also works out how soon and how late it could come to each part of the graph
 (earliest.stet, windows.stet), and between given positions, where it could be at each move
@@ -194,18 +196,17 @@ failed a check, the call would panic, and not give a wrong answer.
   begins at `start`, doesn't go on past `end`, and keeps the order rules as far as it goes. It takes
   the required edges of every node but its first and last, and leaves those two no more than they
   could still take. It's only empty if no node may come first.
-- The search's own working loses no solution. That covers the branches that it abandons
-  (barriers.stet, crowd.stet), its undirected copy of a directed graph (outline.stet), how soon and
-  how late it could reach a node (ruler.stet, earliest.stet), and reading off a solution
-  (layout.stet).
+- The search's own working loses no solution. That covers the branches that it abandons and the
+  doors that it keeps (barriers.stet, crowd.stet), its undirected copy of a directed graph
+  (outline.stet), how soon and how late it could reach a node (ruler.stet, earliest.stet), and
+  reading off a solution (layout.stet).
 
 **Only tested:**
 - That no call panics.
 - That a search which is resumed often enough comes to an end, that it prunes well, and how long a
   step takes.
 - That the solutions come in the same order whatever the budgets and whichever partial paths were
-  asked for, and that a problem without order rules gets the answers that it got before there were
-  any.
+  asked for.
 - That a circle of `before` rules, two nodes at one position or one node at two is found impossible
   within one step.
 - That the path from `longest_partial()` is a long one, on some kinds of graph.
@@ -220,7 +221,8 @@ random problems of up to 100 nodes.
 1. A board always shows just what its history of kept and dropped links leads to, so undoing leaves
    no trace (proofs/sketch.stet, proofs/board.stet).
 2. Deduction loses no loop that the board allowed (proofs/tour.stet, proofs/chains.stet), and a
-   board that's given up on allows none (crowd.stet, proofs/barriers.stet).
+   board that's given up on allows none (crowd.stet, proofs/barriers.stet). Every loop uses each door
+   (proofs/barriers.stet).
 3. A loop on a directed board casts one on its outline, so what's deduced on either holds for both
    (proofs/outline.stet, drawing.stet).
 4. A link that's dropped for the order rules is on no loop that keeps them (proofs/ruler.stet,

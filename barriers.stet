@@ -1,11 +1,11 @@
-// Confirms what the search for cuts finds: a part of the board that no loop can get through. It
-// shares nothing with that search.
+// Confirms what the search for cuts finds: a part of the board that no loop can get through, or a
+// link that every loop has to. It shares nothing with that search.
 
 part proofs/barriers
 
-import ./board { Board }
+import ./board { Board, Side }
 import ./proofs/chains { agrees, chain_at, comes_first, followers_agree, is_tail }
-import ./proofs/sketch { Sketch, sound_at }
+import ./proofs/sketch { Sketch, sound_at, sound_link }
 import ./proofs/tour { Tour, has_own_places, passes_through }
 
 // `regions` has a number for each vertex, which only matters at the ends of chains. A `gate` or a
@@ -172,4 +172,54 @@ fn meets(board: Board, regions: [u8], end: Int, number: u8) -> Bool {
   claim result == leads_into(board.sketch(), regions, end, number)
 
   board.open_sides(end).any(side => regions[board.target(side)] == number)
+}
+
+// `rooms` has a number for both ends of each chain but the tip's. Returns the open links that lead
+// from one room to another, or none unless each is the only one from its room to the next.
+pub fn doors_between(board: Board, rooms: [Int], tip: Int) -> List<Side>? {
+  require rooms.size == board.vertices.size
+  claim if result is some(doors) { are_forced(board, doors) }
+
+  if not is_end(board, tip)
+      or board.ends.members.any(end => rooms[board.far_end(end)] != rooms[end]) {
+    return none
+  }
+
+  outside = [tip, board.far_end(tip)]
+  var doors = Map<Int, Side>()
+  for side in 0..board.side_count() {
+    invariant every room, door in doors {
+      leads_up(board.sketch(), rooms, tip, door)
+        and room == room_of(rooms, board.wiring().source(door))
+    }
+
+    invariant every done in 0..side { has_door(board.sketch(), rooms, tip, doors, done) }
+
+    (from, to) = (board.source(side), board.target(side))
+    if not board.is_open(side) or rooms[to] <= rooms[from] { continue }
+    if [from, to].any(end => not is_end(board, end) or outside.has(end)) { continue }
+    if rooms[to] - 1 != rooms[from] or doors.has(rooms[from]) { return none }
+    doors[rooms[from]] = side
+  }
+
+  sides = doors.values()
+  prove every door in sides {
+    every tour: Tour {
+      if board.allows(tour) { tour.uses(door) }
+    }
+  } by {
+    followers_agree(board.wiring(), board.history, tour)
+    only_door_is_used(board.sketch(), tour, rooms, tip, door)
+  }
+
+  sides
+}
+
+// Whether every loop on the board uses all of these links.
+pub spec fn are_forced(board: Board, sides: [Side]) -> Bool {
+  every side in sides {
+    board.wiring().has_side(side) and every tour: Tour {
+      if board.allows(tour) { tour.uses(side) }
+    }
+  }
 }

@@ -3,10 +3,10 @@
 // Take out one chain, and treat each of the others as a single point. The rest of the loop has to
 // be a path through all of those points. So they have to be connected, and their blocks (the parts
 // that no one point's removal splits) have to lie in a row, which the chain's two ends reach from
-// opposite sides.
+// opposite sides. A block that's just one link is a door, which that path has to use.
 
-import ./barriers { Barrier }
-import ./board { Board }
+import ./barriers { Barrier, are_forced, doors_between }
+import ./board { Board, Side }
 
 // A chain is known by the lower of its two ends.
 type Point {
@@ -72,6 +72,49 @@ pub fn Cuts.allow(edit self, board: Board, tip: Int) -> Bool {
   barrier = @find_barrier(board, tip) else return true
   if not barrier.blocks(board, @regions) { panic("a cut was found that a loop could get through") }
   false
+}
+
+// Returns the doors. Call this right after `allow` has returned true, with the same board and tip.
+pub fn Cuts.doors(self, board: Board, tip: Int) -> List<Side> {
+  proved require @fits(board)
+  claim are_forced(board, result)
+
+  if board.chain_count <= 2 { return [] }
+  link_counts = @link_counts(board)
+  if not link_counts.has(1) { return [] }
+
+  // The rooms are in a row. They're numbered up on one side of the first point, and down on the
+  // other.
+  var rooms = List.filled(board.vertices.size, 0), way = 1
+  for point in @seen {
+    var room = rooms[@points[point].parent]
+    if @points[point].parent != point
+        and link_counts[@points[point].block_in(link_counts.size)] == 1 {
+      if room == 0 { (room, way) = (way, -1) } else if room > 0 { room += 1 } else { room -= 1 }
+    }
+
+    rooms[point] = room
+    rooms[board.far_end(point)] = room
+  }
+
+  doors_between(board, rooms, tip) else panic("a door was found that a loop could get round")
+}
+
+// Counts the links in each block. A link is in the block of whichever of its points was seen later.
+fn Cuts.link_counts(self, board: Board) -> List<Int> {
+  proved require @fits(board)
+
+  var counts = List.filled(@seen.size, 0)
+  for end in board.ends.members {
+    point = @points[point_of(board, end)]
+    rank = point.rank else continue
+    for side in board.open_sides(end) {
+      other = @points[point_of(board, board.target(side))].rank else continue
+      if other < rank { counts[point.block_in(counts.size)] += 1 }
+    }
+  }
+
+  counts
 }
 
 // If it finds one, it marks its regions.

@@ -4,6 +4,7 @@
 
 part proofs/drawing
 
+import ./barriers { are_forced }
 import ./board { Board, Change, Fate, Side, is_tidy, opposite }
 import ./outline { Overlay, cast_is_a_loop, cast_uses, is_forward, outline_of }
 import ./proofs/rings { is_simple }
@@ -72,6 +73,24 @@ pub fn Drawing.keep(edit self, choice: Choice) {
   }
 
   if choice.is_on_outline { @outline.keep(choice.side) } else { @board.keep(choice.side) }
+}
+
+// Keeps links that every loop uses. One that an earlier one rules out is left for a check to meet.
+pub fn Drawing.keep_forced(edit self, sides: [Side], is_on_outline: Bool) {
+  proved require if is_on_outline {
+    @has_outline() and are_forced(@outline, sides)
+  } else {
+    are_forced(@board, sides)
+  }
+
+  claim @extends(old self) and every tour: Tour { @allows(tour) == (old self).allows(tour) }
+
+  for side in sides {
+    invariant @extends(old self) and every tour: Tour { @allows(tour) == (old self).allows(tour) }
+
+    is_open = if is_on_outline { @outline.is_open(side) } else { @board.is_open(side) }
+    if is_open { @keep(Choice { side, is_on_outline }) }
+  }
 }
 
 pub fn Drawing.drop(edit self, choice: Choice) {

@@ -167,11 +167,28 @@ fn Engine.examine(edit self) -> Event {
 
   match @check() {
     :unfinished => @plan = :examine
-    :clear => @pace.pass()
+    :clear => if @guesses.is_empty() and @keep_doors() { @plan = :examine } else { @pace.pass() }
     :hopeless => return @meet_dead_end()
   }
 
   :ongoing
+}
+
+// Keeps each link that's the only way between two parts of the board, and says whether there were
+// any. It's only done while there are no guesses, as it would slow every other check.
+fn Engine.keep_doors(edit self) -> Bool {
+  proved require @guesses.is_empty()
+  claim every tour: Tour { @awaits(tour) == (old self).awaits(tour) }
+
+  is_on_outline = @drawing.is_outlining()
+  doors = if is_on_outline {
+    @outline_scout.doors(@drawing.outline)
+  } else {
+    @scout.doors(@drawing.board)
+  }
+
+  @drawing.keep_forced(doors, is_on_outline)
+  not doors.is_empty()
 }
 
 fn Engine.check(edit self) -> Outlook {

@@ -52,7 +52,11 @@ pub fn outline_of(split: Board) -> (Board, Overlay)? {
     }
   }
 
-  if 5 * two_way_count < 3 * links.size { return none }
+  // The last node of a path is its hub. If just one end is given, nearly all of the hub's links are
+  // one-way, which says nothing about the graph.
+  (entrance, exit) = (2 * node_count - 2, 2 * node_count - 1)
+  lopsided = (split.open_sides(entrance).size - split.open_sides(exit).size).abs()
+  if 5 * two_way_count < 3 * (links.size - lopsided) { return none }
 
   outline = Board(node_count, links)
   proof distinct_links_are_simple(outline.wiring())

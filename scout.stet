@@ -2,6 +2,7 @@
 // guess next.
 
 import ./balance { Balance }
+import ./barriers { are_forced }
 import ./board { Board, Side, opposite }
 import ./cuts { Cuts }
 import ./hot_spots { HotSpots }
@@ -51,6 +52,15 @@ pub fn Scout.check(edit self, board: Board) -> Outlook {
     :balanced if @cuts.allow(board, @tip) => :clear
     :balanced | :unbalanced => :hopeless
   }
+}
+
+// Right after a check that was :clear, returns each link that's the only way between two parts of
+// the board, apart from the tip's chain.
+pub fn Scout.doors(self, board: Board) -> List<Side> {
+  proved require @fits(board)
+  claim are_forced(board, result)
+
+  @cuts.doors(board, @tip)
 }
 
 // Links a vertex to the neighbor that has the fewest other ways in, as Warnsdorff's rule does. A

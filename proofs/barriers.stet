@@ -1,5 +1,5 @@
-// Why no loop gets through a barrier. Each proof follows a loop to where it would have to cross
-// one.
+// Why no loop gets through a barrier, or round a door. Each proof follows a loop to where it would
+// have to cross one.
 
 part of barriers
 
@@ -282,4 +282,72 @@ proof fn no_loop_leaves_island(
   crosses_at_a_door(sketch, tour, regions, 1, tip, tip, member, way_out)
   next_tail_is_nearer(sketch, tour, way_out, other)
   has_own_places(tour)
+}
+
+spec fn room_of(rooms: [Int], vertex: Int) -> Int { rooms.get(vertex) else 0 }
+
+// Whether a side is open, and leads to a higher room without touching the tip's chain.
+spec fn leads_up(sketch: Sketch, rooms: [Int], tip: Int, side: Int) -> Bool {
+  (from, to) = (sketch.wiring.source(side), sketch.wiring.target(side))
+  sketch.wiring.has_side(side)
+    and sketch.is_open(side)
+    and sketch.need(from) > 0
+    and sketch.need(to) > 0
+    and not is_on_chain(sketch, tip, from)
+    and not is_on_chain(sketch, tip, to)
+    and room_of(rooms, from) < room_of(rooms, to)
+}
+
+spec fn has_door(sketch: Sketch, rooms: [Int], tip: Int, doors: Map<Int, Side>, side: Int) -> Bool {
+  room = room_of(rooms, sketch.wiring.source(side))
+  if leads_up(sketch, rooms, tip, side) {
+    room_of(rooms, sketch.wiring.target(side)) == room + 1 and doors.get(room) == side
+  }
+}
+
+// One way or the other, the loop goes between the door's two chains without passing the tip's.
+proof fn only_door_is_used(sketch: Sketch, tour: Tour, rooms: [Int], tip: Int, door: Int) {
+  spec room = room_of(rooms, sketch.wiring.source(door))
+
+  require agrees(sketch, tour), sketch.wiring.has_vertex(tip), sketch.need(tip) > 0
+  require leads_up(sketch, rooms, tip, door)
+  require every end in 0..sketch.wiring.vertex_count {
+    sketch.need(end) <= 0 or room_of(rooms, sketch.far_end(end)) == room_of(rooms, end)
+  }
+
+  require every side in 0..sketch.wiring.owners.size {
+    if leads_up(sketch, rooms, tip, side)
+        and room_of(rooms, sketch.wiring.source(side))
+          <= room
+          < room_of(rooms, sketch.wiring.target(side)) {
+      side == door
+    }
+  }
+
+  claim tour.uses(door)
+
+  chain_at(sketch, tour, tip)
+  sound_link(sketch, door)
+  chain_at(sketch, tour, sketch.wiring.source(door))
+  chain_at(sketch, tour, sketch.wiring.target(door))
+  has_own_places(tour)
+  outer = tail_of(sketch, tour, tip)
+  (low, high) = (
+    tail_of(sketch, tour, sketch.wiring.source(door)),
+    tail_of(sketch, tour, sketch.wiring.target(door)),
+  )
+  is_rising = tour.distance(outer, low) < tour.distance(outer, high)
+  (from, goal) = if is_rising { (low, high) } else { (high, low) }
+  marks = range_list(0, sketch.wiring.vertex_count)
+    .map(tail => (room_of(rooms, tail) <= room) == is_rising)
+  tail = crossing(sketch, tour, marks, from, goal)
+  next_tail_is_nearer(sketch, tour, tail, goal)
+  prove tail != outer and next_tail(sketch, tour, tail) != outer
+
+  head = tour.next(tail)
+  chain_at(sketch, tour, tail)
+  passes_through(tour, tail)
+  chain_at(sketch, tour, head)
+  passes_through(tour, head)
+  prove door == if is_rising { tour.exit(tail) } else { tour.entry(head) }
 }
