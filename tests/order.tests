@@ -44,6 +44,16 @@ test "a loop counts from its start, and one direction has to keep all of the rul
   expect drain(Problem { ..ring, before: [(3, 1), (2, 5)] }).is_empty()
 }
 
+test "a clue for the last position gives a path no end, and leaves a loop a loop" {
+  path = Problem { ..grid(3, 2), positions: [(0, 0), (5, 5)] }
+  expect_unique(path, [0, 3, 4, 1, 2, 5])
+  var search = Search(path)
+  expect search.next(1_000) is :found(_) and search.partial_to_end() is none
+
+  ring = Problem { ..grid(3, 2), is_loop: true, start: 0, positions: [(1, 5)] }
+  expect_unique(ring, [0, 3, 4, 5, 2, 1])
+}
+
 test "a branch is abandoned once the path from the start has broken a rule" {
   required: List<(Int, Int)> = [(0, 1), (1, 2)]
   board = Problem { ..grid(30, 30), start: 0, required }

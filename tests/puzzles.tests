@@ -86,6 +86,16 @@ test "two clues that are on the wrong colors for each other are impossible at on
   expect verdict(Problem { ..grid(9, 9), positions: [(20, 30), (60, 45)] }, 1) == :impossible
 }
 
+test "a first and a last clue that are on the same color are impossible at once" {
+  problem = each(
+    Problem { ..grid(12, 12), positions: [(0, 0), (13, 143)] },
+    Problem { ..grid(16, 16), positions: [(0, 0), (17, 255)] },
+  )
+
+  var search = Search(problem)
+  expect search.next(10) == :impossible
+}
+
 test "a Zip puzzle is unique" {
   before = in_turn([44, 42, 28, 8, 3, 20, 39, 32, 48, 18])
   expect verdict(Problem { ..grid(7, 7), start: 22, end: 24, before }, 1_000) == :unique([
