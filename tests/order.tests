@@ -98,6 +98,20 @@ test "so do larger sparse problems, and those with an outline" (seed: u32) {
   expect_model_agrees(with_order_rules(edit rng, problem))
 }
 
+test "so do problems with clues for the first or the last position" (seed: u32) {
+  set_time_limit(120s)
+  var rng = random.new(seed)
+  for _ in 0..10 {
+    var problem = random_problem(edit rng, 7)
+    size = problem.node_count
+    if rng.chance(0.3) { problem = with_order_rules(edit rng, problem) }
+    if problem.is_loop { problem.start = rng.below(size) }
+    problem.positions += rng.sample([0, 0, size - 1, size - 1], 1 + rng.below(3))
+      .map(at => (rng.below(size), at))
+    expect_model_agrees(problem)
+  }
+}
+
 test "so does every pair of rules on a complete graph of up to four nodes" {
   set_time_limit(120s)
   size = each(1..=4)
@@ -116,6 +130,36 @@ test "so does every pair of rules on a complete graph of up to four nodes" {
       expect_model_agrees(Problem { ..plain, positions: [a], before: [b] })
       expect_model_agrees(Problem { ..plain, before: [a, b] })
     }
+  }
+}
+
+test "a path takes the same steps whether its ends are given as ends or as clues" (seed: u32) {
+  set_time_limit(120s)
+  var rng = random.new(seed)
+  var plain = if rng.chance(0.5) {
+    grid(3 + rng.below(12), 3 + rng.below(12))
+  } else {
+    random_problem(edit rng, 16)
+  }
+
+  size = plain.node_count
+  plain = Problem { ..plain, is_loop: false, start: none, end: none }
+  if rng.chance(0.2) { plain.before = [(rng.below(size), rng.below(size))] }
+
+  // Each end is left free, given as an end, or given as a clue.
+  var with_ends = copy plain, with_clues = copy plain
+  (first, last, first_way, last_way) =
+    (rng.below(size), rng.below(size), rng.below(3), rng.below(3))
+  if first_way > 0 { with_ends.start = first }
+  if last_way > 0 { with_ends.end = last }
+  if first_way == 1 { with_clues.start = first }
+  if last_way == 1 { with_clues.end = last }
+  if first_way == 2 { with_clues.positions.push((first, 0)) }
+  if last_way == 2 { with_clues.positions.push((last, size - 1)) }
+
+  var search = Search(with_clues), twin = Search(with_ends)
+  for _ in 0..3 {
+    expect search.next(200) == twin.next(200) and search.steps_taken == twin.steps_taken
   }
 }
 
