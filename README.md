@@ -77,6 +77,10 @@ An undirected loop, or an undirected path with neither endpoint given, is a solu
 direction keeps all the order rules, and is written in a direction that does. A loop with order
 rules needs a `start` to count from. Rules that contradict each other make a problem impossible.
 
+A clue for a path's first or last position takes the search just the steps that `start` or `end`
+would. But only `end` gives a path to the end, and a partial path can't reach a node before its
+position, even if that node is `end`.
+
 ## Searches
 | Call | Result |
 |-|-|
@@ -132,9 +136,10 @@ directed graph go both ways, it settles which are used before it settles their d
 (outline.stet). In other directed graphs it only sees a door that's one-way. After a long run of
 dead ends, it begins again where they happened (patience.stet).
 
-With order rules it also works out how soon and how late it could come to each part of the graph
-(earliest.stet, windows.stet), and between given positions, where it could be at each move
-(layers.stet). It drops the edges that it would never be in time for (timekeeper.stet).
+Clues for a path's first and last positions are searched as its ends (clues.stet). With other order
+rules it also works out how soon and how late it could come to each part of the graph (earliest.stet,
+windows.stet), and between given positions, where it could be at each move (layers.stet). It drops
+the edges that it would never be in time for (timekeeper.stet).
 
 The problem is NP-complete, so some graphs will outlast any budget, and they needn't be large. Two
 that can are a 20 by 20 grid where a tenth of the edges are one-way doors, and a knight's path from
@@ -207,6 +212,7 @@ failed a check, the call would panic, and not give a wrong answer.
   step takes.
 - That the solutions come in the same order whatever the budgets and whichever partial paths were
   asked for.
+- That ends given as clues take the same steps as `start` and `end`.
 - That a circle of `before` rules, two nodes at one position or one node at two is found impossible
   within one step.
 - That the path from `longest_partial()` is a long one, on some kinds of graph.
@@ -229,7 +235,7 @@ random problems of up to 100 nodes.
    proofs/earliest.stet, proofs/layers.stet).
 5. So the engine comes once to each loop on its board that keeps them (proofs/engine.stet).
 6. Each solution is such a loop, and a finished board allows that of one solution only
-   (proofs/rings.stet, proofs/layout.stet).
+   (clues.stet, proofs/rings.stet, proofs/layout.stet).
 7. So each solution has either been found, once, or is still ahead (proofs/hamilton.stet).
 
 A new way to choose guesses needs no proof. A new pruning rule has to prove `board.is_hopeless()`.

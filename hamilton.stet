@@ -12,6 +12,7 @@ must terminate
 
 part proofs/hamilton
 
+import ./clues { with_clues_as_ends }
 import ./engine { Engine }
 import ./layout { Layout, shown_solution_is_alone, solution_has_ring }
 import ./order_rules { keeps_every_order_rule, whole_path_keeps_order }
@@ -92,7 +93,8 @@ pub fn Search.new(take problem: Problem) -> Search fails ProblemError {
 
   problem.validate()
   layout = Layout(problem)
-  engine = layout.draw(problem).map(board => Engine(board, layout, layout.timekeeper(problem)))
+  recast = with_clues_as_ends(problem)
+  engine = layout.draw(recast).map(board => Engine(board, layout, layout.timekeeper(recast)))
   Search { progress: Progress(problem), problem, layout, engine }
 }
 
