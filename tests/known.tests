@@ -3,6 +3,8 @@
 import hamilton { Problem, Search }
 import /bench/graphs { as_loop, grid, knight, petersen, square_sums }
 
+const readme: [u8] = embed "../README.md"
+
 // Counts the solutions, and checks that no two are written alike.
 fn count(problem: Problem) -> Int {
   var search = Search(problem), found = Set<List<Int>>()
@@ -13,6 +15,12 @@ fn count(problem: Problem) -> Int {
 
 test "loops on a grid (OEIS A003763)" {
   expect [2, 4, 6].map(width => count(as_loop(grid(width, width)))) == [1, 6, 1_072]
+}
+
+test "loops on an oblong grid, and the count that README.md gives" {
+  set_time_limit(120s)
+  expect count(as_loop(grid(9, 6))) == 175_294 and count(as_loop(grid(8, 7))) == 301_384
+  expect readme.contains("All 175,294 loops on a 9 by 6 grid")
 }
 
 test "paths on a grid (A120443), and between its opposite corners (A001184)" {
