@@ -9,11 +9,11 @@ import ./graphs {
 const patience = 30s
 
 // Looks for `wanted` solutions to each of `count` problems, and prints how many were settled in
-// time.
+// time, and how many solutions that found in all.
 fn time(name: Str, count: Int, wanted: Int, make: fn(Int) -> Problem) {
   if not Env.args().all(word => name.contains(word)) { return }
 
-  var settled = 0, steps = 0, total = 0s
+  var settled = 0, found = 0, steps = 0, total = 0s
   for number in 0..count {
     problem = make(number)
     began = Clock.monotonic()
@@ -24,12 +24,14 @@ fn time(name: Str, count: Int, wanted: Int, make: fn(Int) -> Problem) {
     }
 
     if search.found_count == wanted or search.is_exhausted() { settled += 1 }
+    found += search.found_count
     steps += search.steps_taken
     total += Clock.monotonic() - began
   }
 
+  costs = "each {steps / count} steps, {(total / count).ms()} ms"
   Console.print(
-    "{name.pad_end(40)} {settled}/{count} settled, each {steps / count} steps, {(total / count).ms()} ms"
+    "{name.pad_end(40)} {settled}/{count} settled, {found.with_commas()} found, {costs}"
   )
 }
 

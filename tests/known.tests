@@ -3,7 +3,7 @@
 import hamilton { Problem, Search }
 import /bench/graphs { as_loop, grid, knight, petersen, square_sums }
 
-const readme: [u8] = embed "../README.md"
+const readme: Str = embed "../README.md"
 
 // Counts the solutions, and checks that no two are written alike.
 fn count(problem: Problem) -> Int {
@@ -17,10 +17,22 @@ test "loops on a grid (OEIS A003763)" {
   expect [2, 4, 6].map(width => count(as_loop(grid(width, width)))) == [1, 6, 1_072]
 }
 
-test "loops on an oblong grid, and the count that README.md gives" {
+test "loops on an oblong grid" {
   set_time_limit(120s)
   expect count(as_loop(grid(9, 6))) == 175_294 and count(as_loop(grid(8, 7))) == 301_384
-  expect readme.contains("All 175,294 loops on a 9 by 6 grid")
+}
+
+test "each count of loops in README.md's table is what the search finds" {
+  set_time_limit(120s)
+  rows = readme.lines().filter(line => line.starts_with("| All "))
+  expect not rows.is_empty()
+  for row in rows {
+    [_, _, stated, "loops", "on", _, wide, "by", high, "grid", ..] =
+      row.words().list() else panic("each such row is about a grid's loops")
+    (some(width), some(height)) =
+      (wide.to_int(), high.to_int()) else panic("a grid's sides are numbers")
+    expect stated == count(as_loop(grid(width, height))).with_commas()
+  }
 }
 
 test "paths on a grid (A120443), and between its opposite corners (A001184)" {
