@@ -155,7 +155,7 @@ unsettled after 10,000 steps. These times are from bench/main.stet, on one core:
 | Whether a 12 by 12 grid with a tenth of its edges one-way has one solution, if it was built around a known path | 10 ms |
 | Whether a 9 by 9 Numbrix with 14 clues, or an 8 by 8 Hidato with 20, has one solution | 2 ms on average |
 | Whether a 7 by 7 Zip with 10 checkpoints, or a round of 19 pickups and deliveries, has one solution | 1 ms on average |
-| All 301,384 loops on a 9 by 6 grid | 0.5 s |
+| All 175,294 loops on a 9 by 6 grid | 0.5 s |
 | A loop on a 1,000 by 1,000 grid | 5 s, in about 500 MB |
 | A path on that grid with one `before` rule | 15 s |
 

@@ -72,8 +72,8 @@ fn main() {
     before: [(500_000, 17)],
   })
 
-  time("all 9,862 knight loops, 6 by 6", 1, 10_000, _ => as_loop(knight(6, 6)))
-  time("all 301,384 grid loops, 9 by 6", 1, 400_000, _ => as_loop(grid(9, 6)))
+  time("all knight loops, 6 by 6", 1, 10_000, _ => as_loop(knight(6, 6)))
+  time("all grid loops, 9 by 6", 1, 400_000, _ => as_loop(grid(9, 6)))
   time("no grid loop, 11 by 11", 1, 1, _ => as_loop(grid(11, 11)))
   time("no knight loop, 4 by 10", 1, 1, _ => as_loop(knight(4, 10)))
   time("no Petersen loop, 70", 1, 1, _ => petersen(35))
