@@ -130,10 +130,10 @@ any time, but the path may be shorter than it was the last time, or may be gone.
 Every problem is recast as an undirected loop (layout.stet). The search keeps any edge that a node
 can't do without, and drops any that would close a loop early (board.stet). It abandons a branch
 that cuts the graph apart (cuts.stet), or where the nodes can't all get two edges, as on a
-checkerboard with too many black squares (balance.stet). Before it guesses, it keeps each door, which
+checkerboard with too many black squares (balance.stet). Before it guesses, it keeps each bridge, which
 is an edge that's the only way between two parts of the graph (cuts.stet). Where most edges of a
 directed graph go both ways, it settles which are used before it settles their directions
-(outline.stet). In other directed graphs it only sees a door that's one-way. After a long run of
+(outline.stet). In other directed graphs it only sees a bridge that's one-way. After a long run of
 dead ends, it begins again where they happened (patience.stet).
 
 Clues for a path's first and last positions are searched as its ends (clues.stet). With other order
@@ -202,7 +202,7 @@ failed a check, the call would panic, and not give a wrong answer.
   the required edges of every node but its first and last, and leaves those two no more than they
   could still take. It's only empty if no node may come first.
 - The search's own working loses no solution. That covers the branches that it abandons and the
-  doors that it keeps (barriers.stet, crowd.stet), its undirected copy of a directed graph
+  bridges that it keeps (barriers.stet, crowd.stet), its undirected copy of a directed graph
   (outline.stet), how soon and how late it could reach a node (ruler.stet, earliest.stet), and
   reading off a solution (layout.stet).
 
@@ -227,7 +227,7 @@ random problems of up to 100 nodes.
 1. A board always shows just what its history of kept and dropped links leads to, so undoing leaves
    no trace (proofs/sketch.stet, proofs/board.stet).
 2. Deduction loses no loop that the board allowed (proofs/tour.stet, proofs/chains.stet), and a
-   board that's given up on allows none (crowd.stet, proofs/barriers.stet). Every loop uses each door
+   board that's given up on allows none (crowd.stet, proofs/barriers.stet). Every loop uses each bridge
    (proofs/barriers.stet).
 3. A loop on a directed board casts one on its outline, so what's deduced on either holds for both
    (proofs/outline.stet, drawing.stet).

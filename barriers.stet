@@ -176,9 +176,9 @@ fn meets(board: Board, regions: [u8], end: Int, number: u8) -> Bool {
 
 // `rooms` has a number for both ends of each chain but the tip's. Returns the open links that lead
 // from one room to another, or none unless each is the only one from its room to the next.
-pub fn doors_between(board: Board, rooms: [Int], tip: Int) -> List<Side>? {
+pub fn bridges_between(board: Board, rooms: [Int], tip: Int) -> List<Side>? {
   require rooms.size == board.vertices.size
-  claim if result is some(doors) { are_forced(board, doors) }
+  claim if result is some(bridges) { are_forced(board, bridges) }
 
   if not is_end(board, tip)
       or board.ends.members.any(end => rooms[board.far_end(end)] != rooms[end]) {
@@ -186,30 +186,30 @@ pub fn doors_between(board: Board, rooms: [Int], tip: Int) -> List<Side>? {
   }
 
   outside = [tip, board.far_end(tip)]
-  var doors = Map<Int, Side>()
+  var bridges = Map<Int, Side>()
   for side in 0..board.side_count() {
-    invariant every room, door in doors {
-      leads_up(board.sketch(), rooms, tip, door)
-        and room == room_of(rooms, board.wiring().source(door))
+    invariant every room, bridge in bridges {
+      leads_up(board.sketch(), rooms, tip, bridge)
+        and room == room_of(rooms, board.wiring().source(bridge))
     }
 
-    invariant every done in 0..side { has_door(board.sketch(), rooms, tip, doors, done) }
+    invariant every done in 0..side { has_bridge(board.sketch(), rooms, tip, bridges, done) }
 
     (from, to) = (board.source(side), board.target(side))
     if not board.is_open(side) or rooms[to] <= rooms[from] { continue }
     if [from, to].any(end => not is_end(board, end) or outside.has(end)) { continue }
-    if rooms[to] - 1 != rooms[from] or doors.has(rooms[from]) { return none }
-    doors[rooms[from]] = side
+    if rooms[to] - 1 != rooms[from] or bridges.has(rooms[from]) { return none }
+    bridges[rooms[from]] = side
   }
 
-  sides = doors.values()
-  prove every door in sides {
+  sides = bridges.values()
+  prove every bridge in sides {
     every tour: Tour {
-      if board.allows(tour) { tour.uses(door) }
+      if board.allows(tour) { tour.uses(bridge) }
     }
   } by {
     followers_agree(board.wiring(), board.history, tour)
-    only_door_is_used(board.sketch(), tour, rooms, tip, door)
+    only_bridge_is_used(board.sketch(), tour, rooms, tip, bridge)
   }
 
   sides

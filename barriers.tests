@@ -25,12 +25,12 @@ test "a chain can serve two pockets if it's linked to both, but never three" {
   expect Barrier.pockets(0, [3, 3]).blocks(lopsided, [0, 1, 2, 0])
 }
 
-test "a door has to be the only link from its room to any higher one" {
+test "a bridge has to be the only link from its room to any higher one" {
   row: List<(Int, Int)> = [(1, 2), (2, 3), (3, 4)]
-  expect doors_between(wheel(5, row), [0, 0, 0, 1, 2], 0) == [10, 12]
-  expect doors_between(wheel(5, row + [each((1, 3), (1, 4))]), [0, 0, 0, 1, 2], 0) is none
+  expect bridges_between(wheel(5, row), [0, 0, 0, 1, 2], 0) == [10, 12]
+  expect bridges_between(wheel(5, row + [each((1, 3), (1, 4))]), [0, 0, 0, 1, 2], 0) is none
 
   var joined = wheel(5, row + [(1, 4)])
   joined.keep(14)
-  expect doors_between(joined, [0, 0, 0, 1, 2], 0) is none
+  expect bridges_between(joined, [0, 0, 0, 1, 2], 0) is none
 }

@@ -3,9 +3,9 @@
 // Take out one chain, and treat each of the others as a single point. The rest of the loop has to
 // be a path through all of those points. So they have to be connected, and their blocks (the parts
 // that no one point's removal splits) have to lie in a row, which the chain's two ends reach from
-// opposite sides. A block that's just one link is a door, which that path has to use.
+// opposite sides. A block that's just one link is a bridge, which that path has to use.
 
-import ./barriers { Barrier, are_forced, doors_between }
+import ./barriers { Barrier, are_forced, bridges_between }
 import ./board { Board, Side }
 
 // A chain is known by the lower of its two ends.
@@ -74,8 +74,9 @@ pub fn Cuts.allow(edit self, board: Board, tip: Int) -> Bool {
   false
 }
 
-// Returns the doors. Call this right after `allow` has returned true, with the same board and tip.
-pub fn Cuts.doors(self, board: Board, tip: Int) -> List<Side> {
+// Returns the bridges. Call this right after `allow` has returned true, with the same board and
+// tip.
+pub fn Cuts.bridges(self, board: Board, tip: Int) -> List<Side> {
   proved require @fits(board)
   claim are_forced(board, result)
 
@@ -97,7 +98,7 @@ pub fn Cuts.doors(self, board: Board, tip: Int) -> List<Side> {
     rooms[board.far_end(point)] = room
   }
 
-  doors_between(board, rooms, tip) else panic("a door was found that a loop could get round")
+  bridges_between(board, rooms, tip) else panic("a bridge was found that a loop could get round")
 }
 
 // Counts the links in each block. A link is in the block of whichever of its points was seen later.

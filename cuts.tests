@@ -58,23 +58,25 @@ test "a directed loop needs a way back" {
   expect is_allowed(problem)
 }
 
-// Returns the edges of the doors, each from its lower node.
-fn doors_of(problem: Problem) -> List<Edge> {
+// Returns the edges of the bridges, each from its lower node.
+fn bridges_of(problem: Problem) -> List<Edge> {
   layout = Layout(problem)
   board = layout.draw(problem) else panic("the rules contradict each other")
   var cuts = Cuts(board.vertices.size, layout.is_split)
   tip = board.chain_end(layout.anchor())
   expect cuts.allow(board, tip)
-  cuts.doors(board, tip).map(side => problem.key((board.source(side), board.target(side)))).sorted()
+  cuts.bridges(board, tip)
+    .map(side => problem.key((board.source(side), board.target(side))))
+    .sorted()
 }
 
-test "a door is the only edge between two parts, whichever room the search for it begins in" {
+test "a bridge is the only edge between two parts, whichever room the search for it begins in" {
   [a, b, c] = each([0, 4, 8], [4, 0, 8], [4, 8, 0])
   inside = rooms([[0, 1, 2, 3], [4, 5, 6, 7], [8, 9, 10, 11]])
-  doors: List<Edge> = [(a + 1, b + 1), (b + 2, c + 2)]
-  problem = Problem { node_count: 12, edges: inside + doors }
-  expect doors_of(problem) == doors.map(door => problem.key(door)).sorted()
-  expect doors_of(Problem { ..problem, edges: problem.edges + [(a + 1, b + 3)] })
-    == [problem.key(doors[1])]
-  expect doors_of(Problem { ..problem, edges: problem.edges + [(a, c)] }).is_empty()
+  bridges: List<Edge> = [(a + 1, b + 1), (b + 2, c + 2)]
+  problem = Problem { node_count: 12, edges: inside + bridges }
+  expect bridges_of(problem) == bridges.map(bridge => problem.key(bridge)).sorted()
+  expect bridges_of(Problem { ..problem, edges: problem.edges + [(a + 1, b + 3)] })
+    == [problem.key(bridges[1])]
+  expect bridges_of(Problem { ..problem, edges: problem.edges + [(a, c)] }).is_empty()
 }

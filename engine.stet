@@ -167,7 +167,7 @@ fn Engine.examine(edit self) -> Event {
 
   match @check() {
     :unfinished => @plan = :examine
-    :clear => if @guesses.is_empty() and @keep_doors() { @plan = :examine } else { @pace.pass() }
+    :clear => if @guesses.is_empty() and @keep_bridges() { @plan = :examine } else { @pace.pass() }
     :hopeless => return @meet_dead_end()
   }
 
@@ -176,19 +176,19 @@ fn Engine.examine(edit self) -> Event {
 
 // Keeps each link that's the only way between two parts of the board, and says whether there were
 // any. It's only done while there are no guesses, as it would slow every other check.
-fn Engine.keep_doors(edit self) -> Bool {
+fn Engine.keep_bridges(edit self) -> Bool {
   proved require @guesses.is_empty()
   claim every tour: Tour { @awaits(tour) == (old self).awaits(tour) }
 
   is_on_outline = @drawing.is_outlining()
-  doors = if is_on_outline {
-    @outline_scout.doors(@drawing.outline)
+  bridges = if is_on_outline {
+    @outline_scout.bridges(@drawing.outline)
   } else {
-    @scout.doors(@drawing.board)
+    @scout.bridges(@drawing.board)
   }
 
-  @drawing.keep_forced(doors, is_on_outline)
-  not doors.is_empty()
+  @drawing.keep_forced(bridges, is_on_outline)
+  not bridges.is_empty()
 }
 
 fn Engine.check(edit self) -> Outlook {

@@ -56,11 +56,11 @@ pub fn Scout.check(edit self, board: Board) -> Outlook {
 
 // Right after a check that was :clear, returns each link that's the only way between two parts of
 // the board, apart from the tip's chain.
-pub fn Scout.doors(self, board: Board) -> List<Side> {
+pub fn Scout.bridges(self, board: Board) -> List<Side> {
   proved require @fits(board)
   claim are_forced(board, result)
 
-  @cuts.doors(board, @tip)
+  @cuts.bridges(board, @tip)
 }
 
 // Links a vertex to the neighbor that has the fewest other ways in, as Warnsdorff's rule does. A

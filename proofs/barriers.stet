@@ -1,5 +1,5 @@
-// Why no loop gets through a barrier, or round a door. Each proof follows a loop to where it would
-// have to cross one.
+// Why no loop gets through a barrier, or round a bridge. Each proof follows a loop to where it
+// would have to cross one.
 
 part of barriers
 
@@ -298,19 +298,25 @@ spec fn leads_up(sketch: Sketch, rooms: [Int], tip: Int, side: Int) -> Bool {
     and room_of(rooms, from) < room_of(rooms, to)
 }
 
-spec fn has_door(sketch: Sketch, rooms: [Int], tip: Int, doors: Map<Int, Side>, side: Int) -> Bool {
+spec fn has_bridge(
+  sketch: Sketch,
+  rooms: [Int],
+  tip: Int,
+  bridges: Map<Int, Side>,
+  side: Int,
+) -> Bool {
   room = room_of(rooms, sketch.wiring.source(side))
   if leads_up(sketch, rooms, tip, side) {
-    room_of(rooms, sketch.wiring.target(side)) == room + 1 and doors.get(room) == side
+    room_of(rooms, sketch.wiring.target(side)) == room + 1 and bridges.get(room) == side
   }
 }
 
-// One way or the other, the loop goes between the door's two chains without passing the tip's.
-proof fn only_door_is_used(sketch: Sketch, tour: Tour, rooms: [Int], tip: Int, door: Int) {
-  spec room = room_of(rooms, sketch.wiring.source(door))
+// One way or the other, the loop goes between the bridge's two chains without passing the tip's.
+proof fn only_bridge_is_used(sketch: Sketch, tour: Tour, rooms: [Int], tip: Int, bridge: Int) {
+  spec room = room_of(rooms, sketch.wiring.source(bridge))
 
   require agrees(sketch, tour), sketch.wiring.has_vertex(tip), sketch.need(tip) > 0
-  require leads_up(sketch, rooms, tip, door)
+  require leads_up(sketch, rooms, tip, bridge)
   require every end in 0..sketch.wiring.vertex_count {
     sketch.need(end) <= 0 or room_of(rooms, sketch.far_end(end)) == room_of(rooms, end)
   }
@@ -320,21 +326,21 @@ proof fn only_door_is_used(sketch: Sketch, tour: Tour, rooms: [Int], tip: Int, d
         and room_of(rooms, sketch.wiring.source(side))
           <= room
           < room_of(rooms, sketch.wiring.target(side)) {
-      side == door
+      side == bridge
     }
   }
 
-  claim tour.uses(door)
+  claim tour.uses(bridge)
 
   chain_at(sketch, tour, tip)
-  sound_link(sketch, door)
-  chain_at(sketch, tour, sketch.wiring.source(door))
-  chain_at(sketch, tour, sketch.wiring.target(door))
+  sound_link(sketch, bridge)
+  chain_at(sketch, tour, sketch.wiring.source(bridge))
+  chain_at(sketch, tour, sketch.wiring.target(bridge))
   has_own_places(tour)
   outer = tail_of(sketch, tour, tip)
   (low, high) = (
-    tail_of(sketch, tour, sketch.wiring.source(door)),
-    tail_of(sketch, tour, sketch.wiring.target(door)),
+    tail_of(sketch, tour, sketch.wiring.source(bridge)),
+    tail_of(sketch, tour, sketch.wiring.target(bridge)),
   )
   is_rising = tour.distance(outer, low) < tour.distance(outer, high)
   (from, goal) = if is_rising { (low, high) } else { (high, low) }
@@ -349,5 +355,5 @@ proof fn only_door_is_used(sketch: Sketch, tour: Tour, rooms: [Int], tip: Int, d
   passes_through(tour, tail)
   chain_at(sketch, tour, head)
   passes_through(tour, head)
-  prove door == if is_rising { tour.exit(tail) } else { tour.entry(head) }
+  prove bridge == if is_rising { tour.exit(tail) } else { tour.entry(head) }
 }
