@@ -238,6 +238,15 @@ test "a node with a great many required edges doesn't take quadratic time" {
   expect search.next(0) == :impossible and search.longest_partial().size <= 2
 }
 
+test "nor do the retries that a rule allows, on a large grid or round a busy node" {
+  set_time_limit(120s)
+  before: List<(Int, Int)> = [(7, 8), (8, 7)]
+  star = Problem { node_count: 50_001, edges: List.filled_by(50_000, at => (0, at + 1)), before }
+  (problem, size) = each((Problem { ..grid(200, 200), before }, 39_000), (star, 3))
+  var search = Search(problem)
+  expect search.longest_partial().size >= size
+}
+
 test "a graph without nodes has an empty partial path" {
   var search = Search(Problem { node_count: 0, edges: [], is_loop: each(false, true) })
   expect search.longest_partial().is_empty()
