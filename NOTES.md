@@ -20,8 +20,8 @@
    "Impossible", "no more" and "unique" are true, whatever the budgets.
 9. Whenever I'm given a partial path to my end, its last node is my end. Rules 6 and 7 hold for it.
 10. Asking for that path takes no steps, and changes neither the solutions nor their order.
-11. No partial path, of either kind, makes a move that leaves one of its two nodes with more required
-    edges than it could still take.
+11. No partial path, of either kind, makes a move that leaves one of its two nodes with more
+    required edges than it could still take.
 
 ## Other rules that a user would notice
 - Rules that contradict each other make a problem impossible, and aren't an error. Examples are an

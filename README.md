@@ -101,8 +101,8 @@ budget, and run in about linear time.
 ## How long a partial path is
 It's grown greedily, depth first. With required edges or order rules, how far one can go from a node
 depends on how one came to it, so a walk that backs out of a node may come to it again. **The limit
-is 8 retries for each node, plus 300,000 divided by the problem's size,** which counts its nodes, the
-moves that a path may make (two for an undirected edge) and its `before` rules. That's about 800
+is 8 retries for each node, plus 300,000 divided by the problem's size,** which counts its nodes,
+the moves that a path may make (two for an undirected edge) and its `before` rules. That's about 800
 retries on a 9 by 9 grid, where a call takes a few milliseconds.
 
 So a path can still stop at a rule that isn't at fault, if few of the ways to that rule keep it. In
@@ -119,8 +119,8 @@ and adds `end`. On the line 0-1-2-3-4-5, with edges from 1 and 3 to the end, 6, 
 It's still a partial path, so it keeps the order rules, and takes the required edges of each node
 that it passes through. If the edge 3-4 is required, it gives `[0, 1, 6]`, and if 4 has to come
 before 6, it gives none. Neither kind of partial path makes a move that leaves one of its two nodes
-with more required edges than it could still take. So if `start` or `end` has a required edge, the
-path to the end takes it, or there's none.
+with more required edges than it could still take. So a path to the end only leaves `start`, or
+comes to `end`, by that node's required edge if it has one.
 
 It gives none if there's nowhere to turn off, and for a problem with no `end`, such as a loop. It
 looks for no other way there, so **none doesn't mean that the end can't be reached.** You can ask at
@@ -130,16 +130,16 @@ any time, but the path may be shorter than it was the last time, or may be gone.
 Every problem is recast as an undirected loop (layout.stet). The search keeps any edge that a node
 can't do without, and drops any that would close a loop early (board.stet). It abandons a branch
 that cuts the graph apart (cuts.stet), or where the nodes can't all get two edges, as on a
-checkerboard with too many black squares (balance.stet). Before it guesses, it keeps each bridge, which
-is an edge that's the only way between two parts of the graph (cuts.stet). Where most edges of a
-directed graph go both ways, it settles which are used before it settles their directions
+checkerboard with too many black squares (balance.stet). Before it guesses, it keeps each bridge,
+which is an edge that's the only way between two parts of the graph (cuts.stet). Where most edges of
+a directed graph go both ways, it settles which are used before it settles their directions
 (outline.stet). In other directed graphs it only sees a bridge that's one-way. After a long run of
 dead ends, it begins again where they happened (patience.stet).
 
 Clues for a path's first and last positions are searched as its ends (clues.stet). With other order
-rules it also works out how soon and how late it could come to each part of the graph (earliest.stet,
-windows.stet), and between given positions, where it could be at each move (layers.stet). It drops
-the edges that it would never be in time for (timekeeper.stet).
+rules it also works out how soon and how late it could come to each part of the graph
+(earliest.stet, windows.stet), and between given positions, where it could be at each move
+(layers.stet). It drops the edges that it would never be in time for (timekeeper.stet).
 
 The problem is NP-complete, so some graphs will outlast any budget, and they needn't be large. Two
 that can are a 20 by 20 grid where a tenth of the edges are one-way doors, and a knight's path from
@@ -162,11 +162,25 @@ unsettled after 10,000 steps. These times are from bench/main.stet, on one core:
 The doors on that known path all face along it. With doors facing at random, even a 10 by 10 grid
 can still be undecided after a million steps.
 
+## Other limits
+These look easy, and are slow.
+
+| Problem | Time |
+|-|-|
+| Whether a directed ring of 40,000 nodes has one path, with a clue for its middle position | 4 minutes, or 0.05 s with the `start` that this implies |
+| Whether a directed line of 20,000 nodes has one path, if each has another edge back to a random earlier node | 1 minute, or 0.03 s with a `start` |
+| Two paths on a 4 by 25,000 grid, from a corner to its middle | Over a minute |
+| A path through a row of 1,000 rooms of 4 by 4, joined by bridges | Up to about a second |
+| A path on a 30 by 30 grid with each edge listed both ways, and the ends and a twentieth of a known path's moves required | Over 10 s, or under 1 s if it's undirected |
+| A loop from 0 on a 10 by 10 grid, where 99 comes before 9 and 9 before 90, so that it would have to cross itself | Unsettled after 5 minutes |
+
+Memory runs out long before the limit of 2^30 nodes. A graph takes hundreds of bytes for each node,
+and ten million nodes take 2.5 GB even with no edges.
+
 ## What's proved, and what's tested
 The claims are in hamilton.stet, and the terms that they use are defined in problem.stet,
 solution.stet, order_rules.stet, spelling.stet, partial_path.stet and turn_off.stet. They cover
-calls that return, so they don't rule out a panic, or running out of memory. A graph takes hundreds
-of bytes for each node, so memory is likely to run out well before the limit of 2^30 nodes.
+calls that return, so they don't rule out a panic, or running out of memory.
 
 **Proved:**
 - No solution is missed. `:impossible` means that no path or loop keeps your rules, `:no_more` that
@@ -227,8 +241,8 @@ random problems of up to 100 nodes.
 1. A board always shows just what its history of kept and dropped links leads to, so undoing leaves
    no trace (proofs/sketch.stet, proofs/board.stet).
 2. Deduction loses no loop that the board allowed (proofs/tour.stet, proofs/chains.stet), and a
-   board that's given up on allows none (crowd.stet, proofs/barriers.stet). Every loop uses each bridge
-   (proofs/barriers.stet).
+   board that's given up on allows none (crowd.stet, proofs/barriers.stet). Every loop uses each
+   bridge (proofs/barriers.stet).
 3. A loop on a directed board casts one on its outline, so what's deduced on either holds for both
    (proofs/outline.stet, drawing.stet).
 4. A link that's dropped for the order rules is on no loop that keeps them (proofs/ruler.stet,
