@@ -86,8 +86,6 @@ pub fn Drawing.keep_forced(edit self, sides: [Side], is_on_outline: Bool) {
   claim @extends(old self) and every tour: Tour { @allows(tour) == (old self).allows(tour) }
 
   for side in sides {
-    invariant @extends(old self) and every tour: Tour { @allows(tour) == (old self).allows(tour) }
-
     is_open = if is_on_outline { @outline.is_open(side) } else { @board.is_open(side) }
     if is_open { @keep(Choice { side, is_on_outline }) }
   }

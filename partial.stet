@@ -263,8 +263,6 @@ fn Walker.back_up(edit self, behind: Graph, size: Size) {
   claim @fits(behind.node_count) and @visits_left() <= (old self).visits_left()
 
   for at in size..@trail.nodes.size {
-    invariant @fits(behind.node_count) and @visits_left() <= (old self).visits_left()
-
     node = @trail.nodes[at]
     if @retries[node] == 0 { continue }
     @retries[node] -= 1
