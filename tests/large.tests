@@ -5,6 +5,7 @@ import random
 import /bench/graphs {
   as_loop, both_ways, cubic, doors, grid, hidden_loop, knight, maze, rooms, square_sums,
 }
+import ./generators { with_most_reverses }
 
 test "large problems are solved in a few steps for each node" {
   problem = each(
@@ -107,12 +108,7 @@ test "no check refuses what the search finds, on problems with many dead ends" (
     hidden_loop(size, size / 2 + rng.below(2 * size), false, seed)
   }
 
-  if rng.chance(0.5) {
-    // Most edges go both ways, and a few are one-way doors.
-    problem.edges += problem.edges.filter(_ => rng.chance(0.8)).map(((from, to)) => (to, from))
-    problem.is_directed = true
-  }
-
+  if rng.chance(0.5) { problem = with_most_reverses(edit rng, problem, 0.8) }
   problem.is_loop = rng.chance(0.4)
   problem.start = if rng.chance(0.5) { rng.below(problem.node_count) } else { none }
   problem.end = if problem.is_loop or rng.chance(0.5) {

@@ -1,7 +1,6 @@
-// A slow solver that's written from SPEC.md and NOTES.md alone, and random problems to try it on.
+// A slow solver that's written from SPEC.md and NOTES.md alone.
 
 import hamilton { Edge, Problem }
-import random
 
 pub fn lists(problem: Problem, edges: [Edge], from: Int, to: Int) -> Bool {
   edges.has((from, to)) or (not problem.is_directed and edges.has((to, from)))
@@ -21,7 +20,7 @@ pub fn normalized(problem: Problem, order: [Int]) -> List<Int> {
   spellings(problem, order).sorted()[0]
 }
 
-fn spellings(problem: Problem, order: [Int]) -> List<List<Int>> {
+pub fn spellings(problem: Problem, order: [Int]) -> List<List<Int>> {
   var forms: List<List<Int>> = [order.list()]
   if problem.is_loop {
     for at in 1..order.size { forms.push(order[at..] + order[..at]) }
@@ -60,7 +59,7 @@ fn extend(problem: Problem, edit order: List<Int>, edit found: Set<List<Int>>) {
   }
 }
 
-fn keeps_rules(problem: Problem, order: [Int]) -> Bool {
+pub fn keeps_rules(problem: Problem, order: [Int]) -> Bool {
   var moves = List<Edge>()
   for at in 1..order.size { moves.push((order[at - 1], order[at])) }
   if problem.is_loop {
@@ -138,55 +137,24 @@ fn takes_required(problem: Problem, moves: [Edge], node: Int) -> Bool {
   )
 }
 
-// Returns a valid problem of any kind, which may have repeated edges and edges from a node to
-// itself. Half of the graphs are built around a tour, so that many have solutions.
-pub fn random_problem(edit rng: random.Rng, max_nodes: Int) -> Problem {
-  size = 1 + rng.below(max_nodes)
-  var problem = Problem {
-    node_count: size,
-    edges: List.filled_by(rng.below(3 * size), _ => (rng.below(size), rng.below(size))),
-    is_directed: rng.chance(0.5),
-    is_loop: rng.chance(0.5),
-  }
+// Returns the size of the longest partial path that begins with this one, by trying them all.
+pub fn longest_size(problem: Problem, path: [Int]) -> Int {
+  var longest = path.size
+  for node in 0..problem.node_count {
+    may_add = if path.last() is some(last) {
+      last != problem.end
+        and not path.has(node)
+        and can_move(problem, last, node)
+        and not passes_by_required(problem, path + [node])
+        and leaves_room(problem, [last, node])
+    } else {
+      problem.start is none or problem.start == node
+    }
 
-  if rng.chance(0.5) {
-    var tour = List.filled_by(size, node => node)
-    rng.shuffle(edit tour)
-    for at in 0..size { problem.edges.push((tour[at], tour[(at + 1) % size])) }
-    rng.shuffle(edit problem.edges)
-  }
-
-  if rng.chance(0.4) { problem.start = rng.below(size) }
-  if not problem.is_loop and rng.chance(0.4) { problem.end = rng.below(size) }
-  if rng.chance(0.4) {
-    problem.required = rng.sample(problem.edges, 1 + rng.below(3))
-  }
-
-  if rng.chance(0.4) { problem.banned = rng.sample(problem.edges, 1 + rng.below(3)) }
-  problem
-}
-
-// Adds a few order rules. Most are true of one solution of the problem without them, if it has any,
-// read in either direction. The rest are drawn at random, and may repeat or contradict the others.
-pub fn with_order_rules(edit rng: random.Rng, take problem: Problem) -> Problem {
-  size = problem.node_count
-  if problem.is_loop and problem.start is none { problem.start = rng.below(size) }
-  fits = all_solutions(problem)
-    .flat_map(order => spellings(problem, order))
-    .filter(order => keeps_rules(problem, order))
-  order = rng.choice(fits) else List.filled_by(size, node => node)
-
-  for _ in 0..1 + rng.below(4) {
-    (a, b) = (rng.below(size), rng.below(size))
-    is_true = rng.chance(0.85)
-    if rng.chance(0.4) {
-      problem.positions.push((order[a], if is_true { a } else { b }))
-    } else if not is_true {
-      problem.before.push((a, b))
-    } else if a != b {
-      problem.before.push((order[min(a, b)], order[max(a, b)]))
+    if may_add and is_in_turn(problem, path, node) {
+      longest = max(longest, longest_size(problem, path + [node]))
     }
   }
 
-  problem
+  longest
 }

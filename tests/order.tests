@@ -3,7 +3,8 @@
 import hamilton { Problem, Search }
 import random
 import /bench/graphs { doors, grid, hidden_loop, maze }
-import ./model { random_problem, with_order_rules, written_solutions }
+import ./generators { random_problem, with_most_reverses, with_order_rules }
+import ./model { written_solutions }
 import ./search { drain }
 
 fn expect_model_agrees(problem: Problem) {
@@ -88,10 +89,7 @@ test "so do larger sparse problems, and those with an outline" (seed: u32) {
   set_time_limit(120s)
   var rng = random.new(seed)
   var problem = hidden_loop(10 + rng.below(6), 6 + rng.below(6), rng.chance(0.5), seed)
-  if problem.is_directed and rng.chance(0.5) {
-    problem.edges += problem.edges.filter(_ => rng.chance(0.85)).map(((from, to)) => (to, from))
-  }
-
+  if problem.is_directed and rng.chance(0.5) { problem = with_most_reverses(edit rng, problem) }
   problem.is_loop = rng.chance(0.3)
   if rng.chance(0.5) { problem.start = rng.below(problem.node_count) }
   if not problem.is_loop and rng.chance(0.3) { problem.end = rng.below(problem.node_count) }

@@ -1,9 +1,8 @@
 import hamilton { Edge, Problem, Search }
 import random
 import /bench/graphs { as_loop, grid, knight, maze, misnumbered }
-import ./model {
-  can_move, is_in_turn, leaves_room, lists, passes_by_required, random_problem, with_order_rules,
-}
+import ./generators { random_problem, with_order_rules }
+import ./model { can_move, is_in_turn, leaves_room, lists, longest_size }
 
 fn expect_walkable(problem: Problem, path: [Int]) {
   firsts = if problem.start is some(start) {
@@ -153,28 +152,6 @@ test "the path gets past a required edge or a before rule that the first way tri
   line = Problem { node_count: 1_001, edges: grid(1_000, 1).edges + [(0, 2), (1, 4)], start: 0 }
   problem = each(Problem { ..line, required: [(3, 4)] }, Problem { ..line, before: [(3, 5)] })
   expect partial_of_impossible(problem).size >= 900
-}
-
-// Returns the size of the longest partial path that begins with this one, by trying them all.
-fn longest_size(problem: Problem, path: [Int]) -> Int {
-  var longest = path.size
-  for node in 0..problem.node_count {
-    may_add = if path.last() is some(last) {
-      last != problem.end
-        and not path.has(node)
-        and can_move(problem, last, node)
-        and not passes_by_required(problem, path + [node])
-        and leaves_room(problem, [last, node])
-    } else {
-      problem.start is none or problem.start == node
-    }
-
-    if may_add and is_in_turn(problem, path, node) {
-      longest = max(longest, longest_size(problem, path + [node]))
-    }
-  }
-
-  longest
 }
 
 test "in a graph of a few nodes, the rules cost the path no node that it could have" (seed: u32) {

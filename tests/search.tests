@@ -1,7 +1,8 @@
 import hamilton { Edge, Outcome, Problem, Search }
 import random
 import /bench/graphs { hidden_loop, maze }
-import ./model { all_solutions, normalized, random_problem }
+import ./generators { random_problem, with_most_reverses }
+import ./model { all_solutions, normalized }
 
 // Runs a search to its end, `budget` steps at a time, and checks the way that it ends.
 pub fn drain(problem: Problem, budget: Size = 1_000_000) -> List<List<Int>> {
@@ -69,9 +70,8 @@ test "so do directed problems whose edges mostly go both ways, which have an out
   set_time_limit(120s)
   var rng = random.new(seed)
   for _ in 0..10 {
-    var problem = Problem { ..random_problem(edit rng, 8), is_directed: true }
-    problem.edges += problem.edges.filter(_ => rng.chance(0.85)).map(((from, to)) => (to, from))
-    expect_model_agrees(problem)
+    plain = random_problem(edit rng, 8)
+    expect_model_agrees(with_most_reverses(edit rng, plain))
   }
 }
 
@@ -88,11 +88,7 @@ test "so do small graphs that single edges join together" (seed: u32) {
     }
   }
 
-  if rng.chance(0.5) {
-    problem.edges += problem.edges.filter(_ => rng.chance(0.85)).map(((from, to)) => (to, from))
-    problem.is_directed = true
-  }
-
+  if rng.chance(0.5) { problem = with_most_reverses(edit rng, problem) }
   if rng.chance(0.3) { problem.start = 0 }
   if rng.chance(0.3) { problem.required = rng.sample(problem.edges, 1) }
   expect_model_agrees(problem)

@@ -3,7 +3,8 @@
 import hamilton { Edge, Problem, Search }
 import random
 import /bench/graphs { as_loop, grid, maze }
-import ./model { random_problem, turned_off }
+import ./generators { random_problem }
+import ./model { turned_off }
 import ./search { drain }
 
 fn searched(problem: Problem) -> Search {
