@@ -3,9 +3,9 @@
 import hamilton { Problem, Search }
 import random
 import /bench/graphs { doors, grid, hidden_loop, maze }
+import ./drain { drain }
 import ./generators { random_problem, with_most_reverses, with_order_rules }
 import ./model { written_solutions }
-import ./search { drain }
 
 fn expect_model_agrees(problem: Problem) {
   expect (problem, drain(problem).sorted()) == (problem, written_solutions(problem))

@@ -1,24 +1,9 @@
-import hamilton { Edge, Outcome, Problem, Search }
+import hamilton { Edge, Problem, Search }
 import random
 import /bench/graphs { hidden_loop, maze }
+import ./drain { drain, drain_with }
 import ./generators { random_problem, with_most_reverses }
 import ./model { all_solutions, normalized }
-
-// Runs a search to its end, `budget` steps at a time, and checks the way that it ends.
-pub fn drain(problem: Problem, budget: Size = 1_000_000) -> List<List<Int>> {
-  var search = Search(problem), found = List<List<Int>>()
-  loop {
-    match search.next(budget) {
-      :found(order) => found.push(order)
-      :paused => {}
-      :no_more | :impossible => break
-    }
-  }
-
-  expect search.next(0) == if found.is_empty() { Outcome.impossible } else { :no_more }
-  expect search.found_count == found.size
-  found
-}
 
 fn expect_model_agrees(problem: Problem) {
   found = drain(problem).map(order => normalized(problem, order)).sorted()
@@ -132,24 +117,19 @@ test "uniqueness agrees with the model, whenever it's asked, and costs next no s
   for _ in 0..10 {
     problem = random_problem(edit rng, 7)
     expected = drain(problem)
-    var search = Search(problem), found = List<List<Int>>()
-    loop {
-      budget = rng.below(3)
-      if rng.chance(0.5) {
-        match search.next(budget) {
-          :found(order) => found.push(order)
-          :paused => {}
-          :no_more | :impossible => break
-        }
-      } else {
-        match search.uniqueness(budget) {
+    var search = Search(problem)
+    found = drain_with(edit search, asked => {
+      while rng.chance(0.5) {
+        match asked.uniqueness(rng.below(3)) {
           :unique(order) => expect expected == [order]
           :several(a, b) => expect expected.starts_with([a, b]) and a != b
           :undecided(first) => expect first is none or first == expected.first()
           :impossible => expect expected.is_empty()
         }
       }
-    }
+
+      rng.below(3)
+    })
 
     expect found == expected and found.size == all_solutions(problem).size
     expect search.uniqueness(0) is not :undecided(_)

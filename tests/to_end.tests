@@ -3,9 +3,9 @@
 import hamilton { Edge, Problem, Search }
 import random
 import /bench/graphs { as_loop, grid, maze }
+import ./drain { drain, drain_with }
 import ./generators { random_problem }
 import ./model { turned_off }
-import ./search { drain }
 
 fn searched(problem: Problem) -> Search {
   var search = Search(problem)
@@ -148,17 +148,13 @@ test "asking changes neither the solutions nor their order" (seed: u32) {
   var problem = maze(6, 0.2, seed)
   if rng.chance(0.5) { problem.before = [(rng.below(36), rng.below(36))] }
 
-  var search = Search(problem), found = List<List<Int>>()
-  loop {
-    steps = search.steps_taken
-    _ = search.partial_to_end()
-    expect search.steps_taken == steps
-    match search.next(1 + rng.below(5)) {
-      :found(order) => found.push(order)
-      :paused => {}
-      :no_more | :impossible => break
-    }
-  }
+  var search = Search(problem)
+  found = drain_with(edit search, asked => {
+    steps = asked.steps_taken
+    _ = asked.partial_to_end()
+    expect asked.steps_taken == steps
+    1 + rng.below(5)
+  })
 
   expect found == drain(problem)
 }
