@@ -60,15 +60,3 @@ test "square-sum sequences (A090460)" {
   sizes = [14, 15, 16, 17, 18, 23, 24, 25, 26, 27]
   expect sizes.map(size => count(square_sums(size))) == [0, 1, 1, 1, 0, 3, 0, 10, 12, 35]
 }
-
-test "a board whose colors don't add up is found impossible without a long search" {
-  problem = each(
-    as_loop(grid(21, 21)),
-    as_loop(knight(15, 15)),
-    Problem { ..grid(20, 20), start: 0, end: 399 },
-    Problem { ..grid(21, 21), start: 1 },
-  )
-
-  var search = Search(problem)
-  expect search.next(20) == :impossible
-}

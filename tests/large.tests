@@ -128,3 +128,15 @@ test "no check refuses what the search finds, on problems with many dead ends" (
 
   expect found.size == search.found_count
 }
+
+test "a board whose colors don't add up is found impossible without a long search" {
+  problem = each(
+    as_loop(grid(21, 21)),
+    as_loop(knight(15, 15)),
+    Problem { ..grid(20, 20), start: 0, end: 399 },
+    Problem { ..grid(21, 21), start: 1 },
+  )
+
+  var search = Search(problem)
+  expect search.next(20) == :impossible
+}

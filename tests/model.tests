@@ -16,9 +16,7 @@ pub fn is_in_turn(problem: Problem, earlier: [Int], node: Int) -> Bool {
 }
 
 // Returns one value for all the ways of writing a solution.
-pub fn normalized(problem: Problem, order: [Int]) -> List<Int> {
-  spellings(problem, order).sorted()[0]
-}
+fn normalized(problem: Problem, order: [Int]) -> List<Int> { spellings(problem, order).sorted()[0] }
 
 pub fn spellings(problem: Problem, order: [Int]) -> List<List<Int>> {
   var forms: List<List<Int>> = [order.list()]

@@ -1,7 +1,9 @@
 // Problems with order rules that are far too large to sift, so the rules have to guide the search.
 
 import hamilton { Problem, Search, Uniqueness }
+import random
 import /bench/graphs { as_loop, both_ways, grid, hidato, in_turn, king, numbrix, pickups, zip }
+import ./generators { random_problem }
 
 fn verdict(problem: Problem, budget: Size) -> Uniqueness {
   var search = Search(problem)
@@ -146,4 +148,42 @@ test "rules that give the whole order of a large grid settle it in a few steps" 
   )
 
   expect verdict(problem, 5) == :unique(zigzag)
+}
+
+test "a branch is abandoned once the path from the start has broken a rule" {
+  required: List<(Int, Int)> = [(0, 1), (1, 2)]
+  board = Problem { ..grid(30, 30), start: 0, required }
+  var search =
+    Search(each(Problem { ..board, before: [(2, 1)] }, Problem { ..board, positions: [(2, 4)] }))
+  expect search.next(1) == :impossible
+}
+
+test "a path takes the same steps whether its ends are given as ends or as clues" (seed: u32) {
+  set_time_limit(120s)
+  var rng = random.new(seed)
+  var plain = if rng.chance(0.5) {
+    grid(3 + rng.below(12), 3 + rng.below(12))
+  } else {
+    random_problem(edit rng, 16)
+  }
+
+  size = plain.node_count
+  plain = Problem { ..plain, is_loop: false, start: none, end: none }
+  if rng.chance(0.2) { plain.before = [(rng.below(size), rng.below(size))] }
+
+  // Each end is left free, given as an end, or given as a clue.
+  var with_ends = copy plain, with_clues = copy plain
+  (first, last, first_way, last_way) =
+    (rng.below(size), rng.below(size), rng.below(3), rng.below(3))
+  if first_way > 0 { with_ends.start = first }
+  if last_way > 0 { with_ends.end = last }
+  if first_way == 1 { with_clues.start = first }
+  if last_way == 1 { with_clues.end = last }
+  if first_way == 2 { with_clues.positions.push((first, 0)) }
+  if last_way == 2 { with_clues.positions.push((last, size - 1)) }
+
+  var search = Search(with_clues), twin = Search(with_ends)
+  for _ in 0..3 {
+    expect search.next(200) == twin.next(200) and search.steps_taken == twin.steps_taken
+  }
 }

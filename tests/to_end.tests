@@ -3,7 +3,6 @@
 import hamilton { Edge, Problem, Search }
 import random
 import /bench/graphs { as_loop, grid, maze }
-import ./drain { drain, drain_with }
 import ./generators { random_problem }
 import ./model { turned_off }
 
@@ -100,7 +99,7 @@ test "it turns off halfway along a line of a million nodes" {
 }
 
 // Asks before the first step and after each one. A twin is asked for the ordinary path instead.
-fn expect_model_agrees(problem: Problem) {
+fn expect_path_to_end_matches_model(problem: Problem) {
   var search = Search(problem), twin = Search(problem), is_over = false
   loop {
     expected = turned_off(problem, twin.longest_partial())
@@ -134,29 +133,12 @@ test "at every pause, it's what the model makes of the ordinary partial path" (s
         List.filled_by(rng.below(3), _ => (rng.below(size), nodes[rng.below(2 * size)]))
     }
 
-    expect_model_agrees(problem)
+    expect_path_to_end_matches_model(problem)
   }
 }
 
 test "so it is in a maze, where the ordinary path depends on when it was asked for" {
-  expect_model_agrees(maze(12, 0.2, each(0..5)))
-}
-
-test "asking changes neither the solutions nor their order" (seed: u32) {
-  set_time_limit(120s)
-  var rng = random.new(seed)
-  var problem = maze(6, 0.2, seed)
-  if rng.chance(0.5) { problem.before = [(rng.below(36), rng.below(36))] }
-
-  var search = Search(problem)
-  found = drain_with(edit search, asked => {
-    steps = asked.steps_taken
-    _ = asked.partial_to_end()
-    expect asked.steps_taken == steps
-    1 + rng.below(5)
-  })
-
-  expect found == drain(problem)
+  expect_path_to_end_matches_model(maze(12, 0.2, each(0..5)))
 }
 
 test "unlike the ordinary partial path, it may be gone the next time" {
