@@ -11,19 +11,19 @@ test "a partial path has a node, repeats none, and has an edge for every move" {
   expect not is_walkable(Problem { ..square(), banned: [(0, 1)] }, [1, 0])
 }
 
-test "it begins at the start, and may stop short of the end but not go past it" {
+test "a partial path begins at the start, and may stop short of the end but not go past it" {
   problem = Problem { ..square(), start: 0, end: 2 }
   expect is_walkable(problem, [0, 1]) and is_walkable(problem, [0, 1, 2])
   expect not is_walkable(problem, [1, 2]) and not is_walkable(problem, [0, 2, 3])
 }
 
-test "it may stop at a required edge, but not pass it by" {
+test "a partial path may stop at a required edge, but not pass it by" {
   problem = Problem { ..square(), required: [(2, 0)] }
   expect is_walkable(problem, [0, 1, 2]) and is_walkable(problem, [1, 0, 2, 3])
   expect not is_walkable(problem, [1, 2, 3]) and not is_walkable(problem, [3, 0, 1, 2])
 }
 
-test "its first and last nodes may each have one required edge left, if they could take it" {
+test "a partial path's two ends may each have one required edge left, if they could take it" {
   problem = Problem { ..square(), required: [(3, 0)] }
   expect is_walkable(problem, [0, 1]) and is_walkable(problem, [1, 0])
   expect not is_walkable(Problem { ..problem, required: [(3, 0), (0, 2)] }, each([0, 1], [1, 0]))
@@ -35,7 +35,7 @@ test "its first and last nodes may each have one required edge left, if they cou
   expect not is_walkable(Problem { ..problem, is_directed: true, required: [(0, 2)] }, [0, 1])
 }
 
-test "it keeps the order rules, and is empty only if they let no node come first" {
+test "a partial path keeps the order rules, and is empty only if they let no node come first" {
   problem = Problem { ..square(), positions: [(2, 1)], before: [(3, 0)] }
   expect is_walkable(problem, [3, 2, 0]) and not is_walkable(problem, [1, 2, 0])
   expect not is_walkable(problem, []) and not is_walkable(Problem { ..problem, start: 1 }, [])

@@ -6,7 +6,7 @@ fn comb() -> Problem {
 
 fn cut_line(problem: Problem) -> List<Int>? { cut_to_end(problem, [0, 1, 2, 3, 4]) }
 
-test "it turns off at the last node that has an edge to the end" {
+test "the path to the end turns off at the last node that has an edge to the end" {
   expect cut_line(comb()) == [0, 1, 2, 3, 5]
   expect cut_line(Problem { ..comb(), banned: [(5, 3)] }) == [0, 1, 2, 5]
   expect cut_to_end(comb(), [0, 1]) == [0, 1, 5] and cut_to_end(comb(), [1, 5]) == [1, 5]
@@ -14,14 +14,14 @@ test "it turns off at the last node that has an edge to the end" {
   expect cut_to_end(Problem { ..comb(), start: 0, before: [(1, 0)] }, []) is none
 }
 
-test "it doesn't turn off where it would pass a required edge by" {
+test "the path to the end doesn't turn off where it would pass a required edge by" {
   expect cut_line(Problem { ..comb(), required: [(4, 3)] }) == [0, 1, 2, 5]
   expect cut_line(Problem { ..comb(), required: [(2, 3)] }) == [0, 1, 2, 3, 5]
   expect cut_to_end(Problem { ..comb(), required: [(3, 6)] }, [1, 2, 3]) == [1, 2, 5]
   expect cut_to_end(Problem { ..comb(), required: [(3, 5)] }, [1, 2, 3]) == [1, 2, 3, 5]
 }
 
-test "its first node may only leave a required edge if the path could begin with that" {
+test "a path to the end only leaves its first node's required edge if it could begin with that" {
   problem = Problem { ..comb(), required: [(0, 1), (1, 2), (2, 3), (3, 4)] }
   expect cut_line(problem) == [0, 5]
   expect cut_line(Problem { ..problem, start: 0 }) is none
@@ -29,7 +29,7 @@ test "its first node may only leave a required edge if the path could begin with
   expect cut_line(Problem { ..problem, is_directed: true }) is none
 }
 
-test "it only comes to the end by the end's required edge" {
+test "the path to the end only comes to the end by the end's required edge" {
   expect cut_to_end(Problem { ..comb(), required: [(3, 5)] }, [0, 1]) is none
   expect cut_line(Problem { ..comb(), required: [(5, 0)] }) == [0, 5]
 }

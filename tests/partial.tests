@@ -1,3 +1,5 @@
+// The ordinary partial path, and the rules that both kinds keep.
+
 import hamilton { Edge, Problem, Search }
 import random
 import /bench/graphs { as_loop, grid, knight, maze, misnumbered }
@@ -66,7 +68,7 @@ test "at every pause, the partial path keeps the rules and is no shorter than be
   for _ in 0..20 { expect_walkable_at_every_pause(random_problem(edit rng, 16)) }
 }
 
-test "so it does with order rules" (seed: u32) {
+test "at every pause, the partial path keeps the order rules too" (seed: u32) {
   set_time_limit(120s)
   var rng = random.new(seed)
   for _ in 0..10 {
@@ -82,7 +84,7 @@ test "so it does with order rules" (seed: u32) {
   }
 }
 
-test "so it does with required edges, where clues give the first or the last node" (seed: u32) {
+test "the partial path leaves room for required edges at ends that clues give" (seed: u32) {
   var rng = random.new(seed)
   for _ in 0..20 {
     var problem = random_problem(edit rng, 6)
@@ -108,12 +110,12 @@ test "a problem that's ruled out at once still gets a long path" {
   expect partial_of_impossible(Problem { ..grid(9, 9), start: 1 }).size >= 75
 }
 
-test "the path is in the larger part of a graph that's in pieces, and passes by a spur" {
+test "the partial path is in the larger part of a graph that's in pieces, and passes by a spur" {
   edges: List<Edge> = [(0, 1), (2, 3), (3, 4), (4, 5), (5, 6), (6, 7), (4, 8)]
   expect partial_of_impossible(Problem { node_count: 10, edges }).sorted() == [2, 3, 4, 5, 6, 7]
 }
 
-test "the path takes a required edge even where that cuts it short" {
+test "the partial path takes a required edge even where that cuts it short" {
   edges: List<Edge> = [(0, 1), (1, 2), (2, 3), (3, 4), (1, 5)]
   problem = Problem { node_count: 6, edges, start: 0, is_directed: each(false, true) }
   expect partial_of_impossible(problem) == [0, 1, 2, 3, 4]
@@ -129,7 +131,7 @@ test "a loop's partial path sets off along one of the start's two required edges
   expect path == [0, 1] or path == [0, 2]
 }
 
-test "the path stops where it would break an order rule, and is empty if no node may come first" {
+test "the partial path stops where it would break an order rule, and is empty if no node may come first" {
   line = Problem { ..grid(5, 1), start: 0 }
   expect partial_of_impossible(Problem { ..line, before: [(4, 3)] }) == [0, 1, 2]
   expect partial_of_impossible(Problem { ..line, positions: [(4, 2)] }) == [0, 1]
@@ -144,11 +146,11 @@ test "a node on an abandoned branch doesn't count as having come earlier" {
   expect partial_of_impossible(problem) == [0, 2, 3]
 }
 
-test "the path gets past a clue that the first way tried would miss" {
+test "the partial path gets past a clue that the first way tried would miss" {
   expect partial_of_impossible(Problem { ..grid(4, 4), positions: [(0, 2), (7, 15)] }).size >= 10
 }
 
-test "the path gets past a required edge or a before rule that the first way tried would break" {
+test "the partial path gets past a required edge or a before rule that the first way tried would break" {
   line = Problem { node_count: 1_001, edges: grid(1_000, 1).edges + [(0, 2), (1, 4)], start: 0 }
   problem = each(Problem { ..line, required: [(3, 4)] }, Problem { ..line, before: [(3, 5)] })
   expect partial_of_impossible(problem).size >= 900
@@ -193,7 +195,7 @@ test "one rule that a long line keeps costs its path little, wherever the shortc
   expect partial_of_impossible(problem).size >= 990
 }
 
-test "the path gets most of the way to a wrong last clue, in most numbered puzzles" {
+test "the partial path gets most of the way to a wrong last clue, in most numbered puzzles" {
   set_time_limit(120s)
   sizes = List.filled_by(25, seed => partial_of_impossible(misnumbered(9, 14, seed)).size).sorted()
   expect sizes[12] >= 60
@@ -215,7 +217,7 @@ test "a node with a great many required edges doesn't take quadratic time" {
   expect search.next(0) == :impossible and search.longest_partial().size <= 2
 }
 
-test "nor do the retries that a rule allows, on a large grid or round a busy node" {
+test "a partial path's retries don't take quadratic time, on a large grid or round a busy node" {
   set_time_limit(120s)
   before: List<(Int, Int)> = [(7, 8), (8, 7)]
   star = Problem { node_count: 50_001, edges: List.filled_by(50_000, at => (0, at + 1)), before }
@@ -230,7 +232,7 @@ test "a graph without nodes has an empty partial path" {
 }
 
 // Random problems seldom have this many rules, and a path that broke one would make the call panic.
-test "the path keeps the rules in every graph of three nodes, with up to two required edges" {
+test "the partial path keeps the rules in every graph of three nodes, with up to two required edges" {
   set_time_limit(120s)
   (is_directed, is_loop) = (each(false, true), each(false, true))
   pairs = List.filled_by(9, at => (at / 3, at % 3))

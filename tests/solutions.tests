@@ -16,7 +16,7 @@ test "random problems have exactly the model's solutions, each once" (seed: u32)
   for _ in 0..10 { expect_solutions_match_model(random_problem(edit rng, 9)) }
 }
 
-test "so does every graph of up to five nodes, or four if it's directed" {
+test "every graph of up to five nodes, or four if it's directed, has the model's solutions" {
   set_time_limit(120s)
   (is_directed, max_nodes) = each((false, 5), (true, 4))
   size = each(0..=max_nodes)
@@ -42,7 +42,7 @@ test "so does every graph of up to five nodes, or four if it's directed" {
   }
 }
 
-test "so do larger sparse problems, where the search takes strides and retraces them" (seed: u32) {
+test "larger sparse problems, where strides are retraced, have the model's solutions" (seed: u32) {
   set_time_limit(120s)
   var rng = random.new(seed)
   var problem = hidden_loop(12 + rng.below(7), 8 + rng.below(8), rng.chance(0.5), seed)
@@ -52,7 +52,7 @@ test "so do larger sparse problems, where the search takes strides and retraces 
   expect_solutions_match_model(problem)
 }
 
-test "so do directed problems whose edges mostly go both ways, which have an outline" (seed: u32) {
+test "directed problems that have an outline have the model's solutions" (seed: u32) {
   set_time_limit(120s)
   var rng = random.new(seed)
   for _ in 0..10 {
@@ -61,7 +61,7 @@ test "so do directed problems whose edges mostly go both ways, which have an out
   }
 }
 
-test "so do small graphs that single edges join together" (seed: u32) {
+test "small graphs that single edges join together have the model's solutions" (seed: u32) {
   set_time_limit(120s)
   var rng = random.new(seed), problem = Problem { node_count: 0, edges: [] }
   for _ in 0..2 + rng.below(3) {
@@ -90,7 +90,7 @@ test "random problems with order rules have exactly the model's solutions" (seed
   }
 }
 
-test "so do larger sparse problems, and those with an outline" (seed: u32) {
+test "larger problems with order rules, outlined or not, have the model's solutions" (seed: u32) {
   set_time_limit(120s)
   var rng = random.new(seed)
   var problem = hidden_loop(10 + rng.below(6), 6 + rng.below(6), rng.chance(0.5), seed)
@@ -101,7 +101,9 @@ test "so do larger sparse problems, and those with an outline" (seed: u32) {
   expect_solutions_match_model(with_order_rules(edit rng, problem))
 }
 
-test "so do problems with clues for the first or the last position" (seed: u32) {
+test "problems with clues for the first or the last position have the model's solutions" (
+  seed: u32,
+) {
   set_time_limit(120s)
   var rng = random.new(seed)
   for _ in 0..10 {
@@ -115,7 +117,7 @@ test "so do problems with clues for the first or the last position" (seed: u32) 
   }
 }
 
-test "so does every pair of rules on a complete graph of up to four nodes" {
+test "every pair of order rules on a complete graph of up to four nodes gives the model's solutions" {
   set_time_limit(120s)
   size = each(1..=4)
   pairs = List.filled_by(size * size, at => (at / size, at % size))

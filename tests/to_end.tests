@@ -22,7 +22,7 @@ fn line_with(others: [Edge]) -> Problem {
   Problem { node_count: 7, edges: grid(6, 1).edges + others, start: 0, end: 6 }
 }
 
-test "it turns off for the end as late as it can, and leaves the ordinary partial path alone" {
+test "the path to the end turns off as late as it can, and leaves the ordinary one alone" {
   var search = Search(line_with([(1, 6), (3, 6)]))
   expect search.next(1_000) == :impossible
   expect search.longest_partial() == [0, 1, 2, 3, 4, 5]
@@ -30,7 +30,7 @@ test "it turns off for the end as late as it can, and leaves the ordinary partia
   expect search.longest_partial() == [0, 1, 2, 3, 4, 5]
 }
 
-test "it doesn't turn off along a banned edge" {
+test "the path to the end doesn't turn off along a banned edge" {
   problem = line_with([(1, 6), (3, 6)])
   expect to_end(Problem { ..problem, banned: [(6, 3)] }) == [0, 1, 6]
   expect to_end(Problem { ..problem, banned: [(6, 3), (1, 6)] }) is none
@@ -47,7 +47,7 @@ test "an ordinary partial path that finishes at the end is the answer" {
   expect search.partial_to_end() == path and search.longest_partial() == path
 }
 
-test "so is a solution" {
+test "a solution is its own path to the end" {
   var search = searched(Problem { ..grid(3, 2), start: 0, end: 5 })
   expect search.partial_to_end() == [0, 3, 4, 1, 2, 5]
   expect search.next(1_000) == :no_more
@@ -58,7 +58,7 @@ test "a problem with no end gives none, though it has solutions" {
   expect search.found_count == 1 and search.partial_to_end() is none
 }
 
-test "it turns off earlier, or gives none, where the last turning would break a rule" {
+test "the path to the end turns off earlier, or is none, where turning off later breaks a rule" {
   problem = line_with([(1, 6), (3, 6)])
   expect to_end(Problem { ..problem, required: [(3, 4)] }) == [0, 1, 6]
   expect to_end(Problem { ..problem, required: [(3, 4), (1, 2)] }) is none
@@ -67,7 +67,7 @@ test "it turns off earlier, or gives none, where the last turning would break a 
   expect to_end(Problem { ..problem, before: [(4, 6)] }) is none
 }
 
-test "it doesn't leave the start by another edge than the one that's required" {
+test "the path to the end doesn't leave the start by another edge than the one that's required" {
   is_directed = each(false, true)
   edges: List<Edge> = [(0, 1), (1, 2), (0, 3)]
   fork = Problem { node_count: 4, edges, is_directed, start: 0, end: 3, required: [(0, 1)] }
@@ -84,14 +84,14 @@ test "it doesn't leave the start by another edge than the one that's required" {
   expect search.partial_to_end() == [0, 1, 2, 3, 6]
 }
 
-test "it doesn't come to the end by another edge than the one that's required" {
+test "the path to the end doesn't come to the end by another edge than the one that's required" {
   is_directed = each(false, true)
   problem = Problem { ..line_with([(1, 6), (3, 6), (7, 6)]), node_count: 8, is_directed }
   expect to_end(Problem { ..problem, required: [(7, 6)] }) is none
   expect to_end(problem) == [0, 1, 2, 3, 6]
 }
 
-test "it turns off halfway along a line of a million nodes" {
+test "the path to the end turns off halfway along a line of a million nodes" {
   set_time_limit(120s)
   edges = grid(1_000_000, 1).edges + [(500_000, 1_000_000)]
   path = to_end(Problem { node_count: 1_000_001, edges, start: 0, end: 1_000_000 })
@@ -114,7 +114,7 @@ fn expect_path_to_end_matches_model(problem: Problem) {
   expect search.longest_partial() == twin.longest_partial()
 }
 
-test "at every pause, it's what the model makes of the ordinary partial path" (seed: u32) {
+test "at every pause, the path to the end is what the model makes of the ordinary one" (seed: u32) {
   set_time_limit(120s)
   var rng = random.new(seed)
   for _ in 0..30 {
@@ -137,11 +137,11 @@ test "at every pause, it's what the model makes of the ordinary partial path" (s
   }
 }
 
-test "so it is in a maze, where the ordinary path depends on when it was asked for" {
+test "the path to the end is the model's in a maze, where it depends on when it's asked for" {
   expect_path_to_end_matches_model(maze(12, 0.2, each(0..5)))
 }
 
-test "unlike the ordinary partial path, it may be gone the next time" {
+test "unlike the ordinary partial path, the path to the end may be gone the next time" {
   var search = Search(maze(8, 0.2, 94))
   expect search.next(1) == :paused and search.partial_to_end() is not none
   expect search.next(1) == :paused and search.partial_to_end() is none
