@@ -1,7 +1,7 @@
 // Results that other people have published, on graphs too large for the model.
 
 import hamilton { Problem, Search }
-import /bench/graphs { as_loop, grid, knight, petersen, square_sums }
+import /bench/graphs { as_loop, both_ways, grid, knight, petersen, square_sums }
 
 const readme: Str = embed "../README.md"
 
@@ -17,22 +17,22 @@ test "loops on a grid (OEIS A003763)" {
   expect [2, 4, 6].map(width => count(as_loop(grid(width, width)))) == [1, 6, 1_072]
 }
 
+// Each is a grid's width and height, and how many loops it has.
+const oblong_grids: List<(Int, Int, Int)> = [(9, 6, 175_294), (8, 7, 301_384)]
+
 test "loops on an oblong grid" {
   set_time_limit(120s)
-  expect count(as_loop(grid(9, 6))) == 175_294 and count(as_loop(grid(8, 7))) == 301_384
+  for (width, height, loops) in oblong_grids { expect count(as_loop(grid(width, height))) == loops }
 }
 
-test "each count of loops in README.md's table is what the search finds" {
-  set_time_limit(120s)
+test "each count of loops in README.md's table is one that the search is tested to find" {
+  checked = oblong_grids.map(((width, height, loops)) => {
+    "| All {loops.with_commas()} loops on a {width} by {height} grid |"
+  })
+
   rows = readme.lines().filter(line => line.starts_with("| All "))
   expect not rows.is_empty()
-  for row in rows {
-    [_, _, stated, "loops", "on", _, wide, "by", high, "grid", ..] =
-      row.words().list() else panic("each such row is about a grid's loops")
-    (some(width), some(height)) =
-      (wide.to_int(), high.to_int()) else panic("a grid's sides are numbers")
-    expect stated == count(as_loop(grid(width, height))).with_commas()
-  }
+  for row in rows { expect checked.any(opening => row.starts_with(opening)) }
 }
 
 test "paths on a grid (A120443), and between its opposite corners (A001184)" {
@@ -47,9 +47,7 @@ test "knight's tours (A165134 counts both directions, and A001230)" {
 }
 
 test "an edge in each direction gives each loop in both directions" {
-  board = grid(6, 6)
-  edges = board.edges + board.edges.map(((from, to)) => (to, from))
-  expect count(Problem { ..board, edges, is_directed: true, is_loop: true }) == 2 * 1_072
+  expect count(both_ways(as_loop(grid(6, 6)))) == 2 * 1_072
 }
 
 test "the Petersen graph has no loop, and the dodecahedron has 30" {

@@ -4,7 +4,7 @@ import hamilton { Edge, Problem, Search }
 import random
 import /bench/graphs { as_loop, grid, knight, maze, misnumbered }
 import ./generators { random_problem, with_order_rules }
-import ./model { can_move, is_in_turn, leaves_room, lists, longest_size }
+import ./model { can_move, is_in_turn, leaves_room, longest_size, passes_by_required }
 
 fn expect_walkable(problem: Problem, path: [Int]) {
   firsts = if problem.start is some(start) {
@@ -25,27 +25,7 @@ fn expect_walkable(problem: Problem, path: [Int]) {
   moves = List.filled_by(path.size - 1, at => (path[at], path[at + 1]))
   expect moves.all(((from, to)) => can_move(problem, from, to))
   expect leaves_room(problem, path)
-  if moves.is_empty() { return }
-
-  // A required edge that wasn't taken has to be one that could still be added at an open end.
-  for (from, to) in problem.required {
-    if lists(problem, moves, from, to) { continue }
-    open_head: Int? = if problem.is_loop or problem.start is none { path.first() } else { none }
-    open_tail: Int? = if path.last() != problem.end { path.last() } else { none }
-    expect not path.has(from)
-      or open_tail == from
-      or (not problem.is_directed and open_head == from)
-    expect not path.has(to) or open_head == to or (not problem.is_directed and open_tail == to)
-  }
-
-  // And an end has room for only one more.
-  for end in [path[0], path[path.size - 1]] {
-    untaken = problem.required.filter(((from, to)) => {
-      (from == end or to == end) and not lists(problem, moves, from, to)
-    })
-
-    expect untaken.all(((from, to)) => lists(problem, untaken[..1], from, to))
-  }
+  expect moves.is_empty() or not passes_by_required(problem, path)
 }
 
 fn expect_walkable_at_every_pause(problem: Problem) {
@@ -131,7 +111,7 @@ test "a loop's partial path sets off along one of the start's two required edges
   expect path == [0, 1] or path == [0, 2]
 }
 
-test "the partial path stops where it would break an order rule, and is empty if no node may come first" {
+test "the partial path stops short of breaking an order rule, and is empty if no node may be first" {
   line = Problem { ..grid(5, 1), start: 0 }
   expect partial_of_impossible(Problem { ..line, before: [(4, 3)] }) == [0, 1, 2]
   expect partial_of_impossible(Problem { ..line, positions: [(4, 2)] }) == [0, 1]
@@ -150,7 +130,7 @@ test "the partial path gets past a clue that the first way tried would miss" {
   expect partial_of_impossible(Problem { ..grid(4, 4), positions: [(0, 2), (7, 15)] }).size >= 10
 }
 
-test "the partial path gets past a required edge or a before rule that the first way tried would break" {
+test "the partial path gets past a required edge or a before rule that its first try would break" {
   line = Problem { node_count: 1_001, edges: grid(1_000, 1).edges + [(0, 2), (1, 4)], start: 0 }
   problem = each(Problem { ..line, required: [(3, 4)] }, Problem { ..line, before: [(3, 5)] })
   expect partial_of_impossible(problem).size >= 900
@@ -232,7 +212,7 @@ test "a graph without nodes has an empty partial path" {
 }
 
 // Random problems seldom have this many rules, and a path that broke one would make the call panic.
-test "the partial path keeps the rules in every graph of three nodes, with up to two required edges" {
+test "partial paths keep the rules in every graph of three nodes, with up to two required edges" {
   set_time_limit(120s)
   (is_directed, is_loop) = (each(false, true), each(false, true))
   pairs = List.filled_by(9, at => (at / 3, at % 3))

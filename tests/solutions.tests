@@ -117,7 +117,7 @@ test "problems with clues for the first or the last position have the model's so
   }
 }
 
-test "every pair of order rules on a complete graph of up to four nodes gives the model's solutions" {
+test "every pair of rules on a complete graph of up to four nodes has the model's solutions" {
   set_time_limit(120s)
   size = each(1..=4)
   pairs = List.filled_by(size * size, at => (at / size, at % size))
