@@ -98,3 +98,12 @@ test "asking for a path to the end changes neither the solutions nor their order
 
   expect found == drain(problem)
 }
+
+test "the two solutions that uniqueness found then come from next, at no cost" {
+  var search = Search(Problem { node_count: 4, edges: [(0, 1), (1, 2), (2, 3), (3, 0)] })
+  :several(first, second) = search.uniqueness(1_000) else panic("a square has four paths")
+  steps = search.steps_taken
+  expect search.next(0) == :found(first) and search.next(0) == :found(second)
+  expect search.steps_taken == steps and search.next(0) == :paused
+  expect search.longest_partial() == first
+}

@@ -1,7 +1,7 @@
 // Small examples of which solutions the order rules leave, and how those are written.
 
 import hamilton { Problem, Search }
-import /bench/graphs { grid }
+import /bench/graphs { both_ways, grid }
 import ./drain { drain }
 
 fn expect_unique(problem: Problem, order: [Int]) {
@@ -46,4 +46,10 @@ test "a clue for the last position gives a path no end, and leaves a loop a loop
 
   ring = Problem { ..grid(3, 2), is_loop: true, start: 0, positions: [(1, 5)] }
   expect_unique(ring, [0, 3, 4, 5, 2, 1])
+}
+
+test "a directed loop is another solution in each direction, until a rule picks one" {
+  ring = both_ways(Problem { ..grid(3, 2), is_loop: true, start: 4 })
+  expect drain(ring).sorted() == [[4, 3, 0, 1, 2, 5], [4, 5, 2, 1, 0, 3]]
+  expect_unique(Problem { ..ring, before: [(2, 0)] }, [4, 5, 2, 1, 0, 3])
 }

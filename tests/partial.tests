@@ -3,6 +3,7 @@
 import hamilton { Edge, Problem, Search }
 import random
 import /bench/graphs { as_loop, grid, knight, maze, misnumbered }
+import ./drain { drain }
 import ./generators { random_problem, with_order_rules }
 import ./model { can_move, is_in_turn, leaves_room, longest_size, passes_by_required }
 
@@ -118,6 +119,28 @@ test "the partial path stops short of breaking an order rule, and is empty if no
   expect partial_of_impossible(Problem { ..line, before: [(1, 0)] }).is_empty()
   expect partial_of_impossible(Problem { ..grid(5, 1), positions: [(1, 0), (2, 0)] }).is_empty()
   expect partial_of_impossible(Problem { ..grid(5, 1), positions: [(1, 0)] }) == [1, 2, 3, 4]
+}
+
+test "a node that a clue puts first has to be left by its required edge, as the start does" {
+  edges: List<Edge> = [(0, 1), (0, 2), (2, 3), (3, 4)]
+  problem = Problem { node_count: 5, edges, required: [(0, 1)] }
+  expect drain(problem) == [[1, 0, 2, 3, 4]]
+  expect partial_of_impossible(Problem { ..problem, positions: [(0, 0)] }) == [0, 1]
+  expect partial_of_impossible(Problem { ..problem, positions: [(0, 0)], required: [] })
+    == [0, 2, 3, 4]
+}
+
+test "there's no partial path of either kind if a clue puts another node in the start's place" {
+  var search = Search(Problem { ..grid(3, 2), start: 0, end: 5, positions: [(1, 0)] })
+  expect search.next(1) == :impossible
+  expect search.longest_partial().is_empty() and search.partial_to_end() is none
+}
+
+test "a partial path never comes to a node whose edge to itself is required" {
+  edges: List<Edge> = [(0, 1), (1, 2), (1, 1)]
+  var search = Search(Problem { node_count: 3, edges, start: 0, end: 2, required: [(1, 1)] })
+  expect search.next(0) == :impossible
+  expect search.longest_partial() == [0] and search.partial_to_end() is none
 }
 
 test "a node on an abandoned branch doesn't count as having come earlier" {

@@ -2,7 +2,7 @@
 
 import hamilton { Edge, Problem }
 import random
-import /bench/graphs { doors, hidden_loop, maze }
+import /bench/graphs { as_loop, both_ways, doors, hidden_loop, maze }
 import ./drain { drain }
 import ./generators { random_problem, with_most_reverses, with_order_rules }
 import ./model { written_solutions }
@@ -165,4 +165,14 @@ test "a rule and its opposite share a larger problem's solutions between them" (
   one_way = drain(Problem { ..problem, before: [(a, b)] })
   other_way = drain(Problem { ..problem, before: [(b, a)] })
   expect (one_way + other_way).sorted() == sifted
+}
+
+test "two triangles that a bridge joins have no loop, and each path crosses it" {
+  edges: List<Edge> = [(0, 1), (1, 2), (2, 0), (3, 4), (4, 5), (5, 3), (2, 3)]
+  problem = Problem { node_count: 6, edges }
+  expect drain(as_loop(problem)).is_empty()
+  expect drain(problem).sorted()
+    == [[0, 1, 2, 3, 4, 5], [0, 1, 2, 3, 5, 4], [1, 0, 2, 3, 4, 5], [1, 0, 2, 3, 5, 4]]
+  expect drain(both_ways(Problem { ..problem, end: 0 })).sorted()
+    == [[4, 5, 3, 2, 1, 0], [5, 4, 3, 2, 1, 0]]
 }

@@ -53,6 +53,12 @@ test "a solution is its own path to the end" {
   expect search.next(1_000) == :no_more
 }
 
+test "a solution is its own path to the end when a clue for the last position repeats the end" {
+  var search = Search(Problem { ..grid(3, 2), start: 0, end: 5, positions: [(5, 5)] })
+  expect search.next(1_000) == :found([0, 3, 4, 1, 2, 5])
+  expect search.partial_to_end() == [0, 3, 4, 1, 2, 5]
+}
+
 test "a problem with no end gives none, though it has solutions" {
   var search = searched(each(Problem { ..grid(3, 2), start: 0 }, as_loop(grid(3, 2))))
   expect search.found_count == 1 and search.partial_to_end() is none
