@@ -16,9 +16,9 @@ import ./clues { with_clues_as_ends }
 import ./engine { Engine }
 import ./layout { Layout, shown_solution_is_alone, solution_has_ring }
 import ./order_rules { keeps_every_order_rule, whole_path_keeps_order }
-import ./partial { Progress }
 import ./partial_path { is_partial_path, is_walkable, solution_is_partial_path }
 import ./problem as problems
+import ./progress { Progress }
 import ./proofs/rings { shows_ring }
 import ./proofs/tour { Tour }
 import ./solution { is_ordered_route, is_solution, solves }
