@@ -265,9 +265,7 @@ fn Search.find(edit self, budget: Size) {
     @steps_taken += 1
     spec before = engine
     event = engine.step()
-    if event is :dead_end
-        and @found_count == 0
-        and @progress.should_observe(@problem, engine.drawing.board) {
+    if event is :dead_end and @found_count == 0 and @progress.should_observe(engine.drawing.board) {
       @progress.observe(@problem, @layout, engine.drawing.board)
     }
 

@@ -51,7 +51,7 @@ fn fresh_path(problem: Problem, moves: Moves) -> List<Int> {
   roots.sort_by_int(node => moves.backward.successors(node).size)
   var walker = Walker(problem, moves, moves.forward)
   for root in roots {
-    if walker.is_visited[root] or not moves.trail.may_add(root) { continue }
+    if walker.is_blocked[root] or not moves.trail.may_add(root) { continue }
     path = walker.deepest_branch(moves, moves.forward, moves.backward, root)
     if path.size > longest.size { longest = path }
   }
@@ -71,23 +71,24 @@ fn lengthen(problem: Problem, moves: Moves, ahead: Graph, behind: Graph, path: [
   walker.deepest_branch(moves, ahead, behind, last)
 }
 
-// A node counts as visited while it's on the trail, and for good once it has no retries left.
 type Walker {
-  is_visited: List<Bool>,
+  // A node is blocked while it's on the trail, and for good once it has no retries left.
+  is_blocked: List<Bool>,
   retries: List<Size>,
-  unvisited_ahead: List<Int>,
+  // How many of each node's moves lead to a node that isn't blocked.
+  unblocked_ahead: List<Int>,
   trail: Trail,
 }
 
 spec fn Walker.fits(self, node_count: Int) -> Bool {
-  @is_visited.size == node_count
+  @is_blocked.size == node_count
     and @retries.size == node_count
-    and @unvisited_ahead.size == node_count
+    and @unblocked_ahead.size == node_count
     and are_nodes(@trail.nodes, node_count)
 }
 
 spec fn Walker.visits_left(self) -> Int {
-  @is_visited.count(is_visited => not is_visited) + @retries.sum()
+  @is_blocked.count(is_blocked => not is_blocked) + @retries.sum()
 }
 
 // A retry of every node reads about the whole problem, so a small one can afford more of them.
@@ -105,9 +106,9 @@ fn Walker.new(problem: Problem, moves: Moves, ahead: Graph) -> Walker {
   claim result.fits(ahead.node_count)
 
   Walker {
-    is_visited: List.filled(ahead.node_count, false),
+    is_blocked: List.filled(ahead.node_count, false),
     retries: List.filled(ahead.node_count, retries_for(problem, moves.forward)),
-    unvisited_ahead: List.filled_by(ahead.node_count, node => ahead.successors(node).size),
+    unblocked_ahead: List.filled_by(ahead.node_count, node => ahead.successors(node).size),
     trail: moves.trail,
   }
 }
@@ -115,11 +116,11 @@ fn Walker.new(problem: Problem, moves: Moves, ahead: Graph) -> Walker {
 fn Walker.visit(edit self, behind: Graph, node: Int) {
   proved require @fits(behind.node_count) and is_closed(behind) and 0 <= node < behind.node_count
   claim @fits(behind.node_count)
-  claim (old @is_visited)[node] or @visits_left() == (old self).visits_left() - 1
+  claim (old @is_blocked)[node] or @visits_left() == (old self).visits_left() - 1
 
-  @is_visited[node] = true
+  @is_blocked[node] = true
   @trail.add(node)
-  for other in behind.successors(node) { @unvisited_ahead[other] -= 1 }
+  for other in behind.successors(node) { @unblocked_ahead[other] -= 1 }
 }
 
 // Walks back until the trail has at most this many nodes.
@@ -131,8 +132,8 @@ fn Walker.back_up(edit self, behind: Graph, size: Size) {
     node = @trail.nodes[at]
     if @retries[node] == 0 { continue }
     @retries[node] -= 1
-    @is_visited[node] = false
-    for other in behind.successors(node) { @unvisited_ahead[other] += 1 }
+    @is_blocked[node] = false
+    for other in behind.successors(node) { @unblocked_ahead[other] += 1 }
   }
 
   @trail.cut_to(size)
@@ -140,7 +141,7 @@ fn Walker.back_up(edit self, behind: Graph, size: Size) {
 
 type Stop { node: Int, position: Size }
 
-// Adds the root to the trail, and searches the unvisited nodes from there depth first, trying those
+// Adds the root to the trail, and searches the unblocked nodes from there depth first, trying those
 // with the fewest ways onward first. Returns the longest that the trail got.
 fn Walker.deepest_branch(
   edit self,
@@ -166,7 +167,7 @@ fn Walker.deepest_branch(
 
     @back_up(behind, stop.position)
     shared = min(shared, @trail.nodes.size)
-    if @is_visited[stop.node] { continue }
+    if @is_blocked[stop.node] { continue }
 
     parent = @trail.nodes.last()
     @visit(behind, stop.node)
@@ -181,12 +182,12 @@ fn Walker.deepest_branch(
       invariant first_new <= pending.size
       invariant every waiting in pending { 0 <= waiting.node < ahead.node_count }
 
-      if @is_visited[next] or not @trail.may_add(next) { continue }
+      if @is_blocked[next] or not @trail.may_add(next) { continue }
       if parent is some(before) and not moves.may_pass(before, stop.node, next) { continue }
       pending.push(Stop { node: next, position: @trail.nodes.size })
     }
 
-    pending[first_new..].sort_with((a, b) => @unvisited_ahead[a.node] > @unvisited_ahead[b.node])
+    pending[first_new..].sort_with((a, b) => @unblocked_ahead[a.node] > @unblocked_ahead[b.node])
   }
 
   @back_up(behind, root_position)
