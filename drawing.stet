@@ -4,7 +4,6 @@
 
 part proofs/drawing
 
-import ./barriers { are_forced }
 import ./board { Board, Change, Fate, Side, is_tidy, opposite }
 import ./outline { Overlay, cast_is_a_loop, cast_uses, is_forward, outline_of }
 import ./proofs/rings { is_simple }
@@ -12,11 +11,21 @@ import ./proofs/sketch { changes_have_sides, flipped, link_has_two_ends, sketch_
 import ./proofs/tour { Tour }
 import ./timekeeper { Timekeeper, used_link_is_marked }
 
+// One of a drawing's two boards.
+pub type Sheet = board | outline
+
 // A link that can be kept or dropped.
-pub data Choice { side: Side, is_on_outline: Bool }
+pub data Choice { sheet: Sheet, side: Side }
 
 // A point in the history of both boards.
 pub data Mark { board: Size, outline: Size }
+
+pub fn Mark.on(self, sheet: Sheet) -> Size {
+  match sheet {
+    :board => @board
+    :outline => @outline
+  }
+}
 
 // After :narrowed, some links have been dropped, and there's more to deduce.
 pub type Timing = on_time | narrowed | hopeless
@@ -60,7 +69,27 @@ pub fn Drawing.new(
 
 pub fn Drawing.has_outline(self) -> Bool { @outline.vertices.size > 0 }
 
-pub fn Drawing.is_outlining(self) -> Bool { @has_outline() and not @outline.is_complete() }
+pub fn Drawing.board_on(self, sheet: Sheet) -> read Board {
+  match sheet {
+    :board => @board
+    :outline => @outline
+  }
+}
+
+// The sheet that guesses are made on. An outline is finished first.
+pub fn Drawing.working_sheet(self) -> Sheet {
+  if @has_outline() and not @outline.is_complete() { :outline } else { :board }
+}
+
+// Right after `deduce`, returns the vertex of this sheet that ran out of links, if any. A node of
+// the outline did if either of its two vertices on the board did.
+pub fn Drawing.starved_vertex(self, sheet: Sheet) -> Int? {
+  starved = @board.starved_vertex()
+  match sheet {
+    :board => starved
+    :outline => starved.map(vertex => vertex / 2) else @outline.starved_vertex()
+  }
+}
 
 // Returns a point to undo to. Take it only once `deduce` has returned true.
 pub fn Drawing.mark(self) -> Mark { Mark { board: @board.mark(), outline: @outline.mark() } }
@@ -72,22 +101,19 @@ pub fn Drawing.keep(edit self, choice: Choice) {
     @allows(tour) == ((old self).allows(tour) and @uses(tour, choice))
   }
 
-  if choice.is_on_outline { @outline.keep(choice.side) } else { @board.keep(choice.side) }
+  match choice.sheet {
+    :board => @board.keep(choice.side)
+    :outline => @outline.keep(choice.side)
+  }
 }
 
 // Keeps links that every loop uses. One that an earlier one rules out is left for a check to meet.
-pub fn Drawing.keep_forced(edit self, sides: [Side], is_on_outline: Bool) {
-  proved require if is_on_outline {
-    @has_outline() and are_forced(@outline, sides)
-  } else {
-    are_forced(@board, sides)
-  }
-
+pub fn Drawing.keep_forced(edit self, choices: [Choice]) {
+  proved require @forces(choices)
   claim @extends(old self) and every tour: Tour { @allows(tour) == (old self).allows(tour) }
 
-  for side in sides {
-    is_open = if is_on_outline { @outline.is_open(side) } else { @board.is_open(side) }
-    if is_open { @keep(Choice { side, is_on_outline }) }
+  for choice in choices {
+    if @board_on(choice.sheet).is_open(choice.side) { @keep(choice) }
   }
 }
 
@@ -98,7 +124,10 @@ pub fn Drawing.drop(edit self, choice: Choice) {
     @allows(tour) == ((old self).allows(tour) and not @uses(tour, choice))
   }
 
-  if choice.is_on_outline { @outline.drop(choice.side) } else { @board.drop(choice.side) }
+  match choice.sheet {
+    :board => @board.drop(choice.side)
+    :outline => @outline.drop(choice.side)
+  }
 }
 
 pub fn Drawing.undo_to(edit self, mark: Mark) {

@@ -19,7 +19,7 @@ test "a ring is outlined at once, and one choice of direction then settles the b
   expect drawing.deduce() and drawing.outline.is_complete() and not drawing.is_in_step()
 
   (mark, side) = (drawing.mark(), drawing.board.open_sides(1)[0])
-  choice = Choice { side, is_on_outline: false }
+  choice = Choice { sheet: :board, side }
   drawing.keep(choice)
   expect drawing.deduce() and drawing.board.is_complete() and drawing.is_in_step()
 

@@ -21,7 +21,8 @@ import ./layout { Layout }
 import ./patience { Patience }
 import ./proofs/rings { is_simple }
 import ./proofs/tour { Tour }
-import ./scout { Focus, Outlook, Scout }
+import ./scout { Focus }
+import ./scouts { Scouts }
 import ./timekeeper { Timekeeper }
 
 // `tip` is that of the scout who made the choice.
@@ -35,8 +36,7 @@ type Plan = examine | guess | retrace | restart | refute
 
 pub type Engine {
   pub readonly drawing: Drawing,
-  scout: Scout,
-  outline_scout: Scout,
+  scouts: Scouts,
   guesses: List<Guess> = [],
   // How many of the latest guesses were made since the last solution.
   fruitless: Int = 0,
@@ -51,8 +51,7 @@ pub type Engine {
   claim (@plan is not :retrace or @pace.unchecked > 1) and (@plan is not :restart or @fruitless > 1)
   // No loop under the fruitless guesses has been reached, so they can be walked again.
   claim every guess in @guesses[@guesses.size - @fruitless..] { @can_return_to(guess) }
-  claim @scout.fits(@drawing.board)
-  claim if @drawing.has_outline() { @outline_scout.fits(@drawing.outline) }
+  claim @scouts.fit(@drawing)
   claim every method { @drawing.has_boards_of(old @drawing) }
 
 // Whether the search has yet to come to this loop.
@@ -85,9 +84,8 @@ pub fn Engine.new(take board: Board, layout: Layout, take timekeeper: Timekeeper
   }
 
   drawing = Drawing(board, layout.is_split, timekeeper)
-  scout = Scout(drawing.board, layout.anchor(), layout.is_split)
-  outline_scout = Scout(drawing.outline, layout.anchor() / 2, is_split: false)
-  Engine { drawing, scout, outline_scout, patience: Patience(drawing.board.vertices.size) }
+  scouts = Scouts(drawing, layout)
+  Engine { drawing, scouts, patience: Patience(drawing.board.vertices.size) }
 }
 
 // Whether every branch has been followed to its end.
@@ -160,12 +158,11 @@ fn Engine.examine(edit self) -> Event {
 
   if @drawing.board.is_complete() { return @reach_loop() }
 
-  @scout.advance(@drawing.board)
-  if @drawing.is_outlining() { @outline_scout.advance(@drawing.outline) }
+  @scouts.advance(@drawing)
   @plan = :guess
   if not @pace.is_check_due() { return :ongoing }
 
-  match @check() {
+  match @scouts.check(@drawing) {
     :unfinished => @plan = :examine
     :clear => if @guesses.is_empty() and @keep_bridges() { @plan = :examine } else { @pace.pass() }
     :hopeless => return @meet_dead_end()
@@ -180,23 +177,9 @@ fn Engine.keep_bridges(edit self) -> Bool {
   proved require @guesses.is_empty()
   claim every tour: Tour { @awaits(tour) == (old self).awaits(tour) }
 
-  is_on_outline = @drawing.is_outlining()
-  bridges = if is_on_outline {
-    @outline_scout.bridges(@drawing.outline)
-  } else {
-    @scout.bridges(@drawing.board)
-  }
-
-  @drawing.keep_forced(bridges, is_on_outline)
+  bridges = @scouts.on(@drawing.working_sheet()).bridges(@drawing)
+  @drawing.keep_forced(bridges)
   not bridges.is_empty()
-}
-
-fn Engine.check(edit self) -> Outlook {
-  claim if result is :hopeless { @drawing.is_hopeless() }
-  claim every tour: Tour { @awaits(tour) == (old self).awaits(tour) }
-
-  outlook = if @drawing.is_outlining() { @outline_scout.check(@drawing.outline) } else { :clear }
-  if outlook is :clear { @scout.check(@drawing.board) } else { outlook }
 }
 
 fn Engine.reach_loop(edit self) -> Event {
@@ -235,28 +218,16 @@ fn Engine.meet_dead_end(edit self) -> Event {
 
 fn Engine.lay_blame(edit self) {
   latest = @guesses.last()?.choice else return
-  starved = @drawing.board.starved_vertex()
-  if latest.is_on_outline {
-    node = starved.map(vertex => vertex / 2) else @drawing.outline.starved_vertex()
-    @outline_scout.lay_blame(@drawing.outline, node, latest.side)
-  } else {
-    @scout.lay_blame(@drawing.board, starved, latest.side)
-  }
+  @scouts.on(latest.sheet).lay_blame(@drawing, latest.side)
 }
 
 fn Engine.guess(edit self) {
   proved require @plan is not :refute
   claim @plan == old @plan and every tour: Tour { @awaits(tour) == (old self).awaits(tour) }
 
-  is_on_outline = @drawing.is_outlining()
-  (side, tip) = if is_on_outline {
-    (@outline_scout.choose(@drawing.outline, @focus), @outline_scout.tip)
-  } else {
-    (@scout.choose(@drawing.board, @focus), @scout.tip)
-  }
-
-  choice = Choice { side, is_on_outline }
-  @guesses.push(Guess { choice, mark: @drawing.mark(), tip })
+  scout = @scouts.on(@drawing.working_sheet())
+  choice = scout.choose(@drawing, @focus)
+  @guesses.push(Guess { choice, mark: @drawing.mark(), tip: scout.tip })
   @fruitless += 1
   @pace.unchecked += 1
   @drawing.keep(choice)
@@ -317,10 +288,8 @@ fn Engine.withdraw(edit self, count: Int, stride: Int) -> Choice {
     withdrawing_merges(old @drawing, @drawing, old @guesses, @guesses.size)
   }
 
-  @scout.undo_to(earliest.mark.board)
-  @outline_scout.undo_to(earliest.mark.outline)
-  edit chooser = if earliest.choice.is_on_outline { @outline_scout } else { @scout }
-  chooser.tip = earliest.tip
+  @scouts.undo_to(earliest.mark)
+  @scouts.on(earliest.choice.sheet).tip = earliest.tip
   @plan = :examine
   @pace = Pace { stride }
 

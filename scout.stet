@@ -1,10 +1,10 @@
-// Goes ahead on a board: it checks that a loop can still be finished there, and picks the link to
-// guess next.
+// A scout goes ahead on one sheet of a drawing. It checks that a loop can still be finished there,
+// and picks the link to guess next.
 
 import ./balance { Balance }
-import ./barriers { are_forced }
 import ./board { Board, Side, opposite }
 import ./cuts { Cuts }
+import ./drawing { Choice, Drawing, Mark, Sheet }
 import ./hot_spots { HotSpots }
 
 // After :unfinished, check again to go on.
@@ -14,6 +14,7 @@ pub type Outlook = clear | unfinished | hopeless
 pub type Focus = hot_spots | chain
 
 pub type Scout {
+  pub readonly sheet: Sheet,
   // A vertex of the chain that the guesses extend, when no hot spot is open.
   pub tip: Int,
   balance: Balance,
@@ -21,32 +22,39 @@ pub type Scout {
   hot_spots: HotSpots = HotSpots(),
 }
 
-pub spec fn Scout.fits(self, board: Board) -> Bool {
+pub spec fn Scout.fits(self, drawing: Drawing) -> Bool {
+  drawing.has_sheet(@sheet) and @fits_board(drawing.board_on(@sheet))
+}
+
+spec fn Scout.fits_board(self, board: Board) -> Bool {
   board.wiring().has_vertex(@tip)
     and @balance.fits(board.wiring())
     and @balance.synced <= board.history.size
     and @cuts.fits(board)
 }
 
-pub fn Scout.new(board: Board, tip: Int, is_split: Bool) -> Scout {
-  claim if board.wiring().has_vertex(tip) { result.fits(board) }
+pub fn Scout.new(drawing: Drawing, sheet: Sheet, tip: Int, is_split: Bool) -> Scout {
+  claim result.sheet == sheet
+  claim if drawing.board_on(sheet).wiring().has_vertex(tip) { result.fits(drawing) }
 
-  Scout { tip, balance: Balance(board.vertices.size), cuts: Cuts(board.vertices.size, is_split) }
+  size = drawing.board_on(sheet).vertices.size
+  Scout { sheet, tip, balance: Balance(size), cuts: Cuts(size, is_split) }
 }
 
 // Moves the tip to an end of its chain. Call this after deduction, before a check or a choice.
-pub fn Scout.advance(edit self, board: Board) {
-  proved require @fits(board) and not board.is_complete()
-  claim @fits(board)
+pub fn Scout.advance(edit self, drawing: Drawing) {
+  proved require @fits(drawing) and not drawing.board_on(@sheet).is_complete()
+  claim @fits(drawing)
 
-  @tip = board.chain_end(@tip)
+  @tip = drawing.board_on(@sheet).chain_end(@tip)
 }
 
-pub fn Scout.check(edit self, board: Board) -> Outlook {
-  proved require @fits(board)
-  claim @fits(board)
-  claim if result is :hopeless { board.is_hopeless() }
+pub fn Scout.check(edit self, drawing: Drawing) -> Outlook {
+  proved require @fits(drawing)
+  claim @fits(drawing)
+  claim if result is :hopeless { drawing.is_hopeless() }
 
+  board = drawing.board_on(@sheet)
   match @balance.mend(board) {
     :unfinished => :unfinished
     :balanced if @cuts.allow(board, @tip) => :clear
@@ -56,19 +64,20 @@ pub fn Scout.check(edit self, board: Board) -> Outlook {
 
 // Right after a check that was :clear, returns each link that's the only way between two parts of
 // the board, apart from the tip's chain.
-pub fn Scout.bridges(self, board: Board) -> List<Side> {
-  proved require @fits(board)
-  claim are_forced(board, result)
+pub fn Scout.bridges(self, drawing: Drawing) -> List<Choice> {
+  proved require @fits(drawing)
+  claim drawing.forces(result)
 
-  @cuts.bridges(board, @tip)
+  @cuts.bridges(drawing.board_on(@sheet), @tip).map(side => Choice { sheet: @sheet, side })
 }
 
 // Links a vertex to the neighbor that has the fewest other ways in, as Warnsdorff's rule does. A
 // tie goes to the link that the balance already counts on.
-pub fn Scout.choose(self, board: Board, focus: Focus) -> Side {
-  proved require @fits(board)
-  claim board.wiring().has_side(result) and board.sketch().is_open(result)
+pub fn Scout.choose(self, drawing: Drawing, focus: Focus) -> Choice {
+  proved require @fits(drawing)
+  claim result.sheet == @sheet and drawing.is_open(result)
 
+  board = drawing.board_on(@sheet)
   vertex = match focus {
     :hot_spots => @hottest(board) else @tip
     :chain => @narrower_end(board)
@@ -79,7 +88,8 @@ pub fn Scout.choose(self, board: Board, focus: Focus) -> Side {
     (board.vertices[board.target(side)].open_count, -tokens)
   })
 
-  best else panic("after deduction, each end of a chain has open links")
+  side = best else panic("after deduction, each end of a chain has open links")
+  Choice { sheet: @sheet, side }
 }
 
 fn Scout.hottest(self, board: Board) -> Int? {
@@ -93,22 +103,23 @@ fn Scout.hottest(self, board: Board) -> Int? {
 
 // Returns whichever end of the tip's chain has fewer open links.
 fn Scout.narrower_end(self, board: Board) -> Int {
-  proved require @fits(board)
+  proved require @fits_board(board)
 
   far = board.far_end(@tip)
   if board.vertices[far].open_count < board.vertices[@tip].open_count { far } else { @tip }
 }
 
 // Remembers a dead end, by the vertex that ran out of links and the guess that came last.
-pub fn Scout.lay_blame(edit self, board: Board, starved: Int?, guessed: Side) {
-  proved require @fits(board) and board.wiring().has_side(guessed)
-  claim @fits(board)
+pub fn Scout.lay_blame(edit self, drawing: Drawing, guessed: Side) {
+  proved require @fits(drawing) and drawing.board_on(@sheet).wiring().has_side(guessed)
+  claim @fits(drawing)
 
+  board = drawing.board_on(@sheet)
   @hot_spots.cool()
-  if starved is some(vertex) { @hot_spots.blame(vertex) }
+  if drawing.starved_vertex(@sheet) is some(vertex) { @hot_spots.blame(vertex) }
   @hot_spots.blame(board.source(guessed))
   @hot_spots.blame(board.target(guessed))
 }
 
-// Call this whenever the board is undone.
-pub fn Scout.undo_to(edit self, mark: Size) { @balance.undo_to(mark) }
+// Call this whenever the drawing is undone.
+pub fn Scout.undo_to(edit self, mark: Mark) { @balance.undo_to(mark.on(@sheet)) }

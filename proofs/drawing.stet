@@ -32,16 +32,25 @@ pub spec fn Drawing.is_hopeless(self) -> Bool {
 }
 
 pub spec fn Drawing.uses(self, tour: Tour, choice: Choice) -> Bool {
-  if choice.is_on_outline { @cast(tour).uses(choice.side) } else { tour.uses(choice.side) }
+  if choice.sheet is :outline { @cast(tour).uses(choice.side) } else { tour.uses(choice.side) }
+}
+
+pub spec fn Drawing.has_sheet(self, sheet: Sheet) -> Bool { sheet is :board or @has_outline() }
+
+spec fn Drawing.has_link(self, choice: Choice) -> Bool {
+  @has_sheet(choice.sheet) and @board_on(choice.sheet).wiring().has_side(choice.side)
 }
 
 pub spec fn Drawing.is_open(self, choice: Choice) -> Bool {
-  if choice.is_on_outline {
-    @has_outline()
-      and @outline.wiring().has_side(choice.side)
-      and @outline.sketch().is_open(choice.side)
-  } else {
-    @board.wiring().has_side(choice.side) and @board.sketch().is_open(choice.side)
+  @has_link(choice) and @board_on(choice.sheet).sketch().is_open(choice.side)
+}
+
+// Whether every loop that can still be drawn uses all of these links.
+pub spec fn Drawing.forces(self, choices: [Choice]) -> Bool {
+  every choice in choices {
+    @has_link(choice) and every tour: Tour {
+      if @allows(tour) { @uses(tour, choice) }
+    }
   }
 }
 
@@ -69,11 +78,8 @@ pub spec fn Drawing.can_return_to(self, mark: Mark) -> Bool {
 // Whether the choice was open at the mark, and was the next thing to be kept on its board.
 pub spec fn Drawing.has_kept(self, choice: Choice, mark: Mark) -> Bool {
   @can_return_to(mark)
-    and if choice.is_on_outline {
-      @has_outline() and was_kept(@outline, choice.side, mark.outline)
-    } else {
-      was_kept(@board, choice.side, mark.board)
-    }
+    and @has_sheet(choice.sheet)
+    and was_kept(@board_on(choice.sheet), choice.side, mark.on(choice.sheet))
 }
 
 spec fn was_kept(board: Board, side: Int, mark: Int) -> Bool {

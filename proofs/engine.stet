@@ -4,14 +4,13 @@ part of engine
 
 // Whether a drawing's history has this guess at its mark.
 spec fn Guess.is_on(self, drawing: Drawing) -> Bool {
-  board = if @choice.is_on_outline { drawing.outline } else { drawing.board }
-  drawing.has_kept(@choice, @mark) and board.wiring().has_vertex(@tip)
+  drawing.has_kept(@choice, @mark) and drawing.board_on(@choice.sheet).wiring().has_vertex(@tip)
 }
 
 // Whether the guess had been made by the time of this mark.
 spec fn Guess.precedes(self, later: Mark) -> Bool {
-  @mark.board + Int(not @choice.is_on_outline) <= later.board
-    and @mark.outline + Int(@choice.is_on_outline) <= later.outline
+  @mark.board + Int(@choice.sheet is :board) <= later.board
+    and @mark.outline + Int(@choice.sheet is :outline) <= later.outline
 }
 
 // Whether the loop is in a branch that refuting one of the guesses will open.
