@@ -74,31 +74,43 @@ pub fn Cuts.allow(edit self, board: Board, tip: Int) -> Bool {
   false
 }
 
-// Returns the bridges. Call this right after `allow` has returned true, with the same board and
-// tip.
-pub fn Cuts.bridges(self, board: Board, tip: Int) -> List<Side> {
-  proved require @fits(board)
-  claim are_forced(board, result)
+// Makes the same check as `allow`, and returns none if that fails. Otherwise returns the bridges.
+pub fn Cuts.find_bridges(edit self, board: Board, tip: Int) -> List<Side>? {
+  proved require @fits(board) and board.wiring().has_vertex(tip)
+  claim if result is some(bridges) { are_forced(board, bridges) } else { board.is_hopeless() }
 
+  if not @allow(board, tip) { return none }
   if board.chain_count <= 2 { return [] }
   link_counts = @link_counts(board)
   if not link_counts.has(1) { return [] }
 
-  // The rooms are in a row. They're numbered up on one side of the first point, and down on the
-  // other.
-  var rooms = List.filled(board.vertices.size, 0), way = 1
+  rooms = @number_rooms(board, link_counts)
+  bridges_between(board, rooms, tip) else panic("a bridge was found that a loop could get round")
+}
+
+// The bridges divide the explored points into a row of rooms. This gives both ends of each chain
+// its room's number, which goes up from 0 on one side of the first point, and down on the other.
+fn Cuts.number_rooms(self, board: Board, link_counts: [Int]) -> List<Int> {
+  proved require @fits(board)
+  claim result.size == board.vertices.size
+
+  var rooms = List.filled(board.vertices.size, 0), highest = 0
   for point in @seen {
-    var room = rooms[@points[point].parent]
-    if @points[point].parent != point
-        and link_counts[@points[point].block_in(link_counts.size)] == 1 {
-      if room == 0 { (room, way) = (way, -1) } else if room > 0 { room += 1 } else { room -= 1 }
+    parent = @points[point].parent
+    is_over_bridge = parent != point and link_counts[@points[point].block_in(link_counts.size)] == 1
+
+    // A bridge from the highest room so far leads up. Any other is on the row's other side.
+    var room = rooms[parent]
+    if is_over_bridge {
+      room += if room == highest { 1 } else { -1 }
     }
 
+    highest = max(highest, room)
     rooms[point] = room
     rooms[board.far_end(point)] = room
   }
 
-  bridges_between(board, rooms, tip) else panic("a bridge was found that a loop could get round")
+  rooms
 }
 
 // Counts the links in each block. A link is in the block of whichever of its points was seen later.

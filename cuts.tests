@@ -63,11 +63,8 @@ fn bridges_of(problem: Problem) -> List<Edge> {
   layout = Layout(problem)
   board = layout.draw(problem) else panic("the rules contradict each other")
   var cuts = Cuts(board.vertices.size, layout.is_split)
-  tip = board.chain_end(layout.anchor())
-  expect cuts.allow(board, tip)
-  cuts.bridges(board, tip)
-    .map(side => problem.key((board.source(side), board.target(side))))
-    .sorted()
+  bridges = cuts.find_bridges(board, board.chain_end(layout.anchor())) else panic("it's cut apart")
+  bridges.map(side => problem.key((board.source(side), board.target(side)))).sorted()
 }
 
 test "a bridge is the only edge between two parts, whichever room the search for it begins in" {

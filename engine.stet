@@ -162,24 +162,23 @@ fn Engine.examine(edit self) -> Event {
   @plan = :guess
   if not @pace.is_check_due() { return :ongoing }
 
-  match @scouts.check(@drawing) {
+  // Bridges are only looked for while there are no guesses, as that would slow every other check.
+  match @scouts.check(@drawing, wants_bridges: @guesses.is_empty()) {
+    :clear => @pace.pass()
+    :bridged(bridges) => @keep_bridges(bridges)
     :unfinished => @plan = :examine
-    :clear => if @guesses.is_empty() and @keep_bridges() { @plan = :examine } else { @pace.pass() }
     :hopeless => return @meet_dead_end()
   }
 
   :ongoing
 }
 
-// Keeps each link that's the only way between two parts of the board, and says whether there were
-// any. It's only done while there are no guesses, as it would slow every other check.
-fn Engine.keep_bridges(edit self) -> Bool {
-  proved require @guesses.is_empty()
+fn Engine.keep_bridges(edit self, bridges: [Choice]) {
+  proved require @plan is :guess and @guesses.is_empty() and @drawing.forces(bridges)
   claim every tour: Tour { @awaits(tour) == (old self).awaits(tour) }
 
-  bridges = @scouts.on(@drawing.working_sheet()).bridges(@drawing)
   @drawing.keep_forced(bridges)
-  not bridges.is_empty()
+  @plan = :examine
 }
 
 fn Engine.reach_loop(edit self) -> Event {

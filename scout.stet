@@ -7,8 +7,22 @@ import ./cuts { Cuts }
 import ./drawing { Choice, Drawing, Mark, Sheet }
 import ./hot_spots { HotSpots }
 
-// After :unfinished, check again to go on.
-pub type Outlook = clear | unfinished | hopeless
+pub type Outlook =
+  | clear
+  // It's clear, and each of these links is the only way between two parts of the board, apart from
+  // the tip's chain.
+  | bridged(List<Choice>)
+  // Check again to go on.
+  | unfinished
+  | hopeless
+
+pub spec fn Outlook.is_true_of(self, drawing: Drawing) -> Bool {
+  match self {
+    :bridged(bridges) => drawing.forces(bridges)
+    :hopeless => drawing.is_hopeless()
+    :clear | :unfinished => true
+  }
+}
 
 // Where to guess: at the hot spots first, or only at the two ends of the tip's chain.
 pub type Focus = hot_spots | chain
@@ -49,26 +63,28 @@ pub fn Scout.advance(edit self, drawing: Drawing) {
   @tip = drawing.board_on(@sheet).chain_end(@tip)
 }
 
-pub fn Scout.check(edit self, drawing: Drawing) -> Outlook {
+pub fn Scout.check(edit self, drawing: Drawing, wants_bridges: Bool = false) -> Outlook {
   proved require @fits(drawing)
-  claim @fits(drawing)
-  claim if result is :hopeless { drawing.is_hopeless() }
+  claim @fits(drawing) and result.is_true_of(drawing)
+  claim wants_bridges or result is not :bridged(_)
 
   board = drawing.board_on(@sheet)
   match @balance.mend(board) {
-    :unfinished => :unfinished
-    :balanced if @cuts.allow(board, @tip) => :clear
-    :balanced | :unbalanced => :hopeless
+    :unfinished => return :unfinished
+    :unbalanced => return :hopeless
+    :balanced => {}
   }
-}
 
-// Right after a check that was :clear, returns each link that's the only way between two parts of
-// the board, apart from the tip's chain.
-pub fn Scout.bridges(self, drawing: Drawing) -> List<Choice> {
-  proved require @fits(drawing)
-  claim drawing.forces(result)
+  if not wants_bridges {
+    return if @cuts.allow(board, @tip) { :clear } else { :hopeless }
+  }
 
-  @cuts.bridges(drawing.board_on(@sheet), @tip).map(side => Choice { sheet: @sheet, side })
+  sides = @cuts.find_bridges(board, @tip) else return :hopeless
+  if sides.is_empty() {
+    :clear
+  } else {
+    :bridged(sides.map(side => Choice { sheet: @sheet, side }))
+  }
 }
 
 // Links a vertex to the neighbor that has the fewest other ways in, as Warnsdorff's rule does. A

@@ -36,14 +36,19 @@ pub fn Scouts.advance(edit self, drawing: Drawing) {
   if drawing.working_sheet() is :outline { @outline.advance(drawing) }
 }
 
-// Checks the outline while it's being worked on, and then the board.
-pub fn Scouts.check(edit self, drawing: Drawing) -> Outlook {
+// Checks the outline while it's being worked on, and then the board. Any bridges are those of the
+// working sheet.
+pub fn Scouts.check(edit self, drawing: Drawing, wants_bridges: Bool) -> Outlook {
   proved require @fit(drawing)
-  claim @fit(drawing)
-  claim if result is :hopeless { drawing.is_hopeless() }
+  claim @fit(drawing) and result.is_true_of(drawing)
+  claim wants_bridges or result is not :bridged(_)
 
-  outlook = if drawing.working_sheet() is :outline { @outline.check(drawing) } else { :clear }
-  if outlook is :clear { @board.check(drawing) } else { outlook }
+  if drawing.working_sheet() is :board { return @board.check(drawing, wants_bridges) }
+
+  on_outline = @outline.check(drawing, wants_bridges)
+  if on_outline is :unfinished | :hopeless { return on_outline }
+  on_board = @board.check(drawing)
+  if on_board is :clear { on_outline } else { on_board }
 }
 
 // Call this whenever the drawing is undone.
