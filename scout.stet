@@ -31,6 +31,8 @@ pub type Scout {
   pub readonly sheet: Sheet,
   // A vertex of the chain that the guesses extend, when no hot spot is open.
   pub tip: Int,
+  // Whether its last check was :unfinished.
+  pub readonly is_mid_check: Bool = false,
   balance: Balance,
   cuts: Cuts,
   hot_spots: HotSpots = HotSpots(),
@@ -69,7 +71,9 @@ pub fn Scout.check(edit self, drawing: Drawing, wants_bridges: Bool = false) -> 
   claim wants_bridges or result is not :bridged(_)
 
   board = drawing.board_on(@sheet)
-  match @balance.mend(board) {
+  verdict = @balance.mend(board)
+  @is_mid_check = verdict is :unfinished
+  match verdict {
     :unfinished => return :unfinished
     :unbalanced => return :hopeless
     :balanced => {}

@@ -45,6 +45,13 @@ pub fn Scouts.check(edit self, drawing: Drawing, wants_bridges: Bool) -> Outlook
 
   if drawing.working_sheet() is :board { return @board.check(drawing, wants_bridges) }
 
+  // The outline was clear when the board's check began, and nothing has been drawn since. So it's
+  // left until last, which saves finding its bridges at every step in between.
+  if @board.is_mid_check {
+    on_board = @board.check(drawing)
+    return if on_board is :clear { @outline.check(drawing, wants_bridges) } else { on_board }
+  }
+
   on_outline = @outline.check(drawing, wants_bridges)
   if on_outline is :unfinished | :hopeless { return on_outline }
   on_board = @board.check(drawing)

@@ -71,6 +71,12 @@ test "three rooms in a row are settled without being told to use their doors" {
   expect search.next(10_000) is :found(_)
 }
 
+test "bridges are kept on an outline even where the board's check takes several steps" {
+  set_time_limit(120s)
+  var search = Search(both_ways(rooms(300, 100, [99, 499])))
+  expect search.next(10) == :impossible
+}
+
 test "a row of rooms that's impossible at once with its doors required is so without" (seed: u32) {
   set_time_limit(120s)
   var rng = random.new(seed), width = 0, columns = List<Int>()
