@@ -5,8 +5,8 @@
 part proofs/drawing
 
 import ./board { Board, Change, Fate, Side, is_tidy, opposite }
-import ./outline { Overlay, cast_is_a_loop, cast_uses, is_forward, outline_of }
-import ./proofs/rings { is_simple }
+import ./layout { Layout }
+import ./outline { Overlay, cast_is_a_loop, cast_uses, is_forward, is_simple_or_tiny, outline_of }
 import ./proofs/sketch { changes_have_sides, flipped, link_has_two_ends, sketch_of }
 import ./proofs/tour { Tour }
 import ./timekeeper { Timekeeper, used_link_is_marked }
@@ -46,14 +46,15 @@ pub type Drawing {
 
 pub fn Drawing.new(
   take board: Board,
-  is_split: Bool,
+  layout: Layout,
   take timekeeper: Timekeeper? = none,
 ) -> Drawing {
-  proved require is_tidy(board.sketch())
-  proved require board.vertices.size < 6 or is_simple(board.wiring())
+  proved require is_tidy(board.sketch()) and board.wiring().has_vertex(layout.anchor())
+  proved require is_simple_or_tiny(board.wiring())
   proved require if timekeeper is some(keeper) { keeper.fits(board.vertices.size) }
   claim identical(result.timekeeper, old timekeeper)
-  claim result.board.wiring() == (old board).wiring() and (is_split or not result.has_outline())
+  claim result.board.wiring() == (old board).wiring()
+    and (layout.is_split or not result.has_outline())
   claim every tour: Tour {
     result.allows(tour) == (result.covers(tour) and (old board).allows(tour))
   } by {
@@ -62,7 +63,7 @@ pub fn Drawing.new(
     }
   }
 
-  found = if is_split { outline_of(board) } else { none }
+  found = if layout.is_split { outline_of(board, layout.lopsided_links(board)) } else { none }
   (outline, overlay) = found else (Board(0, []), Overlay.none())
   Drawing { board, outline, overlay, timekeeper }
 }

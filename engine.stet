@@ -18,8 +18,8 @@ part proofs/engine
 import ./board { Board, is_tidy }
 import ./drawing { Choice, Drawing, Mark, Timing }
 import ./layout { Layout }
+import ./outline { is_simple_or_tiny }
 import ./patience { Patience }
-import ./proofs/rings { is_simple }
 import ./proofs/tour { Tour }
 import ./scout { Focus }
 import ./scouts { Scouts }
@@ -74,7 +74,7 @@ fn Pace.pass(edit self) {
 
 pub fn Engine.new(take board: Board, layout: Layout, take timekeeper: Timekeeper?) -> Engine {
   proved require is_tidy(board.sketch()) and board.wiring().has_vertex(layout.anchor())
-  proved require board.vertices.size < 6 or is_simple(board.wiring())
+  proved require is_simple_or_tiny(board.wiring())
   proved require if timekeeper is some(keeper) { keeper.fits(board.vertices.size) }
   claim identical(result.drawing.timekeeper, old timekeeper)
   claim result.drawing.board.wiring() == (old board).wiring()
@@ -83,7 +83,7 @@ pub fn Engine.new(take board: Board, layout: Layout, take timekeeper: Timekeeper
     result.awaits(tour) == (result.drawing.covers(tour) and (old board).allows(tour))
   }
 
-  drawing = Drawing(board, layout.is_split, timekeeper)
+  drawing = Drawing(board, layout, timekeeper)
   scouts = Scouts(drawing, layout)
   Engine { drawing, scouts, patience: Patience(drawing.board.vertices.size) }
 }

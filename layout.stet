@@ -65,6 +65,20 @@ pub fn Layout.anchor(self) -> Int { @exit(@origin) }
 // The number of nodes, counting the hub.
 fn Layout.size(self, problem: Problem) -> Int { problem.node_count + Int(@has_hub) }
 
+// Returns how many more open links lead into a split board's last node than out of it, or the other
+// way round. They aren't counted as one-way when choosing whether to have an outline.
+//
+// A path's last node is its hub. If just one end is given, nearly all of the hub's links are
+// one-way, which says nothing about the graph. A loop has no hub, so there it's just the node with
+// the highest number. That's counted all the same, since whether a loop has an outline decides its
+// steps and the order of its solutions.
+pub fn Layout.lopsided_links(self, board: Board) -> Size {
+  proved require @is_split and board.wiring().has_vertex(@anchor())
+
+  (entrance, exit) = (board.vertices.size - 2, board.vertices.size - 1)
+  (board.open_sides(entrance).size - board.open_sides(exit).size).abs()
+}
+
 // Returns a board on which the required edges are kept, or none if they can't all be.
 pub fn Layout.draw(self, problem: Problem) -> Board? {
   proved require @fits(problem)

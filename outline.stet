@@ -21,9 +21,19 @@ pub type Overlay {
 
 pub fn Overlay.none() -> Overlay { Overlay {} }
 
-// Returns none where an outline would do little good, as most edges are one-way.
-pub fn outline_of(split: Board) -> (Board, Overlay)? {
-  proved require split.vertices.size < 6 or is_simple(split.wiring())
+// A loop through fewer nodes would have to go along one link of the outline twice.
+const min_outline_nodes = 3
+
+// An outline needs a board on which no two links join the same vertices. Only the boards of
+// problems with under two nodes have such links, and they're too small to be outlined anyway.
+pub spec fn is_simple_or_tiny(wiring: Wiring) -> Bool {
+  wiring.vertex_count < 2 * min_outline_nodes or is_simple(wiring)
+}
+
+// Returns none where an outline would do little good, as too many links are one-way. `excused` is
+// how many one-way links not to count.
+pub fn outline_of(split: Board, excused: Size) -> (Board, Overlay)? {
+  proved require is_simple_or_tiny(split.wiring())
   claim if result is some((outline, overlay)) {
     overlay.fits(split.wiring(), outline.wiring())
       and outline.history.is_empty()
@@ -31,13 +41,34 @@ pub fn outline_of(split: Board) -> (Board, Overlay)? {
   }
 
   node_count = split.vertices.size / 2
-  if node_count < 3 or split.vertices.size % 2 == 1 { return none }
+  if node_count < min_outline_nodes or split.vertices.size % 2 == 1 { return none }
+
+  Tracing { links, shadows, two_way_count } = trace_links(split)
+  if not is_mostly_two_way(two_way_count, links.size - excused) { return none }
+
+  outline = Board(node_count, links)
+  proof distinct_links_are_simple(outline.wiring())
+  overlay = Overlay(split, outline, shadows)
+  (outline, overlay)
+}
+
+// The links of an outline, the shadow of each of the split board's sides, and how many of the links
+// have an edge each way.
+type Tracing { links: List<(Int, Int)>, shadows: List<Side>, two_way_count: Size }
+
+fn trace_links(split: Board) -> Tracing {
+  proved require split.vertices.size % 2 == 0
+  claim result.links.all_distinct(link => link)
+  claim every link in result.links { 0 <= link.0 < link.1 < split.vertices.size / 2 }
+  claim result.shadows.size == split.side_count()
 
   var links = List<(Int, Int)>(), numbers = Map<(Int, Int), Size>(), two_way_count = 0
   var shadows = List<Side>()
   for side in 0..split.side_count() {
     invariant links.all_distinct(link => link) and 0 <= two_way_count <= side
-    invariant every link in links { 0 <= link.0 < link.1 < node_count and numbers.has(link) }
+    invariant every link in links {
+      0 <= link.0 < link.1 < split.vertices.size / 2 and numbers.has(link)
+    }
 
     (from, to) = (split.source(side) / 2, split.target(side) / 2)
     link = (min(from, to), max(from, to))
@@ -52,14 +83,22 @@ pub fn outline_of(split: Board) -> (Board, Overlay)? {
     }
   }
 
-  // The last node of a path is its hub. If just one end is given, nearly all of the hub's links are
-  // one-way, which says nothing about the graph.
-  (entrance, exit) = (2 * node_count - 2, 2 * node_count - 1)
-  lopsided = (split.open_sides(entrance).size - split.open_sides(exit).size).abs()
-  if 5 * two_way_count < 3 * (links.size - lopsided) { return none }
+  Tracing { links, shadows, two_way_count }
+}
 
-  outline = Board(node_count, links)
-  proof distinct_links_are_simple(outline.wiring())
+// Changing this can change the steps and the order of the solutions, though not which there are.
+const min_two_way_percent = 60
+
+fn is_mostly_two_way(two_way_count: Size, link_count: Int) -> Bool {
+  proved require -(1 << 56) <= link_count <= 1 << 56
+
+  100 * two_way_count >= min_two_way_percent * link_count
+}
+
+fn Overlay.new(split: Board, outline: Board, take shadows: List<Side>) -> Overlay {
+  proved require shadows.size == split.side_count()
+  claim result.matches(split.wiring(), outline.wiring())
+
   var arcs: List<Side?> = List.filled(outline.side_count(), none)
   for side, shadow in shadows {
     if is_inside_node(split, side) or split.source(side) % 2 == 0 { continue }
@@ -69,7 +108,7 @@ pub fn outline_of(split: Board) -> (Board, Overlay)? {
 
   overlay = Overlay { shadows, arcs }
   if not overlay.lines_up(split, outline) { panic("an outline doesn't match its board") }
-  (outline, overlay)
+  overlay
 }
 
 fn is_inside_node(split: Board, side: Side) -> Bool {

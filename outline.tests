@@ -10,7 +10,7 @@ fn split_board(edges: [Edge]) -> Board {
 test "two edges that face each other share a link, and a one-way edge has its own" {
   edges: List<Edge> = [(0, 1), (1, 0), (1, 2), (2, 1), (2, 3), (3, 2), (3, 0)]
   split = split_board(edges)
-  (outline, overlay) = outline_of(split) else panic("most edges are two-way")
+  (outline, overlay) = outline_of(split, excused: 0) else panic("most edges are two-way")
   expect outline.vertices.size == 4 and outline.side_count() == 2 * 4
 
   for side in 0..outline.side_count() {
@@ -24,5 +24,13 @@ test "two edges that face each other share a link, and a one-way edge has its ow
 }
 
 test "a graph of mostly one-way edges has no outline" {
-  expect outline_of(split_board([(0, 1), (1, 0), (1, 2), (2, 3), (3, 0)])) is none
+  expect outline_of(split_board([(0, 1), (1, 0), (1, 2), (2, 3), (3, 0)]), excused: 0) is none
+}
+
+test "an outline needs three links in five to be two-way, apart from those that are excused" {
+  three_of_five: List<Edge> = [(0, 1), (1, 0), (1, 2), (2, 1), (2, 3), (3, 2), (3, 0), (0, 2)]
+  three_of_six = split_board(three_of_five + [(1, 3)])
+  expect outline_of(split_board(three_of_five), excused: 0) is not none
+  expect outline_of(three_of_six, excused: 0) is none
+  expect outline_of(three_of_six, excused: 1) is not none
 }

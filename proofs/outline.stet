@@ -41,7 +41,7 @@ pub spec fn Overlay.fits(self, split: Wiring, outline: Wiring) -> Bool {
     and outline.is_valid()
     and is_simple(split)
     and is_simple(outline)
-    and outline.vertex_count >= 3
+    and outline.vertex_count >= min_outline_nodes
     and split.vertex_count == 2 * outline.vertex_count
 }
 
