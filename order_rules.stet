@@ -1,5 +1,6 @@
 // What it means to keep a problem's order rules, and a linear-time check of it.
 
+import ./places { Places, has_places, places_in }
 import ./problem { Problem }
 
 // Whether a path keeps the order rules as far as it goes. One that has every node keeps them all.
@@ -50,36 +51,29 @@ pub spec fn comes_before(path: [Int], first: Int, second: Int) -> Bool {
   }
 }
 
-// Whether places has the position of each node on the path, and no others.
-pub spec fn locates(path: [Int], places: Map<Int, Size>) -> Bool {
-  (every at, node in path { places.get(node) == at })
-    and every node, at in places { at < path.size and path[at] == node }
-}
-
+// For a caller that has no other use for the path's places.
 pub fn is_in_order(problem: Problem, path: [Int]) -> Bool {
-  claim if path.all_distinct(node => node) { result == keeps_order(problem, path) }
+  claim if has_places(problem.node_count, path) { result == keeps_order(problem, path) }
 
   if not problem.has_order_rules() { return true }
+  places_in(problem.node_count, path) is some(places) and is_placed_in_order(problem, path, places)
+}
 
-  var places = Map<Int, Size>()
-  for at, node in path {
-    invariant if path.all_distinct(each_node => each_node) { locates(path[..at], places) }
-
-    places[node] = at
-  }
+pub fn is_placed_in_order(problem: Problem, path: [Int], places: Places) -> Bool {
+  claim if places.are_of(path) { result == keeps_order(problem, path) }
 
   problem.positions.all(rule => is_at(path, places, rule.0, rule.1))
     and problem.before.all(rule => is_before(path, places, rule.0, rule.1))
 }
 
-fn is_at(path: [Int], places: Map<Int, Size>, node: Int, position: Int) -> Bool {
-  claim if locates(path, places) { result == keeps_position(path, node, position) }
+fn is_at(path: [Int], places: Places, node: Int, position: Int) -> Bool {
+  claim if places.are_of(path) { result == keeps_position(path, node, position) }
 
   if places.get(node) is some(at) { at == position } else { not 0 <= position < path.size }
 }
 
-fn is_before(path: [Int], places: Map<Int, Size>, first: Int, second: Int) -> Bool {
-  claim if locates(path, places) { result == keeps_before(path, first, second) }
+fn is_before(path: [Int], places: Places, first: Int, second: Int) -> Bool {
+  claim if places.are_of(path) { result == keeps_before(path, first, second) }
 
   at = places.get(second) else return true
   places.get(first) is some(earlier) and earlier < at

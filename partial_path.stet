@@ -1,6 +1,7 @@
 // What it means to be a partial path, and a linear-time check of it.
 
-import ./order_rules { is_in_order, keeps_order, keeps_order_alone, locates }
+import ./order_rules { is_placed_in_order, keeps_order, keeps_order_alone }
+import ./places { Places, places_in }
 import ./problem { Edge, Problem }
 import ./solution { is_solution }
 
@@ -107,7 +108,7 @@ pub fn is_walkable(problem: Problem, path: [Int]) -> Bool {
   claim result == is_partial_path(problem, path)
 
   if path.is_empty() { return not has_first_node(problem) }
-  places = places_in(problem, path) else return false
+  places = places_in(problem.node_count, path) else return false
   (edges, banned) = (problem.keys(problem.edges), problem.keys(problem.banned))
   for at in 1..path.size {
     move = problem.key((path[at - 1], path[at]))
@@ -126,7 +127,7 @@ pub fn is_walkable(problem: Problem, path: [Int]) -> Bool {
   }
 
   (problem.start is none or problem.start == path[0])
-    and is_in_order(problem, path)
+    and is_placed_in_order(problem, path, places)
     and problem.required.all(edge => honors(problem, path, places, edge))
     and has_room_at_ends(problem, path)
 }
@@ -180,25 +181,8 @@ fn has_first_node(problem: Problem) -> Bool {
   false
 }
 
-// Returns none if the path leaves the graph or repeats a node.
-fn places_in(problem: Problem, path: [Int]) -> Map<Int, Size>? {
-  claim (result is not none)
-    == (path.all_distinct(node => node) and every node in path { problem.has_node(node) })
-  claim if result is some(places) { locates(path, places) }
-
-  var places = Map<Int, Size>()
-  for at, node in path {
-    invariant locates(path[..at], places)
-
-    if not 0 <= node < problem.node_count or places.has(node) { return none }
-    places[node] = at
-  }
-
-  places
-}
-
-fn honors(problem: Problem, path: [Int], places: Map<Int, Size>, edge: Edge) -> Bool {
-  proved require locates(path, places)
+fn honors(problem: Problem, path: [Int], places: Places, edge: Edge) -> Bool {
+  proved require places.are_of(path)
   claim result
     == if passes_through(path, edge.0) or passes_through(path, edge.1) {
       takes(problem, path, edge)
@@ -210,4 +194,4 @@ fn honors(problem: Problem, path: [Int], places: Map<Int, Size>, edge: Edge) -> 
   b == a + 1 or (not problem.is_directed and a == b + 1)
 }
 
-fn is_inside(path: [Int], place: Size?) -> Bool { place is some(at) and 0 < at < path.size - 1 }
+fn is_inside(path: [Int], place: Int?) -> Bool { place is some(at) and 0 < at < path.size - 1 }

@@ -1,7 +1,8 @@
 // What it means to solve a problem, and a linear-time check of it that shares nothing with the
 // search.
 
-import ./order_rules { is_in_order, keeps_order }
+import ./order_rules { is_in_order, is_placed_in_order, keeps_order }
+import ./places { Places, places_in }
 import ./problem { Edge, Problem }
 
 pub spec fn is_solution(problem: Problem, order: [Int]) -> Bool {
@@ -87,7 +88,9 @@ pub spec fn is_used(problem: Problem, order: [Int], edge: Edge) -> Bool {
 pub fn solves(problem: Problem, order: [Int]) -> Bool {
   claim result == is_solution(problem, order)
 
+  if order.size != problem.node_count { return false }
   places = places_in(problem.node_count, order) else return false
+  proof pigeonhole_in_range(order, node => node, 0, problem.node_count)
   if problem.is_loop and (order.is_empty() or (order.size == 2 and not problem.is_directed)) {
     return false
   }
@@ -96,7 +99,7 @@ pub fn solves(problem: Problem, order: [Int]) -> Bool {
     and problem.required.all(edge => uses(problem, order, places, edge))
     and problem.banned.all(edge => not uses(problem, order, places, edge))
     and has_right_ends(problem, order)
-    and is_in_order(problem, order)
+    and is_placed_in_order(problem, order, places)
     and (goes_usual_way(problem, order) or not is_in_order(problem, turn(problem, order)))
 }
 
@@ -125,40 +128,24 @@ pub fn turn(problem: Problem, order: [Int]) -> List<Int> {
   [order[0]] + order[1..].reversed()
 }
 
-// Whether places has the position in order of each node.
-spec fn is_inverse(order: [Int], places: [Int]) -> Bool {
-  places.size == order.size
-    and (every at, node in order { 0 <= node < places.size and places[node] == at })
-    and every node, at in places { 0 <= at < order.size and order[at] == node }
-}
-
-// Returns each node's position, or none unless every node comes exactly once.
-fn places_in(node_count: Size, order: [Int]) -> List<Int>? {
-  claim (result is not none) == visits_each_once(node_count, order)
-  claim if result is some(places) { is_inverse(order, places) }
-
-  if order.size != node_count { return none }
-  var places = List.filled(node_count, -1)
-  for at, node in order {
-    if not 0 <= node < node_count or places[node] != -1 { return none }
-    places[node] = at
-  }
-
-  proof pigeonhole_in_range(order, node => node, 0, node_count)
-  places
-}
-
 // Returns the position of the move that goes from one node straight to the other, if there is one.
-fn find_move(problem: Problem, order: [Int], places: [Int], from: Int, to: Int) -> Int? {
-  proved require is_inverse(order, places)
+fn find_move(problem: Problem, order: [Int], places: Places, from: Int, to: Int) -> Int? {
+  proved require places.are_of(order)
 
   at = try places.get(from)
-  following = if at + 1 < order.size { at + 1 } else if problem.is_loop { 0 } else { return none }
-  if order[following] == to { at } else { none }
+  following = if at + 1 < order.size {
+    order[at + 1]
+  } else if problem.is_loop {
+    order[0]
+  } else {
+    return none
+  }
+
+  if following == to { at } else { none }
 }
 
-fn uses(problem: Problem, order: [Int], places: [Int], edge: Edge) -> Bool {
-  proved require is_inverse(order, places)
+fn uses(problem: Problem, order: [Int], places: Places, edge: Edge) -> Bool {
+  proved require places.are_of(order)
   claim result == is_used(problem, order, edge)
 
   (from, to) = edge
@@ -166,8 +153,8 @@ fn uses(problem: Problem, order: [Int], places: [Int], edge: Edge) -> Bool {
     or (not problem.is_directed and find_move(problem, order, places, to, from) is not none)
 }
 
-fn follows_edges(problem: Problem, order: [Int], places: [Int]) -> Bool {
-  proved require is_inverse(order, places)
+fn follows_edges(problem: Problem, order: [Int], places: Places) -> Bool {
+  proved require places.are_of(order)
   claim result == every at in 0..move_count(problem, order) {
     any edge in problem.edges { is_move(problem, order, at, edge) }
   }
