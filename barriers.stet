@@ -82,7 +82,7 @@ fn sealed_member(board: Board, regions: [u8], number: u8, gate: Int, tip: Int) -
   }
 
   if not is_end(board, gate) or not is_end(board, tip) or regions[tip] == number { return none }
-  doors = [gate, board.far_end(gate), tip, board.far_end(tip)]
+  ways_out = [gate, board.far_end(gate), tip, board.far_end(tip)]
   var member: Int? = none
   for at, end in board.ends.members {
     invariant every done in board.ends.members[..at] {
@@ -97,7 +97,7 @@ fn sealed_member(board: Board, regions: [u8], number: u8, gate: Int, tip: Int) -
     member = end
     if regions[board.far_end(end)] != number { return none }
     is_sealed = board.open_sides(end)
-      .all(side => regions[board.target(side)] == number or doors.has(board.target(side)))
+      .all(side => regions[board.target(side)] == number or ways_out.has(board.target(side)))
     if not is_sealed { return none }
   }
 

@@ -11,7 +11,7 @@ fn loop_drawing(node_count: Size, two_way: [Edge], one_way: [Edge]) -> Drawing {
   drawing_of(Problem { node_count, edges, is_directed: true, is_loop: true })
 }
 
-test "three corridors between two rooms are hopeless, which only the outline shows" {
+test "three corridors between two nodes are hopeless, which only the outline shows" {
   corridors: List<Edge> = [(0, 2), (2, 1), (0, 3), (3, 1), (0, 4), (4, 1)]
   var drawing = loop_drawing(5, corridors, [])
   var alone = copy drawing.board
@@ -33,7 +33,7 @@ test "a ring is outlined at once, and one choice of direction then settles the b
   expect drawing.board.fate(side) == :dropped
 }
 
-test "two doors that face each other along a ring are hopeless" {
+test "two one-way edges that face each other along a ring are hopeless" {
   var drawing = loop_drawing(6, [(1, 2), (2, 3), (4, 5), (5, 0)], [(0, 1), (4, 3)])
   expect drawing.has_outline() and not drawing.deduce()
 }

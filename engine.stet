@@ -11,7 +11,7 @@
 // An early guess can also be at fault in a way that no check sees, and then the branches under it
 // may be too many to finish. So after a long run of dead ends, the search withdraws every guess
 // made since the last solution, and begins again at the hot spots. Order rules say most about the
-// vertices next to the origin's chain, so with those it takes turns at only extending that.
+// vertices next to the origin's chain, so with those every other try only extends that.
 
 part proofs/engine
 

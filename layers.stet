@@ -88,7 +88,7 @@ fn walk_forward(board: Board, ruler: Ruler, windows: Windows, holders: [Int?]) -
       if ruler.size(head) > allowance { return none }
 
       allowance -= ruler.size(head)
-      if not has_room(ruler, holders, head, place) { continue }
+      if not avoids_rivals(ruler, holders, head, place) { continue }
       proof chain_is_whole(ruler, board, head)
       leaving[place + ruler.size(head)].push(board.far_end(head))
     }
@@ -129,7 +129,7 @@ fn gather_targets(board: Board, tails: [Int], edit heads: VertexSet) -> Int {
 }
 
 // Whether a chain that's entered at this place would fill none that's given to another chain.
-fn has_room(ruler: Ruler, holders: [Int?], head: Int, place: Int) -> Bool {
+fn avoids_rivals(ruler: Ruler, holders: [Int?], head: Int, place: Int) -> Bool {
   proved require are_holders(holders, ruler.count()) and ruler.has_vertex(head)
   proved require 0 <= place and place + ruler.size(head) <= holders.size
   claim result or meets_rival(ruler, holders, head, place)

@@ -21,8 +21,8 @@ import ./proofs/rings {
 }
 import ./proofs/sketch { Wiring }
 import ./proofs/tour { Tour }
-import ./solution { is_move, is_solution, move_count, turn, turned }
-import ./spelling { turning_twice }
+import ./solution { is_move, is_solution, move_count, reverse_route, reversed_route }
+import ./spelling { reversing_twice }
 import ./timekeeper { Timekeeper }
 import ./timetable { Timetable }
 
@@ -280,7 +280,10 @@ pub fn Layout.read(self, problem: Problem, board: Board) -> List<Int> {
   var others = @nodes_among(board.walk(first, toward))
   if not @is_split and is_backward(problem, others) { others.reverse() }
   if not @has_hub { others.insert(0, @origin) }
-  if problem.is_reversible() and not is_in_order(problem, others) { return turn(problem, others) }
+  if problem.is_reversible() and not is_in_order(problem, others) {
+    return reverse_route(problem, others)
+  }
+
   others
 }
 

@@ -40,6 +40,7 @@ pub spec fn leaves_room(problem: Problem, move: Edge) -> Bool {
   has_room(problem, move, move.0) and has_room(problem, move, move.1)
 }
 
+// The same, for just one of the two nodes.
 pub spec fn has_room(problem: Problem, move: Edge, node: Int) -> Bool {
   opaque
 
@@ -135,11 +136,13 @@ pub fn is_walkable(problem: Problem, path: [Int]) -> Bool {
 // The nodes in between take all of their required edges, so only these two can be short of room.
 fn has_room_at_ends(problem: Problem, path: [Int]) -> Bool {
   ([first, second, ..], [.., next_to_last, last]) = (path, path) else return true
-  finds_room(problem, (first, second), first) and finds_room(problem, (next_to_last, last), last)
+  check_has_room(problem, (first, second), first)
+    and check_has_room(problem, (next_to_last, last), last)
 }
 
-// It reads all of the problem's rules, so it's too slow to ask about every move of a path.
-pub fn finds_room(problem: Problem, move: Edge, node: Int) -> Bool {
+// The check of `has_room`. It reads all of the problem's rules, so it's too slow to ask about
+// every move of a path.
+pub fn check_has_room(problem: Problem, move: Edge, node: Int) -> Bool {
   claim result == has_room(problem, move, node)
 
   left = problem.required.filter(edge => {

@@ -36,7 +36,8 @@ pub spec fn is_route(problem: Problem, order: [Int]) -> Bool {
 // Whether a route is written in the one way that NOTES.md allows.
 pub spec fn is_standard(problem: Problem, order: [Int]) -> Bool {
   (not problem.is_loop or order.size == 0 or order[0] == (problem.start else 0))
-    and (has_usual_direction(problem, order) or not keeps_order(problem, turned(problem, order)))
+    and (has_usual_direction(problem, order)
+      or not keeps_order(problem, reversed_route(problem, order)))
 }
 
 // Whether a route goes the way that it would if there were no order rules.
@@ -51,7 +52,7 @@ pub spec fn has_usual_direction(problem: Problem, order: [Int]) -> Bool {
 }
 
 // The same route in the other direction. A loop keeps its first node.
-pub spec fn turned(problem: Problem, order: [Int]) -> [Int] {
+pub spec fn reversed_route(problem: Problem, order: [Int]) -> [Int] {
   if problem.is_loop and order.size > 0 {
     [order[0]] + order[1..].reversed()
   } else {
@@ -100,7 +101,7 @@ pub fn solves(problem: Problem, order: [Int]) -> Bool {
     and problem.banned.all(edge => not uses(problem, order, places, edge))
     and has_right_ends(problem, order)
     and is_placed_in_order(problem, order, places)
-    and (goes_usual_way(problem, order) or not is_in_order(problem, turn(problem, order)))
+    and (goes_usual_way(problem, order) or not is_in_order(problem, reverse_route(problem, order)))
 }
 
 fn has_right_ends(problem: Problem, order: [Int]) -> Bool {
@@ -121,8 +122,8 @@ fn goes_usual_way(problem: Problem, order: [Int]) -> Bool {
   if problem.is_loop { order.size < 3 or order[1] < last } else { order[0] <= last }
 }
 
-pub fn turn(problem: Problem, order: [Int]) -> List<Int> {
-  claim result == turned(problem, order)
+pub fn reverse_route(problem: Problem, order: [Int]) -> List<Int> {
+  claim result == reversed_route(problem, order)
 
   if not problem.is_loop or order.is_empty() { return order.reversed() }
   [order[0]] + order[1..].reversed()

@@ -2,7 +2,8 @@
 
 import ./problem { Edge, Problem }
 import ./solution {
-  has_usual_direction, is_move, is_ordered_route, is_route, is_solution, is_standard, turned,
+  has_usual_direction, is_move, is_ordered_route, is_route, is_solution, is_standard,
+  reversed_route,
 }
 
 // Whether one order is the other, or a loop begun at another node, or an undirected reverse.
@@ -25,11 +26,11 @@ pub proof fn has_one_spelling(problem: Problem, a: [Int], b: [Int]) {
   require is_solution(problem, a), is_solution(problem, b), is_copy(problem, a, b)
   claim a == b
 
-  prove a == b or (not problem.is_directed and b == turned(problem, a))
+  prove a == b or (not problem.is_directed and b == reversed_route(problem, a))
 }
 
-pub proof fn turning_twice(problem: Problem, order: [Int]) {
-  claim turned(problem, turned(problem, order)) == order
+pub proof fn reversing_twice(problem: Problem, order: [Int]) {
+  claim reversed_route(problem, reversed_route(problem, order)) == order
 }
 
 // Asking for the standard spelling rules out no route.
@@ -47,7 +48,7 @@ pub proof fn has_a_spelling(problem: Problem, route: [Int]) {
     if not problem.is_directed {
       after = if at + 1 < route.size { at + 1 } else { 0 }
       reversing_keeps_rules(problem, rotated(route, after))
-      prove turned(problem, begun) == rotated(route, after).reversed()
+      prove reversed_route(problem, begun) == rotated(route, after).reversed()
     }
   } else if problem.is_reversible() {
     // Only a path with free ends can be written the other way round.
@@ -57,7 +58,7 @@ pub proof fn has_a_spelling(problem: Problem, route: [Int]) {
 
 pub spec fn spelling(problem: Problem, route: [Int]) -> [Int] {
   begun = from_start(problem, route)
-  if is_standard(problem, begun) { begun } else { turned(problem, begun) }
+  if is_standard(problem, begun) { begun } else { reversed_route(problem, begun) }
 }
 
 spec fn from_start(problem: Problem, route: [Int]) -> [Int] {

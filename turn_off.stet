@@ -2,7 +2,7 @@
 
 part proofs/turn_off
 
-import ./partial_path { can_move, finds_room, has_room, is_partial_path, is_walkable }
+import ./partial_path { can_move, check_has_room, has_room, is_partial_path, is_walkable }
 import ./problem { Problem }
 
 // Whether `cut` is the partial path to the end that's made from `path`.
@@ -14,17 +14,17 @@ pub spec fn is_cut_to_end(problem: Problem, path: [Int], cut: List<Int>?) -> Boo
   size = nodes.size - 1
   1 <= size <= path.size
     and nodes == path[..size] + [end]
-    and can_turn_off(problem, path, end, size)
+    and turns_off_as_partial_path(problem, path, end, size)
     and has_no_turn_off(problem, path, end, size)
 }
 
 // Whether the first `size` nodes of a path, and then the end, make a partial path.
-spec fn can_turn_off(problem: Problem, path: [Int], end: Int, size: Int) -> Bool {
+spec fn turns_off_as_partial_path(problem: Problem, path: [Int], end: Int, size: Int) -> Bool {
   1 <= size <= path.size and is_partial_path(problem, path[..size] + [end])
 }
 
 spec fn has_no_turn_off(problem: Problem, path: [Int], end: Int, above: Int) -> Bool {
-  every size in above + 1..path.size + 1 { not can_turn_off(problem, path, end, size) }
+  every size in above + 1..path.size + 1 { not turns_off_as_partial_path(problem, path, end, size) }
 }
 
 // Returns a partial path as it is if it finishes at the end. Otherwise returns as much of it as the
@@ -41,9 +41,10 @@ pub fn cut_to_end(problem: Problem, path: [Int]) -> List<Int>? {
   if is_walkable(problem, path + [end]) { return path + [end] }
 
   prove every size in 1..path.size {
-    can_turn_off(problem, path, end, size) == allows_turn_off(problem, path, end, size)
+    turns_off_as_partial_path(problem, path, end, size)
+      == passes_turn_off_lookups(problem, path, end, size)
   } by {
-    turn_off_conditions(problem, path, end, size)
+    lookups_settle_turn_off(problem, path, end, size)
   }
 
   size = try last_turn_off(problem, path, end)
@@ -53,9 +54,9 @@ pub fn cut_to_end(problem: Problem, path: [Int]) -> List<Int>? {
 // Returns how many nodes to keep of a partial path that has to lose some.
 fn last_turn_off(problem: Problem, path: [Int], end: Int) -> Size? {
   proved require path.all_distinct(node => node)
-  claim if result is some(size) { allows_turn_off(problem, path, end, size) }
+  claim if result is some(size) { passes_turn_off_lookups(problem, path, end, size) }
   claim every size in (result else 0) + 1..path.size {
-    not allows_turn_off(problem, path, end, size)
+    not passes_turn_off_lookups(problem, path, end, size)
   }
 
   // The path stops short of any position that's given to the end, and a cut only makes it shorter.
@@ -68,7 +69,10 @@ fn last_turn_off(problem: Problem, path: [Int], end: Int) -> Size? {
   required = problem.keys(problem.required)
   required_at_end = problem.required.filter(edge => edge.0 == end or edge.1 == end)
   for size in reverse 1..path.size {
-    invariant every later in size..path.size { not allows_turn_off(problem, path, end, later) }
+    invariant every later in size..path.size {
+      not passes_turn_off_lookups(problem, path, end, later)
+    }
+
     invariant every rule in problem.before { rule.1 != end or path[..size].has(rule.0) }
 
     (last, dropped) = (path[size - 1], path[size])
@@ -77,12 +81,12 @@ fn last_turn_off(problem: Problem, path: [Int], end: Int) -> Size? {
     // The path took every required edge of a node that it passed through, so a cut can only lose
     // the one that it left by.
     if size > 1 and required.has(problem.key((last, dropped))) { continue }
-    if size == 1 and not finds_room(problem, (last, end), last) { continue }
+    if size == 1 and not check_has_room(problem, (last, end), last) { continue }
 
     // The end has just the one edge that the path arrives by.
-    turn = problem.key((last, end))
-    if required_at_end.any(edge => problem.key(edge) != turn) { continue }
-    if edges.has(turn) and not banned.has(turn) and not reserved.has(size) { return size }
+    arrival = problem.key((last, end))
+    if required_at_end.any(edge => problem.key(edge) != arrival) { continue }
+    if edges.has(arrival) and not banned.has(arrival) and not reserved.has(size) { return size }
   }
 
   none

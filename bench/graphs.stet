@@ -41,12 +41,12 @@ pub fn both_ways(problem: Problem) -> Problem {
   }
 }
 
-// A grid that walls divide into a row of rooms. Each wall is just to the right of its door's cell,
-// and that door is the only edge through it.
-pub fn rooms(width: Int, height: Int, door_cells: [Int]) -> Problem {
+// A grid that walls divide into a row of rooms. Each wall is just to the right of one of these
+// cells, whose edge is the only one through it, and so a bridge.
+pub fn rooms(width: Int, height: Int, bridge_cells: [Int]) -> Problem {
   open = grid(width, height)
   edges = open.edges.filter(((from, to)) => {
-    to != from + 1 or door_cells.all(cell => cell == from or cell % width != from % width)
+    to != from + 1 or bridge_cells.all(cell => cell == from or cell % width != from % width)
   })
 
   Problem { ..open, edges }
@@ -107,9 +107,9 @@ pub fn maze(width: Int, wall_share: F64, seed: Int) -> Problem {
   Problem { ..open, banned, start: path.first(), end: path.last() }
 }
 
-// A square grid with the ends of a random path, where a share of the edges are one-way doors. Those
-// on the path face along it.
-pub fn doors(width: Int, door_share: F64, seed: Int) -> Problem {
+// A square grid with the ends of a random path, where a share of the edges are one-way. Those on
+// the path face along it.
+pub fn one_way_grid(width: Int, one_way_share: F64, seed: Int) -> Problem {
   var rng = random.new(seed)
   path = random_grid_path(width, edit rng)
   moves = Set.of(List.filled_by(path.size - 1, at => (path[at], path[at + 1])))
@@ -117,7 +117,7 @@ pub fn doors(width: Int, door_share: F64, seed: Int) -> Problem {
   open = grid(width, width)
   var banned = List<Edge>()
   for (a, b) in open.edges {
-    if not rng.chance(door_share) { continue }
+    if not rng.chance(one_way_share) { continue }
     is_forward = moves.has((a, b)) or (not moves.has((b, a)) and rng.chance(0.5))
     banned.push(if is_forward { (b, a) } else { (a, b) })
   }
@@ -130,7 +130,7 @@ pub fn zip(width: Int, checkpoint_count: Int, seed: Int) -> Problem {
   var rng = random.new(seed)
   path = random_grid_path(width, edit rng)
   stops = rng.sample(List.filled_by(path.size, at => at), checkpoint_count).sorted()
-  before = in_turn(stops.map(at => path[at]))
+  before = successive_pairs(stops.map(at => path[at]))
   Problem { ..grid(width, width), start: path.first(), end: path.last(), before }
 }
 
@@ -159,8 +159,8 @@ pub fn hidato(width: Int, clue_count: Int, seed: Int) -> Problem {
   Problem { ..king(width, width), start: path.first(), end: path.last(), positions }
 }
 
-// The rules that each of these nodes comes before the next.
-pub fn in_turn(nodes: [Int]) -> List<(Int, Int)> {
+// Pairs each node with the next, to use as `before` rules or as the edges of a path.
+pub fn successive_pairs(nodes: [Int]) -> List<(Int, Int)> {
   List.filled_by(nodes.size - 1, at => (nodes[at], nodes[at + 1]))
 }
 

@@ -2,8 +2,8 @@
 
 import hamilton { Problem, Search }
 import ./graphs {
-  as_loop, both_ways, cubic, doors, grid, hidato, hidden_loop, knight, maze, numbrix, petersen,
-  pickups, square_sums, with_corridor, zip,
+  as_loop, both_ways, cubic, grid, hidato, hidden_loop, knight, maze, numbrix, one_way_grid,
+  petersen, pickups, square_sums, with_corridor, zip,
 }
 
 const patience = 30s
@@ -60,7 +60,7 @@ fn main() {
   )
   time("open maze, 30 by 30", 10, 1, seed => maze(30, 0.0, seed))
   time("directed maze uniqueness, 40 by 40", 10, 2, seed => both_ways(maze(40, 0.3, seed)))
-  time("door uniqueness, 12 by 12", 10, 2, seed => doors(12, 0.1, seed))
+  time("one-way grid uniqueness, 12 by 12", 10, 2, seed => one_way_grid(12, 0.1, seed))
   time("Numbrix uniqueness, 9 by 9", 100, 2, seed => numbrix(9, 14, seed))
   time("Hidato uniqueness, 8 by 8", 100, 2, seed => hidato(8, 20, seed))
   time("Zip uniqueness, 7 by 7", 100, 2, seed => zip(7, 10, seed))

@@ -160,8 +160,9 @@ proof fn no_loop_leaves_trap(sketch: Sketch, tour: Tour, regions: [u8], inside: 
   }
 }
 
-// Where the loop goes from one chain to the next and only one is in a pocket, the other is a door.
-proof fn crosses_at_a_door(
+// Where the loop goes from one chain to the next and only one is in a pocket, the other is one of
+// that pocket's ways out.
+proof fn crosses_at_a_way_out(
   sketch: Sketch,
   tour: Tour,
   regions: [u8],
@@ -176,17 +177,17 @@ proof fn crosses_at_a_door(
     is_tail(sketch, tour, tail)
 
   spec next = next_tail(sketch, tour, tail)
-  spec doors = [tail_of(sketch, tour, gate), tail_of(sketch, tour, tip)]
+  spec ways_out = [tail_of(sketch, tour, gate), tail_of(sketch, tour, tip)]
   claim is_tail(sketch, tour, next)
     and sketch.far_end(next) == tour.next(tail)
     and tour.previous(tour.next(tail)) == tail
   claim (region(regions, tour.next(tail)) == number) == (region(regions, next) == number)
   claim if region(regions, tail) == number and region(regions, next) != number {
-    next == doors[0] or next == doors[1]
+    next == ways_out[0] or next == ways_out[1]
   }
 
   claim if region(regions, tail) != number and region(regions, next) == number {
-    tail == doors[0] or tail == doors[1]
+    tail == ways_out[0] or tail == ways_out[1]
   }
 
   head = tour.next(tail)
@@ -249,8 +250,8 @@ proof fn pocket_is_entered(
     crossing(sketch, tour, vertices.map(tail => region(regions, tail) != number), outer, inner)
   way_out =
     crossing(sketch, tour, vertices.map(tail => region(regions, tail) == number), inner, outer)
-  crosses_at_a_door(sketch, tour, regions, number, gate, tip, member, way_in)
-  crosses_at_a_door(sketch, tour, regions, number, gate, tip, member, way_out)
+  crosses_at_a_way_out(sketch, tour, regions, number, gate, tip, member, way_in)
+  crosses_at_a_way_out(sketch, tour, regions, number, gate, tip, member, way_out)
   next_tail_is_nearer(sketch, tour, way_out, outer)
   has_own_places(tour)
 
@@ -278,8 +279,8 @@ proof fn no_loop_leaves_island(
   vertices = range_list(0, sketch.wiring.vertex_count)
   way_in = crossing(sketch, tour, vertices.map(tail => region(regions, tail) != 1), other, inner)
   way_out = crossing(sketch, tour, vertices.map(tail => region(regions, tail) == 1), inner, other)
-  crosses_at_a_door(sketch, tour, regions, 1, tip, tip, member, way_in)
-  crosses_at_a_door(sketch, tour, regions, 1, tip, tip, member, way_out)
+  crosses_at_a_way_out(sketch, tour, regions, 1, tip, tip, member, way_in)
+  crosses_at_a_way_out(sketch, tour, regions, 1, tip, tip, member, way_out)
   next_tail_is_nearer(sketch, tour, way_out, other)
   has_own_places(tour)
 }

@@ -213,7 +213,7 @@ proof fn fixed_edge_is_a_move(layout: Layout, problem: Problem, order: [Int], ed
   }
 }
 
-// On a split board, a ring goes through a node and then along an edge, by turns.
+// On a split board, a ring alternates between going through a node and along an edge.
 proof fn split_moves(layout: Layout, order: [Int], at: Int) {
   require layout.is_split, 0 <= at < layout.nodes_of(order).size
 
@@ -391,13 +391,13 @@ proof fn rings_tell_solutions_apart(layout: Layout, problem: Problem, a: [Int], 
 
   // A loop has only one direction that's standard.
   if is_reverse(first, second) and not layout.is_split {
-    prove every at in 0..a.size { b[at] == turned(problem, a)[at] } by {
+    prove every at in 0..a.size { b[at] == reversed_route(problem, a)[at] } by {
       place = at + Int(layout.has_hub)
       prove place == 0 or second[place] == first[first.size - place]
     }
 
-    prove b == turned(problem, a)
-    turning_twice(problem, a)
+    prove b == reversed_route(problem, a)
+    reversing_twice(problem, a)
   }
 }
 

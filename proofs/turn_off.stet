@@ -2,7 +2,9 @@
 
 part of turn_off
 
-spec fn allows_turn_off(problem: Problem, path: [Int], end: Int, size: Int) -> Bool {
+// The lookups that `last_turn_off` makes. For a path that has to lose some nodes, they come to the
+// same as checking the whole of what's left.
+spec fn passes_turn_off_lookups(problem: Problem, path: [Int], end: Int, size: Int) -> Bool {
   1 <= size < path.size
     and can_move(problem, (path[size - 1], end))
     and (size == 1 or not problem.lists(problem.required, (path[size - 1], path[size])))
@@ -14,8 +16,9 @@ spec fn allows_turn_off(problem: Problem, path: [Int], end: Int, size: Int) -> B
     and every rule in problem.before { rule.1 != end or path[..size].has(rule.0) }
 }
 
-proof fn turn_off_conditions(problem: Problem, path: [Int], end: Int, size: Int) {
+proof fn lookups_settle_turn_off(problem: Problem, path: [Int], end: Int, size: Int) {
   require problem.is_well_formed(), is_partial_path(problem, path)
   require problem.end == end, not path.has(end), 1 <= size < path.size
-  claim can_turn_off(problem, path, end, size) == allows_turn_off(problem, path, end, size)
+  claim turns_off_as_partial_path(problem, path, end, size)
+    == passes_turn_off_lookups(problem, path, end, size)
 }

@@ -3,7 +3,7 @@
 import hamilton { Problem, Search }
 import random
 import /bench/graphs {
-  as_loop, both_ways, cubic, doors, grid, hidden_loop, knight, maze, rooms, square_sums,
+  as_loop, both_ways, cubic, grid, hidden_loop, knight, maze, one_way_grid, rooms, square_sums,
 }
 import ./generators { with_most_reverses }
 
@@ -50,18 +50,18 @@ test "a problem is about as easy with its edges listed both ways as it is undire
   expect directed.found_count >= undirected.found_count
 }
 
-test "a small grid with some one-way doors is solved" {
-  var search = Search(doors(12, 0.1, each(1, 2)))
+test "a small grid with some one-way edges is solved" {
+  var search = Search(one_way_grid(12, 0.1, each(1, 2)))
   expect search.next(50_000) is :found(_)
 }
 
-test "no bad early guess holds up a small puzzle, however many of its edges are doors" {
+test "no bad early guess holds up a small puzzle, however many of its edges are one-way" {
   set_time_limit(120s)
-  var search = Search(doors(10, each(0.02, 0.1, 0.3, 0.5), each(0..25)))
+  var search = Search(one_way_grid(10, each(0.02, 0.1, 0.3, 0.5), each(0..25)))
   expect search.uniqueness(20_000) is :unique(_) | :several(_, _)
 }
 
-test "three rooms in a row are settled without being told to use their doors" {
+test "three rooms in a row are settled without being told to use their bridges" {
   set_time_limit(120s)
   (blocked, open) = (rooms(90, 30, [29, 689]), rooms(90, 30, [29, 59]))
   (impossible, solvable) = each((blocked, open), (both_ways(blocked), both_ways(open)))
@@ -77,7 +77,9 @@ test "bridges are kept on an outline even where the board's check takes several 
   expect search.next(10) == :impossible
 }
 
-test "a row of rooms that's impossible at once with its doors required is so without" (seed: u32) {
+test "a row of rooms that's impossible at once with its bridges required is so without" (
+  seed: u32,
+) {
   set_time_limit(120s)
   var rng = random.new(seed), width = 0, columns = List<Int>()
   for _ in 0..2 + rng.below(5) {
@@ -86,12 +88,12 @@ test "a row of rooms that's impossible at once with its doors required is so wit
   }
 
   height = 2 + rng.below(9)
-  door_cells = columns.map(column => rng.below(height) * width + column)
-  var problem = rooms(width, height, door_cells)
+  bridge_cells = columns.map(column => rng.below(height) * width + column)
+  var problem = rooms(width, height, bridge_cells)
   if rng.chance(0.3) { problem.start = rng.below(height) * width }
   if rng.chance(0.3) { problem.end = rng.below(height) * width + width - 1 }
 
-  var told = Search(Problem { ..problem, required: door_cells.map(cell => (cell, cell + 1)) })
+  var told = Search(Problem { ..problem, required: bridge_cells.map(cell => (cell, cell + 1)) })
   if told.next(1) != :impossible { return }
   var search = Search(each(problem, both_ways(problem)))
   expect search.next(2) == :impossible

@@ -10,7 +10,7 @@ pub fn can_move(problem: Problem, from: Int, to: Int) -> Bool {
   lists(problem, problem.edges, from, to) and not lists(problem, problem.banned, from, to)
 }
 
-pub fn is_in_turn(problem: Problem, earlier: [Int], node: Int) -> Bool {
+pub fn may_come_next(problem: Problem, earlier: [Int], node: Int) -> Bool {
   problem.positions.all(((holder, position)) => (holder == node) == (position == earlier.size))
     and problem.before.all(((first, second)) => second != node or earlier.has(first))
 }
@@ -84,7 +84,7 @@ pub fn turned_off(problem: Problem, path: [Int]) -> List<Int>? {
   for at, node in reverse path {
     kept = path[..at + 1]
     if can_move(problem, node, end)
-        and is_in_turn(problem, kept, end)
+        and may_come_next(problem, kept, end)
         and not passes_by_required(problem, kept + [end])
         and leaves_room(problem, kept + [end]) {
       return kept + [end]
@@ -149,7 +149,7 @@ pub fn longest_size(problem: Problem, path: [Int]) -> Int {
       problem.start is none or problem.start == node
     }
 
-    if may_add and is_in_turn(problem, path, node) {
+    if may_add and may_come_next(problem, path, node) {
       longest = max(longest, longest_size(problem, path + [node]))
     }
   }

@@ -5,7 +5,7 @@ import random
 import /bench/graphs { as_loop, grid, knight, maze, misnumbered }
 import ./drain { drain }
 import ./generators { random_problem, with_order_rules }
-import ./model { can_move, is_in_turn, leaves_room, longest_size, passes_by_required }
+import ./model { can_move, leaves_room, longest_size, may_come_next, passes_by_required }
 
 fn expect_walkable(problem: Problem, path: [Int]) {
   firsts = if problem.start is some(start) {
@@ -14,10 +14,10 @@ fn expect_walkable(problem: Problem, path: [Int]) {
     List.filled_by(problem.node_count, node => node)
   }
 
-  expect path.is_empty() == not firsts.any(node => is_in_turn(problem, [], node))
+  expect path.is_empty() == not firsts.any(node => may_come_next(problem, [], node))
   if path.is_empty() { return }
 
-  for at, node in path { expect is_in_turn(problem, path[..at], node) }
+  for at, node in path { expect may_come_next(problem, path[..at], node) }
   expect Set.of(path).size == path.size
   expect path.all(node => 0 <= node < problem.node_count)
   expect problem.start is none or path.first() == problem.start
@@ -112,7 +112,7 @@ test "a loop's partial path sets off along one of the start's two required edges
   expect path == [0, 1] or path == [0, 2]
 }
 
-test "the partial path stops short of breaking an order rule, and is empty if no node may be first" {
+test "the partial path stops before it breaks an order rule, and is empty if no node may be first" {
   line = Problem { ..grid(5, 1), start: 0 }
   expect partial_of_impossible(Problem { ..line, before: [(4, 3)] }) == [0, 1, 2]
   expect partial_of_impossible(Problem { ..line, positions: [(4, 2)] }) == [0, 1]

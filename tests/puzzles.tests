@@ -2,7 +2,9 @@
 
 import hamilton { Problem, Search, Uniqueness }
 import random
-import /bench/graphs { as_loop, both_ways, grid, hidato, in_turn, king, numbrix, pickups, zip }
+import /bench/graphs {
+  as_loop, both_ways, grid, hidato, king, numbrix, pickups, successive_pairs, zip,
+}
 import ./generators { random_problem }
 
 fn verdict(problem: Problem, budget: Size) -> Uniqueness {
@@ -99,7 +101,7 @@ test "a first and a last clue that are on the same color are impossible at once"
 }
 
 test "a Zip puzzle is unique" {
-  before = in_turn([44, 42, 28, 8, 3, 20, 39, 32, 48, 18])
+  before = successive_pairs([44, 42, 28, 8, 3, 20, 39, 32, 48, 18])
   expect verdict(Problem { ..grid(7, 7), start: 22, end: 24, before }, 1_000) == :unique([
     22, 29, 36, 37, 44, 43, 42, 35, 28, 21, 14, 15, 8, 7, 0, 1, 2, 3, 4, 5, 6, 13, 20, 19, 12, 11,
     10, 9, 16, 23, 30, 31, 38, 45, 46, 39, 32, 33, 40, 47, 48, 41, 34, 27, 26, 25, 18, 17, 24,
@@ -130,7 +132,7 @@ test "pickups come before deliveries in several ways" {
     30, 8, 9, 10, 1, 19, 26, 27, 5, 6, 13, 14, 15, 16, 7,
   ]
 
-  expect verdict(Problem { ..problem, required: in_turn(one) }, 10) == :unique(one)
+  expect verdict(Problem { ..problem, required: successive_pairs(one) }, 10) == :unique(one)
 }
 
 test "a longer round of pickups is settled, which guessing only at hot spots wouldn't do" {
@@ -143,7 +145,7 @@ test "rules that give the whole order of a large grid settle it in a few steps" 
   zigzag =
     List.filled_by(10_000, at => if (at / 100) % 2 == 0 { at } else { at + 99 - 2 * (at % 100) })
   problem = each(
-    Problem { ..grid(100, 100), before: in_turn(zigzag) },
+    Problem { ..grid(100, 100), before: successive_pairs(zigzag) },
     Problem { ..grid(100, 100), positions: List.filled_by(10_000, at => (zigzag[at], at)) },
   )
 

@@ -2,7 +2,7 @@
 
 import hamilton { Edge, Problem }
 import random
-import /bench/graphs { as_loop, both_ways, doors, hidden_loop, maze }
+import /bench/graphs { as_loop, both_ways, hidden_loop, maze, one_way_grid }
 import ./drain { drain }
 import ./generators { random_problem, with_most_reverses, with_order_rules }
 import ./model { written_solutions }
@@ -66,8 +66,8 @@ test "small graphs that single edges join together have the model's solutions" (
   var rng = random.new(seed), problem = Problem { node_count: 0, edges: [] }
   for _ in 0..2 + rng.below(3) {
     (first, size) = (problem.node_count, 1 + rng.below(4))
-    room = hidden_loop(size, size, false, rng.below(1_000))
-    problem.edges += room.edges.map(((from, to)) => (first + from, first + to))
+    piece = hidden_loop(size, size, false, rng.below(1_000))
+    problem.edges += piece.edges.map(((from, to)) => (first + from, first + to))
     problem.node_count += size
     if first > 0 {
       problem.edges.push((first - 1 - rng.below(min(first, 3)), first + rng.below(size)))
@@ -154,7 +154,7 @@ test "requiring an edge and banning it share a maze's solutions between them" (s
 test "a rule and its opposite share a larger problem's solutions between them" (seed: u32) {
   set_time_limit(120s)
   var rng = random.new(seed)
-  var problem = if rng.chance(0.5) { maze(7, 0.3, seed) } else { doors(6, 0.3, seed) }
+  var problem = if rng.chance(0.5) { maze(7, 0.3, seed) } else { one_way_grid(6, 0.3, seed) }
   all = drain(problem).sorted()
   at = rng.below(problem.node_count)
   problem.positions = [(all[0][at], at)]
